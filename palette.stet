@@ -1,1 +1,76 @@
 // Reduces a full-color image to a small palette and an index for each pixel.
+
+import ./color { Color, transparent }
+
+// An index is one byte.
+export const max_size = 256
+
+// The pixels go row by row from the top left, with no gaps between rows.
+pub data Image { pixels: [Color], width: Int, height: Int }
+
+pub type Problem =
+  // The width times the height isn't the number of pixels, or one of them is negative.
+  | bad_dimensions
+  // There isn't exactly one index for each pixel.
+  | bad_index_count
+  // The palette's size isn't from 1 to 256.
+  | bad_size
+  // The palette can't hold the reserved colors, a transparent entry if the image needs one, and at
+  // least one visible entry if it needs one.
+  | no_room
+  | too_many_colors
+
+// Picks a palette of at most `size` colors, and writes each pixel's slot in it to `indexes`. The
+// palette begins with `reserved`. After a failure, `indexes` is as it was.
+export fn quantize(image: Image, size: Int, reserved: [Color], edit indexes: [u8]) -> List<Color>
+    fails Problem {
+  if not image.has_true_dimensions() { fail :bad_dimensions }
+  if indexes.size != image.pixels.size { fail :bad_index_count }
+  if not 1 <= size <= max_size { fail :bad_size }
+
+  // The palette is picked from this copy, so it can't depend on a transparent pixel.
+  visible = image.pixels.filter(pixel => pixel.is_visible())
+  fixed = fixed_entries(reserved, visible.size < image.pixels.size)
+  room = size - fixed.size
+  needs_visible_entry = not visible.is_empty() and not fixed.any(entry => entry.is_visible())
+  if room < Int(needs_visible_entry) { fail :no_room }
+
+  counts = count_new_colors(visible, reserved)
+  if counts.size > room { fail :too_many_colors }
+
+  palette = fixed + counts.keys()
+  write_exact(image.pixels, palette, edit indexes)
+  palette
+}
+
+fn Image.has_true_dimensions(self) -> Bool {
+  @width >= 0 and @height >= 0 and @width.checked_mul(@height) == @pixels.size
+}
+
+// Returns the entries that aren't picked: the reserved ones, and one for transparent pixels.
+fn fixed_entries(reserved: [Color], has_transparent_pixel: Bool) -> List<Color> {
+  var entries = copy reserved
+  if has_transparent_pixel and reserved.all(entry => entry.is_visible()) {
+    entries.push(transparent)
+  }
+
+  entries
+}
+
+// Counts the pixels of each color that isn't reserved.
+fn count_new_colors(pixels: [Color], reserved: [Color]) -> Map<Color, Int> {
+  var counts = Map<Color, Int>()
+  for pixel in pixels { counts.increment(pixel) }
+  counts.retain((color, _) => not reserved.has(color))
+  counts
+}
+
+// Writes the indexes for a palette that has every visible pixel's own color.
+fn write_exact(pixels: [Color], palette: [Color], edit indexes: [u8]) {
+  require indexes.size == pixels.size, palette.size <= max_size
+
+  // Going backward lets the first of two equal entries win.
+  var slots = Map<Color, u8>()
+  for slot, entry in reverse palette { slots[entry.normalized()] = u8(slot) }
+  for at, pixel in pixels { indexes[at] = slots[pixel.normalized()] }
+}
