@@ -1,0 +1,59 @@
+// Tests what only a caller in C can show: layouts, failures and ownership.
+#include <stdio.h>
+#include <stdlib.h>
+#include <string.h>
+
+#include "palette.h"
+
+#define EXPECT(condition)                                           \
+  do {                                                              \
+    if (!(condition)) {                                             \
+      printf("%s:%d: failed: %s\n", __FILE__, __LINE__, #condition); \
+      exit(1);                                                      \
+    }                                                               \
+  } while (0)
+
+_Static_assert(sizeof(palette_Color) == 4, "a color is four bytes");
+
+static const palette_ColorSlice none_reserved = {NULL, 0};
+
+static void test_plain_rgba_bytes_come_back(void) {
+  const uint8_t rgba[] = {255, 0, 0, 255, 9, 9, 9, 0, 1, 2, 3, 4, 255, 0, 0, 255};
+  palette_Image image = {.pixels = {(const palette_Color *)rgba, 4}, .width = 2, .height = 2};
+  palette_Color white = {.red = 255, .green = 255, .blue = 255, .alpha = 255};
+  uint8_t indexes[4];
+
+  palette_ColorListOrProblem result =
+      palette_quantize(&image, 4, (palette_ColorSlice){&white, 1}, (palette_MutableBytes){indexes, 4});
+
+  const uint8_t entries[] = {255, 255, 255, 255, 0, 0, 0, 0, 255, 0, 0, 255, 1, 2, 3, 4};
+  EXPECT(result.kind == palette_ColorListOrProblem_ok && result.ok.size == 4);
+  EXPECT(memcmp(result.ok.data, entries, sizeof entries) == 0);
+  EXPECT(memcmp(indexes, (uint8_t[]){2, 1, 3, 2}, 4) == 0);
+  palette_drop_ColorList(&result.ok);
+}
+
+static void test_a_refusal_leaves_the_indexes_alone(void) {
+  palette_Color pixels[] = {{.alpha = 255}, {.alpha = 0}};
+  palette_Image image = {.pixels = {pixels, 2}, .width = 2, .height = 1};
+  uint8_t indexes[] = {7, 7};
+
+  palette_ColorListOrProblem result = palette_quantize(&image, 1, none_reserved, (palette_MutableBytes){indexes, 2});
+
+  EXPECT(result.kind == palette_ColorListOrProblem_failed && result.failed == palette_Problem_no_room);
+  EXPECT(indexes[0] == 7 && indexes[1] == 7);
+}
+
+static void test_an_empty_image_needs_no_memory(void) {
+  palette_Image image = {.pixels = {NULL, 0}, .width = 0, .height = 0};
+  palette_ColorListOrProblem result = palette_quantize(&image, 8, none_reserved, (palette_MutableBytes){NULL, 0});
+  EXPECT(result.kind == palette_ColorListOrProblem_ok && result.ok.size == 0);
+  palette_drop_ColorList(&result.ok);
+}
+
+int main(void) {
+  test_plain_rgba_bytes_come_back();
+  test_a_refusal_leaves_the_indexes_alone();
+  test_an_empty_image_needs_no_memory();
+  return 0;
+}

@@ -1,0 +1,11 @@
+#!/bin/sh
+# Builds the library for C, and tests it from there. It runs in the package's folder.
+set -eu
+
+stet build --lib c palette.stet -o dist/c
+compile() {
+  cc -O2 -Wall -Wextra -Werror -iquote dist/c "hosts/c/$1.c" dist/c/libpalette.a -pthread -o "dist/$1"
+}
+
+compile test
+dist/test
