@@ -1,4 +1,4 @@
-// Colors, as the caller has them.
+// Colors, as the caller has them and as they are compared.
 
 // A pixel or a palette entry, laid out as four bytes. An alpha of 0 is transparent, and 255 is
 // opaque. The other channels aren't multiplied by alpha.
@@ -12,3 +12,31 @@ pub fn Color.is_visible(self) -> Bool { @alpha != 0 }
 pub fn Color.normalized(self) -> Color {
   if @is_visible() { self } else { transparent }
 }
+
+pub fn Color.is_opaque(self) -> Bool { @alpha == 255 }
+
+// A color as it's compared: red, green and blue, each multiplied by alpha, and then alpha. That
+// makes the hue of a faint color matter as little as it shows.
+pub type Point = [u8; 4]
+
+pub const alpha_channel = 3
+
+// How much a difference in each channel counts. The eye is most sensitive to green. Alpha counts as
+// much as the rest together, since it lets the background through in all three.
+pub const weights: [u8; 4] = [3, 4, 2, 9]
+
+pub fn Color.point(self) -> Point {
+  [faded(@red, @alpha), faded(@green, @alpha), faded(@blue, @alpha), @alpha]
+}
+
+fn faded(level: u8, alpha: u8) -> u8 { u8((Int(level) * alpha + 127) / 255) }
+
+// The weighted square of the distance between two points.
+pub fn distance(a: Point, b: Point) -> Int {
+  squared_gap(a[0], b[0]) * weights[0]
+    + squared_gap(a[1], b[1]) * weights[1]
+    + squared_gap(a[2], b[2]) * weights[2]
+    + squared_gap(a[3], b[3]) * weights[3]
+}
+
+fn squared_gap(a: u8, b: u8) -> Int { (Int(a) - b) * (Int(a) - b) }

@@ -1,5 +1,6 @@
 // Colors that the tests share.
 
+import random
 import ./color { Color }
 
 pub fn rgba(r: Int, g: Int, b: Int, alpha: Int) -> Color {
@@ -15,3 +16,7 @@ pub const red = rgb(255, 0, 0)
 pub const green = rgb(0, 255, 0)
 pub const blue = rgb(0, 0, 255)
 pub const hidden_pink = rgba(255, 0, 255, 0)
+
+pub fn random_color(edit rng: random.Rng) -> Color {
+  rgba(rng.below(256), rng.below(256), rng.below(256), rng.below(256))
+}

@@ -1,0 +1,87 @@
+// Finds the palette entry that's nearest to a color. This is the library's hot loop.
+//
+// The distance from an entry e to a target t is e·e - 2 e·t + t·t. The last term is the same for
+// all entries and the first is known beforehand, so a search takes one dot product for each entry.
+
+import ./color { Color, Point, distance, weights }
+
+const lanes = 8
+
+// A channel's level times its weight.
+type Weighted = i16 where 0 <= it < 1 << 12
+
+// An entry's e·e, above the eight bits of its slot. So the least key also says whose it is.
+type Key = i32 where 0 <= it < 1 << 29
+
+// Eight entries, which are measured at once. Their channels are interleaved in pairs, since one
+// instruction can multiply such pairs and add them.
+type Block {
+  red_green: [Weighted; 2 * lanes] = [0; 2 * lanes],
+  blue_alpha: [Weighted; 2 * lanes] = [0; 2 * lanes],
+  keys: [Key; lanes] = [0; lanes],
+}
+
+// Some of a palette's entries, ready to be searched.
+pub type Choices { blocks: List<Block> }
+
+// `slots` says which of the palette's entries may be chosen.
+pub fn Choices.new(palette: [Color], slots: [u8]) -> Choices {
+  require not slots.is_empty(), every slot in slots { slot < palette.size }
+
+  var blocks = List<Block>()
+  for first in 0..slots.size by lanes { blocks.push(Block.new(palette, slots[first..])) }
+  Choices { blocks }
+}
+
+// Holds the first eight of `slots`. Spare lanes repeat an entry, which can't change an answer.
+fn Block.new(palette: [Color], slots: [u8]) -> Block {
+  require not slots.is_empty(), every slot in slots { slot < palette.size }
+
+  var block = Block {}
+  for lane in 0..lanes {
+    slot = slots[min(lane, slots.size - 1)]
+    point = palette[slot].point()
+    block.keys[lane] = i32(distance(point, [0; 4]) * 256 + slot)
+    block.red_green[2 * lane] = i16(point[0]) * weights[0]
+    block.red_green[2 * lane + 1] = i16(point[1]) * weights[1]
+    block.blue_alpha[2 * lane] = i16(point[2]) * weights[2]
+    block.blue_alpha[2 * lane + 1] = i16(point[3]) * weights[3]
+  }
+
+  block
+}
+
+// Returns the slot of the nearest entry, or the lowest of those that tie.
+pub simd fn Choices.nearest(self, target: Point) -> u8 {
+  red_green = repeated(target[0], target[1])
+  blue_alpha = repeated(target[2], target[3])
+  var best = [i32.max_value(); lanes]
+  for block in @blocks {
+    for lane in 0..lanes {
+      product = pair_product(block.red_green, red_green, lane)
+        + pair_product(block.blue_alpha, blue_alpha, lane)
+      best[lane] = min(best[lane], block.keys[lane] - 2 * 256 * product)
+    }
+  }
+
+  var least = i32.max_value()
+  for lane in 0..lanes { least = min(least, best[lane]) }
+  u8.wrap(least)
+}
+
+type Level = i16 where 0 <= it <= 255
+
+inline fn repeated(first: u8, second: u8) -> [Level; 2 * lanes] {
+  var row: [Level; 2 * lanes] = [0; 2 * lanes]
+  for at in 0..2 * lanes {
+    row[at] = if at % 2 == 0 { first } else { second }
+  }
+
+  row
+}
+
+inline fn pair_product(a: [Weighted; 2 * lanes], b: [Level; 2 * lanes], lane: Int) -> i32 {
+  require 0 <= lane < lanes
+
+  i32(a[2 * lane]) * i32(b[2 * lane]) + i32(a[2 * lane + 1]) * i32(b[2 * lane + 1])
+}
