@@ -22,10 +22,10 @@ type Block {
 }
 
 // Some of a palette's entries, ready to be searched.
-pub type Choices { blocks: List<Block> }
+type Choices { blocks: List<Block> }
 
 // `slots` says which of the palette's entries may be chosen.
-pub fn Choices.new(palette: [Color], slots: [u8]) -> Choices {
+fn Choices.new(palette: [Color], slots: [u8]) -> Choices {
   require not slots.is_empty(), every slot in slots { slot < palette.size }
 
   var blocks = List<Block>()
@@ -52,7 +52,7 @@ fn Block.new(palette: [Color], slots: [u8]) -> Block {
 }
 
 // Returns the slot of the nearest entry, or the lowest of those that tie.
-pub simd fn Choices.nearest(self, target: Point) -> u8 {
+simd fn Choices.nearest(self, target: Point) -> u8 {
   red_green = repeated(target[0], target[1])
   blue_alpha = repeated(target[2], target[3])
   var best = [i32.max_value(); lanes]
@@ -84,4 +84,28 @@ inline fn pair_product(a: [Weighted; 2 * lanes], b: [Level; 2 * lanes], lane: In
   require 0 <= lane < lanes
 
   i32(a[2 * lane]) * i32(b[2 * lane]) + i32(a[2 * lane + 1]) * i32(b[2 * lane + 1])
+}
+
+// Chooses entries for pixels. It keeps transparent and visible ones apart, and gives an opaque
+// pixel an opaque entry if there is one.
+pub type Matcher { for_opaque: Choices, for_faint: Choices, transparent_slot: u8? }
+
+pub fn Matcher.new(palette: [Color]) -> Matcher {
+  require palette.size <= 256, palette.any(entry => entry.is_visible())
+
+  slots = List.filled_by(palette.size, slot => u8(slot))
+  visible = slots.filter(slot => palette[slot].is_visible())
+  opaque = slots.filter(slot => palette[slot].is_opaque())
+  Matcher {
+    for_opaque: Choices.new(palette, if opaque.is_empty() { visible } else { opaque }),
+    for_faint: Choices.new(palette, visible),
+    transparent_slot: slots.first_where(slot => not palette[slot].is_visible()),
+  }
+}
+
+// Returns the slot that's nearest to `target`, of those that `pixel` may have.
+pub fn Matcher.slot_for(self, pixel: Color, target: Point) -> u8 {
+  if pixel.is_opaque() { return @for_opaque.nearest(target) }
+  if pixel.is_visible() { return @for_faint.nearest(target) }
+  @transparent_slot else panic("the palette has an entry for transparent pixels")
 }

@@ -1,6 +1,8 @@
 // Reduces a full-color image to a small palette and an index for each pixel.
 
 import ./color { Color, transparent }
+import ./nearest { Matcher }
+import ./pick { pick_colors }
 
 // An index is one byte.
 export const max_size = 256
@@ -18,7 +20,6 @@ pub type Problem =
   // The palette can't hold the reserved colors, a transparent entry if the image needs one, and at
   // least one visible entry if it needs one.
   | no_room
-  | too_many_colors
 
 // Picks a palette of at most `size` colors, and writes each pixel's slot in it to `indexes`. The
 // palette begins with `reserved`. After a failure, `indexes` is as it was.
@@ -36,10 +37,15 @@ export fn quantize(image: Image, size: Int, reserved: [Color], edit indexes: [u8
   if room < Int(needs_visible_entry) { fail :no_room }
 
   counts = count_new_colors(visible, reserved)
-  if counts.size > room { fail :too_many_colors }
+  if counts.size <= room {
+    palette = fixed + counts.keys()
+    write_exact(image.pixels, palette, edit indexes)
+    return palette
+  }
 
-  palette = fixed + counts.keys()
-  write_exact(image.pixels, palette, edit indexes)
+  palette = fixed + pick_colors(counts, room)
+  matcher = Matcher.new(palette)
+  for at, pixel in image.pixels { indexes[at] = matcher.slot_for(pixel, pixel.point()) }
   palette
 }
 

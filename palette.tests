@@ -1,4 +1,5 @@
-import ./samples { black, blue, gray, green, hidden_pink, red, rgba, white }
+import random
+import ./samples { black, blue, gray, green, hidden_pink, random_color, red, rgba, white }
 
 data Indexed { palette: List<Color>, indexes: List<u8> }
 
@@ -83,4 +84,78 @@ test "a palette that can't hold what it has to is refused" {
   expect reduce([red, transparent], 2, 1, []) fails :no_room
   expect reduce([red], 1, 1, [transparent]) fails :no_room
   expect reduce([transparent], 1, 1, []).palette == [transparent]
+}
+
+test "with no room to pick, pixels get the nearest reserved color" {
+  out = reduce([gray(5), gray(250)], 2, 2, [white, black])
+  expect out.palette == [white, black]
+  expect out.indexes == [1, 0]
+}
+
+test "the faintest pixel doesn't become transparent" {
+  expect reduce([rgba(0, 0, 0, 1)], 1, 2, [transparent, white]).indexes == [1]
+}
+
+test "an opaque pixel passes over a nearer entry that isn't opaque" {
+  expect reduce([black], 1, 2, [rgba(0, 0, 0, 254), white]).indexes == [1]
+}
+
+// A request whose pixels and reserved colors come from one small stock, so that they overlap, and
+// so that the colors sometimes fit.
+data Request { pixels: List<Color>, width: Int, size: Int, reserved: List<Color> }
+
+fn Request.random(seed: u32) -> Request {
+  var rng = random.new(seed)
+  stock = List.filled_by(rng.between(1, 24), _ => {
+    color = random_color(edit rng)
+    Color { ..color, alpha: [0, 1, color.alpha, 255, 255, 255][rng.below(6)] }
+  })
+
+  width = rng.between(1, 8)
+  pixels = List.filled_by(width * rng.between(1, 8), _ => stock[rng.below(stock.size)])
+  reserved = List.filled_by(rng.below(5), _ => stock[rng.below(stock.size)])
+  Request { pixels, width, size: reserved.size + rng.between(2, 12), reserved }
+}
+
+fn Request.reduced(self) -> Indexed { reduce(@pixels, @width, @size, @reserved) }
+
+test "every entry is reserved, transparent or a different one of the image's colors" (seed: u32) {
+  request = Request.random(seed)
+  palette = request.reduced().palette
+  expect palette.size <= request.size
+  expect palette.starts_with(request.reserved)
+  for entry in palette[request.reserved.size..] {
+    expect entry == transparent or (entry.alpha > 0 and request.pixels.has(entry))
+    expect palette.count(other => other == entry) == 1
+  }
+}
+
+test "pixels stay transparent, visible or opaque" (seed: u32) {
+  request = Request.random(seed)
+  for at, after in request.reduced().pixels() {
+    expect (after.alpha == 0) == (request.pixels[at].alpha == 0)
+    if request.pixels[at].alpha == 255 { expect after.alpha == 255 }
+  }
+}
+
+test "an image is exact in a palette of just the size that it needs" (seed: u32) {
+  request = Request.random(seed)
+  needed = Set.of(request.pixels.map(pixel => pixel.normalized()))
+    .difference(Set.of(request.reserved.map(entry => entry.normalized())))
+  out = Request { ..request, size: request.reserved.size + needed.size }.reduced()
+  for at, after in out.pixels() { expect after.normalized() == request.pixels[at].normalized() }
+}
+
+test "what's hidden under transparent pixels changes nothing" (seed: u32) {
+  request = Request.random(seed)
+  repainted = request.pixels.map(pixel => if pixel.alpha == 0 { hidden_pink } else { pixel })
+  expect Request { ..request, pixels: repainted }.reduced() == request.reduced()
+}
+
+test "more transparent pixels don't change the palette" (seed: u32) {
+  request = Request.random(seed)
+  margin = List.filled(request.width, hidden_pink)
+  narrow = Request { ..request, pixels: request.pixels + margin }
+  wide = Request { ..request, pixels: margin.repeat(50) + request.pixels }
+  expect wide.reduced().palette == narrow.reduced().palette
 }
