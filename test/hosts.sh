@@ -4,8 +4,12 @@ set -eu
 
 stet build --lib c palette.stet -o dist/c
 compile() {
-  cc -O2 -Wall -Wextra -Werror -iquote dist/c "hosts/c/$1.c" dist/c/libpalette.a -pthread -o "dist/$1"
+  cc -O2 -Wall -Wextra -Werror -iquote dist/c "hosts/c/$1.c" dist/c/libpalette.a -pthread -lm -o "dist/$1"
 }
 
 compile test
 dist/test
+
+compile reduce
+compile scene
+python3 hosts/c/test_reduce.py dist

@@ -1,0 +1,182 @@
+// A small converter, from a PPM or PAM picture to an indexed PNG. All the file handling is here.
+#include <errno.h>
+#include <stdio.h>
+#include <stdlib.h>
+#include <string.h>
+
+#include "palette.h"
+
+static _Noreturn void stop(const char *subject, const char *problem) {
+  fprintf(stderr, "reduce: %s: %s\n", subject, problem);
+  exit(1);
+}
+
+static void *allocate(size_t count, size_t size) {
+  void *memory = calloc(count, size);
+  if (!memory) stop("memory", strerror(errno));
+  return memory;
+}
+
+// Returns -1 unless the text is a whole number from 0 to PNG's limit on a width or a height.
+static long parse_number(const char *text) {
+  char *end;
+  long number = strtol(text, &end, 10);
+  return end == text || *end || number < 0 || number > INT32_MAX ? -1 : number;
+}
+
+static palette_Color parse_color(const char *text) {
+  size_t digits = strlen(text);
+  if ((digits != 6 && digits != 8) || strspn(text, "0123456789abcdefABCDEF") != digits) {
+    stop(text, "a color is RRGGBB or RRGGBBAA, in hex");
+  }
+  uint32_t rgba = strtoul(text, NULL, 16);
+  if (digits == 6) rgba = rgba << 8 | 255;
+  return (palette_Color){.red = rgba >> 24, .green = rgba >> 16, .blue = rgba >> 8, .alpha = rgba};
+}
+
+// Reads a header's next word and the one space after it, skipping comments. It's empty at the end.
+static const char *read_word(FILE *file) {
+  static char word[32];
+  size_t size = 0;
+  for (int c; size < sizeof word - 1 && (c = getc(file)) != EOF;) {
+    if (c == '#') while (c != '\n' && c != EOF) c = getc(file);
+    if (c > ' ') word[size++] = c;
+    else if (size) break;
+  }
+  word[size] = 0;
+  return word;
+}
+
+static palette_Image read_picture(const char *path) {
+  FILE *file = fopen(path, "rb");
+  if (!file) stop(path, strerror(errno));
+
+  long width = -1, height = -1, depth = -1, max_level = -1;
+  const char *word = read_word(file);
+  if (!strcmp(word, "P6")) {
+    depth = 3;
+    width = parse_number(read_word(file));
+    height = parse_number(read_word(file));
+    max_level = parse_number(read_word(file));
+  } else if (!strcmp(word, "P7")) {
+    while (*(word = read_word(file)) && strcmp(word, "ENDHDR")) {
+      if (!strcmp(word, "WIDTH")) width = parse_number(read_word(file));
+      else if (!strcmp(word, "HEIGHT")) height = parse_number(read_word(file));
+      else if (!strcmp(word, "DEPTH")) depth = parse_number(read_word(file));
+      else if (!strcmp(word, "MAXVAL")) max_level = parse_number(read_word(file));
+    }
+  }
+  if (width < 1 || height < 1 || (depth != 3 && depth != 4) || max_level != 255) {
+    stop(path, "not a binary PPM or PAM with 8-bit RGB or RGBA pixels");
+  }
+
+  size_t count = (size_t)width * height;
+  palette_Color *pixels = allocate(count, sizeof *pixels);
+  for (size_t at = 0; at < count; at++) {
+    pixels[at].alpha = 255;
+    if (fread(&pixels[at], depth, 1, file) != 1) stop(path, "the pixels are cut short");
+  }
+  fclose(file);
+  return (palette_Image){.pixels = {pixels, count}, .width = width, .height = height};
+}
+
+static void store_be32(uint8_t *to, uint32_t number) {
+  for (int at = 0; at < 4; at++) to[at] = number >> (24 - 8 * at);
+}
+
+static uint32_t update_crc(uint32_t crc, const void *bytes, size_t size) {
+  for (size_t at = 0; at < size; at++) {
+    crc ^= ((const uint8_t *)bytes)[at];
+    for (int bit = 0; bit < 8; bit++) crc = crc >> 1 ^ (0xedb88320 & -(crc & 1));
+  }
+  return crc;
+}
+
+static void write_chunk(FILE *file, const char *kind, const void *bytes, size_t size) {
+  uint8_t length[4], crc[4];
+  store_be32(length, size);
+  store_be32(crc, ~update_crc(update_crc(~0u, kind, 4), bytes, size));
+  fwrite(length, 1, 4, file);
+  fwrite(kind, 1, 4, file);
+  fwrite(bytes, 1, size, file);
+  fwrite(crc, 1, 4, file);
+}
+
+// Writes the rows as a zlib stream that isn't compressed, so that no other library is needed.
+static void write_rows(FILE *file, const uint8_t *indexes, size_t width, size_t height) {
+  enum { block_limit = 65535 };
+  static uint8_t block[5 + block_limit];
+  uint32_t adler_low = 1, adler_high = 0;
+  size_t size = 0;
+
+  write_chunk(file, "IDAT", "\x78\x01", 2);
+  for (size_t y = 0; y < height; y++) {
+    for (size_t x = 0; x <= width; x++) {
+      uint8_t byte = x == 0 ? 0 : *indexes++;  // Each row begins by saying that it has no filter.
+      block[5 + size++] = byte;
+      adler_low = (adler_low + byte) % 65521;
+      adler_high = (adler_high + adler_low) % 65521;
+
+      bool is_last = y == height - 1 && x == width;
+      if (size < block_limit && !is_last) continue;
+      memcpy(block, (uint8_t[]){is_last, size, size >> 8, ~size, ~size >> 8}, 5);
+      write_chunk(file, "IDAT", block, 5 + size);
+      size = 0;
+    }
+  }
+  store_be32(block, adler_high << 16 | adler_low);
+  write_chunk(file, "IDAT", block, 4);
+}
+
+static void write_png(const char *path, palette_Image image, palette_ColorList palette, const uint8_t *indexes) {
+  uint8_t header[13] = {[8] = 8, [9] = 3};  // Eight bits for each pixel, which are an index.
+  store_be32(header, image.width);
+  store_be32(header + 4, image.height);
+  uint8_t colors[palette_max_size][3], alphas[palette_max_size];
+  for (size_t slot = 0; slot < palette.size; slot++) {
+    memcpy(colors[slot], &palette.data[slot], 3);
+    alphas[slot] = palette.data[slot].alpha;
+  }
+
+  FILE *file = fopen(path, "wb");
+  if (!file) stop(path, strerror(errno));
+  fputs("\x89PNG\r\n\x1a\n", file);
+  write_chunk(file, "IHDR", header, sizeof header);
+  write_chunk(file, "PLTE", colors, 3 * palette.size);
+  write_chunk(file, "tRNS", alphas, palette.size);
+  write_rows(file, indexes, image.width, image.height);
+  write_chunk(file, "IEND", "", 0);
+  if (ferror(file) || fclose(file)) stop(path, strerror(errno));
+}
+
+static const char *const problems[] = {
+    [palette_Problem_bad_dimensions] = "the width and height don't match the pixels",
+    [palette_Problem_bad_index_count] = "there isn't one index for each pixel",
+    [palette_Problem_bad_size] = "the size has to be from 1 to 256",
+    [palette_Problem_no_room] = "that size is too small for the entries that have to be there",
+};
+
+int main(int argc, char **argv) {
+  if (argc < 4) {
+    fputs("usage: reduce IN.pam OUT.png SIZE [RRGGBB[AA] ...]\n", stderr);
+    return 2;
+  }
+
+  size_t reserved_count = argc - 4;
+  palette_Color *reserved = allocate(reserved_count + 1, sizeof *reserved);
+  for (size_t slot = 0; slot < reserved_count; slot++) reserved[slot] = parse_color(argv[4 + slot]);
+  palette_Image image = read_picture(argv[1]);
+  uint8_t *indexes = allocate(image.pixels.size, 1);
+
+  palette_ColorListOrProblem result =
+      palette_quantize(&image, parse_number(argv[3]), (palette_ColorSlice){reserved, reserved_count},
+                       (palette_MutableBytes){indexes, image.pixels.size});
+  if (result.kind == palette_ColorListOrProblem_failed) stop(argv[3], problems[result.failed]);
+
+  write_png(argv[2], image, result.ok, indexes);
+  palette_drop_ColorList(&result.ok);
+  free(indexes);
+  free((void *)image.pixels.data);
+  free(reserved);
+  return 0;
+}

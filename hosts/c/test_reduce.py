@@ -1,0 +1,78 @@
+"""Runs the built converter, and reads what it writes. Its argument is the folder of the programs."""
+import struct
+import subprocess
+import sys
+import tempfile
+import unittest
+import zlib
+from pathlib import Path
+
+PROGRAMS = Path(sys.argv.pop())
+
+
+def read_png(data):
+    """Returns the palette, as four bytes for each entry, and the indexes."""
+    assert data[:8] == b"\x89PNG\r\n\x1a\n"
+    chunks, at = {}, 8
+    while at < len(data):
+        end = at + 8 + int.from_bytes(data[at:at + 4], "big")
+        assert zlib.crc32(data[at + 4:end]) == int.from_bytes(data[end:end + 4], "big")
+        chunks.setdefault(data[at + 4:at + 8], bytearray()).extend(data[at + 8:end])
+        at = end + 4
+    width, height = struct.unpack(">II", chunks[b"IHDR"][:8])
+    indexes = bytearray(zlib.decompress(chunks[b"IDAT"]))
+    assert indexes[::width + 1] == bytes(height)
+    del indexes[::width + 1]
+    colors, alphas = chunks[b"PLTE"], chunks[b"tRNS"]
+    return [bytes([*colors[3 * slot:3 * slot + 3], alpha]) for slot, alpha in enumerate(alphas)], indexes
+
+
+def run(picture, *arguments):
+    """Returns the exit code, the message and the PNG, which is None if none was written."""
+    with tempfile.TemporaryDirectory() as folder:
+        source, target = Path(folder, "in"), Path(folder, "out")
+        source.write_bytes(picture)
+        done = subprocess.run([PROGRAMS / "reduce", source, target, *arguments], capture_output=True, text=True)
+        return done.returncode, done.stderr, target.read_bytes() if target.exists() else None
+
+
+class Reduce(unittest.TestCase):
+    def reduced(self, picture, *arguments):
+        code, message, png = run(picture, *arguments)
+        self.assertEqual((code, message), (0, ""))
+        return read_png(png)
+
+    def test_a_small_ppm_comes_back_exactly(self):
+        palette, indexes = self.reduced(b"P6\n# A comment.\n3 1\n255\n\n #abc\n #", "4", "ff000080")
+        self.assertEqual(palette, [b"\xff\0\0\x80", b"\n #\xff", b"abc\xff"])
+        self.assertEqual(list(indexes), [1, 2, 1])
+
+    def test_a_large_scene_keeps_its_reserved_colors_and_its_transparency(self):
+        picture = subprocess.check_output([PROGRAMS / "scene", "2000"])
+        palette, indexes = self.reduced(picture, "32", "000000", "ffffff")
+        self.assertEqual(palette[:3], [b"\0\0\0\xff", b"\xff\xff\xff\xff", b"\0\0\0\0"])
+        self.assertEqual((len(palette), max(indexes)), (32, 31))
+
+        before = picture.split(b"ENDHDR\n", 1)[1][3::4]
+        after = indexes.translate(bytes(entry[3] for entry in palette).ljust(256))
+        for alpha_before, alpha_after in set(zip(before, after, strict=True)):
+            self.assertEqual(alpha_after == 0, alpha_before == 0)
+            self.assertTrue(alpha_after == 255 or alpha_before < 255)
+
+    def test_a_bad_request_is_explained_and_writes_nothing(self):
+        dot = b"P6 1 1 255 abc"
+        for picture, arguments, reason in [
+            (b"GIF89a", ["8"], "not a binary PPM or PAM"),
+            (b"P6 1 1 65535 aabbcc", ["8"], "not a binary PPM or PAM"),
+            (b"P6 2 1 255 abc", ["8"], "cut short"),
+            (dot, ["257"], "from 1 to 256"),
+            (dot, ["many"], "from 1 to 256"),
+            (dot, ["8", "red"], "RRGGBB"),
+            (dot, ["1", "000000", "ffffff"], "too small"),
+        ]:
+            code, message, png = run(picture, *arguments)
+            self.assertEqual((code, png), (1, None))
+            self.assertIn(reason, message)
+
+
+unittest.main()
