@@ -43,7 +43,7 @@ export fn quantize(image: Image, size: Int, reserved: [Color], edit indexes: [u8
     return palette
   }
 
-  palette = fixed + pick_colors(counts, room)
+  palette = fixed + pick_colors(counts, room, reserved)
   matcher = Matcher.new(palette)
   for at, pixel in image.pixels { indexes[at] = matcher.slot_for(pixel, pixel.point()) }
   palette
