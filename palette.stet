@@ -1,7 +1,7 @@
 // Reduces a full-color image to a small palette and an index for each pixel.
 
 import ./color { Color, transparent }
-import ./nearest { Matcher }
+import ./dither { dither }
 import ./pick { pick_colors }
 
 // An index is one byte.
@@ -44,8 +44,7 @@ export fn quantize(image: Image, size: Int, reserved: [Color], edit indexes: [u8
   }
 
   palette = fixed + pick_colors(counts, room, reserved)
-  matcher = Matcher.new(palette)
-  for at, pixel in image.pixels { indexes[at] = matcher.slot_for(pixel, pixel.point()) }
+  dither(image.pixels, image.width, palette, edit indexes)
   palette
 }
 

@@ -1,0 +1,96 @@
+// Writes each pixel's index, and passes its error on to its neighbors (Floyd and Steinberg's
+// method).
+
+import ./color { Color, Point }
+import ./nearest { Matcher }
+
+// How far each channel of a pixel's entry fell short of what was wanted.
+type Shortfall = i16 where -255 <= it <= 255
+type Error = [Shortfall; 4]
+
+// What a pixel leaves for its neighbors. Opaque and faint pixels only take from their own kind, or
+// the large errors along a sprite's soft edge would speckle its inside.
+type Leftover { for_opaque: Error = [0; 4], for_faint: Error = [0; 4] }
+
+pub fn dither(pixels: [Color], width: Size, palette: [Color], edit indexes: [u8]) {
+  require width > 0, pixels.size % width == 0, indexes.size == pixels.size
+
+  var ditherer = Ditherer.new(palette, width)
+  for y in 0..pixels.size / width {
+    // Rows go each way in turn, so that errors don't drift to one side.
+    (from, to) = (y * width, (y + 1) * width)
+    ditherer.write_row(pixels[from..to], y % 2 == 0, edit indexes[from..to])
+  }
+}
+
+type Ditherer {
+  matcher: Matcher,
+  points: List<Point>,
+  // Column x's leftover is at x + 1, so that there's an empty one beyond each edge.
+  above: List<Leftover>,
+  current: List<Leftover>,
+}
+
+fn Ditherer.new(palette: [Color], width: Size) -> Ditherer {
+  Ditherer {
+    matcher: Matcher.new(palette),
+    points: palette.map(entry => entry.point()),
+    above: List.filled(width + 2, Leftover {}),
+    current: List.filled(width + 2, Leftover {}),
+  }
+}
+
+fn Ditherer.write_row(edit self, pixels: [Color], is_rightward: Bool, edit indexes: [u8]) {
+  require indexes.size == pixels.size
+  require @above.size == pixels.size + 2, @current.size == pixels.size + 2
+
+  swap(edit @above, edit @current)
+  step = if is_rightward { 1 } else { -1 }
+  var previous = Leftover {}
+  for done in 0..pixels.size {
+    x = if is_rightward { done } else { pixels.size - 1 - done }
+    pixel = pixels[x]
+    target = target_for(pixel, previous, @above[x + 1 - step], @above[x + 1], @above[x + 1 + step])
+    slot = @matcher.slot_for(pixel, target)
+    indexes[x] = slot
+    previous = if pixel.is_visible() {
+      Leftover.of(pixel, target, @points[slot])
+    } else {
+      Leftover {}
+    }
+
+    @current[x + 1] = previous
+  }
+}
+
+// Adds sixteenths of four neighbors' errors to a pixel. Three of them are in the row above.
+inline fn target_for(
+  pixel: Color,
+  previous: Leftover,
+  behind: Leftover,
+  over: Leftover,
+  ahead: Leftover,
+) -> Point {
+  var target = pixel.point()
+  for channel in 0..4 {
+    share = 7 * previous.error_for(pixel)[channel]
+      + 3 * behind.error_for(pixel)[channel]
+      + 5 * over.error_for(pixel)[channel]
+      + ahead.error_for(pixel)[channel]
+
+    // The clamp keeps the error from growing without end, where the palette can't reach a color.
+    target[channel] = u8((i16(target[channel]) + ((share + 8) >> 4)).clamp(0, 255))
+  }
+
+  target
+}
+
+fn Leftover.of(pixel: Color, target: Point, entry: Point) -> Leftover {
+  var error: Error = [0; 4]
+  for channel in 0..4 { error[channel] = i16(target[channel]) - i16(entry[channel]) }
+  if pixel.is_opaque() { Leftover { for_opaque: error } } else { Leftover { for_faint: error } }
+}
+
+fn Leftover.error_for(self, pixel: Color) -> Error {
+  if pixel.is_opaque() { @for_opaque } else { @for_faint }
+}
