@@ -1,0 +1,86 @@
+import random
+import ./samples { black, gray, rgb, rgba, white }
+
+// Decides about one pixel by the rule's words, with a flood fill of its own.
+fn plain_is_flat(pixels: [Color], width: Size, start: Size) -> Bool {
+  color = pixels[start]
+  var area: List<Int> = [start], done = 0, gentle_sides = 0
+  while done < area.size {
+    at = area[done]
+    done += 1
+    for (across, down) in [(1, 0), (-1, 0), (0, 1), (0, -1)] {
+      if not 0 <= at % width + across < width { continue }
+      next = at + down * width + across
+      other = pixels.get(next) else continue
+      steps = [
+        Int(color.red) - other.red,
+        Int(color.green) - other.green,
+        Int(color.blue) - other.blue,
+        Int(color.alpha) - other.alpha,
+      ]
+      if other == color {
+        _ = area.push_unique(next)
+      } else if other.alpha > 0 and steps.all(step => -4 <= step <= 4) {
+        gentle_sides += 1
+      }
+    }
+  }
+
+  has_square = area.any(at => {
+    at % width < width - 1 and [1, width, width + 1].all(offset => area.has(at + offset))
+  })
+
+  color.alpha > 0 and has_square and area.size >= 16 * gentle_sides
+}
+
+test "finding flat areas agrees with the plain version" (seed: u32) {
+  var rng = random.new(seed)
+  stock = [
+    gray(9),
+    gray(13),
+    rgb(14, 9, 9),
+    rgb(9, 14, 9),
+    rgb(9, 9, 14),
+    rgba(9, 9, 9, 250),
+    rgba(9, 9, 9, 251),
+    rgba(9, 9, 9, 2),
+    rgba(9, 9, 9, 0),
+    white,
+  ]
+  (width, height) = (rng.between(1, 8), rng.between(1, 7))
+  background = stock[rng.below(stock.size)]
+  noise = rng.float()
+  pixels = List.filled_by(width * height, _ => {
+    if rng.chance(noise * noise) { stock[rng.below(stock.size)] } else { background }
+  })
+
+  expect find_flat_pixels(pixels, width)
+    == List.filled_by(pixels.size, at => plain_is_flat(pixels, width, at))
+}
+
+// Returns whether the middle one of three upright bands is flat.
+fn is_band_flat(band_width: Int, step: Int) -> Bool {
+  row = List.filled_by(3 * band_width, x => gray(100 + x / band_width * step))
+  find_flat_pixels(row.repeat(4), row.size)[band_width]
+}
+
+test "a gradient's band isn't flat until it's 32 pixels wide" {
+  expect not is_band_flat(each(1, 2, 31), each(1, 4))
+  expect is_band_flat(32, 1)
+}
+
+test "a stripe with sharp borders is flat if it's two pixels wide" {
+  expect is_band_flat(2, 5)
+  expect not is_band_flat(1, 5)
+}
+
+test "an area is flat to the end of its thinnest part" {
+  picture = "..#.#...." + "..#.#.##." + "......#.."
+  pixels = picture.bytes.map(cell => if cell == '.' { white } else { black })
+  expect find_flat_pixels(pixels, 9) == picture.bytes.map(cell => cell == '.')
+}
+
+test "a pixel that's the color of a flat area, but apart from it, isn't flat" {
+  pixels = [white, white, black, white].repeat(2)
+  expect find_flat_pixels(pixels, 4) == [true, true, false, false].repeat(2)
+}
