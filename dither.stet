@@ -12,14 +12,17 @@ type Error = [Shortfall; 4]
 // the large errors along a sprite's soft edge would speckle its inside.
 type Leftover { for_opaque: Error = [0; 4], for_faint: Error = [0; 4] }
 
-pub fn dither(pixels: [Color], width: Size, palette: [Color], edit indexes: [u8]) {
-  require width > 0, pixels.size % width == 0, indexes.size == pixels.size
+// A flat pixel gets its nearest entry. Like a transparent one, it takes no error and passes none
+// on.
+pub fn dither(pixels: [Color], is_flat: [Bool], width: Size, palette: [Color], edit indexes: [u8]) {
+  require width > 0, pixels.size % width == 0
+  require is_flat.size == pixels.size, indexes.size == pixels.size
 
   var ditherer = Ditherer.new(palette, width)
   for y in 0..pixels.size / width {
     // Rows go each way in turn, so that errors don't drift to one side.
     (from, to) = (y * width, (y + 1) * width)
-    ditherer.write_row(pixels[from..to], y % 2 == 0, edit indexes[from..to])
+    ditherer.write_row(pixels[from..to], is_flat[from..to], y % 2 == 0, edit indexes[from..to])
   }
 }
 
@@ -40,8 +43,14 @@ fn Ditherer.new(palette: [Color], width: Size) -> Ditherer {
   }
 }
 
-fn Ditherer.write_row(edit self, pixels: [Color], is_rightward: Bool, edit indexes: [u8]) {
-  require indexes.size == pixels.size
+fn Ditherer.write_row(
+  edit self,
+  pixels: [Color],
+  is_flat: [Bool],
+  is_rightward: Bool,
+  edit indexes: [u8],
+) {
+  require is_flat.size == pixels.size, indexes.size == pixels.size
   require @above.size == pixels.size + 2, @current.size == pixels.size + 2
 
   swap(edit @above, edit @current)
@@ -50,13 +59,15 @@ fn Ditherer.write_row(edit self, pixels: [Color], is_rightward: Bool, edit index
   for done in 0..pixels.size {
     x = if is_rightward { done } else { pixels.size - 1 - done }
     pixel = pixels[x]
-    target = target_for(pixel, previous, @above[x + 1 - step], @above[x + 1], @above[x + 1 + step])
-    slot = @matcher.slot_for(pixel, target)
-    indexes[x] = slot
-    previous = if pixel.is_visible() {
-      Leftover.of(pixel, target, @points[slot])
+    if is_flat[x] or not pixel.is_visible() {
+      indexes[x] = @matcher.slot_for(pixel, pixel.point())
+      previous = Leftover {}
     } else {
-      Leftover {}
+      target =
+        target_for(pixel, previous, @above[x + 1 - step], @above[x + 1], @above[x + 1 + step])
+      slot = @matcher.slot_for(pixel, target)
+      indexes[x] = slot
+      previous = Leftover.of(pixel, target, @points[slot])
     }
 
     @current[x + 1] = previous

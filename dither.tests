@@ -4,13 +4,13 @@ import ./samples { black, gray, hidden_pink, random_color, rgba, white }
 
 fn dithered(pixels: [Color], width: Size, palette: [Color]) -> List<u8> {
   var indexes = List.filled(pixels.size, u8(0))
-  dither(pixels, width, palette, edit indexes)
+  dither(pixels, List.filled(pixels.size, false), width, palette, edit indexes)
   indexes
 }
 
 // The method as textbooks give it, where each pixel pushes its error to those that come after it.
 // The palette needs a transparent entry and an opaque one.
-fn plain_dithered(pixels: [Color], width: Size, palette: [Color]) -> List<u8> {
+fn plain_dithered(pixels: [Color], is_flat: [Bool], width: Size, palette: [Color]) -> List<u8> {
   var indexes = List.filled(pixels.size, u8(0)), owed = List.filled(pixels.size, [0; 4])
   for turn in 0..pixels.size {
     y = turn / width
@@ -23,6 +23,7 @@ fn plain_dithered(pixels: [Color], width: Size, palette: [Color]) -> List<u8> {
       continue
     }
 
+    if is_flat[at] { owed[at] = [0; 4] }
     var target = pixel.point()
     for c in 0..4 {
       target[c] = u8(((owed[at][c] + 8).floor_div(16) + target[c]).clamp(0, 255))
@@ -33,6 +34,7 @@ fn plain_dithered(pixels: [Color], width: Size, palette: [Color]) -> List<u8> {
       entry => (entry.alpha < least_alpha, distance(entry.point(), target))
     ) else panic("no entry")
     indexes[at] = u8(slot)
+    if is_flat[at] { continue }
 
     for (across, down, share) in [(step, 0, 7), (-step, 1, 3), (0, 1, 5), (step, 1, 1)] {
       to = at + down * width + across
@@ -57,7 +59,10 @@ test "dithering agrees with the plain version" (seed: u32) {
   width = rng.between(1, 9)
   pixels = List.filled_by(width * rng.between(1, 6), _ => any_kind_of_color(edit rng))
   palette = List.filled_by(rng.below(12), _ => any_kind_of_color(edit rng)) + [transparent, white]
-  expect dithered(pixels, width, palette) == plain_dithered(pixels, width, palette)
+  is_flat = pixels.map(_ => rng.chance(0.1))
+  var indexes = List.filled(pixels.size, u8(0))
+  dither(pixels, is_flat, width, palette, edit indexes)
+  expect indexes == plain_dithered(pixels, is_flat, width, palette)
 }
 
 test "a mix of two entries averages to the color between them" {

@@ -2,6 +2,7 @@
 
 import ./color { Color, transparent }
 import ./dither { dither }
+import ./flat { find_flat_pixels }
 import ./pick { pick_colors }
 
 // An index is one byte.
@@ -44,7 +45,8 @@ export fn quantize(image: Image, size: Int, reserved: [Color], edit indexes: [u8
   }
 
   palette = fixed + pick_colors(counts, room, reserved)
-  dither(image.pixels, image.width, palette, edit indexes)
+  is_flat = find_flat_pixels(image.pixels, image.width)
+  dither(image.pixels, is_flat, image.width, palette, edit indexes)
   palette
 }
 

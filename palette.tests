@@ -100,6 +100,18 @@ test "an opaque pixel passes over a nearer entry that isn't opaque" {
   expect reduce([black], 1, 2, [rgba(0, 0, 0, 254), white]).indexes == [1]
 }
 
+test "a flat patch is one color, while the gradient around it is dithered" {
+  in_patch = List.filled_by(64 * 32, at => 20 <= at % 64 < 40 and 4 <= at / 64 < 12)
+  pixels = List.filled_by(64 * 32, at => gray(if in_patch[at] { 140 } else { 96 + at % 64 / 4 }))
+  out = reduce(pixels, 64, 2, [black, white])
+  for at, index in out.indexes {
+    if in_patch[at] { expect index == 1 }
+  }
+
+  // The gradient's mean level is 103.5, so 41% of it should be white.
+  expect out.indexes[64 * 16..].count(index => index == 1) * 100 / (64 * 16) is 39..=41
+}
+
 // A request whose pixels and reserved colors come from one small stock, so that they overlap, and
 // so that the colors sometimes fit.
 data Request { pixels: List<Color>, width: Int, size: Int, reserved: List<Color> }
