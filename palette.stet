@@ -26,28 +26,71 @@ pub type Problem =
 // palette begins with `reserved`. After a failure, `indexes` is as it was.
 export fn quantize(image: Image, size: Int, reserved: [Color], edit indexes: [u8]) -> List<Color>
     fails Problem {
+  // **Refusal.**
+  claim succeeds
+    == (image.width >= 0
+      and image.height >= 0
+      and image.width * image.height == image.pixels.size
+      and indexes.size == image.pixels.size
+      and 1 <= size <= 256
+      and least_size(image.pixels, reserved) <= size)
+  claim if fails { indexes == old indexes }
+
+  // **Reserved.**
+  claim if succeeds { reserved.is_prefix_of(result) and result.size <= size }
+
+  // **No influence.** The palette is worked out from the visible pixels, and from whether there are
+  // any others.
+  claim if succeeds {
+    result
+      == plan_for(
+        image.pixels.filter(pixel => pixel.alpha != 0),
+        image.pixels.any(pixel => pixel.alpha == 0),
+        size,
+        reserved,
+      ).palette
+  }
+
   if not image.has_true_dimensions() { fail :bad_dimensions }
   if indexes.size != image.pixels.size { fail :bad_index_count }
   if not 1 <= size <= max_size { fail :bad_size }
 
-  // The palette is picked from this copy, so it can't depend on a transparent pixel.
   visible = image.pixels.filter(pixel => pixel.is_visible())
-  fixed = fixed_entries(reserved, visible.size < image.pixels.size)
+  plan = plan_for(visible, image.pixels.any(pixel => not pixel.is_visible()), size, reserved)
+  if plan.is_exact {
+    write_exact(image.pixels, plan.palette, edit indexes)
+  } else {
+    is_flat = find_flat_pixels(image.pixels, image.width)
+    dither(image.pixels, is_flat, image.width, plan.palette, edit indexes)
+  }
+
+  plan.palette
+}
+
+// The size of the smallest palette that has the reserved colors, and an entry for every pixel
+// that's transparent if the pixel is, and visible if it isn't.
+spec fn least_size(pixels: [Color], reserved: [Color]) -> Int {
+  adds_transparent =
+    pixels.any(pixel => pixel.alpha == 0) and not reserved.any(entry => entry.alpha == 0)
+  adds_visible =
+    pixels.any(pixel => pixel.alpha != 0) and not reserved.any(entry => entry.alpha != 0)
+  reserved.size + Int(adds_transparent) + Int(adds_visible)
+}
+
+// A palette, and whether it has every visible pixel's own color.
+type Plan { palette: List<Color>, is_exact: Bool }
+
+fn plan_for(visible: [Color], has_transparent_pixel: Bool, size: Size, reserved: [Color]) -> Plan
+    fails Problem {
+  fixed = fixed_entries(reserved, has_transparent_pixel)
   room = size - fixed.size
-  needs_visible_entry = not visible.is_empty() and not fixed.any(entry => entry.is_visible())
+  needs_visible_entry = not visible.is_empty() and not reserved.any(entry => entry.is_visible())
   if room < Int(needs_visible_entry) { fail :no_room }
 
   counts = count_new_colors(visible, reserved)
-  if counts.size <= room {
-    palette = fixed + counts.keys()
-    write_exact(image.pixels, palette, edit indexes)
-    return palette
-  }
-
-  palette = fixed + pick_colors(counts, room, reserved)
-  is_flat = find_flat_pixels(image.pixels, image.width)
-  dither(image.pixels, is_flat, image.width, palette, edit indexes)
-  palette
+  is_exact = counts.size <= room
+  picked = if is_exact { counts.keys() } else { pick_colors(counts, room, reserved) }
+  Plan { palette: fixed + picked, is_exact }
 }
 
 fn Image.has_true_dimensions(self) -> Bool {

@@ -3,8 +3,11 @@
 import ./color { Color, distance }
 import ./groups { Group, Swatch, swatches_of }
 
-// Returns at most `room` of the colors in `counts`, to go beside `reserved`.
+// Picks from the colors in `counts`, to go beside `reserved`.
 pub fn pick_colors(counts: Map<Color, Int>, room: Size, reserved: [Color]) -> List<Color> {
+  claim result.size <= room
+  claim every color in result { counts.has(color) }
+
   if room == 0 or counts.is_empty() { return [] }
 
   var swatches = swatches_of(counts)
@@ -22,6 +25,8 @@ pub fn pick_colors(counts: Map<Color, Int>, room: Size, reserved: [Color]) -> Li
 
 // Returns the groups with one of them split in two, or none if none can be.
 fn split_most_varied(groups: [Group], edit swatches: [Swatch]) -> List<Group>? {
+  claim if result is some(more) { more.size == groups.size + 1 }
+
   at = try groups.find_max_by(group => group.spread())
   if groups[at].spread() == 0 { return none }
 
@@ -35,6 +40,8 @@ fn split_most_varied(groups: [Group], edit swatches: [Swatch]) -> List<Group>? {
 // Makes one more split, and drops the group that a stand-in serves best. Returns none unless the
 // split gains more than that loses.
 fn trade_for_split(groups: [Group], stand_ins: [Color], edit swatches: [Swatch]) -> List<Group>? {
+  claim if result is some(traded) { traded.size == groups.size }
+
   var finer = try split_most_varied(groups, edit swatches)
   gain = groups.sum(group => group.spread()) - finer.sum(group => group.spread())
   losses = finer.map(group => loss_if_dropped(group, stand_ins))
