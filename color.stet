@@ -40,3 +40,8 @@ pub fn distance(a: Point, b: Point) -> Int {
 }
 
 fn squared_gap(a: u8, b: u8) -> Int { (Int(a) - b) * (Int(a) - b) }
+
+// Whether `slot` is in the palette, and is transparent just if `pixel` is.
+pub spec fn suits(palette: [Color], slot: Int, pixel: Color) -> Bool {
+  0 <= slot < palette.size and (palette[slot].alpha == 0) == (pixel.alpha == 0)
+}

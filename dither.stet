@@ -1,7 +1,7 @@
 // Writes each pixel's index, and passes its error on to its neighbors (Floyd and Steinberg's
 // method).
 
-import ./color { Color, Point }
+import ./color { Color, Point, suits }
 import ./nearest { Matcher }
 
 // How far each channel of a pixel's entry fell short of what was wanted.
@@ -18,8 +18,13 @@ pub fn dither(pixels: [Color], is_flat: [Bool], width: Size, palette: [Color], e
   require width > 0, pixels.size % width == 0
   require is_flat.size == pixels.size, indexes.size == pixels.size
 
+  claim every at, pixel in pixels { suits(palette, indexes[at], pixel) }
+
   var ditherer = Ditherer.new(palette, width)
   for y in 0..pixels.size / width {
+    invariant ditherer.matcher.palette == palette
+    invariant every at in 0..y * width { suits(palette, indexes[at], pixels[at]) }
+
     // Rows go each way in turn, so that errors don't drift to one side.
     (from, to) = (y * width, (y + 1) * width)
     ditherer.write_row(pixels[from..to], is_flat[from..to], y % 2 == 0, edit indexes[from..to])
@@ -53,10 +58,17 @@ fn Ditherer.write_row(
   require is_flat.size == pixels.size, indexes.size == pixels.size
   require @above.size == pixels.size + 2, @current.size == pixels.size + 2
 
+  claim every x, pixel in pixels { suits(@matcher.palette, indexes[x], pixel) }
+
   swap(edit @above, edit @current)
   step = if is_rightward { 1 } else { -1 }
   var previous = Leftover {}
   for done in 0..pixels.size {
+    invariant every x in 0..pixels.size {
+      is_done = if is_rightward { x < done } else { x >= pixels.size - done }
+      if is_done { suits(@matcher.palette, indexes[x], pixels[x]) }
+    }
+
     x = if is_rightward { done } else { pixels.size - 1 - done }
     pixel = pixels[x]
     if is_flat[x] or not pixel.is_visible() {

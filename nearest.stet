@@ -3,7 +3,7 @@
 // The distance from an entry e to a target t is e·e - 2 e·t + t·t. The last term is the same for
 // all entries and the first is known beforehand, so a search takes one dot product for each entry.
 
-import ./color { Color, Point, distance, weights }
+import ./color { Color, Point, distance, suits, weights }
 
 const lanes = 8
 
@@ -22,23 +22,35 @@ type Block {
 }
 
 // Some of a palette's entries, ready to be searched.
-type Choices { blocks: List<Block> }
+type Choices { blocks: List<Block>, slots: ProofOnly<List<u8>> }
+  claim not @blocks.is_empty()
+  claim every block in @blocks {
+    every lane in 0..lanes { names_one_of(block.keys[lane], @slots) }
+  }
+
+spec fn names_one_of(key: Int, slots: [u8]) -> Bool { slots.has(u8.wrap(key)) }
 
 // `slots` says which of the palette's entries may be chosen.
 fn Choices.new(palette: [Color], slots: [u8]) -> Choices {
   require not slots.is_empty(), every slot in slots { slot < palette.size }
 
+  claim result.slots == slots
+
   var blocks = List<Block>()
   for first in 0..slots.size by lanes { blocks.push(Block.new(palette, slots[first..])) }
-  Choices { blocks }
+  Choices { blocks, slots: proof_only(slots) }
 }
 
 // Holds the first eight of `slots`. Spare lanes repeat an entry, which can't change an answer.
 fn Block.new(palette: [Color], slots: [u8]) -> Block {
   require not slots.is_empty(), every slot in slots { slot < palette.size }
 
+  claim every lane in 0..lanes { names_one_of(result.keys[lane], slots) }
+
   var block = Block {}
   for lane in 0..lanes {
+    invariant every done in 0..lane { names_one_of(block.keys[done], slots) }
+
     slot = slots[min(lane, slots.size - 1)]
     point = palette[slot].point()
     block.keys[lane] = i32(distance(point, [0; 4]) * 256 + slot)
@@ -53,19 +65,38 @@ fn Block.new(palette: [Color], slots: [u8]) -> Block {
 
 // Returns the slot of the nearest entry, or the lowest of those that tie.
 simd fn Choices.nearest(self, target: Point) -> u8 {
+  claim @slots.has(result)
+
   red_green = repeated(target[0], target[1])
   blue_alpha = repeated(target[2], target[3])
   var best = [i32.max_value(); lanes]
-  for block in @blocks {
+  for at, block in @blocks {
+    invariant every k in 0..lanes {
+      if at == 0 { best[k] == i32.max_value() } else { names_one_of(best[k], @slots) }
+    }
+
     for lane in 0..lanes {
+      invariant every k in 0..lanes {
+        if at == 0 and k >= lane {
+          best[k] == i32.max_value()
+        } else {
+          names_one_of(best[k], @slots)
+        }
+      }
+
       product = pair_product(block.red_green, red_green, lane)
         + pair_product(block.blue_alpha, blue_alpha, lane)
       best[lane] = min(best[lane], block.keys[lane] - 2 * 256 * product)
     }
   }
 
-  var least = i32.max_value()
-  for lane in 0..lanes { least = min(least, best[lane]) }
+  var least = best[0]
+  for lane in 0..lanes {
+    invariant names_one_of(least, @slots)
+
+    least = min(least, best[lane])
+  }
+
   u8.wrap(least)
 }
 
@@ -88,15 +119,28 @@ inline fn pair_product(a: [Weighted; 2 * lanes], b: [Level; 2 * lanes], lane: In
 
 // Chooses entries for pixels. It keeps transparent and visible ones apart, and gives an opaque
 // pixel an opaque entry if there is one.
-pub type Matcher { for_opaque: Choices, for_faint: Choices, transparent_slot: u8? }
+pub type Matcher {
+  pub readonly palette: ProofOnly<List<Color>>,
+  for_opaque: Choices,
+  for_faint: Choices,
+  transparent_slot: u8?,
+}
+  claim every slot in @for_opaque.slots { slot < @palette.size and @palette[slot].is_visible() }
+  claim every slot in @for_faint.slots { slot < @palette.size and @palette[slot].is_visible() }
+  claim if @transparent_slot is some(slot) {
+    slot < @palette.size and not @palette[slot].is_visible()
+  }
 
 pub fn Matcher.new(palette: [Color]) -> Matcher {
   require palette.size <= 256, palette.any(entry => entry.is_visible())
+
+  claim result.palette == palette
 
   slots = List.filled_by(palette.size, slot => u8(slot))
   visible = slots.filter(slot => palette[slot].is_visible())
   opaque = slots.filter(slot => palette[slot].is_opaque())
   Matcher {
+    palette: proof_only(palette),
     for_opaque: Choices.new(palette, if opaque.is_empty() { visible } else { opaque }),
     for_faint: Choices.new(palette, visible),
     transparent_slot: slots.first_where(slot => not palette[slot].is_visible()),
@@ -105,6 +149,8 @@ pub fn Matcher.new(palette: [Color]) -> Matcher {
 
 // Returns the slot that's nearest to `target`, of those that `pixel` may have.
 pub fn Matcher.slot_for(self, pixel: Color, target: Point) -> u8 {
+  claim suits(@palette, result, pixel)
+
   if pixel.is_opaque() { return @for_opaque.nearest(target) }
   if pixel.is_visible() { return @for_faint.nearest(target) }
   @transparent_slot else panic("the palette has an entry for transparent pixels")

@@ -1,6 +1,6 @@
 // Reduces a full-color image to a small palette and an index for each pixel.
 
-import ./color { Color, transparent }
+import ./color { Color, suits, transparent }
 import ./dither { dither }
 import ./flat { find_flat_pixels }
 import ./pick { pick_colors }
@@ -38,6 +38,11 @@ export fn quantize(image: Image, size: Int, reserved: [Color], edit indexes: [u8
 
   // **Reserved.**
   claim if succeeds { reserved.is_prefix_of(result) and result.size <= size }
+
+  // **Real entries** and **Transparent.**
+  claim if succeeds {
+    every at, pixel in image.pixels { suits(result, indexes[at], pixel) }
+  }
 
   // **No influence.** The palette is worked out from the visible pixels, and from whether there are
   // any others.
@@ -119,8 +124,19 @@ fn count_new_colors(pixels: [Color], reserved: [Color]) -> Map<Color, Int> {
 fn write_exact(pixels: [Color], palette: [Color], edit indexes: [u8]) {
   require indexes.size == pixels.size, palette.size <= max_size
 
+  claim every at, pixel in pixels {
+    indexes[at] < palette.size and palette[indexes[at]].normalized() == pixel.normalized()
+  }
+
   // Going backward lets the first of two equal entries win.
   var slots = Map<Color, u8>()
-  for slot, entry in reverse palette { slots[entry.normalized()] = u8(slot) }
+  for slot, entry in reverse palette {
+    invariant every color, found in slots {
+      found < palette.size and palette[found].normalized() == color
+    }
+
+    slots[entry.normalized()] = u8(slot)
+  }
+
   for at, pixel in pixels { indexes[at] = slots[pixel.normalized()] }
 }
