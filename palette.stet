@@ -36,6 +36,13 @@ export fn quantize(image: Image, size: Int, reserved: [Color], edit indexes: [u8
       and least_size(image.pixels, reserved) <= size)
   claim if fails { indexes == old indexes }
 
+  // **Exact.**
+  claim if succeeds and exact_size(image.pixels, reserved) <= size {
+    every at, pixel in image.pixels {
+      if pixel.alpha != 0 { result[indexes[at]] == pixel }
+    }
+  }
+
   // **Reserved.**
   claim if succeeds { reserved.is_prefix_of(result) and result.size <= size }
 
@@ -62,6 +69,11 @@ export fn quantize(image: Image, size: Int, reserved: [Color], edit indexes: [u8
 
   visible = image.pixels.filter(pixel => pixel.is_visible())
   plan = plan_for(visible, image.pixels.any(pixel => not pixel.is_visible()), size, reserved)
+  proof pigeonhole(
+    count_new_colors(visible, reserved).keys(),
+    color => color,
+    new_colors(image.pixels, reserved),
+  )
   if plan.is_exact {
     write_exact(image.pixels, plan.palette, edit indexes)
   } else {
@@ -75,11 +87,22 @@ export fn quantize(image: Image, size: Int, reserved: [Color], edit indexes: [u8
 // The size of the smallest palette that has the reserved colors, and an entry for every pixel
 // that's transparent if the pixel is, and visible if it isn't.
 spec fn least_size(pixels: [Color], reserved: [Color]) -> Int {
-  adds_transparent =
-    pixels.any(pixel => pixel.alpha == 0) and not reserved.any(entry => entry.alpha == 0)
   adds_visible =
     pixels.any(pixel => pixel.alpha != 0) and not reserved.any(entry => entry.alpha != 0)
-  reserved.size + Int(adds_transparent) + Int(adds_visible)
+  reserved.size + Int(adds_transparent(pixels, reserved)) + Int(adds_visible)
+}
+
+// The size of the smallest palette that has the reserved colors, and every pixel's own.
+spec fn exact_size(pixels: [Color], reserved: [Color]) -> Int {
+  reserved.size + Int(adds_transparent(pixels, reserved)) + new_colors(pixels, reserved).size
+}
+
+spec fn adds_transparent(pixels: [Color], reserved: [Color]) -> Bool {
+  pixels.any(pixel => pixel.alpha == 0) and not reserved.any(entry => entry.alpha == 0)
+}
+
+fn new_colors(pixels: [Color], reserved: [Color]) -> List<Color> {
+  Set.of(pixels.filter(pixel => pixel.alpha != 0 and not reserved.has(pixel))).keys()
 }
 
 // A palette, and whether it has every visible pixel's own color.
@@ -114,6 +137,10 @@ fn fixed_entries(reserved: [Color], has_transparent_pixel: Bool) -> List<Color> 
 
 // Counts the pixels of each color that isn't reserved.
 fn count_new_colors(pixels: [Color], reserved: [Color]) -> Map<Color, Int> {
+  claim every color: Color {
+    result.has(color) == (pixels.has(color) and not reserved.has(color))
+  }
+
   var counts = Map<Color, Int>()
   for pixel in pixels { counts.increment(pixel) }
   counts.retain((color, _) => not reserved.has(color))
