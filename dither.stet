@@ -19,10 +19,21 @@ pub fn dither(pixels: [Color], is_flat: [Bool], width: Size, palette: [Color], e
   require is_flat.size == pixels.size, indexes.size == pixels.size
 
   claim every at, pixel in pixels { suits(palette, indexes[at], pixel) }
+  claim every at, pixel in pixels {
+    if is_flat[at] {
+      indexes[at] == Matcher.new(palette).slot_for(pixel, pixel.point())
+    }
+  }
 
   var ditherer = Ditherer.new(palette, width)
   for y in 0..pixels.size / width {
-    invariant ditherer.matcher.palette == palette
+    invariant identical(ditherer.matcher, Matcher.new(palette))
+    invariant every at in 0..y * width {
+      if is_flat[at] {
+        indexes[at] == ditherer.matcher.slot_for(pixels[at], pixels[at].point())
+      }
+    }
+
     invariant every at in 0..y * width { suits(palette, indexes[at], pixels[at]) }
 
     // Rows go each way in turn, so that errors don't drift to one side.
@@ -59,6 +70,9 @@ fn Ditherer.write_row(
   require @above.size == pixels.size + 2, @current.size == pixels.size + 2
 
   claim every x, pixel in pixels { suits(@matcher.palette, indexes[x], pixel) }
+  claim every x, pixel in pixels {
+    if is_flat[x] { indexes[x] == @matcher.slot_for(pixel, pixel.point()) }
+  }
 
   swap(edit @above, edit @current)
   step = if is_rightward { 1 } else { -1 }
@@ -67,6 +81,13 @@ fn Ditherer.write_row(
     invariant every x in 0..pixels.size {
       is_done = if is_rightward { x < done } else { x >= pixels.size - done }
       if is_done { suits(@matcher.palette, indexes[x], pixels[x]) }
+    }
+
+    invariant every x in 0..pixels.size {
+      is_done = if is_rightward { x < done } else { x >= pixels.size - done }
+      if is_done and is_flat[x] {
+        indexes[x] == @matcher.slot_for(pixels[x], pixels[x].point())
+      }
     }
 
     x = if is_rightward { done } else { pixels.size - 1 - done }

@@ -17,6 +17,8 @@ const pixels_per_gentle_side = 16
 pub fn find_flat_pixels(pixels: [Color], width: Size) -> List<Bool> {
   require width > 0, pixels.size % width == 0
 
+  claim result.size == pixels.size
+
   var is_flat = List.filled(pixels.size, false)
   var walk = Walk { pixels, width, is_seen: List.filled(pixels.size, false) }
   for row in 0..pixels.size - width by width {

@@ -63,6 +63,18 @@ export fn quantize(image: Image, size: Int, reserved: [Color], edit indexes: [u8
       ).palette
   }
 
+  // **Flat.** Pixels of one color that are found to be flat all come back as one color.
+  claim if succeeds and not image.pixels.is_empty() {
+    flat = find_flat_pixels(image.pixels, image.width)
+    every a, pixel in image.pixels {
+      every b, other in image.pixels {
+        if flat[a] and flat[b] and pixel == other and pixel.alpha != 0 {
+          result[indexes[a]] == result[indexes[b]]
+        }
+      }
+    }
+  }
+
   if not image.has_true_dimensions() { fail :bad_dimensions }
   if indexes.size != image.pixels.size { fail :bad_index_count }
   if not 1 <= size <= max_size { fail :bad_size }
