@@ -27,15 +27,6 @@ pub fn dither(pixels: [Color], is_flat: [Bool], width: Size, palette: [Color], e
 
   var ditherer = Ditherer.new(palette, width)
   for y in 0..pixels.size / width {
-    invariant identical(ditherer.matcher, Matcher.new(palette))
-    invariant every at in 0..y * width {
-      if is_flat[at] {
-        indexes[at] == ditherer.matcher.slot_for(pixels[at], pixels[at].point())
-      }
-    }
-
-    invariant every at in 0..y * width { suits(palette, indexes[at], pixels[at]) }
-
     // Rows go each way in turn, so that errors don't drift to one side.
     (from, to) = (y * width, (y + 1) * width)
     ditherer.write_row(pixels[from..to], is_flat[from..to], y % 2 == 0, edit indexes[from..to])

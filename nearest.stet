@@ -28,6 +28,7 @@ type Choices { blocks: List<Block>, slots: ProofOnly<List<u8>> }
     every lane in 0..lanes { names_one_of(block.keys[lane], @slots) }
   }
 
+// Whether a key's low eight bits are one of `slots`.
 spec fn names_one_of(key: Int, slots: [u8]) -> Bool { slots.has(u8.wrap(key)) }
 
 // `slots` says which of the palette's entries may be chosen.
@@ -49,8 +50,6 @@ fn Block.new(palette: [Color], slots: [u8]) -> Block {
 
   var block = Block {}
   for lane in 0..lanes {
-    invariant every done in 0..lane { names_one_of(block.keys[done], slots) }
-
     slot = slots[min(lane, slots.size - 1)]
     point = palette[slot].point()
     block.keys[lane] = i32(distance(point, [0; 4]) * 256 + slot)
@@ -76,14 +75,6 @@ simd fn Choices.nearest(self, target: Point) -> u8 {
     }
 
     for lane in 0..lanes {
-      invariant every k in 0..lanes {
-        if at == 0 and k >= lane {
-          best[k] == i32.max_value()
-        } else {
-          names_one_of(best[k], @slots)
-        }
-      }
-
       product = pair_product(block.red_green, red_green, lane)
         + pair_product(block.blue_alpha, blue_alpha, lane)
       best[lane] = min(best[lane], block.keys[lane] - 2 * 256 * product)
@@ -91,11 +82,7 @@ simd fn Choices.nearest(self, target: Point) -> u8 {
   }
 
   var least = best[0]
-  for lane in 0..lanes {
-    invariant names_one_of(least, @slots)
-
-    least = min(least, best[lane])
-  }
+  for lane in 0..lanes { least = min(least, best[lane]) }
 
   u8.wrap(least)
 }

@@ -81,6 +81,8 @@ export fn quantize(image: Image, size: Int, reserved: [Color], edit indexes: [u8
 
   visible = image.pixels.filter(pixel => pixel.is_visible())
   plan = plan_for(visible, image.pixels.any(pixel => not pixel.is_visible()), size, reserved)
+
+  // No more colors are counted than the image has, so they fit whenever the image's do.
   proof pigeonhole(
     count_new_colors(visible, reserved).keys(),
     color => color,
@@ -113,6 +115,7 @@ spec fn adds_transparent(pixels: [Color], reserved: [Color]) -> Bool {
   pixels.any(pixel => pixel.alpha == 0) and not reserved.any(entry => entry.alpha == 0)
 }
 
+// The claims' own account of which colors need a slot. Keep it apart from `count_new_colors`.
 fn new_colors(pixels: [Color], reserved: [Color]) -> List<Color> {
   Set.of(pixels.filter(pixel => pixel.alpha != 0 and not reserved.has(pixel))).keys()
 }
