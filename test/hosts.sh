@@ -4,7 +4,8 @@ set -eu
 
 stet build --lib c palette.stet -o dist/c
 compile() {
-  cc -O2 -Wall -Wextra -Werror -iquote dist/c "hosts/c/$1.c" dist/c/libpalette.a -pthread -lm -o "dist/$1"
+  cc -O2 -Wall -Wextra -Werror -iquote dist/c "hosts/c/$1.c" dist/c/palette_try.c dist/c/libpalette.a \
+    -pthread -lm -o "dist/$1"
 }
 
 compile test

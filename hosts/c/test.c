@@ -51,9 +51,55 @@ static void test_an_empty_image_needs_no_memory(void) {
   palette_drop_ColorList(&result.ok);
 }
 
+// Noise has the most colors, so it takes the most time and memory.
+static palette_Image noise(int width, int height) {
+  size_t count = (size_t)width * height;
+  palette_Color *pixels = malloc(count * sizeof *pixels);
+  EXPECT(pixels);
+  for (size_t at = 0; at < count; at++) {
+    pixels[at] = (palette_Color){.red = rand(), .green = rand(), .blue = rand(), .alpha = rand()};
+  }
+  return (palette_Image){.pixels = {pixels, count}, .width = width, .height = height};
+}
+
+static void test_noise_fills_the_largest_palette(int width, int height) {
+  palette_Image image = noise(width, height);
+  palette_MutableBytes indexes = {malloc(image.pixels.size), image.pixels.size};
+  palette_ColorListOrProblem result = palette_quantize(&image, palette_max_size, none_reserved, indexes);
+
+  EXPECT(result.kind == palette_ColorListOrProblem_ok && result.ok.size == palette_max_size);
+  for (size_t at = 0; at < indexes.size; at++) {
+    uint8_t before = image.pixels.data[at].alpha, after = result.ok.data[indexes.data[at]].alpha;
+    EXPECT((after == 0) == (before == 0) && (after == 255 || before < 255));
+  }
+  palette_drop_ColorList(&result.ok);
+  free(indexes.data);
+  free((void *)image.pixels.data);
+}
+
+static void test_a_caller_can_survive_running_out_of_memory(void) {
+  static uint8_t indexes[200 * 200];
+  palette_Image image = noise(200, 200);
+  palette_MutableBytes out = {indexes, sizeof indexes};
+  palette_ColorListOrProblem result;
+
+  palette_Heap small = {.limit = 100 << 10};
+  EXPECT(palette_try_quantize(&small, &image, 32, none_reserved, out, &result) == palette_OUT_OF_MEMORY);
+
+  palette_Heap ample = {.limit = 10 << 20};
+  EXPECT(palette_try_quantize(&ample, &image, 32, none_reserved, out, &result) == palette_RETURNED);
+  EXPECT(result.kind == palette_ColorListOrProblem_ok && result.ok.size == 32);
+  palette_free_heap(&ample);  // This frees the palette too.
+  free((void *)image.pixels.data);
+}
+
 int main(void) {
   test_plain_rgba_bytes_come_back();
   test_a_refusal_leaves_the_indexes_alone();
   test_an_empty_image_needs_no_memory();
+  test_noise_fills_the_largest_palette(1920, 1080);
+  test_noise_fills_the_largest_palette(100000, 1);
+  test_noise_fills_the_largest_palette(1, 100000);
+  test_a_caller_can_survive_running_out_of_memory();
   return 0;
 }
