@@ -15,8 +15,8 @@ pub fn Color.normalized(self) -> Color {
 
 pub fn Color.is_opaque(self) -> Bool { @alpha == 255 }
 
-// A color as it's compared: red, green and blue, each multiplied by alpha, and then alpha. That
-// makes the hue of a faint color matter as little as it shows.
+// A color as it's compared: red, green, blue and alpha. They aren't multiplied by alpha, since
+// faint pixels would then be nearest to dark entries, and give a sprite a dark fringe.
 pub type Point = [u8; 4]
 
 pub const alpha_channel = 3
@@ -25,11 +25,7 @@ pub const alpha_channel = 3
 // much as the rest together, since it lets the background through in all three.
 pub const weights: [u8; 4] = [3, 4, 2, 9]
 
-pub fn Color.point(self) -> Point {
-  [faded(@red, @alpha), faded(@green, @alpha), faded(@blue, @alpha), @alpha]
-}
-
-fn faded(level: u8, alpha: u8) -> u8 { u8((Int(level) * alpha + 127) / 255) }
+pub fn Color.point(self) -> Point { [@red, @green, @blue, @alpha] }
 
 // The weighted square of the distance between two points.
 pub fn distance(a: Point, b: Point) -> Int {

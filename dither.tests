@@ -79,7 +79,7 @@ test "an error doesn't cross a transparent pixel" {
 }
 
 test "a soft edge doesn't speckle the opaque pixels beside it" {
-  expect dithered([rgba(255, 255, 255, 150), gray(140)], 2, [black, white]) == [1, 1]
+  expect dithered([rgba(150, 150, 150, 100), gray(140)], 2, [black, white]) == [1, 1]
 }
 
 test "a color beyond the palette's reach doesn't smear into what follows" {

@@ -48,7 +48,7 @@ pub fn Group.of(swatches: [Swatch], from: Size, to: Size) -> Group {
   Group { from, to, pixels, center, spreads }
 }
 
-// How varied the group is. It's 0 if all of its colors look the same.
+// How varied the group is. It's 0 only if it has one color.
 pub fn Group.spread(self) -> Int { @spreads.sum() }
 
 pub fn Group.is_opaque(self) -> Bool { @center[alpha_channel] == 255 }

@@ -96,6 +96,10 @@ test "the faintest pixel doesn't become transparent" {
   expect reduce([rgba(0, 0, 0, 1)], 1, 2, [transparent, white]).indexes == [1]
 }
 
+test "a soft edge keeps its hue, even if it has to become opaque" {
+  expect reduce([rgba(255, 255, 255, each(1, 60, 200))], 1, 2, [black, white]).indexes == [1]
+}
+
 test "an opaque pixel passes over a nearer entry that isn't opaque" {
   expect reduce([black], 1, 2, [rgba(0, 0, 0, 254), white]).indexes == [1]
 }

@@ -19,9 +19,9 @@ test "many pixels make a group more varied" {
   expect Set.of(pick_colors(counts, 3, [])) == Set.of([gray(0), gray(4), gray(210)])
 }
 
-test "colors that look the same get one slot" {
+test "no color is picked twice to fill the room" {
   counts = Map.of([1, 2, 3], level => (rgba(level, 0, 0, 1), 1))
-  expect pick_colors(counts, 2, []).size == 1
+  expect pick_colors(counts, 5, []).size == 3
 }
 
 test "nothing is picked if there's no room" { expect pick_colors(grays([1, 2]), 0, []).is_empty() }
