@@ -1,4 +1,5 @@
 import random
+import ./plain_pick { plain_picks }
 import ./samples { black, blue, gray, green, hidden_pink, random_color, red, rgba, white }
 
 data Indexed { palette: List<Color>, indexes: List<u8> }
@@ -84,6 +85,20 @@ test "a palette that can't hold what it has to is refused" {
   expect reduce([red, transparent], 2, 1, []) fails :no_room
   expect reduce([red], 1, 1, [transparent]) fails :no_room
   expect reduce([transparent], 1, 1, []).palette == [transparent]
+}
+
+test "the color that most pixels have is picked over the one in the middle" {
+  common = each(gray(0), gray(200))
+  pixels = [gray(0), gray(100), gray(200)] + List.filled(20, common)
+  expect reduce(pixels, 1, 1, []).palette == [common]
+}
+
+test "every reserved color frees the slot of the colors that are nearly its own" {
+  reserved = List.filled_by(each(1, 2, 3, 8), at => gray(at * 30))
+  nearly_reserved = reserved.map(entry => Color { ..entry, blue: entry.blue + 1 })
+  others = List.filled_by(reserved.size + 1, at => rgba(255, at * 5, 0, 255))
+  palette = reduce(nearly_reserved + others, 1, reserved.size + others.size, reserved).palette
+  expect Set.of(palette) == Set.of(reserved + others)
 }
 
 test "with no room to pick, pixels get the nearest reserved color" {
@@ -174,4 +189,28 @@ test "more transparent pixels don't change the palette" (seed: u32) {
   narrow = Request { ..request, pixels: request.pixels + margin }
   wide = Request { ..request, pixels: margin.repeat(50) + request.pixels }
   expect wide.reduced().palette == narrow.reduced().palette
+}
+
+test "the picked colors agree with the plain version" (seed: u32) {
+  var rng = random.new(seed)
+  request = Request.random(seed)
+
+  // Reserved colors only stand in for a group if they're near it.
+  nearby = List.filled_by(rng.below(7), _ => {
+    pixel = request.pixels[rng.below(request.pixels.size)]
+    Color { ..pixel, green: pixel.green ^ u8(rng.below(16)) }
+  })
+
+  reserved = request.reserved + nearby
+  needs_transparent =
+    request.pixels.any(pixel => pixel.alpha == 0) and reserved.all(entry => entry.alpha > 0)
+  fixed = reserved.size + Int(needs_transparent)
+  colors = Set.of(request.pixels.filter(pixel => pixel.alpha > 0 and not reserved.has(pixel)))
+  if colors.size < 2 { return }
+
+  room = rng.between(1, colors.size - 1)
+  allowed = plain_picks(request.pixels, room, reserved) else return
+  picked = reduce(request.pixels, request.width, fixed + room, reserved).palette[fixed..]
+  expect picked.size == room
+  for at, entry in picked { expect allowed[at].has(entry) }
 }
