@@ -119,6 +119,10 @@ test "an opaque pixel passes over a nearer entry that isn't opaque" {
   expect reduce([black], 1, 2, [rgba(0, 0, 0, 254), white]).indexes == [1]
 }
 
+test "an opaque pixel gets a faint entry, and not a transparent one, if there's nothing else" {
+  expect reduce([black], 1, 2, [transparent, rgba(255, 255, 255, 1)]).indexes == [1]
+}
+
 test "a flat patch is one color, while the gradient around it is dithered" {
   in_patch = List.filled_by(64 * 32, at => 20 <= at % 64 < 40 and 4 <= at / 64 < 12)
   pixels = List.filled_by(64 * 32, at => gray(if in_patch[at] { 140 } else { 96 + at % 64 / 4 }))
@@ -150,6 +154,13 @@ fn Request.random(seed: u32) -> Request {
 
 fn Request.reduced(self) -> Indexed { reduce(@pixels, @width, @size, @reserved) }
 
+// Returns the request with just the size that leaves `room` slots to pick.
+fn Request.with_room(self, room: Int) -> Request {
+  needs_transparent =
+    @pixels.any(pixel => pixel.alpha == 0) and @reserved.all(entry => entry.alpha > 0)
+  Request { ..self, size: @reserved.size + Int(needs_transparent) + room }
+}
+
 test "every entry is reserved, transparent or a different one of the image's colors" (seed: u32) {
   request = Request.random(seed)
   palette = request.reduced().palette
@@ -166,6 +177,23 @@ test "pixels stay transparent, visible or opaque" (seed: u32) {
   for at, after in request.reduced().pixels() {
     expect (after.alpha == 0) == (request.pixels[at].alpha == 0)
     if request.pixels[at].alpha == 255 { expect after.alpha == 255 }
+  }
+}
+
+test "opaque pixels stay opaque with one slot to pick, or none beside an opaque color" (seed: u32) {
+  room = each(0, 1)
+  request = Request.random(seed).with_room(room)
+  has_visible_entry = room > 0 or request.reserved.any(entry => entry.alpha > 0)
+  if request.size == 0 {
+    expect request.reduced() fails :bad_size
+  } else if request.pixels.any(pixel => pixel.alpha > 0) and not has_visible_entry {
+    expect request.reduced() fails :no_room
+  } else {
+    has_opaque_entry = room > 0 or request.reserved.any(entry => entry.alpha == 255)
+    for at, after in request.reduced().pixels() {
+      expect (after.alpha == 0) == (request.pixels[at].alpha == 0)
+      if request.pixels[at].alpha == 255 { expect (after.alpha == 255) == has_opaque_entry }
+    }
   }
 }
 
@@ -202,15 +230,13 @@ test "the picked colors agree with the plain version" (seed: u32) {
   })
 
   reserved = request.reserved + nearby
-  needs_transparent =
-    request.pixels.any(pixel => pixel.alpha == 0) and reserved.all(entry => entry.alpha > 0)
-  fixed = reserved.size + Int(needs_transparent)
   colors = Set.of(request.pixels.filter(pixel => pixel.alpha > 0 and not reserved.has(pixel)))
   if colors.size < 2 { return }
 
   room = rng.between(1, colors.size - 1)
   allowed = plain_picks(request.pixels, room, reserved) else return
-  picked = reduce(request.pixels, request.width, fixed + room, reserved).palette[fixed..]
-  expect picked.size == room
-  for at, entry in picked { expect allowed[at].has(entry) }
+  tight = Request { ..request, reserved }.with_room(room)
+  palette = tight.reduced().palette
+  expect palette.size == tight.size
+  for at, entry in palette.last_items(room) { expect allowed[at].has(entry) }
 }
