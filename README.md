@@ -44,7 +44,7 @@ These hold for every call that returns.
 - If the image's colors fit beside the reserved ones, and the transparent entry if it needs one, every visible pixel comes back exactly.
 - The palette begins with the reserved colors, and is no larger than you asked for.
 - Every index names an entry, which is transparent just if its pixel is.
-- The palette is worked out from the visible pixels, the size, the reserved colors and whether any pixel is transparent, and from nothing else.
+- The palette is worked out from the visible pixels, the size and the reserved colors. If a transparent color is reserved, nothing else counts. If none is, it also counts whether any pixel is transparent, since that takes a slot.
 - Pixels of one color that are found to be flat all come back as one color. Finding them is only tested.
 - A call is refused just if the dimensions or the number of indexes don't match the pixels, the size isn't from 1 to 256, or there's no room for the reserved colors and for a transparent and a visible entry where the image needs them. The indexes are then unchanged.
 

@@ -51,13 +51,13 @@ export fn quantize(image: Image, size: Int, reserved: [Color], edit indexes: [u8
     every at, pixel in image.pixels { suits(result, indexes[at], pixel) }
   }
 
-  // **No influence.** The palette is worked out from the visible pixels, and from whether there are
-  // any others.
+  // **No influence.** The palette is worked out from the visible pixels, and from whether a
+  // transparent entry has to be added. So if one is reserved, transparent pixels change nothing.
   claim if succeeds {
     result
       == plan_for(
         image.pixels.filter(pixel => pixel.alpha != 0),
-        image.pixels.any(pixel => pixel.alpha == 0),
+        adds_transparent(image.pixels, reserved),
         size,
         reserved,
       ).palette
@@ -80,7 +80,9 @@ export fn quantize(image: Image, size: Int, reserved: [Color], edit indexes: [u8
   if not 1 <= size <= max_size { fail :bad_size }
 
   visible = image.pixels.filter(pixel => pixel.is_visible())
-  plan = plan_for(visible, image.pixels.any(pixel => not pixel.is_visible()), size, reserved)
+  needs_transparent_entry =
+    image.pixels.any(pixel => not pixel.is_visible()) and reserved.all(entry => entry.is_visible())
+  plan = plan_for(visible, needs_transparent_entry, size, reserved)
 
   // No more colors are counted than the image has, so they fit whenever the image's do.
   proof pigeonhole(
@@ -123,9 +125,11 @@ fn new_colors(pixels: [Color], reserved: [Color]) -> List<Color> {
 // A palette, and whether it has every visible pixel's own color.
 type Plan { palette: List<Color>, is_exact: Bool }
 
-fn plan_for(visible: [Color], has_transparent_pixel: Bool, size: Size, reserved: [Color]) -> Plan
+fn plan_for(visible: [Color], needs_transparent_entry: Bool, size: Size, reserved: [Color]) -> Plan
     fails Problem {
-  fixed = fixed_entries(reserved, has_transparent_pixel)
+  var fixed = copy reserved
+  if needs_transparent_entry { fixed.push(transparent) }
+
   room = size - fixed.size
   needs_visible_entry = not visible.is_empty() and not reserved.any(entry => entry.is_visible())
   if room < Int(needs_visible_entry) { fail :no_room }
@@ -138,16 +142,6 @@ fn plan_for(visible: [Color], has_transparent_pixel: Bool, size: Size, reserved:
 
 fn Image.has_true_dimensions(self) -> Bool {
   @width >= 0 and @height >= 0 and @width.checked_mul(@height) == @pixels.size
-}
-
-// Returns the entries that aren't picked: the reserved ones, and one for transparent pixels.
-fn fixed_entries(reserved: [Color], has_transparent_pixel: Bool) -> List<Color> {
-  var entries = copy reserved
-  if has_transparent_pixel and reserved.all(entry => entry.is_visible()) {
-    entries.push(transparent)
-  }
-
-  entries
 }
 
 // Counts the pixels of each color that isn't reserved.

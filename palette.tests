@@ -219,6 +219,27 @@ test "more transparent pixels don't change the palette" (seed: u32) {
   expect wide.reduced().palette == narrow.reduced().palette
 }
 
+test "with a transparent color reserved, even the first transparent pixel changes nothing" (
+  seed: u32,
+) {
+  request = Request.random(seed)
+  visible = request.pixels.filter(pixel => pixel.alpha > 0)
+  reserved = request.reserved + [rgba(1, 2, 3, 0)]
+  size = reserved.size + each(1, 2, 5, 30)
+  expect reduce(request.pixels + [hidden_pink], 1, size, reserved).palette
+    == reduce(visible, 1, size, reserved).palette
+}
+
+test "with none reserved, the first transparent pixel costs a slot and nothing more" (seed: u32) {
+  request = Request.random(seed)
+  visible = request.pixels.filter(pixel => pixel.alpha > 0)
+  reserved = request.reserved.filter(entry => entry.alpha > 0)
+  size = reserved.size + each(1, 2, 5, 30)
+  var expected = reduce(visible, 1, size, reserved).palette
+  expected.insert(reserved.size, transparent)
+  expect reduce(request.pixels + [hidden_pink], 1, size + 1, reserved).palette == expected
+}
+
 test "the picked colors agree with the plain version" (seed: u32) {
   var rng = random.new(seed)
   request = Request.random(seed)
