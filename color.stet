@@ -29,6 +29,8 @@ pub fn Color.point(self) -> Point { [@red, @green, @blue, @alpha] }
 
 // The weighted square of the distance between two points.
 pub fn distance(a: Point, b: Point) -> Int {
+  claim result >= 0 and (result == 0) == (a == b)
+
   squared_gap(a[0], b[0]) * weights[0]
     + squared_gap(a[1], b[1]) * weights[1]
     + squared_gap(a[2], b[2]) * weights[2]
@@ -37,7 +39,26 @@ pub fn distance(a: Point, b: Point) -> Int {
 
 fn squared_gap(a: u8, b: u8) -> Int { (Int(a) - b) * (Int(a) - b) }
 
-// Whether `slot` is in the palette, and is transparent just if `pixel` is.
+// Whether `pixel` may have the entry at `slot`. That's transparent just if the pixel is, and it's
+// opaque if the pixel is, unless the palette has no opaque entry.
 pub spec fn suits(palette: [Color], slot: Int, pixel: Color) -> Bool {
-  0 <= slot < palette.size and (palette[slot].alpha == 0) == (pixel.alpha == 0)
+  0 <= slot < palette.size
+    and (palette[slot].alpha == 0) == (pixel.alpha == 0)
+    and (pixel.alpha != 255 or palette[slot].alpha == 255 or not has_opaque(palette))
+}
+
+pub spec fn has_opaque(colors: [Color]) -> Bool { colors.any(color => color.alpha == 255) }
+
+// Orders a palette's slots by their distance from `target`, and then by their number.
+pub spec fn rank(entry: Color, slot: Int, target: Point) -> Int {
+  distance(entry.point(), target) * 256 + slot
+}
+
+// Whether `slot` is the nearest of those that `pixel` may have, and the first of any that tie.
+pub spec fn is_nearest(palette: [Color], slot: Int, pixel: Color) -> Bool {
+  suits(palette, slot, pixel) and every other, entry in palette {
+    if suits(palette, other, pixel) {
+      rank(palette[slot], slot, pixel.point()) <= rank(entry, other, pixel.point())
+    }
+  }
 }

@@ -1,7 +1,7 @@
 // Writes each pixel's index, and passes its error on to its neighbors (Floyd and Steinberg's
 // method).
 
-import ./color { Color, Point, suits }
+import ./color { Color, Point, is_nearest, suits }
 import ./nearest { Matcher }
 
 // How far each channel of a pixel's entry fell short of what was wanted.
@@ -20,9 +20,7 @@ pub fn dither(pixels: [Color], is_flat: [Bool], width: Size, palette: [Color], e
 
   claim every at, pixel in pixels { suits(palette, indexes[at], pixel) }
   claim every at, pixel in pixels {
-    if is_flat[at] {
-      indexes[at] == Matcher.new(palette).slot_for(pixel, pixel.point())
-    }
+    if is_flat[at] and pixel.alpha != 0 { is_nearest(palette, indexes[at], pixel) }
   }
 
   var ditherer = Ditherer.new(palette, width)
@@ -62,7 +60,7 @@ fn Ditherer.write_row(
 
   claim every x, pixel in pixels { suits(@matcher.palette, indexes[x], pixel) }
   claim every x, pixel in pixels {
-    if is_flat[x] { indexes[x] == @matcher.slot_for(pixel, pixel.point()) }
+    if is_flat[x] and pixel.alpha != 0 { is_nearest(@matcher.palette, indexes[x], pixel) }
   }
 
   swap(edit @above, edit @current)
@@ -76,8 +74,8 @@ fn Ditherer.write_row(
 
     invariant every x in 0..pixels.size {
       is_done = if is_rightward { x < done } else { x >= pixels.size - done }
-      if is_done and is_flat[x] {
-        indexes[x] == @matcher.slot_for(pixels[x], pixels[x].point())
+      if is_done and is_flat[x] and pixels[x].alpha != 0 {
+        is_nearest(@matcher.palette, indexes[x], pixels[x])
       }
     }
 

@@ -3,7 +3,7 @@
 // The distance from an entry e to a target t is e·e - 2 e·t + t·t. The last term is the same for
 // all entries and the first is known beforehand, so a search takes one dot product for each entry.
 
-import ./color { Color, Point, distance, suits, weights }
+import ./color { Color, Point, distance, is_nearest, rank, suits, transparent, weights }
 
 const lanes = 8
 
@@ -21,32 +21,46 @@ type Block {
   keys: [Key; lanes] = [0; lanes],
 }
 
-// Some of a palette's entries, ready to be searched.
-type Choices { blocks: List<Block>, slots: ProofOnly<List<u8>> }
-  claim not @blocks.is_empty()
-  claim every block in @blocks {
-    every lane in 0..lanes { names_one_of(block.keys[lane], @slots) }
-  }
+// Whether a lane holds `entry`, which is at `slot`.
+spec fn Block.holds(self, lane: Int, entry: Color, slot: Int) -> Bool {
+  0 <= lane < lanes
+    and @keys[lane] == rank(entry, slot, [0; 4])
+    and @red_green[2 * lane] == entry.red * weights[0]
+    and @red_green[2 * lane + 1] == entry.green * weights[1]
+    and @blue_alpha[2 * lane] == entry.blue * weights[2]
+    and @blue_alpha[2 * lane + 1] == entry.alpha * weights[3]
+}
 
-// Whether a key's low eight bits are one of `slots`.
-spec fn names_one_of(key: Int, slots: [u8]) -> Bool { slots.has(u8.wrap(key)) }
+// Some of a palette's entries, ready to be searched.
+type Choices { blocks: List<Block>, palette: ProofOnly<List<Color>>, slots: ProofOnly<List<u8>> }
+  claim not @slots.is_empty() and every slot in @slots { slot < @palette.size }
+  claim @blocks.size == (@slots.size + lanes - 1) / lanes
+  claim every at, block in @blocks {
+    every lane in 0..lanes {
+      slot = @slots[min(at * lanes + lane, @slots.size - 1)]
+      block.holds(lane, @palette[slot], slot)
+    }
+  }
 
 // `slots` says which of the palette's entries may be chosen.
 fn Choices.new(palette: [Color], slots: [u8]) -> Choices {
   require not slots.is_empty(), every slot in slots { slot < palette.size }
 
-  claim result.slots == slots
+  claim result.palette == palette and result.slots == slots
 
   var blocks = List<Block>()
   for first in 0..slots.size by lanes { blocks.push(Block.new(palette, slots[first..])) }
-  Choices { blocks, slots: proof_only(slots) }
+  Choices { blocks, palette: proof_only(palette), slots: proof_only(slots) }
 }
 
 // Holds the first eight of `slots`. Spare lanes repeat an entry, which can't change an answer.
 fn Block.new(palette: [Color], slots: [u8]) -> Block {
   require not slots.is_empty(), every slot in slots { slot < palette.size }
 
-  claim every lane in 0..lanes { names_one_of(result.keys[lane], slots) }
+  claim every lane in 0..lanes {
+    slot = slots[min(lane, slots.size - 1)]
+    result.holds(lane, palette[slot], slot)
+  }
 
   var block = Block {}
   for lane in 0..lanes {
@@ -65,18 +79,35 @@ fn Block.new(palette: [Color], slots: [u8]) -> Block {
 // Returns the slot of the nearest entry, or the lowest of those that tie.
 simd fn Choices.nearest(self, target: Point) -> u8 {
   claim @slots.has(result)
+  claim every slot in @slots {
+    rank(@palette[result], result, target) <= rank(@palette[slot], slot, target)
+  }
 
   red_green = repeated(target[0], target[1])
   blue_alpha = repeated(target[2], target[3])
   var best = [i32.max_value(); lanes]
   for at, block in @blocks {
     invariant every k in 0..lanes {
-      if at == 0 { best[k] == i32.max_value() } else { names_one_of(best[k], @slots) }
+      if at == 0 { best[k] == i32.max_value() } else { @is_score(best[k], target) }
     }
 
+    invariant every i in 0..min(at * lanes, @slots.size) {
+      best[i % lanes] <= score(@palette[@slots[i]], @slots[i], target)
+    }
+
+    spec before = best
     for lane in 0..lanes {
+      invariant every k in lane..lanes { best[k] == before[k] }
+      invariant every k in 0..lane {
+        slot = @slots[min(at * lanes + k, @slots.size - 1)]
+        best[k] == min(before[k], score(@palette[slot], slot, target))
+      }
+
       product = pair_product(block.red_green, red_green, lane)
         + pair_product(block.blue_alpha, blue_alpha, lane)
+      spec slot = @slots[min(at * lanes + lane, @slots.size - 1)]
+      prove block.holds(lane, @palette[slot], slot)
+      prove block.keys[lane] - 2 * 256 * product == score(@palette[slot], slot, target)
       best[lane] = min(best[lane], block.keys[lane] - 2 * 256 * product)
     }
   }
@@ -84,7 +115,23 @@ simd fn Choices.nearest(self, target: Point) -> u8 {
   var least = best[0]
   for lane in 0..lanes { least = min(least, best[lane]) }
 
+  prove @is_score(least, target)
+  prove every k in 0..lanes { least <= best[k] }
+  prove every slot in @slots { least <= score(@palette[slot], slot, target) }
   u8.wrap(least)
+}
+
+// An entry's rank without t·t, which is what the search compares.
+spec fn score(entry: Color, slot: Int, target: Point) -> Int {
+  claim (result - slot) % 256 == 0
+
+  rank(entry, slot, target) - 256 * distance(target, [0; 4])
+}
+
+// Whether `found` is the score of the slot that its low eight bits name.
+spec fn Choices.is_score(self, found: Int, target: Point) -> Bool {
+  slot = u8.wrap(found)
+  @slots.has(slot) and slot < @palette.size and found == score(@palette[slot], slot, target)
 }
 
 type Level = i16 where 0 <= it <= 255
@@ -112,11 +159,20 @@ pub type Matcher {
   for_faint: Choices,
   transparent_slot: u8?,
 }
-  claim every slot in @for_opaque.slots { slot < @palette.size and @palette[slot].is_visible() }
-  claim every slot in @for_faint.slots { slot < @palette.size and @palette[slot].is_visible() }
-  claim if @transparent_slot is some(slot) {
-    slot < @palette.size and not @palette[slot].is_visible()
+  claim @palette.size <= 256 and @for_opaque.palette == @palette and @for_faint.palette == @palette
+  claim every slot: u8 {
+    @for_opaque.slots.has(slot) == suits(@palette, slot, an_opaque_color)
   }
+  claim every slot: u8 {
+    @for_faint.slots.has(slot) == suits(@palette, slot, a_faint_color)
+  }
+  claim match @transparent_slot {
+    some(slot) => suits(@palette, slot, transparent)
+    none => every entry in @palette { entry.alpha != 0 }
+  }
+
+const an_opaque_color = Color { ..transparent, alpha: 255 }
+const a_faint_color = Color { ..transparent, alpha: 1 }
 
 pub fn Matcher.new(palette: [Color]) -> Matcher {
   require palette.size <= 256, palette.any(entry => entry.is_visible())
@@ -137,6 +193,7 @@ pub fn Matcher.new(palette: [Color]) -> Matcher {
 // Returns the slot that's nearest to `target`, of those that `pixel` may have.
 pub fn Matcher.slot_for(self, pixel: Color, target: Point) -> u8 {
   claim suits(@palette, result, pixel)
+  claim if pixel.alpha != 0 and target == pixel.point() { is_nearest(@palette, result, pixel) }
 
   if pixel.is_opaque() { return @for_opaque.nearest(target) }
   if pixel.is_visible() { return @for_faint.nearest(target) }

@@ -1,6 +1,6 @@
 // Reduces a full-color image to a small palette and an index for each pixel.
 
-import ./color { Color, suits, transparent }
+import ./color { Color, is_nearest, suits, transparent }
 import ./dither { dither }
 import ./flat { find_flat_pixels }
 import ./pick { pick_colors }
@@ -63,7 +63,15 @@ export fn quantize(image: Image, size: Int, reserved: [Color], edit indexes: [u8
       ).palette
   }
 
-  // **Flat.** Pixels of one color that are found to be flat all come back as one color.
+  // **Flat.** A pixel that's found to be flat gets its nearest entry.
+  claim if succeeds and not image.pixels.is_empty() {
+    flat = find_flat_pixels(image.pixels, image.width)
+    every at, pixel in image.pixels {
+      if flat[at] and pixel.alpha != 0 { is_nearest(result, indexes[at], pixel) }
+    }
+  }
+
+  // Pixels of one color that are found to be flat all come back as one color.
   claim if succeeds and not image.pixels.is_empty() {
     flat = find_flat_pixels(image.pixels, image.width)
     every a, pixel in image.pixels {
@@ -164,6 +172,10 @@ fn write_exact(pixels: [Color], palette: [Color], edit indexes: [u8]) {
     indexes[at] < palette.size and palette[indexes[at]].normalized() == pixel.normalized()
   }
 
+  claim every at, pixel in pixels {
+    if pixel.alpha != 0 { is_nearest(palette, indexes[at], pixel) }
+  }
+
   // Going backward lets the first of two equal entries win.
   var slots = Map<Color, u8>()
   for slot, entry in reverse palette {
@@ -171,7 +183,15 @@ fn write_exact(pixels: [Color], palette: [Color], edit indexes: [u8]) {
       found < palette.size and palette[found].normalized() == color
     }
 
+    invariant every later in slot..palette.size {
+      slots.get(palette[later].normalized()) is some(found) and found <= later
+    }
+
     slots[entry.normalized()] = u8(slot)
+  }
+
+  prove every color, found in slots {
+    if color.alpha != 0 { is_nearest(palette, found, color) }
   }
 
   for at, pixel in pixels { indexes[at] = slots[pixel.normalized()] }
