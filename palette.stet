@@ -1,5 +1,6 @@
 // Reduces a full-color image to a small palette and an index for each pixel.
 
+import ./area { is_in_flat_area, flat_pixels_are_visible }
 import ./color { Color, is_nearest, suits, transparent }
 import ./dither { dither }
 import ./flat { find_flat_pixels }
@@ -63,21 +64,20 @@ export fn quantize(image: Image, size: Int, reserved: [Color], edit indexes: [u8
       ).palette
   }
 
-  // **Flat.** A pixel that's found to be flat gets its nearest entry.
-  claim if succeeds and not image.pixels.is_empty() {
-    flat = find_flat_pixels(image.pixels, image.width)
+  // **Flat.** Each pixel of a flat area gets its nearest entry, so the area has no speckles.
+  claim if succeeds {
     every at, pixel in image.pixels {
-      if flat[at] and pixel.alpha != 0 { is_nearest(result, indexes[at], pixel) }
+      if is_in_flat_area(image.pixels, image.width, at) { is_nearest(result, indexes[at], pixel) }
     }
   }
 
-  // Pixels of one color that are found to be flat all come back as one color.
-  claim if succeeds and not image.pixels.is_empty() {
-    flat = find_flat_pixels(image.pixels, image.width)
+  claim if succeeds {
     every a, pixel in image.pixels {
       every b, other in image.pixels {
-        if flat[a] and flat[b] and pixel == other and pixel.alpha != 0 {
-          result[indexes[a]] == result[indexes[b]]
+        if is_in_flat_area(image.pixels, image.width, a)
+            and is_in_flat_area(image.pixels, image.width, b)
+            and pixel == other {
+          indexes[a] == indexes[b]
         }
       }
     }
@@ -98,6 +98,7 @@ export fn quantize(image: Image, size: Int, reserved: [Color], edit indexes: [u8
     color => color,
     new_colors(image.pixels, reserved),
   )
+  proof flat_pixels_are_visible(image.pixels, image.width)
   if plan.is_exact {
     write_exact(image.pixels, plan.palette, edit indexes)
   } else {

@@ -1,0 +1,131 @@
+// Says what a flat area is, for the claims. None of this is built, and it shares nothing with
+// flat.stet, which finds them. A pixel is named by its position in `pixels`.
+
+import ./color { Color }
+
+// Whether the pixel at `at` is in a flat area.
+pub spec fn is_in_flat_area(pixels: [Color], width: Int, at: Int) -> Bool {
+  opaque
+
+  area = area_of(pixels, width, at)
+  (any corner in 0..pixels.size {
+    are_joined(pixels, width, at, corner) and is_square_corner(pixels, width, corner)
+  }) and area.size >= 16 * area.sum(member => gentle_sides_of(pixels, width, member))
+}
+
+pub spec fn area_of(pixels: [Color], width: Int, at: Int) -> [Int] {
+  range_list(0, pixels.size).filter(other => are_joined(pixels, width, at, other))
+}
+
+// Two pixels are in one area if they can't be marked differently without cutting through it.
+pub spec fn are_joined(pixels: [Color], width: Int, a: Int, b: Int) -> Bool {
+  opaque
+
+  0 <= a < pixels.size and 0 <= b < pixels.size and every marks: List<Bool> {
+    if cuts_no_area(pixels, width, marks) { marks[a] == marks[b] }
+  }
+}
+
+// Whether any two pixels of one color that share a side have the same mark.
+pub spec fn cuts_no_area(pixels: [Color], width: Int, marks: [Bool]) -> Bool {
+  marks.size == pixels.size
+    and (every at in 0..pixels.size {
+      if matches_right(pixels, width, at) { marks[at] == marks[at + 1] }
+    })
+    and every at in 0..pixels.size {
+      if matches_below(pixels, width, at) { marks[at] == marks[at + width] }
+    }
+}
+
+pub spec fn matches_right(pixels: [Color], width: Int, at: Int) -> Bool {
+  0 <= at < pixels.size - 1 and not starts_row(width, at + 1) and pixels[at] == pixels[at + 1]
+}
+
+pub spec fn matches_below(pixels: [Color], width: Int, at: Int) -> Bool {
+  0 <= at < at + width < pixels.size and pixels[at] == pixels[at + width]
+}
+
+pub spec fn starts_row(width: Int, at: Int) -> Bool {
+  opaque
+
+  width > 0 and at >= 0 and at % width == 0
+}
+
+// Whether `at` is the top left of a 2x2 square of one visible color.
+pub spec fn is_square_corner(pixels: [Color], width: Int, at: Int) -> Bool {
+  matches_right(pixels, width, at)
+    and matches_below(pixels, width, at)
+    and matches_below(pixels, width, at + 1)
+    and pixels[at].alpha != 0
+}
+
+// How many of a pixel's four sides are gentle borders.
+pub spec fn gentle_sides_of(pixels: [Color], width: Int, at: Int) -> Int {
+  Int(not starts_row(width, at) and is_gentle_border(pixels, at, at - 1))
+    + Int(not starts_row(width, at + 1) and is_gentle_border(pixels, at, at + 1))
+    + Int(is_gentle_border(pixels, at, at - width))
+    + Int(is_gentle_border(pixels, at, at + width))
+}
+
+// Whether the neighbor is visible and of another color, with no channel more than 4 away.
+pub spec fn is_gentle_border(pixels: [Color], at: Int, neighbor: Int) -> Bool {
+  if not (0 <= at < pixels.size and 0 <= neighbor < pixels.size) { return false }
+
+  (a, b) = (pixels[at], pixels[neighbor])
+  a != b
+    and b.alpha != 0
+    and -4 <= a.red - b.red <= 4
+    and -4 <= a.green - b.green <= 4
+    and -4 <= a.blue - b.blue <= 4
+    and -4 <= a.alpha - b.alpha <= 4
+}
+
+// An area has one color, and is the same area from each of its pixels.
+pub proof fn joined_pixels_agree(pixels: [Color], width: Int, a: Int, b: Int) {
+  require pixels.size <= 1 << 48, are_joined(pixels, width, a, b)
+
+  claim pixels[a] == pixels[b]
+  claim is_in_flat_area(pixels, width, a) == is_in_flat_area(pixels, width, b)
+
+  marks = pixels.map(pixel => pixel == pixels[a])
+  prove cuts_no_area(pixels, width, marks)
+  prove every other in 0..pixels.size {
+    are_joined(pixels, width, a, other) == are_joined(pixels, width, b, other)
+  }
+
+  prove area_of(pixels, width, a) == area_of(pixels, width, b)
+}
+
+pub proof fn flat_pixels_are_visible(pixels: [Color], width: Int) {
+  require pixels.size <= 1 << 48
+
+  claim every at, pixel in pixels {
+    if is_in_flat_area(pixels, width, at) { pixel.alpha != 0 }
+  } by {
+    prove every corner in 0..pixels.size {
+      if are_joined(pixels, width, at, corner) { pixels[corner] == pixel }
+    } by {
+      joined_pixels_agree(pixels, width, at, corner)
+    }
+  }
+}
+
+// An area takes in each neighbor of its color.
+pub proof fn area_grows(pixels: [Color], width: Int, start: Int, at: Int) {
+  claim if matches_right(pixels, width, at) {
+    are_joined(pixels, width, start, at) == are_joined(pixels, width, start, at + 1)
+  }
+
+  claim if matches_below(pixels, width, at) {
+    are_joined(pixels, width, start, at) == are_joined(pixels, width, start, at + width)
+  }
+}
+
+// Where the rows around `row` start, in an image of `size` pixels.
+pub proof fn rows_around(width: Int, size: Int, row: Int) {
+  require starts_row(width, row), starts_row(width, size), row < size
+
+  claim width > 0 and row >= 0 and row + width <= size and starts_row(width, row + width)
+  claim row == 0 or (row >= width and starts_row(width, row - width))
+  claim every at in row + 1..row + width { not starts_row(width, at) }
+}
