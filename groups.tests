@@ -44,3 +44,13 @@ test "a group with one opaque pixel is represented by it" {
   swatches = swatches_of(Map.of_pairs([(rgba(0, 0, 0, 254), 99), (gray(200), 1)]))
   expect whole(swatches).representative(swatches).id == 1
 }
+
+test "the sums hold for the most pixels that an image can have" {
+  half = max_pixels / 2
+  var swatches = swatches_of(Map.of_pairs([(rgba(0, 0, 0, 1), half), (gray(255), half)]))
+  group = whole(swatches)
+  expect group.spread() == i128(half) * (9 * (128 * 128 + 127 * 127) + 9 * 254 * 254)
+
+  (low, high) = group.split(edit swatches)
+  expect (low.center, high.center) == (rgba(0, 0, 0, 1).point(), gray(255).point())
+}

@@ -4,6 +4,7 @@ import ./area { is_in_flat_area, flat_pixels_are_visible }
 import ./color { Color, is_nearest, suits, transparent }
 import ./dither { dither }
 import ./flat { find_flat_pixels }
+import ./groups { are_pixel_counts }
 import ./pick { pick_colors }
 
 // An index is one byte.
@@ -136,6 +137,8 @@ type Plan { palette: List<Color>, is_exact: Bool }
 
 fn plan_for(visible: [Color], needs_transparent_entry: Bool, size: Size, reserved: [Color]) -> Plan
     fails Problem {
+  proved require size <= max_size
+
   var fixed = copy reserved
   if needs_transparent_entry { fixed.push(transparent) }
 
@@ -159,8 +162,18 @@ fn count_new_colors(pixels: [Color], reserved: [Color]) -> Map<Color, Int> {
     result.has(color) == (pixels.has(color) and not reserved.has(color))
   }
 
+  claim every color, count in result { count == pixels.count_of(color) }
+  claim are_pixel_counts(result)
+
   var counts = Map<Color, Int>()
-  for pixel in pixels { counts.increment(pixel) }
+  for at, pixel in pixels {
+    invariant every color: Color { (counts.get(color) else 0) == pixels[..at].count_of(color) }
+    invariant every _, count in counts { 1 <= count <= at }
+    invariant counts.entry_list().sum(entry => entry.value) == at
+
+    counts.increment(pixel)
+  }
+
   counts.retain((color, _) => not reserved.has(color))
   counts
 }

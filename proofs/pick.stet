@@ -1,0 +1,27 @@
+// What stays true of the groups as they're split and traded.
+
+part of pick
+
+// Whether each group describes swatches of its own.
+spec fn are_sound(groups: [Group], swatches: [Swatch]) -> Bool {
+  pixels_in(swatches) <= max_pixels
+    and (every group in groups { group.describes(swatches) })
+    and every j in 0..groups.size {
+      every i in 0..j {
+        groups[i].to <= groups[j].from or groups[j].to <= groups[i].from
+      }
+    }
+}
+
+proof fn split_keeps_others(groups: [Group], at: Int, before: [Swatch], after: [Swatch]) {
+  require 0 <= at < groups.size, are_sound(groups, before), is_permutation(after, before)
+  require groups[at].describes(after)
+  require after[..groups[at].from] == before[..groups[at].from]
+  require after[groups[at].to..] == before[groups[at].to..]
+
+  claim are_sound(groups, after)
+
+  prove every other, group in groups {
+    other == at or group.members(after) == group.members(before)
+  }
+}
