@@ -1,7 +1,7 @@
 // Reduces a full-color image to a small palette and an index for each pixel.
 
 import ./area { is_in_flat_area, flat_pixels_are_visible }
-import ./color { Color, is_nearest, suits, transparent }
+import ./color { Color, has_opaque, is_nearest, suits, transparent }
 import ./dither { dither }
 import ./flat { find_flat_pixels }
 import ./groups { are_pixel_counts }
@@ -48,9 +48,30 @@ export fn quantize(image: Image, size: Int, reserved: [Color], edit indexes: [u8
   // **Reserved.**
   claim if succeeds { reserved.is_prefix_of(result) and result.size <= size }
 
+  // **From the image.** Past the reserved colors and any transparent entry, each slot has a
+  // different one of the image's own colors. No slot is left empty while a color goes without.
+  claim if succeeds { result.size == min(size, exact_size(image.pixels, reserved)) }
+  claim if succeeds and adds_transparent(image.pixels, reserved) {
+    result[reserved.size] == transparent
+  }
+
+  claim if succeeds {
+    picked = result[fixed_size(image.pixels, reserved)..]
+    picked.all_distinct(entry => entry) and every entry in picked {
+      entry.alpha != 0 and image.pixels.has(entry) and not reserved.has(entry)
+    }
+  }
+
   // **Real entries** and **Transparent.**
   claim if succeeds {
     every at, pixel in image.pixels { suits(result, indexes[at], pixel) }
+  }
+
+  // **Opaque.** An opaque pixel stays so if there's a slot to pick, or an opaque reserved color.
+  claim if succeeds and (fixed_size(image.pixels, reserved) < size or has_opaque(reserved)) {
+    every at, pixel in image.pixels {
+      if pixel.alpha == 255 { result[indexes[at]].alpha == 255 }
+    }
   }
 
   // **No influence.** The palette is worked out from the visible pixels, and from whether a
@@ -93,12 +114,7 @@ export fn quantize(image: Image, size: Int, reserved: [Color], edit indexes: [u8
     image.pixels.any(pixel => not pixel.is_visible()) and reserved.all(entry => entry.is_visible())
   plan = plan_for(visible, needs_transparent_entry, size, reserved)
 
-  // No more colors are counted than the image has, so they fit whenever the image's do.
-  proof pigeonhole(
-    count_new_colors(visible, reserved).keys(),
-    color => color,
-    new_colors(image.pixels, reserved),
-  )
+  proof are_as_many(new_colors(image.pixels, reserved), count_new_colors(visible, reserved).keys())
   proof flat_pixels_are_visible(image.pixels, image.width)
   if plan.is_exact {
     write_exact(image.pixels, plan.palette, edit indexes)
@@ -115,12 +131,17 @@ export fn quantize(image: Image, size: Int, reserved: [Color], edit indexes: [u8
 spec fn least_size(pixels: [Color], reserved: [Color]) -> Int {
   adds_visible =
     pixels.any(pixel => pixel.alpha != 0) and not reserved.any(entry => entry.alpha != 0)
-  reserved.size + Int(adds_transparent(pixels, reserved)) + Int(adds_visible)
+  fixed_size(pixels, reserved) + Int(adds_visible)
 }
 
 // The size of the smallest palette that has the reserved colors, and every pixel's own.
 spec fn exact_size(pixels: [Color], reserved: [Color]) -> Int {
-  reserved.size + Int(adds_transparent(pixels, reserved)) + new_colors(pixels, reserved).size
+  fixed_size(pixels, reserved) + new_colors(pixels, reserved).size
+}
+
+// The number of entries that aren't picked.
+spec fn fixed_size(pixels: [Color], reserved: [Color]) -> Int {
+  reserved.size + Int(adds_transparent(pixels, reserved))
 }
 
 spec fn adds_transparent(pixels: [Color], reserved: [Color]) -> Bool {
@@ -129,7 +150,24 @@ spec fn adds_transparent(pixels: [Color], reserved: [Color]) -> Bool {
 
 // The claims' own account of which colors need a slot. Keep it apart from `count_new_colors`.
 fn new_colors(pixels: [Color], reserved: [Color]) -> List<Color> {
+  claim never panics
+  claim result.all_distinct(color => color)
+  claim every color: Color {
+    result.has(color) == (color.alpha != 0 and pixels.has(color) and not reserved.has(color))
+  }
+
   Set.of(pixels.filter(pixel => pixel.alpha != 0 and not reserved.has(pixel))).keys()
+}
+
+// Two lists of the same colors, with no repeats, are equally long.
+proof fn are_as_many(a: [Color], b: [Color]) {
+  require a.all_distinct(color => color), b.all_distinct(color => color)
+  require every color: Color { a.has(color) == b.has(color) }
+
+  claim a.size == b.size
+
+  pigeonhole(a, color => color, b)
+  pigeonhole(b, color => color, a)
 }
 
 // A palette, and whether it has every visible pixel's own color.
@@ -138,6 +176,30 @@ type Plan { palette: List<Color>, is_exact: Bool }
 fn plan_for(visible: [Color], needs_transparent_entry: Bool, size: Size, reserved: [Color]) -> Plan
     fails Problem {
   proved require size <= max_size
+
+  spec fixed_count = reserved.size + Int(needs_transparent_entry)
+  spec wanted = count_new_colors(visible, reserved)
+
+  claim fails
+    == (size
+      < fixed_count + Int(not visible.is_empty() and not reserved.any(entry => entry.alpha != 0)))
+  claim if succeeds {
+    result.palette.size == min(size, fixed_count + wanted.size)
+      and result.is_exact == (fixed_count + wanted.size <= size)
+      and reserved.is_prefix_of(result.palette)
+      and (not needs_transparent_entry or result.palette[reserved.size] == transparent)
+  }
+
+  claim if succeeds {
+    picked = result.palette[fixed_count..]
+    picked.all_distinct(entry => entry) and every entry in picked { wanted.has(entry) }
+  }
+
+  claim if succeeds and result.is_exact {
+    every pixel in visible { result.palette.has(pixel) }
+  }
+
+  claim if succeeds and fixed_count < size and has_opaque(visible) { has_opaque(result.palette) }
 
   var fixed = copy reserved
   if needs_transparent_entry { fixed.push(transparent) }

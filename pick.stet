@@ -11,29 +11,52 @@ pub fn pick_colors(counts: Map<Color, Int>, room: Size, reserved: [Color]) -> Li
 
   claim never panics
   claim terminates
-  claim result.size <= room
+  claim result.size == min(room, counts.size) and result.all_distinct(color => color)
   claim every color in result { counts.has(color) }
+  claim if room > 0 and has_opaque(counts.keys()) { has_opaque(result) or has_opaque(reserved) }
 
   if room == 0 or counts.is_empty() { return [] }
 
   var swatches = swatches_of(counts)
   var groups: List<Group> = [Group.of(swatches, 0, swatches.size)]
   spec unsorted = swatches
+  prove if has_opaque(counts.keys()) { groups[0].is_opaque() }
   while groups.size < room {
     invariant are_sound(groups, swatches) and is_permutation(swatches, unsorted)
+    invariant 1 <= groups.size <= room and members_in(groups) == swatches.size
+    invariant if has_opaque(counts.keys()) { any_is_opaque(groups) }
 
     groups = split_most_varied(groups, edit swatches) else break
   }
+
+  prove unsorted.all_distinct(swatch => swatch.point)
+  proof groups_run_out_at_one_color_each(groups, swatches)
 
   // Each reserved color may stand in for a group, which frees a slot for one more split.
   stand_ins = reserved.filter(entry => entry.is_visible())
   for _ in stand_ins {
     invariant are_sound(groups, swatches) and is_permutation(swatches, unsorted)
+    invariant groups.size == min(room, counts.size)
+    invariant if has_opaque(counts.keys()) { any_is_opaque(groups) or has_opaque(stand_ins) }
 
     groups = trade_for_split(groups, stand_ins, edit swatches) else break
   }
 
-  groups.map(group => counts.key_at(group.representative(swatches).id))
+  prove swatches.all_distinct(swatch => swatch.point)
+  prove every swatch in swatches {
+    swatch.id < counts.size and counts.key_at(swatch.id).point() == swatch.point
+  }
+
+  picked = groups.map(group => counts.key_at(group.representative(swatches).id))
+  prove every at, color in picked {
+    any member in groups[at].from..groups[at].to { swatches[member].point == color.point() }
+  }
+
+  prove every at, group in groups {
+    if group.is_opaque() { picked[at].alpha == 255 }
+  }
+
+  picked
 }
 
 // Returns the groups with one of them split in two, or none if none can be.
@@ -43,6 +66,11 @@ fn split_most_varied(groups: [Group], edit swatches: [Swatch]) -> List<Group>? {
   claim never panics
   claim is_permutation(swatches, old swatches) and are_sound(groups, swatches)
   claim if result is some(more) { more.size == groups.size + 1 and are_sound(more, swatches) }
+  claim if result is some(more) { members_in(more) == members_in(groups) }
+  claim if result is some(more) and any_is_opaque(groups) { any_is_opaque(more) }
+  claim if result is none {
+    every group in groups { group.spread() == 0 }
+  }
 
   at = try groups.find_max_by(group => group.spread())
   if groups[at].spread() == 0 { return none }
@@ -63,6 +91,9 @@ fn trade_for_split(groups: [Group], stand_ins: [Color], edit swatches: [Swatch])
   claim never panics
   claim is_permutation(swatches, old swatches) and are_sound(groups, swatches)
   claim if result is some(traded) { traded.size == groups.size and are_sound(traded, swatches) }
+  claim if result is some(traded) and any_is_opaque(groups) {
+    any_is_opaque(traded) or has_opaque(stand_ins)
+  }
 
   var finer = try split_most_varied(groups, edit swatches)
   gain = total_spread(groups) - total_spread(finer)
@@ -91,6 +122,8 @@ fn total_spread(groups: [Group]) -> i128 {
 // Returns how much further the group's pixels would be from the best stand-in than from its center,
 // or none if no stand-in may serve it.
 fn loss_if_dropped(group: Group, stand_ins: [Color]) -> i128? {
+  claim if result is not none and group.is_opaque() { has_opaque(stand_ins) }
+
   stand_ins
     .filter(entry => entry.is_opaque() or not group.is_opaque())
     .map(entry => i128(group.pixels) * distance(entry.point(), group.center))

@@ -13,6 +13,28 @@ spec fn are_sound(groups: [Group], swatches: [Swatch]) -> Bool {
     }
 }
 
+spec fn members_in(groups: [Group]) -> Int { groups.sum(group => group.to - group.from) }
+
+spec fn any_is_opaque(groups: [Group]) -> Bool { groups.any(group => group.is_opaque()) }
+
+proof fn groups_run_out_at_one_color_each(groups: [Group], swatches: [Swatch]) {
+  require are_sound(groups, swatches), swatches.all_distinct(swatch => swatch.point)
+
+  claim groups.size <= members_in(groups)
+  claim if groups.all(group => group.spread() == 0) { groups.size == members_in(groups) }
+
+  prove every group in groups {
+    if group.spread() == 0 { group.to - group.from == 1 }
+  } by {
+    members = group.members(swatches)
+    prove every channel in 0..4 {
+      members[0].point[channel] == members[members.size - 1].point[channel]
+    }
+
+    prove swatches[group.from].point == swatches[group.to - 1].point
+  }
+}
+
 proof fn split_keeps_others(groups: [Group], at: Int, before: [Swatch], after: [Swatch]) {
   require 0 <= at < groups.size, are_sound(groups, before), is_permutation(after, before)
   require groups[at].describes(after)
