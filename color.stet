@@ -49,6 +49,11 @@ pub spec fn suits(palette: [Color], slot: Int, pixel: Color) -> Bool {
 
 pub spec fn has_opaque(colors: [Color]) -> Bool { colors.any(color => color.alpha == 255) }
 
+// Whether the palette has a transparent entry, if any of the pixels needs one.
+pub spec fn serves_transparent(palette: [Color], pixels: [Color]) -> Bool {
+  if pixels.any(pixel => pixel.alpha == 0) { palette.any(entry => entry.alpha == 0) } else { true }
+}
+
 // Orders a palette's slots by their distance from `target`, and then by their number.
 pub spec fn rank(entry: Color, slot: Int, target: Point) -> Int {
   distance(entry.point(), target) * 256 + slot

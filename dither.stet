@@ -1,7 +1,7 @@
 // Writes each pixel's index, and passes its error on to its neighbors (Floyd and Steinberg's
 // method).
 
-import ./color { Color, Point, is_nearest, suits }
+import ./color { Color, Point, is_nearest, serves_transparent, suits }
 import ./nearest { Matcher }
 
 // How far each channel of a pixel's entry fell short of what was wanted.
@@ -17,7 +17,10 @@ type Leftover { for_opaque: Error = [0; 4], for_faint: Error = [0; 4] }
 pub fn dither(pixels: [Color], is_flat: [Bool], width: Size, palette: [Color], edit indexes: [u8]) {
   require width > 0, pixels.size % width == 0
   require is_flat.size == pixels.size, indexes.size == pixels.size
+  proved require palette.size <= 256 and palette.any(entry => entry.alpha != 0)
+  proved require serves_transparent(palette, pixels)
 
+  claim never panics
   claim every at, pixel in pixels { suits(palette, indexes[at], pixel) }
   claim every at, pixel in pixels {
     if is_flat[at] and pixel.alpha != 0 { is_nearest(palette, indexes[at], pixel) }
@@ -57,7 +60,10 @@ fn Ditherer.write_row(
 ) {
   require is_flat.size == pixels.size, indexes.size == pixels.size
   require @above.size == pixels.size + 2, @current.size == pixels.size + 2
+  proved require @points.size == @matcher.palette.size
+    and serves_transparent(@matcher.palette, pixels)
 
+  claim never panics
   claim every x, pixel in pixels { suits(@matcher.palette, indexes[x], pixel) }
   claim every x, pixel in pixels {
     if is_flat[x] and pixel.alpha != 0 { is_nearest(@matcher.palette, indexes[x], pixel) }

@@ -192,6 +192,9 @@ pub fn Matcher.new(palette: [Color]) -> Matcher {
 
 // Returns the slot that's nearest to `target`, of those that `pixel` may have.
 pub fn Matcher.slot_for(self, pixel: Color, target: Point) -> u8 {
+  proved require pixel.alpha != 0 or @palette.any(entry => entry.alpha == 0)
+
+  claim never panics
   claim suits(@palette, result, pixel)
   claim if pixel.alpha != 0 and target == pixel.point() { is_nearest(@palette, result, pixel) }
 

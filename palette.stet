@@ -1,7 +1,7 @@
 // Reduces a full-color image to a small palette and an index for each pixel.
 
 import ./area { is_in_flat_area, flat_pixels_are_visible }
-import ./color { Color, has_opaque, is_nearest, suits, transparent }
+import ./color { Color, has_opaque, is_nearest, serves_transparent, suits, transparent }
 import ./dither { dither }
 import ./flat { find_flat_pixels }
 import ./groups { are_pixel_counts }
@@ -28,6 +28,10 @@ pub type Problem =
 // palette begins with `reserved`. After a failure, `indexes` is as it was.
 export fn quantize(image: Image, size: Int, reserved: [Color], edit indexes: [u8]) -> List<Color>
     fails Problem {
+  // **No crash.** So the other claims are about every call that has enough memory.
+  claim never panics
+  claim terminates
+
   // **Refusal.**
   claim succeeds
     == (image.width >= 0
@@ -175,7 +179,7 @@ type Plan { palette: List<Color>, is_exact: Bool }
 
 fn plan_for(visible: [Color], needs_transparent_entry: Bool, size: Size, reserved: [Color]) -> Plan
     fails Problem {
-  proved require size <= max_size
+  proved require size <= max_size and every pixel in visible { pixel.alpha != 0 }
 
   spec fixed_count = reserved.size + Int(needs_transparent_entry)
   spec wanted = count_new_colors(visible, reserved)
@@ -195,6 +199,10 @@ fn plan_for(visible: [Color], needs_transparent_entry: Bool, size: Size, reserve
     picked.all_distinct(entry => entry) and every entry in picked { wanted.has(entry) }
   }
 
+  claim if succeeds and not result.is_exact {
+    not visible.is_empty() and result.palette.any(entry => entry.alpha != 0)
+  }
+
   claim if succeeds and result.is_exact {
     every pixel in visible { result.palette.has(pixel) }
   }
@@ -211,6 +219,7 @@ fn plan_for(visible: [Color], needs_transparent_entry: Bool, size: Size, reserve
   counts = count_new_colors(visible, reserved)
   is_exact = counts.size <= room
   picked = if is_exact { counts.keys() } else { pick_colors(counts, room, reserved) }
+  prove if not picked.is_empty() { (fixed + picked)[fixed.size].alpha != 0 }
   Plan { palette: fixed + picked, is_exact }
 }
 
@@ -243,7 +252,10 @@ fn count_new_colors(pixels: [Color], reserved: [Color]) -> Map<Color, Int> {
 // Writes the indexes for a palette that has every visible pixel's own color.
 fn write_exact(pixels: [Color], palette: [Color], edit indexes: [u8]) {
   require indexes.size == pixels.size, palette.size <= max_size
+  proved require serves_transparent(palette, pixels)
+  proved require every pixel in pixels { pixel.alpha == 0 or palette.has(pixel) }
 
+  claim never panics
   claim every at, pixel in pixels {
     indexes[at] < palette.size and palette[indexes[at]].normalized() == pixel.normalized()
   }
