@@ -32,12 +32,10 @@ pub fn find_flat_pixels(pixels: [Color], width: Size) -> List<Bool> {
   is_seen = List.filled(pixels.size, false)
   var walk = Walk { pixels, width, seen_before: proof_only(is_seen), is_seen }
   for row in 0..pixels.size - width by width {
-    invariant starts_row(width, row) and walk.pixels == pixels and walk.width == width
     invariant walk.has_settled(is_flat, row)
 
     proof rows_around(width, pixels.size, row)
     for x in 0..width - 1 {
-      invariant walk.pixels == pixels and walk.width == width
       invariant walk.has_settled(is_flat, row + x)
 
       if walk.is_seen[row + x] or not walk.has_square_at(row + x) { continue }
@@ -126,12 +124,10 @@ fn Walk.cover_area(edit self, row: Size, x: Size) {
   @seen_before = proof_only(@is_seen)
 
   color = @pixels[row + x]
-  prove are_joined(@pixels, @width, @start, @start)
   @add_run(row, x)
-  spec begun = self
   var done = 0
   while done < @runs.size {
-    invariant @extends(begun) and 0 <= done <= @runs.size
+    // Nothing of the area is left unseen above or below a run that's done.
     invariant every run in @runs[..done] {
       run.is_followed(@pixels, @is_seen, -@width) and run.is_followed(@pixels, @is_seen, @width)
     }
@@ -219,11 +215,7 @@ fn Walk.add_run(edit self, row: Size, x: Size) {
     from -= 1
   }
 
-  while to < line.size and line[to] == color {
-    invariant every at in row + x..row + to { @pixels[at] == color }
-
-    to += 1
-  }
+  while to < line.size and line[to] == color { to += 1 }
 
   spec run = Run { row, from, to }
   proof run_is_new(self, run, row + x)
@@ -246,11 +238,7 @@ fn Walk.mark_area(self, edit marks: [Bool]) {
   claim never panics
   claim every at, mark in marks { mark == ((old marks)[at] or covers(@runs, at)) }
 
-  for done, run in @runs {
-    invariant every at, mark in marks { mark == ((old marks)[at] or covers(@runs[..done], at)) }
-
-    marks[run.row + run.from..run.row + run.to].fill(true)
-  }
+  for run in @runs { marks[run.row + run.from..run.row + run.to].fill(true) }
 }
 
 // A border with a transparent pixel is sharp, whatever color that hides.

@@ -120,8 +120,6 @@ pub fn Group.of(swatches: [Swatch], from: Size, to: Size) -> Group {
         and (spreads[c] == 0) == members.all(swatch => swatch.point[c] == center[c])
     }
 
-    invariant if channel > alpha_channel and has_opaque { center[alpha_channel] == 255 }
-
     level = if channel == alpha_channel and has_opaque { 255 } else { (sum + pixels / 2) / pixels }
     proof mean_is_amid(members, channel)
     prove is_amid(members, channel, level) and 0 <= level <= 255
@@ -157,14 +155,10 @@ pub fn Group.split(self, edit swatches: [Swatch]) -> (Group, Group) {
   claim swatches[..@from] == (old swatches)[..@from] and swatches[@to..] == (old swatches)[@to..]
 
   channel = @spreads.find_max_by(spread => spread) else panic("there are four channels")
-  prove @spreads[channel] > 0
-  prove pixels_in(swatches[@from..@to]) <= max_pixels
   cut = best_cut(swatches[@from..@to], channel)
   var middle = @from
   for at in @from..@to {
     invariant @from <= middle <= at and is_permutation(swatches, old swatches)
-    invariant is_permutation(swatches[@from..@to], (old swatches)[@from..@to])
-    invariant every i, swatch in swatches { @from <= i < @to or swatch == (old swatches)[i] }
     invariant every i in @from..at { (swatches[i].point[channel] <= cut) == (i < middle) }
 
     // Swapping every swatch avoids a branch that can't be predicted.
@@ -173,9 +167,10 @@ pub fn Group.split(self, edit swatches: [Swatch]) -> (Group, Group) {
     middle += Int(is_low)
   }
 
-  proof reordering_keeps_group(self, old swatches, swatches)
   prove swatches[@from..@to].any(swatch => swatch.point[channel] <= cut)
   prove swatches[@from..@to].any(swatch => swatch.point[channel] > cut)
+
+  // So neither half is empty.
   prove @from < middle < @to
   (Group.of(swatches, @from, middle), Group.of(swatches, middle, @to))
 }
@@ -198,7 +193,6 @@ fn best_cut(swatches: [Swatch], channel: Int) -> Int {
         and (count > 0) == swatches[..at].any(each => each.point[channel] == level)
     }
 
-    prove pixels_in(swatches[..at]) + swatch.pixels == pixels_in(swatches[..at + 1]) <= max_pixels
     histogram[swatch.point[channel]] += swatch.pixels
   }
 
@@ -229,8 +223,6 @@ fn best_cut(swatches: [Swatch], channel: Int) -> Int {
       }
     }
 
-    prove histogram[level + 1..].any(each => each > 0)
-      == swatches.any(swatch => swatch.point[channel] > level)
     low_pixels += count
     low_sum += count * level
     if count == 0 or low_pixels == pixels { continue }

@@ -97,7 +97,6 @@ simd fn Choices.nearest(self, target: Point) -> u8 {
 
     spec before = best
     for lane in 0..lanes {
-      invariant every k in lane..lanes { best[k] == before[k] }
       invariant every k in 0..lane {
         slot = @slots[min(at * lanes + k, @slots.size - 1)]
         best[k] == min(before[k], score(@palette[slot], slot, target))
@@ -117,7 +116,6 @@ simd fn Choices.nearest(self, target: Point) -> u8 {
 
   prove @is_score(least, target)
   prove every k in 0..lanes { least <= best[k] }
-  prove every slot in @slots { least <= score(@palette[slot], slot, target) }
   u8.wrap(least)
 }
 

@@ -219,7 +219,6 @@ fn plan_for(visible: [Color], needs_transparent_entry: Bool, size: Size, reserve
   counts = count_new_colors(visible, reserved)
   is_exact = counts.size <= room
   picked = if is_exact { counts.keys() } else { pick_colors(counts, room, reserved) }
-  prove if not picked.is_empty() { (fixed + picked)[fixed.size].alpha != 0 }
   Plan { palette: fixed + picked, is_exact }
 }
 
@@ -276,10 +275,6 @@ fn write_exact(pixels: [Color], palette: [Color], edit indexes: [u8]) {
     }
 
     slots[entry.normalized()] = u8(slot)
-  }
-
-  prove every color, found in slots {
-    if color.alpha != 0 { is_nearest(palette, found, color) }
   }
 
   for at, pixel in pixels { indexes[at] = slots[pixel.normalized()] }

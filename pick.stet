@@ -20,8 +20,8 @@ pub fn pick_colors(counts: Map<Color, Int>, room: Size, reserved: [Color]) -> Li
   var swatches = swatches_of(counts)
   var groups: List<Group> = [Group.of(swatches, 0, swatches.size)]
   spec unsorted = swatches
-  prove if has_opaque(counts.keys()) { groups[0].is_opaque() }
   while groups.size < room {
+    // Splitting only reorders the swatches, and no two groups share one.
     invariant are_sound(groups, swatches) and is_permutation(swatches, unsorted)
     invariant 1 <= groups.size <= room and members_in(groups) == swatches.size
     invariant if has_opaque(counts.keys()) { any_is_opaque(groups) }
@@ -29,7 +29,6 @@ pub fn pick_colors(counts: Map<Color, Int>, room: Size, reserved: [Color]) -> Li
     groups = split_most_varied(groups, edit swatches) else break
   }
 
-  prove unsorted.all_distinct(swatch => swatch.point)
   proof groups_run_out_at_one_color_each(groups, swatches)
 
   // Each reserved color may stand in for a group, which frees a slot for one more split.

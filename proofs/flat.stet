@@ -83,9 +83,6 @@ proof fn sum_by_runs(runs: [Run], size: Int, f: fn(Int) -> Int) {
   if runs.last() is some(last) {
     rest = runs[..runs.size - 1]
     sum_by_runs(rest, size, f)
-    prove every at in 0..size {
-      covers(runs, at) == (covers(rest, at) or last.first() <= at < last.end())
-    }
 
     prove every at in last.first()..last.end() { not covers(rest, at) }
     prove every end in 0..=size {
@@ -103,9 +100,6 @@ proof fn count_by_runs(runs: [Run], size: Int) {
   claim runs.size <= runs.sum(run => run.to - run.from) <= size
 
   sum_by_runs(runs, size, _ => 1)
-  prove every run in runs {
-    range_list(run.first(), run.end()).sum(_ => 1) == run.to - run.from
-  }
 }
 
 // A run's gentle sides are at its ends, above it and below it.
@@ -120,13 +114,6 @@ proof fn sides_of_run(pixels: [Color], width: Int, start: Int, run: Run) {
   first = run.first()
   left = Int(run.from > 0 and is_gentle_border(pixels, first, first - 1))
   right = Int(run.to < width and is_gentle_border(pixels, first, run.end()))
-  prove every at in first..run.end() {
-    gentle_sides_of(pixels, width, at)
-      == (if at == first { left } else { 0 })
-        + (if at + 1 == run.end() { right } else { 0 })
-        + Int(is_gentle_border(pixels, start, at - width))
-        + Int(is_gentle_border(pixels, start, at + width))
-  }
 
   prove every end in first + 1..=run.end() {
     range_list(first, end).sum(at => gentle_sides_of(pixels, width, at))
@@ -199,19 +186,9 @@ proof fn run_is_new(walk: Walk, run: Run, inside: Int) {
 
   (pixels, width) = (walk.pixels, walk.width)
   rows_around(width, pixels.size, run.row)
-  prove every at in run.first()..run.end() - 1 {
-    are_joined(pixels, width, walk.start, at) == are_joined(pixels, width, walk.start, at + 1)
-  } by {
-    area_grows(pixels, width, walk.start, at)
-  }
 
   prove every at in run.first()..run.end() {
     are_joined(pixels, width, walk.start, at) == are_joined(pixels, width, walk.start, run.first())
-  }
-
-  prove every other in walk.runs { other.end() <= run.first() or run.end() <= other.first() } by {
-    rows_around(width, pixels.size, other.row)
-    prove not other.first() <= inside < other.end()
   }
 }
 
@@ -253,15 +230,12 @@ proof fn walk_is_complete(walk: Walk) {
   }
 
   claim every run in walk.runs { pixels[run.first()] == pixels[walk.start] } by {
-    prove covers(walk.runs, run.first())
     joined_pixels_agree(pixels, width, walk.start, run.first())
   }
 
   prove every run in walk.runs {
     not matches_right(pixels, width, run.first() - 1)
       and not matches_right(pixels, width, run.end() - 1)
-  } by {
-    rows_around(width, pixels.size, run.row)
   }
 
   prove every at in 0..pixels.size {
@@ -271,10 +245,4 @@ proof fn walk_is_complete(walk: Walk) {
   prove every at in 0..pixels.size {
     if matches_below(pixels, width, at) and covers(walk.runs, at) { walk.is_seen[at + width] }
   }
-
-  prove every at in 0..pixels.size {
-    if matches_below(pixels, width, at) and covers(walk.runs, at + width) { walk.is_seen[at] }
-  }
-
-  prove cuts_no_area(pixels, width, walk.is_seen)
 }

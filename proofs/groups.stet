@@ -33,11 +33,6 @@ proof fn scatter_is_a_sum_of_squares(swatches: [Swatch], channel: Int, level: In
     rest = swatches[..swatches.size - 1]
     scatter_is_a_sum_of_squares(rest, channel, level)
     gap = last.point[channel] - level
-    prove pixels_in(swatches) == pixels_in(rest) + last.pixels
-    prove level_sum(swatches, channel)
-      == level_sum(rest, channel) + last.pixels * last.point[channel]
-    prove square_sum(swatches, channel)
-      == square_sum(rest, channel) + last.pixels * last.point[channel] * last.point[channel]
     prove scatter(swatches, channel, level)
       == scatter(rest, channel, level) + last.pixels * (gap * gap)
     prove 0 <= gap * gap <= 255 * 255 and (gap * gap == 0) == (gap == 0)
@@ -69,14 +64,4 @@ proof fn mean_is_amid(swatches: [Swatch], channel: Int) {
   claim is_amid(swatches, channel, mean)
 
   mean_is_between(swatches, channel, mean + 1, mean - 1)
-}
-
-// A group doesn't depend on the order of its members, or on any other swatches.
-proof fn reordering_keeps_group(group: Group, before: [Swatch], after: [Swatch]) {
-  require group.describes(before), after.size == before.size
-  require is_permutation(group.members(after), group.members(before))
-
-  claim group.describes(after)
-
-  permutation_has_same_items(group.members(after), group.members(before))
 }

@@ -30,8 +30,6 @@ proof fn groups_run_out_at_one_color_each(groups: [Group], swatches: [Swatch]) {
     prove every channel in 0..4 {
       members[0].point[channel] == members[members.size - 1].point[channel]
     }
-
-    prove swatches[group.from].point == swatches[group.to - 1].point
   }
 }
 
