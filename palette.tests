@@ -47,6 +47,12 @@ test "a reserved transparent color serves the transparent pixels" {
   expect out.indexes == [2, 1]
 }
 
+test "of two reserved transparent colors, the first serves whether or not the image fits" {
+  size = each(3, 4)
+  out = reduce([red, transparent, blue], 3, size, [hidden_pink, transparent])
+  expect out.indexes[1] == 0
+}
+
 test "an empty image gets just the reserved colors" {
   var indexes = List<u8>()
   image = Image { pixels: [], width: each(0, Int.max_value()), height: 0 }
@@ -238,6 +244,21 @@ test "with none reserved, the first transparent pixel costs a slot and nothing m
   var expected = reduce(visible, 1, size, reserved).palette
   expected.insert(reserved.size, transparent)
   expect reduce(request.pixels + [hidden_pink], 1, size + 1, reserved).palette == expected
+}
+
+// Dithering and finding flat areas have plain versions of their own. This checks what they're
+// given.
+test "an image that doesn't fit is dithered by its own rows, everywhere but its flat areas" (
+  seed: u32,
+) {
+  request = Request.random(seed).with_room(each(1, 3))
+  out = request.reduced()
+  if request.pixels.all(pixel => pixel.alpha == 0 or out.palette.has(pixel)) { return }
+
+  var expected = List.filled(request.pixels.size, u8(0))
+  is_flat = find_flat_pixels(request.pixels, request.width)
+  dither(request.pixels, is_flat, request.width, out.palette, edit expected)
+  expect out.indexes == expected
 }
 
 test "the picked colors agree with the plain version" (seed: u32) {
