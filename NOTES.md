@@ -13,14 +13,17 @@
 5. **No influence.** Whatever is hidden under transparent pixels, and wherever they are, I get the same palette. If I reserve a transparent color, that holds however many there are, even none. If I don't, the first one takes a slot, and more change nothing.
 6. **Flat.** A flat area comes back as one color, with no speckles.
 7. **Refusal.** I'm refused only if my request can't be met, and then nothing of mine is written to.
+8. **From the image.** Each picked entry is a color that my picture has, and never an average. None is picked twice, or is a reserved color, and no slot is left empty while a color goes without.
+9. **Opaque.** An opaque pixel stays opaque, unless no slot is left to pick and no reserved color is opaque.
+10. **No crash.** Whatever I ask, the call ends, and only a lack of memory can abort my program.
 
 ## Other rules
 - If the image has a transparent pixel, it gets the first reserved color whose alpha is 0. If there's none, (0, 0, 0, 0) is added right after the reserved colors.
 - A color that's reserved twice keeps both slots. Of entries that are equally near, a pixel gets the first.
 - When the colors fit, they follow in the order that they first appear.
-- Each picked entry is a color that the image has, and never an average. None is picked twice, or is a reserved color.
+- Colors count by how many pixels they have, both in splitting a group and in choosing its entry.
 - A group of colors that's near a reserved one gives up its slot, if splitting another group gains more.
-- An opaque pixel stays opaque, unless no slot is left to pick and no reserved color is opaque. A partly transparent pixel may become opaque.
+- A partly transparent pixel may become opaque.
 - An area is all the pixels of one visible color that are joined by their sides. It's flat if it holds a 2x2 square, and has at least 16 pixels for each pixel's side of gentle border, where no channel changes by more than 4. So a gradient's bands are dithered until they're 32 pixels wide.
 - A flat area gets its nearest entry, which needn't be its own color.
 - Errors go by Floyd and Steinberg's weights, along rows that run each way in turn. They don't enter or leave a flat or transparent pixel, or pass between an opaque pixel and a partly transparent one.

@@ -40,16 +40,19 @@ The size counts every entry, and the palette is shorter if the image needs fewer
 On one core, a 320x240 photo takes about 15 ms. A 12-megapixel one takes about 2 s and 110 MB, and noise of that size about 6 s and 650 MB.
 
 ## What's proved
-These hold for every call that returns.
-- If the image's colors fit beside the reserved ones, and the transparent entry if it needs one, every visible pixel comes back exactly.
-- The palette begins with the reserved colors, and is no larger than you asked for.
-- Every index names an entry, which is transparent just if its pixel is.
-- The palette is worked out from the visible pixels, the size and the reserved colors. If a transparent color is reserved, nothing else counts. If none is, it also counts whether any pixel is transparent, since that takes a slot.
-- Pixels of one color that are found to be flat all come back as one color. Finding them is only tested.
+These are claims on `quantize`, in palette.stet.
+- Every call ends, and none panics, whatever the image and the size. That doesn't cover running out of memory, or say how long a call takes.
 - A call is refused just if the dimensions or the number of indexes don't match the pixels, the size isn't from 1 to 256, or there's no room for the reserved colors and for a transparent and a visible entry where the image needs them. The indexes are then unchanged.
+- If the image's colors fit beside the reserved ones, and the transparent entry if it needs one, every visible pixel comes back exactly.
+- The palette begins with the reserved colors, and then the transparent entry if one has to be added. Each other entry is a different visible color of the image, and isn't a reserved one. The palette has the size that you asked for, or less if every color already has an entry.
+- Every index names an entry, which is transparent just if its pixel is. An opaque pixel stays opaque if there's a slot to pick, or an opaque reserved color.
+- The palette is worked out from the visible pixels, the size and the reserved colors. If a transparent color is reserved, nothing else counts. If none is, it also counts whether any pixel is transparent, since that takes a slot.
+- Every pixel of a flat area gets its nearest visible entry, so the area comes back as one color. For an opaque area that's the nearest opaque entry, if there is one. area.stet says what a flat area is, and "nearest" is by `distance` in color.stet.
+
+The proofs stop at the C interface. They take it that your pointers and sizes are true, and that the indexes don't overlap the pixels or the reserved colors.
 
 ## What's only tested
-- The search for the nearest entry, the dithering and the finding of flat areas, each against a plain version.
-- Which colors are picked, and that opaque pixels stay opaque.
-- That calls end and don't panic. Indexes and sums that aren't proved safe are checked at run time, and a failed check aborts as a lack of memory does.
-- The programs in hosts/c, which test/hosts.sh runs.
+- Which of the image's colors are picked when they don't all fit. That's compared with a plain version, through `quantize`.
+- The dithering of pixels outside flat areas, against a plain version.
+- The weights in `distance`, the order of the colors when they fit, which of two reserved transparent colors is used, and which reason a refusal gives.
+- Running out of memory under `palette_try_quantize`, and the programs in hosts/c, which test/hosts.sh runs.
