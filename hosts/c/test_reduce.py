@@ -42,6 +42,11 @@ class Reduce(unittest.TestCase):
         self.assertEqual((code, message), (0, ""))
         return read_png(png)
 
+    def assert_refused(self, picture, reason):
+        code, message, png = run(picture, "256")
+        self.assertEqual((code, png), (1, None), picture)
+        self.assertIn(reason, message)
+
     def test_a_small_ppm_comes_back_exactly(self):
         palette, indexes = self.reduced(b"P6\n# A comment.\n3 1\n255\n\n #abc\n #", "4", "ff000080")
         self.assertEqual(palette, [b"\xff\0\0\x80", b"\n #\xff", b"abc\xff"])
@@ -73,6 +78,11 @@ class Reduce(unittest.TestCase):
             code, message, png = run(picture, *arguments)
             self.assertEqual((code, png), (1, None))
             self.assertIn(reason, message)
+
+    def test_a_cmyk_picture_is_refused(self):
+        red_and_white = b"\0\xff\xff\0\0\0\0\0"
+        header = b"P7\nWIDTH 2\nHEIGHT 1\nDEPTH 4\nMAXVAL 255\nTUPLTYPE CMYK\nENDHDR\n"
+        self.assert_refused(header + red_and_white, "RGB or RGBA")
 
 
 unittest.main()
