@@ -1,4 +1,5 @@
 """Runs the built converter, and reads what it writes. Its argument is the folder of the programs."""
+import itertools
 import struct
 import subprocess
 import sys
@@ -42,6 +43,10 @@ class Reduce(unittest.TestCase):
         self.assertEqual((code, message), (0, ""))
         return read_png(png)
 
+    def pixels_of(self, picture):
+        palette, indexes = self.reduced(picture, "256")
+        return [palette[index] for index in indexes]
+
     def assert_refused(self, picture, reason):
         code, message, png = run(picture, "256")
         self.assertEqual((code, png), (1, None), picture)
@@ -83,6 +88,19 @@ class Reduce(unittest.TestCase):
         red_and_white = b"\0\xff\xff\0\0\0\0\0"
         header = b"P7\nWIDTH 2\nHEIGHT 1\nDEPTH 4\nMAXVAL 255\nTUPLTYPE CMYK\nENDHDR\n"
         self.assert_refused(header + red_and_white, "RGB or RGBA")
+
+    def test_a_pam_is_read_just_if_its_channels_are_rgb_or_rgba(self):
+        kinds = ["RGB", "RGB_ALPHA", "CMYK", "CMYK_ALPHA", "RGB_TAG", "YCbCr", "GRAYSCALE", "GRAYSCALE_ALPHA"]
+        readable = {(None, 3): b"abc\xff", ("RGB", 3): b"abc\xff", (None, 4): b"abcd", ("RGB_ALPHA", 4): b"abcd"}
+        for kind, depth in itertools.product([None, *kinds], range(1, 6)):
+            with self.subTest(kind=kind, depth=depth):
+                kind_line = f"TUPLTYPE {kind}\n" if kind else ""
+                header = f"P7\nWIDTH 1\nHEIGHT 1\nDEPTH {depth}\nMAXVAL 255\n{kind_line}ENDHDR\n"
+                picture = header.encode() + b"abcde"[:depth]
+                if (kind, depth) in readable:
+                    self.assertEqual(self.pixels_of(picture), [readable[kind, depth]])
+                else:
+                    self.assert_refused(picture, "RGB or RGBA")
 
 
 unittest.main()
