@@ -29,3 +29,4 @@
 - Errors go by Floyd and Steinberg's weights, along rows that run each way in turn. They don't enter or leave a flat or transparent pixel, or pass between an opaque pixel and a partly transparent one.
 - Colors are compared and mixed as their bytes are, with no gamma correction. Squared differences in red, green, blue and alpha count 3, 4, 2 and 9 times.
 - An image with no pixels is accepted, and gets just the reserved colors.
+- The converter refuses a PAM unless it's RGB of depth 3 or RGB_ALPHA of depth 4. One that names no tuple type goes by its depth.

@@ -34,9 +34,11 @@ static palette_Color parse_color(const char *text) {
   return (palette_Color){.red = rgba >> 24, .green = rgba >> 16, .blue = rgba >> 8, .alpha = rgba};
 }
 
+enum { word_capacity = 32 };
+
 // Reads a header's next word and the one space after it, skipping comments. It's empty at the end.
 static const char *read_word(FILE *file) {
-  static char word[32];
+  static char word[word_capacity];
   size_t size = 0;
   for (int c; size < sizeof word - 1 && (c = getc(file)) != EOF;) {
     if (c == '#') while (c != '\n' && c != EOF) c = getc(file);
@@ -52,6 +54,7 @@ static palette_Image read_picture(const char *path) {
   if (!file) stop(path, strerror(errno));
 
   long width = -1, height = -1, depth = -1, max_level = -1;
+  char kind[word_capacity] = "";
   const char *word = read_word(file);
   if (!strcmp(word, "P6")) {
     depth = 3;
@@ -64,9 +67,12 @@ static palette_Image read_picture(const char *path) {
       else if (!strcmp(word, "HEIGHT")) height = parse_number(read_word(file));
       else if (!strcmp(word, "DEPTH")) depth = parse_number(read_word(file));
       else if (!strcmp(word, "MAXVAL")) max_level = parse_number(read_word(file));
+      else if (!strcmp(word, "TUPLTYPE")) strcpy(kind, read_word(file));
     }
   }
-  if (width < 1 || height < 1 || (depth != 3 && depth != 4) || max_level != 255) {
+  bool is_rgb = depth == 3 && (!*kind || !strcmp(kind, "RGB"));
+  bool is_rgba = depth == 4 && (!*kind || !strcmp(kind, "RGB_ALPHA"));
+  if (width < 1 || height < 1 || !(is_rgb || is_rgba) || max_level != 255) {
     stop(path, "not a binary PPM or PAM with 8-bit RGB or RGBA pixels");
   }
 
