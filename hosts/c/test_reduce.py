@@ -102,5 +102,10 @@ class Reduce(unittest.TestCase):
                 else:
                     self.assert_refused(picture, "RGB or RGBA")
 
+    def test_a_pam_with_windows_line_ends_comes_back_exactly(self):
+        header = b"P7\r\nWIDTH 2\r\nHEIGHT 1\r\nDEPTH 4\r\nMAXVAL 255\r\nTUPLTYPE RGB_ALPHA\r\nENDHDR\r\n"
+        red, blue = b"\xff\0\0\xff", b"\0\0\xff\xff"
+        self.assertEqual(self.pixels_of(header + red + blue), [red, blue])
+
 
 unittest.main()
