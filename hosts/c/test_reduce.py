@@ -1,5 +1,6 @@
 """Runs the built converter, and reads what it writes. Its argument is the folder of the programs."""
 import itertools
+import random
 import struct
 import subprocess
 import sys
@@ -35,6 +36,30 @@ def run(picture, *arguments):
         source.write_bytes(picture)
         done = subprocess.run([PROGRAMS / "reduce", source, target, *arguments], capture_output=True, text=True)
         return done.returncode, done.stderr, target.read_bytes() if target.exists() else None
+
+
+def random_picture(rng):
+    """Returns a header in any spelling that its format allows, the bytes that follow, and their pixels."""
+    def pick(*choices):
+        return rng.choice(choices)
+
+    width, height, depth = rng.randint(1, 3), rng.randint(1, 3), pick(3, 4)
+    if depth == 3 and pick(True, False):
+        header = "P6"
+        for number in width, height, 255:
+            header += pick(" ", "\n", "\r", "\r\n", " \t ", " # 7 7\n", "\r# 7\r", "\n#\r\n") + str(number)
+        header += pick(" ", "\t", "\n", "\r")
+    else:
+        fields = {"WIDTH": width, "HEIGHT": height, "DEPTH": depth, "MAXVAL": 255}
+        fields["TUPLTYPE"] = "RGB" if depth == 3 else "RGB_ALPHA"
+        lines = [name + pick(" ", " \t") + str(value) for name, value in fields.items()]
+        lines += ["", "# WIDTH 7", "#ENDHDR"]
+        rng.shuffle(lines)
+        header = "P7\n" + "".join(line + pick("\n", "\r\n", " \n", "\t \r\n") for line in [*lines, "ENDHDR"])
+
+    # The levels are bytes that mean something in a header.
+    pixels = [bytes(rng.choices(b"\n\r\t #P6\xff", k=depth)) for _ in range(width * height)]
+    return header.encode(), b"".join(pixels), [pixel.ljust(4, b"\xff") for pixel in pixels]
 
 
 class Reduce(unittest.TestCase):
@@ -106,6 +131,12 @@ class Reduce(unittest.TestCase):
         header = b"P7\r\nWIDTH 2\r\nHEIGHT 1\r\nDEPTH 4\r\nMAXVAL 255\r\nTUPLTYPE RGB_ALPHA\r\nENDHDR\r\n"
         red, blue = b"\xff\0\0\xff", b"\0\0\xff\xff"
         self.assertEqual(self.pixels_of(header + red + blue), [red, blue])
+
+    def test_a_picture_comes_back_exactly_however_its_header_is_spelled(self):
+        for seed in range(300):
+            header, body, pixels = random_picture(random.Random(seed))
+            with self.subTest(picture=header + body):
+                self.assertEqual(self.pixels_of(header + body), pixels)
 
 
 unittest.main()
