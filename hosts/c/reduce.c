@@ -36,14 +36,18 @@ static palette_Color parse_color(const char *text) {
 
 enum { word_capacity = 32 };
 
-// Reads a header's next word and the one space after it, skipping comments. It's empty at the end.
+// Reads a header's next word, skipping comments, and leaves the space after it. It's empty at the end.
 static const char *read_word(FILE *file) {
   static char word[word_capacity];
   size_t size = 0;
   for (int c; size < sizeof word - 1 && (c = getc(file)) != EOF;) {
-    if (c == '#') while (c != '\n' && c != EOF) c = getc(file);
-    if (c > ' ') word[size++] = c;
-    else if (size) break;
+    if (c == '#') while (c != '\n' && c != '\r' && c != EOF) c = getc(file);
+    if (c > ' ') {
+      word[size++] = c;
+    } else if (size) {
+      ungetc(c, file);
+      break;
+    }
   }
   word[size] = 0;
   return word;
@@ -61,6 +65,7 @@ static palette_Image read_picture(const char *path) {
     width = parse_number(read_word(file));
     height = parse_number(read_word(file));
     max_level = parse_number(read_word(file));
+    getc(file);  // A PPM's pixels begin after one space.
   } else if (!strcmp(word, "P7")) {
     while (*(word = read_word(file)) && strcmp(word, "ENDHDR")) {
       if (!strcmp(word, "WIDTH")) width = parse_number(read_word(file));
@@ -69,6 +74,7 @@ static palette_Image read_picture(const char *path) {
       else if (!strcmp(word, "MAXVAL")) max_level = parse_number(read_word(file));
       else if (!strcmp(word, "TUPLTYPE")) strcpy(kind, read_word(file));
     }
+    for (int c = 0; c != '\n' && c != EOF;) c = getc(file);  // A PAM's begin on the next line.
   }
   bool is_rgb = depth == 3 && (!*kind || !strcmp(kind, "RGB"));
   bool is_rgba = depth == 4 && (!*kind || !strcmp(kind, "RGB_ALPHA"));
