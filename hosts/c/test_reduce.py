@@ -138,5 +138,8 @@ class Reduce(unittest.TestCase):
             with self.subTest(picture=header + body):
                 self.assertEqual(self.pixels_of(header + body), pixels)
 
+    def test_a_ppm_with_windows_line_ends_is_refused(self):
+        self.assert_refused(b"P6\r\n2 1\r\n255\r\n" + b"\xff\0\0\0\0\xff", "left over")
+
 
 unittest.main()
