@@ -141,5 +141,26 @@ class Reduce(unittest.TestCase):
     def test_a_ppm_with_windows_line_ends_is_refused(self):
         self.assert_refused(b"P6\r\n2 1\r\n255\r\n" + b"\xff\0\0\0\0\xff", "left over")
 
+    def test_a_picture_with_more_bytes_than_its_header_says_is_refused(self):
+        for seed in range(300):
+            rng = random.Random(seed)
+            header, body, _ = random_picture(rng)
+            early = rng.choice([b"\n", b" ", b"\r\n", b"#\n"]) + body
+            late = body + rng.choice([b"x", b"\0", b"\nx", b"P6", b"\xff" * len(body)])
+            picture = header + rng.choice([early, late])
+            with self.subTest(picture=picture):
+                self.assert_refused(picture, "left over")
+
+    def test_a_second_picture_or_a_last_newline_may_follow(self):
+        for seed in range(100):
+            header, body, pixels = random_picture(random.Random(seed))
+            with self.subTest(picture=header + body):
+                self.assertEqual(self.pixels_of(header + body + b"P6 1 1 255 abc"), pixels)
+                if body[:1].isspace():
+                    # These are also the bytes of a header with one space too many.
+                    self.assert_refused(header + body + b"\n", "left over")
+                else:
+                    self.assertEqual(self.pixels_of(header + body + b"\n"), pixels)
+
 
 unittest.main()
