@@ -30,3 +30,4 @@
 - Colors are compared and mixed as their bytes are, with no gamma correction. Squared differences in red, green, blue and alpha count 3, 4, 2 and 9 times.
 - An image with no pixels is accepted, and gets just the reserved colors.
 - The converter refuses a PAM unless it's RGB of depth 3 or RGB_ALPHA of depth 4. One that names no tuple type goes by its depth.
+- The converter reads a file's first picture. It refuses one that's followed by stray bytes, since its colors may be shifted, as they are if a PPM's header ends in CR LF. A last newline is let off, unless the pixels begin with a byte that could be a space in the header.

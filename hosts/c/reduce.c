@@ -1,4 +1,5 @@
 // A small converter, from a PPM or PAM picture to an indexed PNG. All the file handling is here.
+#include <ctype.h>
 #include <errno.h>
 #include <stdio.h>
 #include <stdlib.h>
@@ -53,6 +54,14 @@ static const char *read_word(FILE *file) {
   return word;
 }
 
+// Whether the file ends here, or goes on to another picture. A last newline is let off, unless the
+// first level was a space. That may have been the header's, and the newline a level.
+static bool is_at_picture_end(FILE *file, uint8_t first_level) {
+  int c = getc(file);
+  if (c == '\n' && !isspace(first_level)) c = getc(file);
+  return c == EOF || (c == 'P' && isdigit(getc(file)) && isspace(getc(file)));
+}
+
 static palette_Image read_picture(const char *path) {
   FILE *file = fopen(path, "rb");
   if (!file) stop(path, strerror(errno));
@@ -88,6 +97,7 @@ static palette_Image read_picture(const char *path) {
     pixels[at].alpha = 255;
     if (fread(&pixels[at], depth, 1, file) != 1) stop(path, "the pixels are cut short");
   }
+  if (!is_at_picture_end(file, pixels[0].red)) stop(path, "bytes are left over after the pixels");
   fclose(file);
   return (palette_Image){.pixels = {pixels, count}, .width = width, .height = height};
 }
