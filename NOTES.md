@@ -15,7 +15,7 @@
 7. **Refusal.** I'm refused only if my request can't be met, and then nothing of mine is written to.
 8. **From the image.** Each picked entry is a color that my picture has, and never an average. None is picked twice, or is a reserved color, and no slot is left empty while a color goes without.
 9. **Opaque.** An opaque pixel stays opaque, unless no slot is left to pick and no reserved color is opaque.
-10. **No crash.** Whatever I ask, the call ends, and only a lack of memory can abort my program.
+10. **No crash.** Whatever I ask, the call ends, and only a lack of memory, or indexes that overlap my pixels or reserved colors, can abort my program.
 
 ## Other rules
 - If the image has a transparent pixel, it gets the first reserved color whose alpha is 0. If there's none, (0, 0, 0, 0) is added right after the reserved colors.

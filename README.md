@@ -35,7 +35,9 @@ int main(void) {
 }
 ```
 
-The size counts every entry, and the palette is shorter if the image needs fewer. Running out of memory aborts the process, unless you call `palette_try_quantize`, as hosts/c/test.c does.
+The size counts every entry, and the palette is shorter if the image needs fewer. The indexes need memory of their own, so you can't convert in place.
+
+Running out of memory aborts the process, and so do indexes that overlap the pixels or the reserved colors. To get a status instead, call `palette_try_quantize`, as hosts/c/test.c does, and compile dist/c/palette_try.c with your program.
 
 On one core, a 320x240 photo takes about 15 ms. A 12-megapixel one takes about 2 s and 110 MB, and noise of that size about 6 s and 650 MB.
 
@@ -55,4 +57,4 @@ The proofs stop at the C interface. They take it that your pointers and sizes ar
 - Which of the image's colors are picked when they don't all fit. That's compared with a plain version, through `quantize`.
 - The dithering of pixels outside flat areas, against a plain version.
 - The weights in `distance`, the order of the colors when they fit, which of two reserved transparent colors is used, and which reason a refusal gives.
-- Running out of memory under `palette_try_quantize`, and the programs in hosts/c, which test/hosts.sh runs.
+- Running out of memory and overlapping indexes under `palette_try_quantize`, and the programs in hosts/c, which test/hosts.sh runs.

@@ -25,7 +25,8 @@ pub type Problem =
   | no_room
 
 // Picks a palette of at most `size` colors, and writes each pixel's slot in it to `indexes`. The
-// palette begins with `reserved`. After a failure, `indexes` is as it was.
+// palette begins with `reserved`. After a failure, `indexes` is as it was. It needs memory of its
+// own: if it overlaps the pixels or `reserved`, the call aborts the process.
 export fn quantize(image: Image, size: Int, reserved: [Color], edit indexes: [u8]) -> List<Color>
     fails Problem {
   // **No crash.** So the other claims are about every call that has enough memory.

@@ -93,6 +93,19 @@ static void test_a_caller_can_survive_running_out_of_memory(void) {
   free((void *)image.pixels.data);
 }
 
+static void test_indexes_that_overlap_the_pixels_stop_the_call(void) {
+  palette_Color pixels[] = {{1, 2, 3, 4}, {5, 6, 7, 8}};
+  palette_Image image = {.pixels = {pixels, 2}, .width = 2, .height = 1};
+  palette_MutableBytes in_place = {(uint8_t *)pixels, 2};
+  palette_ColorListOrProblem result;
+  palette_Heap heap = {0};
+
+  EXPECT(palette_try_quantize(&heap, &image, 2, none_reserved, in_place, &result) != palette_RETURNED);
+  EXPECT(strstr(palette_stopped(), "overlaps"));
+  EXPECT(memcmp(pixels, (uint8_t[]){1, 2, 3, 4, 5, 6, 7, 8}, sizeof pixels) == 0);
+  palette_free_heap(&heap);
+}
+
 int main(void) {
   test_plain_rgba_bytes_come_back();
   test_a_refusal_leaves_the_indexes_alone();
@@ -101,5 +114,6 @@ int main(void) {
   test_noise_fills_the_largest_palette(100000, 1);
   test_noise_fills_the_largest_palette(1, 100000);
   test_a_caller_can_survive_running_out_of_memory();
+  test_indexes_that_overlap_the_pixels_stop_the_call();
   return 0;
 }
