@@ -211,6 +211,16 @@ test "an image is exact in a palette of just the size that it needs" (seed: u32)
   for at, after in out.pixels() { expect after.normalized() == request.pixels[at].normalized() }
 }
 
+test "colors that fit follow in the order that they first appear" (seed: u32) {
+  request = Request.random(seed)
+  var expected = List<Color>()
+  for pixel in request.pixels {
+    if pixel.alpha > 0 and not request.reserved.has(pixel) { _ = expected.push_unique(pixel) }
+  }
+
+  expect Request { ..request, size: 256 }.reduced().palette.ends_with(expected)
+}
+
 test "what's hidden under transparent pixels changes nothing" (seed: u32) {
   request = Request.random(seed)
   repainted = request.pixels.map(pixel => if pixel.alpha == 0 { hidden_pink } else { pixel })

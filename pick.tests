@@ -31,6 +31,13 @@ test "no slot is spent on colors that are nearly reserved" {
   expect Set.of(pick_colors(counts, 2, [black, white])) == Set.of([gray(100), gray(150)])
 }
 
+test "a group keeps its slot if a split would gain only as much as it loses" {
+  // Splitting 100 from 120 gains 1,800, which is also what a gap of 30 in blue costs.
+  counts = grays([10, 100, 120])
+  expect pick_colors(counts, 2, [rgba(10, 10, 40, 255)]).has(gray(10))
+  expect not pick_colors(counts, 2, [rgba(10, 10, 39, 255)]).has(gray(10))
+}
+
 test "a reserved color that's like nothing in the image changes nothing" {
   counts = grays([9, 10, 11, 119, 120, 121, 239, 240, 241])
   expect pick_colors(counts, 3, [red]) == pick_colors(counts, 3, [])
