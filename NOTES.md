@@ -3,7 +3,10 @@
 ## Open questions about the spec
 - **Does "comes back exactly" cover the red, green and blue under a transparent pixel?** It can't, if such pixels never influence the palette. So every pixel with alpha 0 comes back as the one transparent entry.
 - **Does the transparent entry count toward the palette's size?** Here it does, since a display has only so many slots. So an image's first transparent pixel leaves one slot fewer to pick, though the spec says that such pixels never influence the palette. Always setting a slot aside would stop an opaque image that just fits from coming back exactly. A caller who wants the same colors with or without transparent pixels can reserve a transparent color.
-- **What is a partly transparent pixel?** Here it's a visible color with four channels, so that it too can come back exactly.
+- **What is a partly transparent pixel?** Here it's a visible color with four channels, so that it too can come back exactly. So alpha 1 counts as much as alpha 255 in picking: around one sprite, noise of alpha 1 took 21 of 32 slots. Such a pixel can also come back solid, if an opaque entry is its nearest. A cutoff, below which a pixel is transparent when the colors don't fit, would stop both, but would break the second half of rule 4.
+- **What is a flat area?** Here it goes by the fixed numbers under "Other rules", which err both ways. Table rows 20 pixels high, in grays 244 and 248, count as a gradient and can be speckled. A gradient in 2x2 blocks with steps of 5, as in an enlarged picture, counts as flat and comes back in bands. The caller could pass those numbers, or a mask.
+- **Should a large flat area keep its own color?** Here it gets its nearest entry, so a white background beside off-white noise came back as 254 in a palette of 32. Reserving the color keeps it. Giving such areas slots first would leave fewer for the rest.
+- **Should dithering reach for a far color?** Here the whole error is passed on, so a gray that's darker than any picked entry gets scattered dots of a reserved black. Capping the error would remove the dots, and leave that part too light.
 
 ## Rules that must always hold
 1. **Exact.** If my picture's colors fit beside the reserved ones, I get it back unchanged.

@@ -54,7 +54,7 @@ These are claims on `quantize`, in palette.stet.
 The proofs stop at the C interface. They take it that your pointers and sizes are true, and that the indexes don't overlap the pixels or the reserved colors.
 
 ## What's only tested
-- Which of the image's colors are picked when they don't all fit. That's compared with a plain version, through `quantize`.
+- Which of the image's colors are picked when they don't all fit. That's compared with a plain version of the same method, through `quantize`. Nothing says that they're the best ones.
 - The dithering of pixels outside flat areas, against a plain version.
 - The weights in `distance`, the order of the colors when they fit, which of two reserved transparent colors is used, and which reason a refusal gives.
 - Running out of memory and overlapping indexes under `palette_try_quantize`, and the programs in hosts/c, which test/hosts.sh runs.
