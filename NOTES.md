@@ -1,13 +1,5 @@
 # Notes
 
-## Open questions about the spec
-- **Does "comes back exactly" cover the red, green and blue under a transparent pixel?** It can't, if such pixels never influence the palette. So every pixel with alpha 0 comes back as the one transparent entry.
-- **Does the transparent entry count toward the palette's size?** Here it does, since a display has only so many slots. So an image's first transparent pixel leaves one slot fewer to pick, though the spec says that such pixels never influence the palette. Always setting a slot aside would stop an opaque image that just fits from coming back exactly. A caller who wants the same colors with or without transparent pixels can reserve a transparent color.
-- **What is a partly transparent pixel?** Here it's a visible color with four channels, so that it too can come back exactly. So alpha 1 counts as much as alpha 255 in picking: around one sprite, noise of alpha 1 took 21 of 32 slots. Such a pixel can also come back solid, if an opaque entry is its nearest. A cutoff, below which a pixel is transparent when the colors don't fit, would stop both, but would break the second half of rule 4.
-- **What is a flat area?** Here it goes by the fixed numbers under "Other rules", which err both ways. Table rows 20 pixels high, in grays 244 and 248, count as a gradient and can be speckled. A gradient in 2x2 blocks with steps of 5, as in an enlarged picture, counts as flat and comes back in bands. The caller could pass those numbers, or a mask.
-- **Should a large flat area keep its own color?** Here it gets its nearest entry, so a white background beside off-white noise came back as 254 in a palette of 32. Reserving the color keeps it. Giving such areas slots first would leave fewer for the rest.
-- **Should dithering reach for a far color?** Here the whole error is passed on, so a gray that's darker than any picked entry gets scattered dots of a reserved black. Capping the error would remove the dots, and leave that part too light.
-
 ## Rules that must always hold
 1. **Exact.** If my picture's colors fit beside the reserved ones, I get it back unchanged.
 2. **Reserved.** My reserved colors are in the first slots, just as I gave them.
@@ -21,15 +13,18 @@
 10. **No crash.** Whatever I ask, the call ends, and only a lack of memory, or indexes that overlap my pixels or reserved colors, can abort my program.
 
 ## Other rules
+- The color under a transparent pixel isn't kept, even when the colors fit. Every such pixel comes back as the one transparent entry.
+- The transparent entry counts toward the palette's size.
 - If the image has a transparent pixel, it gets the first reserved color whose alpha is 0. If there's none, (0, 0, 0, 0) is added right after the reserved colors.
 - A color that's reserved twice keeps both slots. Of entries that are equally near, a pixel gets the first.
 - When the colors fit, they follow in the order that they first appear.
 - Colors count by how many pixels they have, both in splitting a group and in choosing its entry.
 - A group of colors that's near a reserved one gives up its slot, if splitting another group gains more.
-- A partly transparent pixel may become opaque.
+- A partly transparent pixel is a visible color of four channels. It counts in full, and may become opaque.
 - An area is all the pixels of one visible color that are joined by their sides. It's flat if it holds a 2x2 square, and has at least 16 pixels for each pixel's side of gentle border, where no channel changes by more than 4. So a gradient's bands are dithered until they're 32 pixels wide.
-- A flat area gets its nearest entry, which needn't be its own color.
+- A flat area gets its nearest entry, which needn't be its own color. To keep its own color, reserve it.
 - Errors go by Floyd and Steinberg's weights, along rows that run each way in turn. They don't enter or leave a flat or transparent pixel, or pass between an opaque pixel and a partly transparent one.
+- Dithering passes on the whole error, so it can scatter dots of a far color, such as a reserved black.
 - Colors are compared and mixed as their bytes are, with no gamma correction. Squared differences in red, green, blue and alpha count 3, 4, 2 and 9 times.
 - An image with no pixels is accepted, and gets just the reserved colors.
 - The converter refuses a PAM unless it's RGB of depth 3 or RGB_ALPHA of depth 4. One that names no tuple type goes by its depth.
