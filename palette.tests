@@ -1,6 +1,6 @@
 import random
 import ./plain_pick { plain_picks }
-import ./samples { black, blue, gray, green, hidden_pink, random_color, red, rgba, white }
+import ./samples { black, blue, gray, green, hidden_pink, random_color, red, rgb, rgba, white }
 
 data Indexed { palette: List<Color>, indexes: List<u8> }
 
@@ -100,9 +100,18 @@ test "the color that most pixels have is picked over the one in the middle" {
 }
 
 test "every reserved color frees the slot of the colors that are nearly its own" {
-  reserved = List.filled_by(each(1, 2, 3, 8), at => gray(at * 30))
+  reserved = List.filled_by(each(1, 2, 3, 8, 9), at => gray(at * 30))
   nearly_reserved = reserved.map(entry => Color { ..entry, blue: entry.blue + 1 })
   others = List.filled_by(reserved.size + 1, at => rgba(255, at * 5, 0, 255))
+  palette = reduce(nearly_reserved + others, 1, reserved.size + others.size, reserved).palette
+  expect Set.of(palette) == Set.of(reserved + others)
+}
+
+test "reserved colors go on freeing slots, up to the most that a palette allows" {
+  reserved =
+    List.filled_by(each(10, 33, 127), at => rgb(at / 25 * 30, at / 5 % 5 * 60, at % 5 * 60))
+  nearly_reserved = reserved.map(entry => Color { ..entry, blue: entry.blue + 1 })
+  others = List.filled_by(reserved.size + 1, at => rgb(255, at * 2, 0))
   palette = reduce(nearly_reserved + others, 1, reserved.size + others.size, reserved).palette
   expect Set.of(palette) == Set.of(reserved + others)
 }
