@@ -10,7 +10,7 @@
 7. **Refusal.** I'm refused only if my request can't be met, and then nothing of mine is written to.
 8. **From the image.** Each picked entry is a color that my picture has, and never an average. None is picked twice, or is a reserved color, and no slot is left empty while a color goes without.
 9. **Opaque.** An opaque pixel stays opaque, unless no slot is left to pick and no reserved color is opaque.
-10. **No crash.** Whatever I ask, the call ends, and only a lack of memory, or indexes that overlap my pixels or reserved colors, can abort my program.
+10. **No crash.** Whatever I ask, the call ends, and `palette_try_quantize` doesn't abort my program. If my indexes overlap my pixels or reserved colors, it gives a status and writes to none of my arrays. It gives a status if memory runs out, too. Only those two things can abort the plain `palette_quantize`.
 
 ## Other rules
 - The color under a transparent pixel isn't kept, even when the colors fit. Every such pixel comes back as the one transparent entry.

@@ -37,7 +37,7 @@ int main(void) {
 
 The size counts every entry, and the palette is shorter if the image needs fewer. The indexes need memory of their own, so you can't convert in place.
 
-Running out of memory aborts the process, and so do indexes that overlap the pixels or the reserved colors. To get a status instead, call `palette_try_quantize`, as hosts/c/test.c does, and compile dist/c/palette_try.c with your program.
+Running out of memory aborts the process, and so do indexes that overlap the pixels or the reserved colors. To get a status instead, call `palette_try_quantize`, as hosts/c/test.c does, and compile dist/c/palette_try.c with your program. If the indexes overlap, it writes to none of your arrays.
 
 On one core, a 320x240 photo takes about 15 ms. A 12-megapixel one takes about 2 s and 110 MB, and noise of that size about 6 s and 650 MB.
 

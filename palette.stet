@@ -26,7 +26,8 @@ pub type Problem =
 
 // Picks a palette of at most `size` colors, and writes each pixel's slot in it to `indexes`. The
 // palette begins with `reserved`. After a failure, `indexes` is as it was. It needs memory of its
-// own: if it overlaps the pixels or `reserved`, the call aborts the process.
+// own: if it overlaps the pixels or `reserved`, the call aborts the process. There
+// `palette_try_quantize` gives a status instead, and writes to none of them.
 export fn quantize(image: Image, size: Int, reserved: [Color], edit indexes: [u8]) -> List<Color>
     fails Problem {
   // **No crash.** So the other claims are about every call that has enough memory.
