@@ -16,7 +16,7 @@ pub fn Color.normalized(self) -> Color {
 pub fn Color.is_opaque(self) -> Bool { @alpha == 255 }
 
 // A color as it's compared: red, green, blue and alpha. They aren't multiplied by alpha, since
-// faint pixels would then be nearest to dark entries, and give a sprite a dark fringe.
+// translucent pixels would then be nearest to dark entries, and give a sprite a dark fringe.
 pub type Point = [u8; 4]
 
 pub const alpha_channel = 3

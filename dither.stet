@@ -8,9 +8,9 @@ import ./nearest { Matcher }
 type Shortfall = i16 where -255 <= it <= 255
 type Error = [Shortfall; 4]
 
-// What a pixel leaves for its neighbors. Opaque and faint pixels only take from their own kind, or
-// the large errors along a sprite's soft edge would speckle its inside.
-type Leftover { for_opaque: Error = [0; 4], for_faint: Error = [0; 4] }
+// What a pixel leaves for its neighbors. Opaque and translucent pixels only take from their own
+// kind, or the large errors along a sprite's soft edge would speckle its inside.
+type Leftover { for_opaque: Error = [0; 4], for_translucent: Error = [0; 4] }
 
 // A flat pixel gets its nearest entry. Like a transparent one, it takes no error and passes none
 // on.
@@ -127,9 +127,13 @@ inline fn target_for(
 fn Leftover.of(pixel: Color, target: Point, entry: Point) -> Leftover {
   var error: Error = [0; 4]
   for channel in 0..4 { error[channel] = i16(target[channel]) - i16(entry[channel]) }
-  if pixel.is_opaque() { Leftover { for_opaque: error } } else { Leftover { for_faint: error } }
+  if pixel.is_opaque() {
+    Leftover { for_opaque: error }
+  } else {
+    Leftover { for_translucent: error }
+  }
 }
 
 fn Leftover.error_for(self, pixel: Color) -> Error {
-  if pixel.is_opaque() { @for_opaque } else { @for_faint }
+  if pixel.is_opaque() { @for_opaque } else { @for_translucent }
 }

@@ -154,15 +154,17 @@ inline fn pair_product(a: [Weighted; 2 * lanes], b: [Level; 2 * lanes], lane: In
 pub type Matcher {
   pub readonly palette: ProofOnly<List<Color>>,
   for_opaque: Choices,
-  for_faint: Choices,
+  for_translucent: Choices,
   transparent_slot: u8?,
 }
-  claim @palette.size <= 256 and @for_opaque.palette == @palette and @for_faint.palette == @palette
+  claim @palette.size <= 256
+    and @for_opaque.palette == @palette
+    and @for_translucent.palette == @palette
   claim every slot: u8 {
     @for_opaque.slots.has(slot) == suits(@palette, slot, an_opaque_color)
   }
   claim every slot: u8 {
-    @for_faint.slots.has(slot) == suits(@palette, slot, a_faint_color)
+    @for_translucent.slots.has(slot) == suits(@palette, slot, a_translucent_color)
   }
   claim match @transparent_slot {
     some(slot) => suits(@palette, slot, transparent)
@@ -170,7 +172,7 @@ pub type Matcher {
   }
 
 const an_opaque_color = Color { ..transparent, alpha: 255 }
-const a_faint_color = Color { ..transparent, alpha: 1 }
+const a_translucent_color = Color { ..transparent, alpha: 1 }
 
 pub fn Matcher.new(palette: [Color]) -> Matcher {
   require palette.size <= 256, palette.any(entry => entry.is_visible())
@@ -183,7 +185,7 @@ pub fn Matcher.new(palette: [Color]) -> Matcher {
   Matcher {
     palette: proof_only(palette),
     for_opaque: Choices.new(palette, if opaque.is_empty() { visible } else { opaque }),
-    for_faint: Choices.new(palette, visible),
+    for_translucent: Choices.new(palette, visible),
     transparent_slot: slots.first_where(slot => not palette[slot].is_visible()),
   }
 }
@@ -197,6 +199,6 @@ pub fn Matcher.slot_for(self, pixel: Color, target: Point) -> u8 {
   claim if pixel.alpha != 0 and target == pixel.point() { is_nearest(@palette, result, pixel) }
 
   if pixel.is_opaque() { return @for_opaque.nearest(target) }
-  if pixel.is_visible() { return @for_faint.nearest(target) }
+  if pixel.is_visible() { return @for_translucent.nearest(target) }
   @transparent_slot else panic("the palette has an entry for transparent pixels")
 }
