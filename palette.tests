@@ -150,6 +150,29 @@ test "a flat patch is one color, while the gradient around it is dithered" {
   expect out.indexes[64 * 16..].count(index => index == 1) * 100 / (64 * 16) is 39..=41
 }
 
+// Returns the indexes of a picture 40 wide, with a gray stripe for each level and two reserved
+// grays.
+fn striped_indexes(levels: [Int], height: Int, reserved: [Int]) -> List<u8> {
+  pixels = levels.flat_map(level => List.filled(40 * height, gray(level)))
+  reduce(pixels, 40, 2, reserved.map(level => gray(level))).indexes
+}
+
+test "a striped table has no speckles" {
+  expect striped_indexes([248, 244, 248, 244, 248], 20, [0, 248]).count(index => index == 1)
+    == 40 * 100
+}
+
+test "a stripe that differs by 4 is dithered until it's 8 pixels high" {
+  expect striped_indexes([248, 244, 248], 7, [232, 248])[40 * 7..40 * 14].count(index => index == 0)
+    == 67
+  expect striped_indexes([248, 244, 248], 8, [232, 248]).count(index => index == 1) == 40 * 24
+}
+
+test "a stripe that differs by 1 is dithered until it's 32 pixels high" {
+  expect striped_indexes([100, 101, 102], 31, [100, 104]).count(index => index == 1) == 300
+  expect striped_indexes([100, 101, 102], 32, [100, 104]).count(index => index == 0) == 40 * 96
+}
+
 // A request whose pixels and reserved colors come from one small stock, so that they overlap, and
 // so that the colors sometimes fit.
 data Request { pixels: List<Color>, width: Int, size: Int, reserved: List<Color> }
