@@ -10,7 +10,7 @@ pub spec fn is_in_flat_area(pixels: [Color], width: Int, at: Int) -> Bool {
   area = area_of(pixels, width, at)
   (any corner in 0..pixels.size {
     are_joined(pixels, width, at, corner) and is_square_corner(pixels, width, corner)
-  }) and area.size >= 16 * area.sum(member => gentle_sides_of(pixels, width, member))
+  }) and area.size >= area.sum(member => need_of(pixels, width, member))
 }
 
 pub spec fn area_of(pixels: [Color], width: Int, at: Int) -> [Int] {
@@ -57,6 +57,32 @@ pub spec fn is_square_corner(pixels: [Color], width: Int, at: Int) -> Bool {
     and matches_below(pixels, width, at)
     and matches_below(pixels, width, at + 1)
     and pixels[at].alpha != 0
+}
+
+// How many pixels an area needs, to be flat, for the four sides of the one at `at`.
+pub spec fn need_of(pixels: [Color], width: Int, at: Int) -> Int {
+  (if starts_row(width, at) { 0 } else { side_need(pixels, at, at - 1) })
+    + (if starts_row(width, at + 1) { 0 } else { side_need(pixels, at, at + 1) })
+    + side_need(pixels, at, at - width)
+    + side_need(pixels, at, at + width)
+}
+
+// A side needs 16 pixels if the largest change in a channel is 1, and 4 if it's 2, 3 or 4. It needs
+// none if the neighbor is transparent.
+pub spec fn side_need(pixels: [Color], at: Int, neighbor: Int) -> Int {
+  if not (0 <= at < pixels.size and 0 <= neighbor < pixels.size) { return 0 }
+
+  (a, b) = (pixels[at], pixels[neighbor])
+  if a == b or b.alpha == 0 { return 0 }
+  if are_within(a, b, 1) { return 16 }
+  if are_within(a, b, 4) { 4 } else { 0 }
+}
+
+spec fn are_within(a: Color, b: Color, step: Int) -> Bool {
+  -step <= a.red - b.red <= step
+    and -step <= a.green - b.green <= step
+    and -step <= a.blue - b.blue <= step
+    and -step <= a.alpha - b.alpha <= step
 }
 
 // How many of a pixel's four sides are gentle borders.

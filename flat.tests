@@ -4,7 +4,7 @@ import ./samples { black, gray, rgb, rgba, white }
 // Decides about one pixel by the rule's words, with a flood fill of its own.
 fn plain_is_flat(pixels: [Color], width: Size, start: Size) -> Bool {
   color = pixels[start]
-  var area: List<Int> = [start], done = 0, gentle_sides = 0
+  var area: List<Int> = [start], done = 0, need = 0
   while done < area.size {
     at = area[done]
     done += 1
@@ -20,8 +20,10 @@ fn plain_is_flat(pixels: [Color], width: Size, start: Size) -> Bool {
       ]
       if other == color {
         _ = area.push_unique(next)
+      } else if other.alpha > 0 and steps.all(step => -1 <= step <= 1) {
+        need += 16
       } else if other.alpha > 0 and steps.all(step => -4 <= step <= 4) {
-        gentle_sides += 1
+        need += 4
       }
     }
   }
@@ -30,14 +32,17 @@ fn plain_is_flat(pixels: [Color], width: Size, start: Size) -> Bool {
     at % width < width - 1 and [1, width, width + 1].all(offset => area.has(at + offset))
   })
 
-  color.alpha > 0 and has_square and area.size >= 16 * gentle_sides
+  color.alpha > 0 and has_square and area.size >= need
 }
 
 test "finding flat areas agrees with the plain version" (seed: u32) {
   var rng = random.new(seed)
   stock = [
     gray(9),
+    gray(10),
     gray(13),
+    rgb(9, 11, 10),
+    rgba(9, 9, 9, 254),
     rgb(14, 9, 9),
     rgb(9, 14, 9),
     rgb(9, 9, 14),
@@ -65,8 +70,20 @@ fn is_band_flat(band_width: Int, step: Int) -> Bool {
 }
 
 test "a gradient's band isn't flat until it's 32 pixels wide" {
-  expect not is_band_flat(each(1, 2, 31), each(1, 4))
+  expect not is_band_flat(each(1, 2, 31), 1)
   expect is_band_flat(32, 1)
+}
+
+test "a stripe that differs by 2, 3 or 4 is flat from 8 pixels wide" {
+  step = each(2, 3, 4)
+  expect not is_band_flat(each(1, 2, 7), step)
+  expect is_band_flat(each(8, 31), step)
+}
+
+test "the needs of an area's borders add up" {
+  width = each(19, 20)
+  row = [gray(99)] + List.filled(width, gray(100)) + [gray(103)]
+  expect find_flat_pixels(row.repeat(4), row.size)[1] == (width == 16 + 4)
 }
 
 test "a stripe with sharp borders is flat if it's two pixels wide" {

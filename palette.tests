@@ -173,6 +173,35 @@ test "a stripe that differs by 1 is dithered until it's 32 pixels high" {
   expect striped_indexes([100, 101, 102], 32, [100, 104]).count(index => index == 0) == 40 * 96
 }
 
+test "each row of a table beside a photo comes back as one color" (seed: u32) {
+  var rng = random.new(seed)
+  (table_width, width) = (rng.between(2, 12), 16)
+  var pixels = List<Color>(), rows = List<(Int, Int)>(), levels = [200; 4]
+  for _ in 0..rng.between(2, 5) {
+    // A row is at least 8 pixels high, and differs from the last by at least 2 in some channel.
+    changed = rng.below(4)
+    for channel, edit level in levels {
+      level += rng.between(if channel == changed { 2 } else { 0 }, 4) * [-1, 1][rng.below(2)]
+    }
+
+    from = pixels.size
+    for at in 0..width * rng.between(8, 24) {
+      in_table = rgba(levels[0], levels[1], levels[2], levels[3])
+      in_photo = Color { ..random_color(edit rng), green: u8(rng.below(150)), alpha: 200 }
+      pixels.push(if at % width < table_width { in_table } else { in_photo })
+    }
+
+    rows.push((from, pixels.size))
+  }
+
+  indexes = reduce(pixels, width, rng.between(2, 16), []).indexes
+  for (from, to) in rows {
+    for at in from..to {
+      if at % width < table_width { expect indexes[at] == indexes[from] }
+    }
+  }
+}
+
 // A request whose pixels and reserved colors come from one small stock, so that they overlap, and
 // so that the colors sometimes fit.
 data Request { pixels: List<Color>, width: Int, size: Int, reserved: List<Color> }
