@@ -21,7 +21,7 @@
 - Colors count by how many pixels they have, both in splitting a group and in choosing its entry.
 - A group of colors that's near a reserved one gives up its slot, if splitting another group gains more.
 - A partly transparent pixel is a visible color of four channels. It counts in full, and may become opaque.
-- An area is all the pixels of one visible color that are joined by their sides. It's flat if it holds a 2x2 square, and has at least 16 pixels for each pixel's side of gentle border, where no channel changes by more than 4. So a gradient's bands are dithered until they're 32 pixels wide.
+- An area is all the pixels of one visible color that are joined by their sides. It's flat if it holds a 2x2 square, and has the pixels that its border needs. Each pixel's side of border needs 16 if the largest change in a channel is 1, and 4 if it's 2, 3 or 4. Those needs add up. A side needs none if the change is larger, or if it's beside a transparent pixel or the picture's edge.
 - A flat area gets its nearest entry, which needn't be its own color. To keep its own color, reserve it.
 - Errors go by Floyd and Steinberg's weights, along rows that run each way in turn. They don't enter or leave a flat or transparent pixel, or pass between an opaque pixel and a partly transparent one.
 - Dithering passes on the whole error, so it can scatter dots of a far color, such as a reserved black.

@@ -41,6 +41,9 @@ Running out of memory aborts the process, and so do indexes that overlap the pix
 
 On one core, a 320x240 photo takes about 15 ms. A 12-megapixel one takes about 2 s and 110 MB, and noise of that size about 6 s and 650 MB.
 
+## Limits
+An area of one color is flat, and so isn't dithered, if it holds a 2x2 square and is large for its border. It needs 16 pixels for each pixel's side of border where the largest change in a channel is 1, and 4 for each side where it's 2, 3 or 4. So a smooth gradient's bands are dithered until they're 32 pixels wide, and stripes that differ by 2 to 4 are flat from 8. An enlarged gradient with steps over 4 comes back in bands.
+
 ## What's proved
 These are claims on `quantize`, in palette.stet.
 - Every call ends, and none panics, whatever the image and the size. That doesn't cover running out of memory, or say how long a call takes.

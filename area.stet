@@ -85,27 +85,6 @@ spec fn are_within(a: Color, b: Color, step: Int) -> Bool {
     and -step <= a.alpha - b.alpha <= step
 }
 
-// How many of a pixel's four sides are gentle borders.
-pub spec fn gentle_sides_of(pixels: [Color], width: Int, at: Int) -> Int {
-  Int(not starts_row(width, at) and is_gentle_border(pixels, at, at - 1))
-    + Int(not starts_row(width, at + 1) and is_gentle_border(pixels, at, at + 1))
-    + Int(is_gentle_border(pixels, at, at - width))
-    + Int(is_gentle_border(pixels, at, at + width))
-}
-
-// Whether the neighbor is visible and of another color, with no channel more than 4 away.
-pub spec fn is_gentle_border(pixels: [Color], at: Int, neighbor: Int) -> Bool {
-  if not (0 <= at < pixels.size and 0 <= neighbor < pixels.size) { return false }
-
-  (a, b) = (pixels[at], pixels[neighbor])
-  a != b
-    and b.alpha != 0
-    and -4 <= a.red - b.red <= 4
-    and -4 <= a.green - b.green <= 4
-    and -4 <= a.blue - b.blue <= 4
-    and -4 <= a.alpha - b.alpha <= 4
-}
-
 // An area has one color, and is the same area from each of its pixels.
 pub proof fn joined_pixels_agree(pixels: [Color], width: Int, a: Int, b: Int) {
   require pixels.size <= 1 << 48, are_joined(pixels, width, a, b)

@@ -7,17 +7,19 @@
 part proofs/flat
 
 import ./area {
-  area_grows, area_of, are_joined, cuts_no_area, gentle_sides_of, is_gentle_border, is_in_flat_area,
-  is_square_corner, joined_pixels_agree, matches_below, matches_right, rows_around, starts_row,
+  area_grows, area_of, are_joined, cuts_no_area, is_in_flat_area, is_square_corner,
+  joined_pixels_agree, matches_below, matches_right, need_of, rows_around, side_need, starts_row,
 }
 import ./color { Color }
 
-// A border is gentle if no channel changes by more than this across it.
-const max_gentle_step = 4
-
-// A flat area has at least this many pixels for each pixel's side of gentle border. A band has that
-// on both sides, so it's dithered until it's twice this wide.
-const pixels_per_gentle_side = 16
+// How many pixels an area needs, to be flat, for each pixel's side of its border. That goes by the
+// largest change in a channel across it. A band has a border on both sides, so it's dithered until
+// it's twice this wide.
+table need_for_step(step: Int) -> Int {
+  1     => 16
+  2..=4 => 4
+  else  => 0
+}
 
 // Returns whether each pixel is in a flat area.
 pub fn find_flat_pixels(pixels: [Color], width: Size) -> List<Bool> {
@@ -50,8 +52,8 @@ pub fn find_flat_pixels(pixels: [Color], width: Size) -> List<Bool> {
       }
 
       prove are_joined(pixels, width, row + x, row + x)
-      prove is_in_flat_area(pixels, width, row + x) == (walk.size >= 16 * walk.gentle_sides)
-      if walk.size / pixels_per_gentle_side < walk.gentle_sides { continue }
+      prove is_in_flat_area(pixels, width, row + x) == (walk.size >= walk.need)
+      if walk.size < walk.need { continue }
       walk.mark_area(edit is_flat)
     }
   }
@@ -74,7 +76,8 @@ type Walk {
   is_seen: List<Bool>,
   runs: List<Run> = [],
   size: Int = 0,
-  gentle_sides: Int = 0,
+  // The size that the area needs to be flat.
+  need: Int = 0,
   start: ProofOnly<Int> = proof_only(0),
   seen_before: ProofOnly<List<Bool>>,
 }
@@ -115,11 +118,11 @@ fn Walk.cover_area(edit self, row: Size, x: Size) {
     covers(@runs, at) == are_joined(@pixels, @width, row + x, at)
   }
 
-  claim @size == area.size and @gentle_sides == area.sum(at => gentle_sides_of(@pixels, @width, at))
+  claim @size == area.size and @need == area.sum(at => need_of(@pixels, @width, at))
 
   @runs.clear()
   @size = 0
-  @gentle_sides = 0
+  @need = 0
   @start = proof_only(row + x)
   @seen_before = proof_only(@is_seen)
 
@@ -133,8 +136,8 @@ fn Walk.cover_area(edit self, row: Size, x: Size) {
     }
 
     invariant @counted_across()
-      == @runs[..done].sum(run => run.gentle_across(@pixels, @width, @start))
-    invariant 0 <= @counted_across() <= 2 * @runs[..done].sum(run => run.to - run.from)
+      == @runs[..done].sum(run => run.need_across(@pixels, @width, @start))
+    invariant 0 <= @counted_across() <= 2 * 16 * @runs[..done].sum(run => run.to - run.from)
     decreases @pixels.size - done
 
     run = @runs[done]
@@ -150,7 +153,7 @@ fn Walk.cover_area(edit self, row: Size, x: Size) {
 
     prove @extends(before)
     prove @runs[..done + 1] == before.runs[..done] + [run]
-    prove @counted_across() == before.counted_across() + run.gentle_across(@pixels, @width, @start)
+    prove @counted_across() == before.counted_across() + run.need_across(@pixels, @width, @start)
     done += 1
   }
 
@@ -165,7 +168,7 @@ fn Walk.look_along(edit self, beside: Run, color: Color) {
     if @pixels[at] == color { are_joined(@pixels, @width, @start, at) }
   }
 
-  proved require 0 <= @counted_across() <= 3 * @pixels.size
+  proved require 0 <= @counted_across() <= 3 * 16 * @pixels.size
 
   claim never panics
   claim @extends(old self)
@@ -174,7 +177,7 @@ fn Walk.look_along(edit self, beside: Run, color: Color) {
   }
 
   claim @counted_across()
-    == (old self).counted_across() + gentle_along(@pixels, @start, beside.first(), beside.end())
+    == (old self).counted_across() + need_along(@pixels, @start, beside.first(), beside.end())
 
   for x in beside.from..beside.to {
     invariant @extends(old self)
@@ -183,12 +186,12 @@ fn Walk.look_along(edit self, beside: Run, color: Color) {
     }
 
     invariant @counted_across()
-      == (old self).counted_across() + gentle_along(@pixels, @start, beside.first(), beside.row + x)
+      == (old self).counted_across() + need_along(@pixels, @start, beside.first(), beside.row + x)
 
-    prove 0 <= @runs.sum(run => run.gentle_ends(@pixels, @width)) <= 2 * @runs.size
+    prove 0 <= @runs.sum(run => run.need_at_ends(@pixels, @width)) <= 2 * 16 * @runs.size
     neighbor = @pixels[beside.row + x]
     if neighbor != color {
-      @gentle_sides += Int(is_gentle(color, neighbor))
+      @need += need_between(color, neighbor)
     } else if not @is_seen[beside.row + x] {
       @add_run(beside.row, x)
     }
@@ -199,7 +202,7 @@ fn Walk.look_along(edit self, beside: Run, color: Color) {
 fn Walk.add_run(edit self, row: Size, x: Size) {
   proved require starts_row(@width, row) and x < @width and row + @width <= @pixels.size
   proved require not @is_seen[row + x] and are_joined(@pixels, @width, @start, row + x)
-  proved require 0 <= @counted_across() <= 4 * @pixels.size
+  proved require 0 <= @counted_across() <= 4 * 16 * @pixels.size
 
   claim never panics
   claim terminates
@@ -220,10 +223,10 @@ fn Walk.add_run(edit self, row: Size, x: Size) {
   spec run = Run { row, from, to }
   proof run_is_new(self, run, row + x)
   proof count_by_runs(@runs + [run], @pixels.size)
-  prove 0 <= @runs.sum(each => each.gentle_ends(@pixels, @width)) <= 2 * @runs.size
-  if from > 0 { @gentle_sides += Int(is_gentle(color, line[from - 1])) }
-  if to < line.size { @gentle_sides += Int(is_gentle(color, line[to])) }
-  prove @gentle_sides == old @gentle_sides + run.gentle_ends(@pixels, @width)
+  prove 0 <= @runs.sum(each => each.need_at_ends(@pixels, @width)) <= 2 * 16 * @runs.size
+  if from > 0 { @need += need_between(color, line[from - 1]) }
+  if to < line.size { @need += need_between(color, line[to]) }
+  prove @need == old @need + run.need_at_ends(@pixels, @width)
   @is_seen[row + from..row + to].fill(true)
   @size += to - from
   @runs.push(Run { row, from, to })
@@ -242,12 +245,15 @@ fn Walk.mark_area(self, edit marks: [Bool]) {
 }
 
 // A border with a transparent pixel is sharp, whatever color that hides.
-fn is_gentle(color: Color, neighbor: Color) -> Bool {
-  neighbor.is_visible()
-    and is_small_step(color.red, neighbor.red)
-    and is_small_step(color.green, neighbor.green)
-    and is_small_step(color.blue, neighbor.blue)
-    and is_small_step(color.alpha, neighbor.alpha)
+fn need_between(color: Color, neighbor: Color) -> Int {
+  if not neighbor.is_visible() { return 0 }
+
+  need_for_step(
+    max(
+      max(gap(color.red, neighbor.red), gap(color.green, neighbor.green)),
+      max(gap(color.blue, neighbor.blue), gap(color.alpha, neighbor.alpha)),
+    )
+  )
 }
 
-fn is_small_step(a: u8, b: u8) -> Bool { (Int(a) - b).abs() <= max_gentle_step }
+fn gap(a: u8, b: u8) -> Int { (Int(a) - b).abs() }

@@ -36,29 +36,29 @@ spec fn Run.is_followed(self, pixels: [Color], is_seen: [Bool], offset: Int) -> 
   }
 }
 
-spec fn Run.gentle_ends(self, pixels: [Color], width: Int) -> Int {
-  Int(@from > 0 and is_gentle_border(pixels, @first(), @first() - 1))
-    + Int(@to < width and is_gentle_border(pixels, @first(), @end()))
+spec fn Run.need_at_ends(self, pixels: [Color], width: Int) -> Int {
+  (if @from > 0 { side_need(pixels, @first(), @first() - 1) } else { 0 })
+    + (if @to < width { side_need(pixels, @first(), @end()) } else { 0 })
 }
 
-// The gentle borders between the color at `start` and the pixels in `from..to`.
-spec fn gentle_along(pixels: [Color], start: Int, from: Int, to: Int) -> Int {
+// The need of the borders between the color at `start` and the pixels in `from..to`.
+spec fn need_along(pixels: [Color], start: Int, from: Int, to: Int) -> Int {
   decreases to - from
-  claim 0 <= result <= max(0, to - from)
+  claim 0 <= result <= 16 * max(0, to - from)
   claim if to <= 0 or from >= pixels.size { result == 0 }
 
   if to <= from { return 0 }
-  gentle_along(pixels, start, from, to - 1) + Int(is_gentle_border(pixels, start, to - 1))
+  need_along(pixels, start, from, to - 1) + side_need(pixels, start, to - 1)
 }
 
-spec fn Run.gentle_across(self, pixels: [Color], width: Int, start: Int) -> Int {
-  gentle_along(pixels, start, @first() - width, @end() - width)
-    + gentle_along(pixels, start, @first() + width, @end() + width)
+spec fn Run.need_across(self, pixels: [Color], width: Int, start: Int) -> Int {
+  need_along(pixels, start, @first() - width, @end() - width)
+    + need_along(pixels, start, @first() + width, @end() + width)
 }
 
-// The gentle sides that have been counted above and below the runs.
+// The need that has been counted above and below the runs.
 spec fn Walk.counted_across(self) -> Int {
-  @gentle_sides - @runs.sum(run => run.gentle_ends(@pixels, @width))
+  @need - @runs.sum(run => run.need_at_ends(@pixels, @width))
 }
 
 // Whether the walk is the same but for more runs.
@@ -102,29 +102,29 @@ proof fn count_by_runs(runs: [Run], size: Int) {
   sum_by_runs(runs, size, _ => 1)
 }
 
-// A run's gentle sides are at its ends, above it and below it.
+// A run's borders are at its ends, above it and below it.
 proof fn sides_of_run(pixels: [Color], width: Int, start: Int, run: Run) {
   require run.is_whole(pixels, width), starts_row(width, pixels.size)
   require 0 <= start < pixels.size, pixels[start] == pixels[run.first()]
 
-  claim range_list(run.first(), run.end()).sum(at => gentle_sides_of(pixels, width, at))
-    == run.gentle_ends(pixels, width) + run.gentle_across(pixels, width, start)
+  claim range_list(run.first(), run.end()).sum(at => need_of(pixels, width, at))
+    == run.need_at_ends(pixels, width) + run.need_across(pixels, width, start)
 
   rows_around(width, pixels.size, run.row)
   first = run.first()
-  left = Int(run.from > 0 and is_gentle_border(pixels, first, first - 1))
-  right = Int(run.to < width and is_gentle_border(pixels, first, run.end()))
+  left = if run.from > 0 { side_need(pixels, first, first - 1) } else { 0 }
+  right = if run.to < width { side_need(pixels, first, run.end()) } else { 0 }
 
   prove every end in first + 1..=run.end() {
-    range_list(first, end).sum(at => gentle_sides_of(pixels, width, at))
+    range_list(first, end).sum(at => need_of(pixels, width, at))
       == left
         + (if end == run.end() { right } else { 0 })
-        + gentle_along(pixels, start, first - width, end - width)
-        + gentle_along(pixels, start, first + width, end + width)
+        + need_along(pixels, start, first - width, end - width)
+        + need_along(pixels, start, first + width, end + width)
   }
 }
 
-// Runs that cover just an area have its size and its gentle sides.
+// Runs that cover just an area have its size and its need.
 proof fn totals_of_area(pixels: [Color], width: Int, start: Int, runs: [Run]) {
   require 0 <= start < pixels.size, starts_row(width, pixels.size), are_apart(runs)
   require every run in runs {
@@ -134,33 +134,33 @@ proof fn totals_of_area(pixels: [Color], width: Int, start: Int, runs: [Run]) {
   require every at in 0..pixels.size { covers(runs, at) == are_joined(pixels, width, start, at) }
 
   claim area_of(pixels, width, start).size == runs.sum(run => run.to - run.from)
-  claim area_of(pixels, width, start).sum(at => gentle_sides_of(pixels, width, at))
-    == runs.sum(run => run.gentle_ends(pixels, width))
-      + runs.sum(run => run.gentle_across(pixels, width, start))
+  claim area_of(pixels, width, start).sum(at => need_of(pixels, width, at))
+    == runs.sum(run => run.need_at_ends(pixels, width))
+      + runs.sum(run => run.need_across(pixels, width, start))
 
   count_by_runs(runs, pixels.size)
-  sum_by_runs(runs, pixels.size, at => gentle_sides_of(pixels, width, at))
+  sum_by_runs(runs, pixels.size, at => need_of(pixels, width, at))
   filter_sum(
     range_list(0, pixels.size),
     at => are_joined(pixels, width, start, at),
-    at => gentle_sides_of(pixels, width, at),
+    at => need_of(pixels, width, at),
   )
   sum_same(
     range_list(0, pixels.size),
-    at => if are_joined(pixels, width, start, at) { gentle_sides_of(pixels, width, at) } else { 0 },
-    at => if covers(runs, at) { gentle_sides_of(pixels, width, at) } else { 0 },
+    at => if are_joined(pixels, width, start, at) { need_of(pixels, width, at) } else { 0 },
+    at => if covers(runs, at) { need_of(pixels, width, at) } else { 0 },
   )
   prove every run in runs {
-    range_list(run.first(), run.end()).sum(at => gentle_sides_of(pixels, width, at))
-      == run.gentle_ends(pixels, width) + run.gentle_across(pixels, width, start)
+    range_list(run.first(), run.end()).sum(at => need_of(pixels, width, at))
+      == run.need_at_ends(pixels, width) + run.need_across(pixels, width, start)
   } by {
     sides_of_run(pixels, width, start, run)
   }
 
   sum_same(
     runs,
-    run => range_list(run.first(), run.end()).sum(at => gentle_sides_of(pixels, width, at)),
-    run => run.gentle_ends(pixels, width) + run.gentle_across(pixels, width, start),
+    run => range_list(run.first(), run.end()).sum(at => need_of(pixels, width, at)),
+    run => run.need_at_ends(pixels, width) + run.need_across(pixels, width, start),
   )
 }
 
