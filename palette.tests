@@ -1,6 +1,8 @@
 import random
 import ./plain_pick { plain_picks }
-import ./samples { black, blue, gray, green, hidden_pink, random_color, red, rgb, rgba, white }
+import ./samples {
+  black, blue, gray, green, haze, hidden_pink, random_color, red, rgb, rgba, white,
+}
 
 data Indexed { palette: List<Color>, indexes: List<u8> }
 
@@ -120,6 +122,38 @@ test "with no room to pick, pixels get the nearest reserved color" {
   out = reduce([gray(5), gray(250)], 2, 2, [white, black])
   expect out.palette == [white, black]
   expect out.indexes == [1, 0]
+}
+
+test "a faint pixel takes no slot from one that can be seen" {
+  out = reduce([red, red, blue, blue, haze, transparent], 6, 3, [])
+  expect out.palette == [transparent, red, blue]
+  expect out.indexes == [1, 1, 2, 2, 0, 0]
+}
+
+test "a faint pixel is kept if the colors fit" {
+  out = reduce([red, red, blue, blue, haze, transparent], 6, 4, [])
+  expect out.palette == [transparent, red, blue, haze]
+  expect out.indexes == [1, 1, 2, 2, 3, 0]
+}
+
+test "a pixel counts in full from alpha 8 up" {
+  out = reduce([red, rgba(255, 255, 255, 8), rgba(0, 0, 0, 7), rgba(0, 0, 0, 6)], 4, 3, [])
+  expect out.palette == [transparent, red, rgba(255, 255, 255, 8)]
+  expect out.indexes == [1, 2, 0, 0]
+}
+
+test "a faint pixel doesn't come back solid if there's a transparent entry" {
+  expect reduce([red, blue, haze, transparent], 4, 3, [red, blue]).indexes == [0, 1, 2, 2]
+}
+
+test "faint pixels stay visible if there's no room for a transparent entry" {
+  expect reduce([red, blue, haze], 3, 2, [red, blue]).indexes == [0, 1, 0]
+  expect reduce([red, haze], 2, 1, []).pixels() == [red, red]
+}
+
+test "a request isn't let off for its visible pixels being faint" {
+  expect reduce([haze, transparent], 2, 1, []) fails :no_room
+  expect reduce([haze], 1, 1, [transparent]) fails :no_room
 }
 
 test "the faintest pixel doesn't become transparent" {

@@ -15,6 +15,7 @@ pub const white = gray(255)
 pub const red = rgb(255, 0, 0)
 pub const green = rgb(0, 255, 0)
 pub const blue = rgb(0, 0, 255)
+pub const haze = rgba(255, 255, 255, 1)
 pub const hidden_pink = rgba(255, 0, 255, 0)
 
 pub fn random_color(edit rng: random.Rng) -> Color {
