@@ -50,7 +50,7 @@ These are claims on `quantize`, in palette.stet.
 - A call is refused just if the dimensions or the number of indexes don't match the pixels, the size isn't from 1 to 256, or there's no room for the reserved colors and for a transparent and a visible entry where the image needs them. The indexes are then unchanged.
 - If the image's colors fit beside the reserved ones, and the transparent entry if it needs one, every visible pixel comes back exactly.
 - The palette begins with the reserved colors, and then the transparent entry if one has to be added. Each other entry is a different visible color of the image, and isn't a reserved one. The palette has the size that you asked for, or less if every color already has an entry.
-- Every index names an entry, which is transparent just if its pixel is. An opaque pixel stays opaque if there's a slot to pick, or an opaque reserved color.
+- Every index names an entry, which is transparent just if its pixel is, and is then the first such entry. An opaque pixel stays opaque if there's a slot to pick, or an opaque reserved color.
 - The palette is worked out from the visible pixels, the size and the reserved colors. If a transparent color is reserved, nothing else counts. If none is, it also counts whether any pixel is transparent, since that takes a slot.
 - Every pixel of a flat area gets its nearest visible entry, so the area comes back as one color. For an opaque area that's the nearest opaque entry, if there is one. area.stet says what a flat area is, and "nearest" is by `distance` in color.stet.
 
@@ -59,5 +59,5 @@ The proofs stop at the C interface. They take it that your pointers and sizes ar
 ## What's only tested
 - Which of the image's colors are picked when they don't all fit. That's compared with a plain version of the same method, through `quantize`. Nothing says that they're the best ones.
 - The dithering of pixels outside flat areas, against a plain version.
-- The weights in `distance`, the order of the colors when they fit, which of two reserved transparent colors is used, and which reason a refusal gives.
+- The weights in `distance`, the order of the colors when they fit, and which reason a refusal gives.
 - Running out of memory and overlapping indexes under `palette_try_quantize`, and the programs in hosts/c, which test/hosts.sh runs.

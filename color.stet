@@ -39,11 +39,12 @@ pub fn distance(a: Point, b: Point) -> Int {
 
 fn squared_gap(a: u8, b: u8) -> Int { (Int(a) - b) * (Int(a) - b) }
 
-// Whether `pixel` may have the entry at `slot`. That's transparent just if the pixel is, and it's
-// opaque if the pixel is, unless the palette has no opaque entry.
+// Whether `pixel` may have the entry at `slot`. That's transparent just if the pixel is, and then
+// it's the first such. It's opaque if the pixel is, unless the palette has no opaque entry.
 pub spec fn suits(palette: [Color], slot: Int, pixel: Color) -> Bool {
   0 <= slot < palette.size
     and (palette[slot].alpha == 0) == (pixel.alpha == 0)
+    and (pixel.alpha != 0 or every earlier in 0..slot { palette[earlier].alpha != 0 })
     and (pixel.alpha != 255 or palette[slot].alpha == 255 or not has_opaque(palette))
 }
 

@@ -261,9 +261,7 @@ fn write_exact(pixels: [Color], palette: [Color], edit indexes: [u8]) {
     indexes[at] < palette.size and palette[indexes[at]].normalized() == pixel.normalized()
   }
 
-  claim every at, pixel in pixels {
-    if pixel.alpha != 0 { is_nearest(palette, indexes[at], pixel) }
-  }
+  claim every at, pixel in pixels { is_nearest(palette, indexes[at], pixel) }
 
   // Going backward lets the first of two equal entries win.
   var slots = Map<Color, u8>()
