@@ -50,6 +50,11 @@ pub spec fn suits(palette: [Color], slot: Int, pixel: Color) -> Bool {
 
 pub spec fn has_opaque(colors: [Color]) -> Bool { colors.any(color => color.alpha == 255) }
 
+// The picture with an alpha of 0 in place of each from 1 to 7.
+pub spec fn without_faint(pixels: [Color]) -> [Color] {
+  pixels.map(pixel => if pixel.alpha <= 7 { Color { ..pixel, alpha: 0 } } else { pixel })
+}
+
 // Whether the palette has a transparent entry, if any of the pixels needs one.
 pub spec fn serves_transparent(palette: [Color], pixels: [Color]) -> Bool {
   if pixels.any(pixel => pixel.alpha == 0) { palette.any(entry => entry.alpha == 0) } else { true }

@@ -1,7 +1,9 @@
 // Reduces a full-color image to a small palette and an index for each pixel.
 
 import ./area { is_in_flat_area, flat_pixels_are_visible }
-import ./color { Color, has_opaque, is_nearest, serves_transparent, suits, transparent }
+import ./color {
+  Color, has_opaque, is_nearest, serves_transparent, suits, transparent, without_faint,
+}
 import ./dither { dither }
 import ./flat { find_flat_pixels }
 import ./groups { are_pixel_counts }
@@ -30,6 +32,9 @@ pub type Problem =
 // `palette_try_quantize` gives a status instead, and writes to none of them.
 export fn quantize(image: Image, size: Int, reserved: [Color], edit indexes: [u8]) -> List<Color>
     fails Problem {
+  // The picture that's reduced, which may have its faint pixels cleared.
+  spec seen = as_seen(image.pixels, size, reserved)
+
   // **No crash.** So the other claims are about every call that has enough memory.
   claim never panics
   claim terminates
@@ -51,31 +56,44 @@ export fn quantize(image: Image, size: Int, reserved: [Color], edit indexes: [u8
     }
   }
 
+  claim if succeeds and exact_size(seen, reserved) <= size {
+    every at, pixel in seen {
+      if pixel.alpha != 0 { result[indexes[at]] == pixel }
+    }
+  }
+
+  // **Faint.** If the colors don't fit and there's room for a transparent entry, just the pixels
+  // that can't be seen get it, and no slot is spent on them.
+  claim if succeeds
+      and exact_size(image.pixels, reserved) > size
+      and (reserved.any(entry => entry.alpha == 0) or size > max(reserved.size, 1)) {
+    (every at, pixel in image.pixels { (result[indexes[at]].alpha == 0) == (pixel.alpha < 8) })
+      and every entry in result[reserved.size..] { not 1 <= entry.alpha <= 7 }
+  }
+
   // **Reserved.**
   claim if succeeds { reserved.is_prefix_of(result) and result.size <= size }
 
   // **From the image.** Past the reserved colors and any transparent entry, each slot has a
   // different one of the image's own colors. No slot is left empty while a color goes without.
-  claim if succeeds { result.size == min(size, exact_size(image.pixels, reserved)) }
-  claim if succeeds and adds_transparent(image.pixels, reserved) {
-    result[reserved.size] == transparent
-  }
+  claim if succeeds { result.size == min(size, exact_size(seen, reserved)) }
+  claim if succeeds and adds_transparent(seen, reserved) { result[reserved.size] == transparent }
 
   claim if succeeds {
-    picked = result[fixed_size(image.pixels, reserved)..]
+    picked = result[fixed_size(seen, reserved)..]
     picked.all_distinct(entry => entry) and every entry in picked {
-      entry.alpha != 0 and image.pixels.has(entry) and not reserved.has(entry)
+      entry.alpha != 0 and seen.has(entry) and not reserved.has(entry)
     }
   }
 
   // **Real entries** and **Transparent.**
   claim if succeeds {
-    every at, pixel in image.pixels { suits(result, indexes[at], pixel) }
+    every at, pixel in seen { suits(result, indexes[at], pixel) }
   }
 
   // **Opaque.** An opaque pixel stays so if there's a slot to pick, or an opaque reserved color.
-  claim if succeeds and (fixed_size(image.pixels, reserved) < size or has_opaque(reserved)) {
-    every at, pixel in image.pixels {
+  claim if succeeds and (fixed_size(seen, reserved) < size or has_opaque(reserved)) {
+    every at, pixel in seen {
       if pixel.alpha == 255 { result[indexes[at]].alpha == 255 }
     }
   }
@@ -85,17 +103,20 @@ export fn quantize(image: Image, size: Int, reserved: [Color], edit indexes: [u8
   claim if succeeds {
     result
       == plan_for(
-        image.pixels.filter(pixel => pixel.alpha != 0),
-        adds_transparent(image.pixels, reserved),
+        seen.filter(pixel => pixel.alpha != 0),
+        adds_transparent(seen, reserved),
         size,
         reserved,
       ).palette
   }
 
   // **Flat.** Each pixel of a flat area gets its nearest entry, so the area has no speckles.
+  // That holds for the areas that were flat before any pixel was cleared, and for those after.
   claim if succeeds {
-    every at, pixel in image.pixels {
-      if is_in_flat_area(image.pixels, image.width, at) { is_nearest(result, indexes[at], pixel) }
+    every at, pixel in seen {
+      if is_in_flat_area(image.pixels, image.width, at) or is_in_flat_area(seen, image.width, at) {
+        is_nearest(result, indexes[at], pixel)
+      }
     }
   }
 
@@ -130,6 +151,15 @@ export fn quantize(image: Image, size: Int, reserved: [Color], edit indexes: [u8
   }
 
   plan.palette
+}
+
+// Faint pixels count as transparent, unless the colors fit or that would get the request refused.
+spec fn as_seen(pixels: [Color], size: Int, reserved: [Color]) -> [Color] {
+  require pixels.size <= 1 << 48, reserved.size <= 1 << 48
+
+  cleared = without_faint(pixels)
+  stays = exact_size(pixels, reserved) <= size or least_size(cleared, reserved) > size
+  if stays { pixels } else { cleared }
 }
 
 // The size of the smallest palette that has the reserved colors, and an entry for every pixel

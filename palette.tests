@@ -156,8 +156,9 @@ test "a request isn't let off for its visible pixels being faint" {
   expect reduce([haze], 1, 1, [transparent]) fails :no_room
 }
 
-test "the faintest pixel doesn't become transparent" {
-  expect reduce([rgba(0, 0, 0, 1)], 1, 2, [transparent, white]).indexes == [1]
+test "the dimmest pixel that isn't faint doesn't become transparent" {
+  expect reduce([rgba(0, 0, 0, 8)], 1, 2, [transparent, white]).indexes == [1]
+  expect reduce([rgba(0, 0, 0, each(1, 7))], 1, 2, [transparent, white]).indexes == [0]
 }
 
 test "a soft edge keeps its hue, even if it has to become opaque" {
@@ -244,7 +245,10 @@ fn Request.random(seed: u32) -> Request {
   var rng = random.new(seed)
   stock = List.filled_by(rng.between(1, 24), _ => {
     color = random_color(edit rng)
-    Color { ..color, alpha: [0, 1, color.alpha, 255, 255, 255][rng.below(6)] }
+    Color {
+      ..color,
+      alpha: [0, 1, u8(rng.between(2, 9)), color.alpha, 255, 255, 255][rng.below(7)],
+    }
   })
 
   width = rng.between(1, 8)
@@ -262,6 +266,60 @@ fn Request.with_room(self, room: Int) -> Request {
   Request { ..self, size: @reserved.size + Int(needs_transparent) + room }
 }
 
+// Returns none if the request is refused.
+fn Request.answer(self) -> Indexed? {
+  @reduced() catch _ { return none }
+}
+
+// The size of the smallest palette that gives the image back exactly.
+fn Request.fitting_size(self) -> Int {
+  needed = Set.of(@pixels.map(pixel => pixel.normalized()))
+    .difference(Set.of(@reserved.map(entry => entry.normalized())))
+  @reserved.size + needed.size
+}
+
+// Whether there are slots for a transparent and a visible entry, where the image needs them.
+fn Request.has_enough_slots(self) -> Bool {
+  missing = Set.of(@pixels.map(pixel => pixel.alpha == 0))
+    .difference(Set.of(@reserved.map(entry => entry.alpha == 0)))
+  @reserved.size + missing.size <= @size
+}
+
+// Returns the request whose answer this one should get, by the rule on faint pixels.
+fn Request.as_seen(self) -> Request {
+  pixels =
+    @pixels.map(pixel => if pixel.alpha is 1..=7 { Color { ..pixel, alpha: 0 } } else { pixel })
+  cleared = Request { ..self, pixels }
+  if @fitting_size() > @size and @has_enough_slots() and cleared.has_enough_slots() {
+    cleared
+  } else {
+    self
+  }
+}
+
+test "an image that doesn't fit gets the answer that it would with its faint pixels cleared" (
+  seed: u32,
+) {
+  drawn = Request.random(seed)
+  request = Request {
+    ..drawn,
+    size: max(1, each(drawn.size, drawn.fitting_size() - 1, drawn.reserved.size + each(0..3))),
+  }
+
+  expect (request.answer() is not none) == request.has_enough_slots()
+  expect request.answer() == request.as_seen().answer()
+}
+
+test "a haze around a sprite that doesn't fit changes nothing" (seed: u32) {
+  var rng = random.new(seed)
+  sprite =
+    List.filled_by(64, _ => Color { ..random_color(edit rng), alpha: u8(rng.between(8, 255)) })
+  noise = List.filled_by(64, _ => Color { ..random_color(edit rng), alpha: u8(rng.between(1, 7)) })
+  size = rng.between(2, 32)
+  expect reduce(noise + sprite + noise, 8, size, [])
+    == reduce(noise.map(_ => transparent) + sprite + noise.map(_ => transparent), 8, size, [])
+}
+
 test "every entry is reserved, transparent or a different one of the image's colors" (seed: u32) {
   request = Request.random(seed)
   palette = request.reduced().palette
@@ -275,8 +333,9 @@ test "every entry is reserved, transparent or a different one of the image's col
 
 test "pixels stay transparent, visible or opaque" (seed: u32) {
   request = Request.random(seed)
+  seen = request.as_seen()
   for at, after in request.reduced().pixels() {
-    expect (after.alpha == 0) == (request.pixels[at].alpha == 0)
+    expect (after.alpha == 0) == (seen.pixels[at].alpha == 0)
     if request.pixels[at].alpha == 255 { expect after.alpha == 255 }
   }
 }
@@ -284,15 +343,17 @@ test "pixels stay transparent, visible or opaque" (seed: u32) {
 test "opaque pixels stay opaque with one slot to pick, or none beside an opaque color" (seed: u32) {
   room = each(0, 1)
   request = Request.random(seed).with_room(room)
+  seen = request.as_seen()
   has_visible_entry = room > 0 or request.reserved.any(entry => entry.alpha > 0)
   if request.size == 0 {
     expect request.reduced() fails :bad_size
   } else if request.pixels.any(pixel => pixel.alpha > 0) and not has_visible_entry {
     expect request.reduced() fails :no_room
   } else {
-    has_opaque_entry = room > 0 or request.reserved.any(entry => entry.alpha == 255)
+    has_opaque_entry =
+      seen.size > seen.with_room(0).size or request.reserved.any(entry => entry.alpha == 255)
     for at, after in request.reduced().pixels() {
-      expect (after.alpha == 0) == (request.pixels[at].alpha == 0)
+      expect (after.alpha == 0) == (seen.pixels[at].alpha == 0)
       if request.pixels[at].alpha == 255 { expect (after.alpha == 255) == has_opaque_entry }
     }
   }
@@ -300,9 +361,7 @@ test "opaque pixels stay opaque with one slot to pick, or none beside an opaque 
 
 test "an image is exact in a palette of just the size that it needs" (seed: u32) {
   request = Request.random(seed)
-  needed = Set.of(request.pixels.map(pixel => pixel.normalized()))
-    .difference(Set.of(request.reserved.map(entry => entry.normalized())))
-  out = Request { ..request, size: request.reserved.size + needed.size }.reduced()
+  out = Request { ..request, size: request.fitting_size() }.reduced()
   for at, after in out.pixels() { expect after.normalized() == request.pixels[at].normalized() }
 }
 
@@ -343,12 +402,19 @@ test "with a transparent color reserved, even the first transparent pixel change
 
 test "with none reserved, the first transparent pixel costs a slot and nothing more" (seed: u32) {
   request = Request.random(seed)
-  visible = request.pixels.filter(pixel => pixel.alpha > 0)
   reserved = request.reserved.filter(entry => entry.alpha > 0)
   size = reserved.size + each(1, 2, 5, 30)
+  with_transparent = Request {
+    pixels: request.pixels + [hidden_pink],
+    width: 1,
+    size: size + 1,
+    reserved,
+  }
+
+  visible = with_transparent.as_seen().pixels.filter(pixel => pixel.alpha > 0)
   var expected = reduce(visible, 1, size, reserved).palette
   expected.insert(reserved.size, transparent)
-  expect reduce(request.pixels + [hidden_pink], 1, size + 1, reserved).palette == expected
+  expect with_transparent.reduced().palette == expected
 }
 
 // Dithering and finding flat areas have plain versions of their own. This checks what they're
@@ -358,11 +424,12 @@ test "an image that doesn't fit is dithered by its own rows, everywhere but its 
 ) {
   request = Request.random(seed).with_room(each(1, 3))
   out = request.reduced()
-  if request.pixels.all(pixel => pixel.alpha == 0 or out.palette.has(pixel)) { return }
+  seen = request.as_seen().pixels
+  if seen.all(pixel => pixel.alpha == 0 or out.palette.has(pixel)) { return }
 
   var expected = List.filled(request.pixels.size, u8(0))
-  is_flat = find_flat_pixels(request.pixels, request.width)
-  dither(request.pixels, is_flat, request.width, out.palette, edit expected)
+  is_flat = find_flat_pixels(seen, request.width)
+  dither(seen, is_flat, request.width, out.palette, edit expected)
   expect out.indexes == expected
 }
 
@@ -380,9 +447,12 @@ test "the picked colors agree with the plain version" (seed: u32) {
   colors = Set.of(request.pixels.filter(pixel => pixel.alpha > 0 and not reserved.has(pixel)))
   if colors.size < 2 { return }
 
-  room = rng.between(1, colors.size - 1)
-  allowed = plain_picks(request.pixels, room, reserved) else return
-  tight = Request { ..request, reserved }.with_room(room)
+  tight = Request { ..request, reserved }.with_room(rng.between(1, colors.size - 1))
+  seen = tight.as_seen()
+  if seen.fitting_size() <= seen.size { return }
+
+  room = seen.size - seen.with_room(0).size
+  allowed = plain_picks(seen.pixels, room, reserved) else return
   palette = tight.reduced().palette
   expect palette.size == tight.size
   for at, entry in palette.last_items(room) { expect allowed[at].has(entry) }
