@@ -1,7 +1,7 @@
 # Notes
 
 ## Rules that must always hold
-1. **Exact.** If my picture's colors fit beside the reserved ones, I get it back unchanged.
+1. **Exact.** If my picture's colors fit beside the reserved ones, I get it back unchanged, faint pixels and all.
 2. **Reserved.** My reserved colors are in the first slots, just as I gave them.
 3. **Real entries.** Every index names an entry of the palette, and the palette is no larger than I asked for.
 4. **Transparent.** A transparent pixel stays transparent, and no other pixel becomes so.
@@ -11,6 +11,7 @@
 8. **From the image.** Each picked entry is a color that my picture has, and never an average. None is picked twice, or is a reserved color, and no slot is left empty while a color goes without.
 9. **Opaque.** An opaque pixel stays opaque, unless no slot is left to pick and no reserved color is opaque.
 10. **No crash.** Whatever I ask, the call ends, and `palette_try_quantize` doesn't abort my program. If my indexes overlap my pixels or reserved colors, it gives a status and writes to none of my arrays. It gives a status if memory runs out, too. Only those two things can abort the plain `palette_quantize`.
+11. **Faint.** A pixel is faint if its alpha is from 1 to 7. If my picture's colors don't fit, I get the answer that I would if its faint pixels had alpha 0. So they come back transparent, and sway the palette no more than transparent ones. Rules 4, 8 and 9 then speak of that cleared picture.
 
 ## Other rules
 - The color under a transparent pixel isn't kept, even when the colors fit. Every such pixel comes back as the one transparent entry.
@@ -20,7 +21,9 @@
 - When the colors fit, they follow in the order that they first appear.
 - Colors count by how many pixels they have, both in splitting a group and in choosing its entry.
 - A group of colors that's near a reserved one gives up its slot, if splitting another group gains more.
-- A partly transparent pixel is a visible color of four channels. It counts in full, and may become opaque.
+- Whether a request is refused goes by the picture as it was given. If only the cleared picture would be refused, since there's no room for a transparent entry, its faint pixels stay visible.
+- The cleared picture may fit, and then the rest of it comes back exactly. Reserved colors are never cleared, but a faint pixel is even if its color is reserved.
+- Any partly transparent pixel that isn't cleared is a visible color of four channels. It counts in full, and may become opaque.
 - An area is all the pixels of one visible color that are joined by their sides. It's flat if it holds a 2x2 square, and has the pixels that its border needs. Each pixel's side of border needs 16 if the largest change in a channel is 1, and 4 if it's 2, 3 or 4. Those needs add up. A side needs none if the change is larger, or if it's beside a transparent pixel or the picture's edge.
 - A flat area gets its nearest entry, which needn't be its own color. To keep its own color, reserve it.
 - Errors go by Floyd and Steinberg's weights, along rows that run each way in turn. They don't enter or leave a flat or transparent pixel, or pass between an opaque pixel and a partly transparent one.

@@ -39,25 +39,32 @@ The size counts every entry, and the palette is shorter if the image needs fewer
 
 Running out of memory aborts the process, and so do indexes that overlap the pixels or the reserved colors. To get a status instead, call `palette_try_quantize`, as hosts/c/test.c does, and compile dist/c/palette_try.c with your program. If the indexes overlap, it writes to none of your arrays.
 
-On one core, a 320x240 photo takes about 15 ms. A 12-megapixel one takes about 2 s and 110 MB, and noise of that size about 6 s and 650 MB.
+On one core, a 320x240 photo takes about 15 ms. A 12-megapixel one takes about 2 s and 110 MB, and noise of that size about 6 s and 650 MB. Clearing faint pixels takes four more bytes for each pixel.
 
 ## Limits
+A pixel whose alpha is from 1 to 7 is faint. If the image's colors don't all fit, its faint pixels are cleared: you get the answer that you would if they had alpha 0, so long as there's room for a transparent entry. From alpha 8 up, a pixel counts in full, and may come back solid.
+
 An area of one color is flat, and so isn't dithered, if it holds a 2x2 square and is large for its border. It needs 16 pixels for each pixel's side of border where the largest change in a channel is 1, and 4 for each side where it's 2, 3 or 4. So a smooth gradient's bands are dithered until they're 32 pixels wide, and stripes that differ by 2 to 4 are flat from 8. An enlarged gradient with steps over 4 comes back in bands.
 
 ## What's proved
 These are claims on `quantize`, in palette.stet.
 - Every call ends, and none panics, whatever the image and the size. That doesn't cover running out of memory, or say how long a call takes.
 - A call is refused just if the dimensions or the number of indexes don't match the pixels, the size isn't from 1 to 256, or there's no room for the reserved colors and for a transparent and a visible entry where the image needs them. The indexes are then unchanged.
-- If the image's colors fit beside the reserved ones, and the transparent entry if it needs one, every visible pixel comes back exactly.
+- If the image's colors fit beside the reserved ones, and the transparent entry if it needs one, every visible pixel comes back exactly, even a faint one.
+- If they don't fit, and there's room for a transparent entry and a visible one, just the pixels under alpha 8 come back transparent, and no faint color is picked.
+
+In the rest, the image has its faint pixels cleared, unless it fits or would then be refused.
+- If that image fits, every visible pixel of it comes back exactly.
 - The palette begins with the reserved colors, and then the transparent entry if one has to be added. Each other entry is a different visible color of the image, and isn't a reserved one. The palette has the size that you asked for, or less if every color already has an entry.
 - Every index names an entry, which is transparent just if its pixel is, and is then the first such entry. An opaque pixel stays opaque if there's a slot to pick, or an opaque reserved color.
 - The palette is worked out from the visible pixels, the size and the reserved colors. If a transparent color is reserved, nothing else counts. If none is, it also counts whether any pixel is transparent, since that takes a slot.
-- Every pixel of a flat area gets its nearest visible entry, so the area comes back as one color. For an opaque area that's the nearest opaque entry, if there is one. area.stet says what a flat area is, and "nearest" is by `distance` in color.stet.
+- Every pixel of a flat area gets its nearest visible entry, so the area comes back as one color. For an opaque area that's the nearest opaque entry, if there is one. An area that was flat before the clearing comes back as one color too. area.stet says what a flat area is, and "nearest" is by `distance` in color.stet.
 
 The proofs stop at the C interface. They take it that your pointers and sizes are true, and that the indexes don't overlap the pixels or the reserved colors.
 
 ## What's only tested
 - Which of the image's colors are picked when they don't all fit. That's compared with a plain version of the same method, through `quantize`. Nothing says that they're the best ones.
 - The dithering of pixels outside flat areas, against a plain version.
+- That those pixels are dithered just as they would be if you had cleared the faint ones yourself.
 - The weights in `distance`, the order of the colors when they fit, and which reason a refusal gives.
 - Running out of memory and overlapping indexes under `palette_try_quantize`, and the programs in hosts/c, which test/hosts.sh runs.

@@ -1,7 +1,7 @@
 // Says what a flat area is, for the claims. None of this is built, and it shares nothing with
 // flat.stet, which finds them. A pixel is named by its position in `pixels`.
 
-import ./color { Color }
+import ./color { Color, without_faint }
 
 // Whether the pixel at `at` is in a flat area.
 pub spec fn is_in_flat_area(pixels: [Color], width: Int, at: Int) -> Bool {
@@ -111,6 +111,63 @@ pub proof fn flat_pixels_are_visible(pixels: [Color], width: Int) {
       if are_joined(pixels, width, at, corner) { pixels[corner] == pixel }
     } by {
       joined_pixels_agree(pixels, width, at, corner)
+    }
+  }
+}
+
+// Clearing faint pixels leaves any other area as it was, and its border needs no more than it did.
+pub proof fn clearing_keeps_flat_areas(pixels: [Color], width: Int) {
+  require pixels.size <= 1 << 48
+
+  spec cleared = without_faint(pixels)
+
+  claim every at, pixel in pixels {
+    if is_in_flat_area(pixels, width, at) and pixel.alpha >= 8 {
+      is_in_flat_area(cleared, width, at)
+    }
+  } by {
+    clearing_keeps_flat_area(pixels, cleared, width, at)
+  }
+}
+
+proof fn clearing_keeps_flat_area(pixels: [Color], cleared: [Color], width: Int, start: Int) {
+  require pixels.size <= 1 << 48, cleared == without_faint(pixels), 0 <= start < pixels.size
+
+  claim if is_in_flat_area(pixels, width, start) and pixels[start].alpha >= 8 {
+    is_in_flat_area(cleared, width, start)
+  }
+
+  if pixels[start].alpha >= 8 {
+    prove every at in 0..pixels.size {
+      if are_joined(pixels, width, start, at) { pixels[at] == pixels[start] }
+    } by {
+      joined_pixels_agree(pixels, width, start, at)
+    }
+
+    marks = range_list(0, pixels.size).map(at => are_joined(pixels, width, start, at))
+    prove every at in 0..pixels.size {
+      (not matches_right(cleared, width, at) or marks[at] == marks[at + 1])
+        and (not matches_below(cleared, width, at) or marks[at] == marks[at + width])
+    } by {
+      area_grows(pixels, width, start, at)
+    }
+
+    prove cuts_no_area(cleared, width, marks)
+    prove every other: List<Bool> {
+      if cuts_no_area(cleared, width, other) { cuts_no_area(pixels, width, other) }
+    }
+
+    prove every at in 0..pixels.size {
+      are_joined(cleared, width, start, at) == are_joined(pixels, width, start, at)
+    }
+
+    area = area_of(pixels, width, start)
+    prove area_of(cleared, width, start) == area
+    sum_le(area, at => need_of(cleared, width, at), at => need_of(pixels, width, at))
+    prove every at in 0..pixels.size {
+      if are_joined(pixels, width, start, at) and is_square_corner(pixels, width, at) {
+        is_square_corner(cleared, width, at)
+      }
     }
   }
 }

@@ -13,6 +13,13 @@ pub fn Color.normalized(self) -> Color {
   if @is_visible() { self } else { transparent }
 }
 
+// Whether it's too near to transparent to be seen, as the haze that an eraser leaves is.
+pub fn Color.is_faint(self) -> Bool { 0 < @alpha < 8 }
+
+pub fn Color.cleared_if_faint(self) -> Color {
+  if @is_faint() { Color { ..self, alpha: 0 } } else { self }
+}
+
 pub fn Color.is_opaque(self) -> Bool { @alpha == 255 }
 
 // A color as it's compared: red, green, blue and alpha. They aren't multiplied by alpha, since

@@ -1,6 +1,6 @@
 // Reduces a full-color image to a small palette and an index for each pixel.
 
-import ./area { is_in_flat_area, flat_pixels_are_visible }
+import ./area { clearing_keeps_flat_areas, is_in_flat_area, flat_pixels_are_visible }
 import ./color {
   Color, has_opaque, is_nearest, serves_transparent, suits, transparent, without_faint,
 }
@@ -28,8 +28,11 @@ pub type Problem =
 
 // Picks a palette of at most `size` colors, and writes each pixel's slot in it to `indexes`. The
 // palette begins with `reserved`. After a failure, `indexes` is as it was. It needs memory of its
-// own: if it overlaps the pixels or `reserved`, the call aborts the process. There
-// `palette_try_quantize` gives a status instead, and writes to none of them.
+// own: if it overlaps the pixels or `reserved`, the call aborts the process, while
+// `palette_try_quantize` gives a status and writes to none of them.
+//
+// If the colors don't fit, pixels with an alpha from 1 to 7 count as transparent, so long as
+// there's room for a transparent entry.
 export fn quantize(image: Image, size: Int, reserved: [Color], edit indexes: [u8]) -> List<Color>
     fails Problem {
   // The picture that's reduced, which may have its faint pixels cleared.
@@ -136,18 +139,37 @@ export fn quantize(image: Image, size: Int, reserved: [Color], edit indexes: [u8
   if indexes.size != image.pixels.size { fail :bad_index_count }
   if not 1 <= size <= max_size { fail :bad_size }
 
-  visible = image.pixels.filter(pixel => pixel.is_visible())
+  pixels: [Color] = if should_clear_faint(image.pixels, size, reserved) {
+    image.pixels.map(pixel => pixel.cleared_if_faint())
+  } else {
+    image.pixels
+  }
+
+  spec cleared = without_faint(image.pixels)
+  prove cleared == image.pixels.map(pixel => pixel.cleared_if_faint())
+  prove image.pixels.any(pixel => 1 <= pixel.alpha <= 7) or cleared == image.pixels
+  prove every pixel in cleared { not 1 <= pixel.alpha <= 7 }
+  prove every at, pixel in image.pixels { (cleared[at].alpha == 0) == (pixel.alpha < 8) }
+  prove if least_size(image.pixels, reserved) <= size < exact_size(image.pixels, reserved)
+      and (reserved.any(entry => entry.alpha == 0) or size > max(reserved.size, 1)) {
+    seen == cleared
+  }
+
+  prove if least_size(image.pixels, reserved) <= size { pixels == seen }
+  visible = pixels.filter(pixel => pixel.is_visible())
   needs_transparent_entry =
-    image.pixels.any(pixel => not pixel.is_visible()) and reserved.all(entry => entry.is_visible())
+    pixels.any(pixel => not pixel.is_visible()) and reserved.all(entry => entry.is_visible())
   plan = plan_for(visible, needs_transparent_entry, size, reserved)
 
-  proof are_as_many(new_colors(image.pixels, reserved), count_new_colors(visible, reserved).keys())
+  proof are_as_many(new_colors(pixels, reserved), count_new_colors(visible, reserved).keys())
+  proof flat_pixels_are_visible(pixels, image.width)
+  proof clearing_keeps_flat_areas(image.pixels, image.width)
   proof flat_pixels_are_visible(image.pixels, image.width)
   if plan.is_exact {
-    write_exact(image.pixels, plan.palette, edit indexes)
+    write_exact(pixels, plan.palette, edit indexes)
   } else {
-    is_flat = find_flat_pixels(image.pixels, image.width)
-    dither(image.pixels, is_flat, image.width, plan.palette, edit indexes)
+    is_flat = find_flat_pixels(pixels, image.width)
+    dither(pixels, is_flat, image.width, plan.palette, edit indexes)
   }
 
   plan.palette
@@ -155,8 +177,6 @@ export fn quantize(image: Image, size: Int, reserved: [Color], edit indexes: [u8
 
 // Faint pixels count as transparent, unless the colors fit or that would get the request refused.
 spec fn as_seen(pixels: [Color], size: Int, reserved: [Color]) -> [Color] {
-  require pixels.size <= 1 << 48, reserved.size <= 1 << 48
-
   cleared = without_faint(pixels)
   stays = exact_size(pixels, reserved) <= size or least_size(cleared, reserved) > size
   if stays { pixels } else { cleared }
@@ -185,14 +205,21 @@ spec fn adds_transparent(pixels: [Color], reserved: [Color]) -> Bool {
 }
 
 // The claims' own account of which colors need a slot. Keep it apart from `count_new_colors`.
-fn new_colors(pixels: [Color], reserved: [Color]) -> List<Color> {
-  claim never panics
+spec fn new_colors(pixels: [Color], reserved: [Color]) -> [Color] {
+  opaque
+
   claim result.all_distinct(color => color)
   claim every color: Color {
     result.has(color) == (color.alpha != 0 and pixels.has(color) and not reserved.has(color))
   }
 
-  Set.of(pixels.filter(pixel => pixel.alpha != 0 and not reserved.has(pixel))).keys()
+  last = pixels.last() else return []
+  earlier = new_colors(pixels[..pixels.size - 1], reserved)
+  if last.alpha == 0 or reserved.has(last) or earlier.has(last) {
+    earlier
+  } else {
+    earlier + [last]
+  }
 }
 
 // Two lists of the same colors, with no repeats, are equally long.
@@ -204,6 +231,61 @@ proof fn are_as_many(a: [Color], b: [Color]) {
 
   pigeonhole(a, color => color, b)
   pigeonhole(b, color => color, a)
+}
+
+// Whether the picture has faint pixels and doesn't fit, and has room both with and without them.
+fn should_clear_faint(pixels: [Color], size: Size, reserved: [Color]) -> Bool {
+  claim never panics
+  claim result
+    == (pixels.any(pixel => 1 <= pixel.alpha <= 7)
+      and least_size(pixels, reserved) <= size
+      and least_size(without_faint(pixels), reserved) <= size
+      and size < exact_size(pixels, reserved))
+
+  if not pixels.any(pixel => pixel.is_faint()) { return false }
+
+  has_transparent = pixels.any(pixel => not pixel.is_visible())
+  keeps_visible = pixels.any(pixel => pixel.is_visible() and not pixel.is_faint())
+  transparent_slots = Int(reserved.all(entry => entry.is_visible()))
+  visible_slots = Int(not reserved.any(entry => entry.is_visible()))
+
+  prove without_faint(pixels).any(pixel => pixel.alpha == 0)
+  prove without_faint(pixels).any(pixel => pixel.alpha != 0) == keeps_visible
+
+  room = size - reserved.size - if has_transparent { transparent_slots } else { 0 }
+  room_if_cleared = size - reserved.size - transparent_slots
+  room >= visible_slots
+    and room_if_cleared >= (if keeps_visible { visible_slots } else { 0 })
+    and not new_colors_fit(pixels, room, reserved)
+}
+
+// Stops at the first color too many, since a photo may have millions.
+fn new_colors_fit(pixels: [Color], room: Size, reserved: [Color]) -> Bool {
+  claim never panics
+  claim result == (new_colors(pixels, reserved).size <= room)
+
+  var known = Set.of(reserved), found = List<Color>()
+  for at, pixel in pixels {
+    invariant found.size <= room and found.all_distinct(color => color)
+    invariant every color: Color {
+      known.has(color) == (reserved.has(color) or found.has(color))
+    }
+
+    invariant every color: Color {
+      found.has(color) == (color.alpha != 0 and pixels[..at].has(color) and not reserved.has(color))
+    }
+
+    // A picture that fits is mostly runs of one color, which need only one lookup.
+    if at > 0 and pixel == pixels[at - 1] { continue }
+    if pixel.is_visible() and known.add(pixel) { found.push(pixel) }
+    if found.size > room {
+      proof pigeonhole(found, color => color, new_colors(pixels, reserved))
+      return false
+    }
+  }
+
+  proof are_as_many(found, new_colors(pixels, reserved))
+  true
 }
 
 // A palette, and whether it has every visible pixel's own color.

@@ -70,7 +70,7 @@ static void test_noise_fills_the_largest_palette(int width, int height) {
   EXPECT(result.kind == palette_ColorListOrProblem_ok && result.ok.size == palette_max_size);
   for (size_t at = 0; at < indexes.size; at++) {
     uint8_t before = image.pixels.data[at].alpha, after = result.ok.data[indexes.data[at]].alpha;
-    EXPECT((after == 0) == (before == 0) && (after == 255 || before < 255));
+    EXPECT((after == 0) == (before < 8) && (after == 255 || before < 255));
   }
   palette_drop_ColorList(&result.ok);
   free(indexes.data);

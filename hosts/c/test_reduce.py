@@ -91,7 +91,7 @@ class Reduce(unittest.TestCase):
         before = picture.split(b"ENDHDR\n", 1)[1][3::4]
         after = indexes.translate(bytes(entry[3] for entry in palette).ljust(256))
         for alpha_before, alpha_after in set(zip(before, after, strict=True)):
-            self.assertEqual(alpha_after == 0, alpha_before == 0)
+            self.assertEqual(alpha_after == 0, alpha_before < 8)
             self.assertTrue(alpha_after == 255 or alpha_before < 255)
 
     def test_a_bad_request_is_explained_and_writes_nothing(self):
