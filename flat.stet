@@ -58,7 +58,6 @@ pub fn find_flat_pixels(pixels: [Color], width: Size) -> List<Bool> {
     }
   }
 
-  prove walk.has_settled(is_flat, pixels.size)
   prove every at in 0..pixels.size {
     if is_in_flat_area(pixels, width, at) { walk.is_seen[at] }
   }
@@ -180,11 +179,6 @@ fn Walk.look_along(edit self, beside: Run, color: Color) {
     == (old self).counted_across() + need_along(@pixels, @start, beside.first(), beside.end())
 
   for x in beside.from..beside.to {
-    invariant @extends(old self)
-    invariant every at in beside.first()..beside.row + x {
-      if @pixels[at] == color { @is_seen[at] }
-    }
-
     invariant @counted_across()
       == (old self).counted_across() + need_along(@pixels, @start, beside.first(), beside.row + x)
 

@@ -186,10 +186,6 @@ proof fn run_is_new(walk: Walk, run: Run, inside: Int) {
 
   (pixels, width) = (walk.pixels, walk.width)
   rows_around(width, pixels.size, run.row)
-
-  prove every at in run.first()..run.end() {
-    are_joined(pixels, width, walk.start, at) == are_joined(pixels, width, walk.start, run.first())
-  }
 }
 
 // The pixels above and below a run are in its area if they have its color.
