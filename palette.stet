@@ -145,16 +145,7 @@ export fn quantize(image: Image, size: Int, reserved: [Color], edit indexes: [u8
     image.pixels
   }
 
-  spec cleared = without_faint(image.pixels)
-  prove cleared == image.pixels.map(pixel => pixel.cleared_if_faint())
-  prove image.pixels.any(pixel => 1 <= pixel.alpha <= 7) or cleared == image.pixels
-  prove every pixel in cleared { not 1 <= pixel.alpha <= 7 }
-  prove every at, pixel in image.pixels { (cleared[at].alpha == 0) == (pixel.alpha < 8) }
-  prove if least_size(image.pixels, reserved) <= size < exact_size(image.pixels, reserved)
-      and (reserved.any(entry => entry.alpha == 0) or size > max(reserved.size, 1)) {
-    seen == cleared
-  }
-
+  proof how_faint_pixels_are_seen(image.pixels, size, reserved)
   prove if least_size(image.pixels, reserved) <= size { pixels == seen }
   visible = pixels.filter(pixel => pixel.is_visible())
   needs_transparent_entry =
@@ -163,8 +154,8 @@ export fn quantize(image: Image, size: Int, reserved: [Color], edit indexes: [u8
 
   proof are_as_many(new_colors(pixels, reserved), count_new_colors(visible, reserved).keys())
   proof flat_pixels_are_visible(pixels, image.width)
-  proof clearing_keeps_flat_areas(image.pixels, image.width)
   proof flat_pixels_are_visible(image.pixels, image.width)
+  proof clearing_keeps_flat_areas(image.pixels, image.width)
   if plan.is_exact {
     write_exact(pixels, plan.palette, edit indexes)
   } else {
@@ -180,6 +171,20 @@ spec fn as_seen(pixels: [Color], size: Int, reserved: [Color]) -> [Color] {
   cleared = without_faint(pixels)
   stays = exact_size(pixels, reserved) <= size or least_size(cleared, reserved) > size
   if stays { pixels } else { cleared }
+}
+
+// What clearing does, and that it's done wherever there's a slot for a transparent entry.
+proof fn how_faint_pixels_are_seen(pixels: [Color], size: Int, reserved: [Color]) {
+  spec cleared = without_faint(pixels)
+
+  claim cleared == pixels.map(pixel => pixel.cleared_if_faint())
+  claim pixels.any(pixel => 1 <= pixel.alpha <= 7) or cleared == pixels
+  claim every pixel in cleared { not 1 <= pixel.alpha <= 7 }
+  claim every at, pixel in pixels { (cleared[at].alpha == 0) == (pixel.alpha < 8) }
+  claim if least_size(pixels, reserved) <= size < exact_size(pixels, reserved)
+      and (reserved.any(entry => entry.alpha == 0) or size > max(reserved.size, 1)) {
+    as_seen(pixels, size, reserved) == cleared
+  }
 }
 
 // The size of the smallest palette that has the reserved colors, and an entry for every pixel
