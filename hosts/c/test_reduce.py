@@ -1,6 +1,8 @@
 """Runs the built converter, and reads what it writes. Its argument is the folder of the programs."""
 import itertools
 import random
+import resource
+import signal
 import struct
 import subprocess
 import sys
@@ -161,6 +163,40 @@ class Reduce(unittest.TestCase):
                     self.assert_refused(header + body + b"\n", "left over")
                 else:
                     self.assertEqual(self.pixels_of(header + body + b"\n"), pixels)
+
+
+def convert(source, target, limit=None, **options):
+    """Runs the converter as README.md does. `limit` is the most bytes that a file may have."""
+    def limit_files():
+        signal.signal(signal.SIGXFSZ, signal.SIG_IGN)
+        resource.setrlimit(resource.RLIMIT_FSIZE, (limit, limit))
+
+    command = [PROGRAMS.resolve() / "reduce", source, target, "32", "000000", "ffffff"]
+    return subprocess.run(command, preexec_fn=None if limit is None else limit_files, stderr=subprocess.PIPE,
+                          timeout=60, **options)
+
+
+class Output(unittest.TestCase):
+    def new_folder(self):
+        folder = tempfile.TemporaryDirectory()
+        self.addCleanup(folder.cleanup)
+        return Path(folder.name)
+
+    def scene(self, *height):
+        source = self.new_folder() / "scene.pam"
+        source.write_bytes(subprocess.check_output([PROGRAMS / "scene", *height]))
+        return source
+
+    def test_a_failed_write_keeps_the_last_good_picture(self):
+        source, folder = self.scene(), self.new_folder()
+        self.assertEqual(convert(source, folder / "old.png").returncode, 0)
+        png = (folder / "old.png").read_bytes()
+        for name in "old.png", "new.png":
+            with self.subTest(name=name):
+                done = convert(source, folder / name, limit=8192)
+                self.assertEqual((done.returncode, done.stderr.decode()), (1, f"reduce: {folder / name}: File too large\n"))
+                self.assertEqual(list(folder.iterdir()), [folder / "old.png"])
+                self.assertTrue((folder / "old.png").read_bytes() == png)
 
 
 unittest.main()
