@@ -1,5 +1,6 @@
 """Runs the built converter, and reads what it writes. Its argument is the folder of the programs."""
 import itertools
+import os
 import random
 import resource
 import signal
@@ -176,6 +177,33 @@ def convert(source, target, limit=None, **options):
                           timeout=60, **options)
 
 
+def random_target(rng, folder):
+    """Makes something to write to. Returns the path to give, and the names of the file that it leads to."""
+    (folder / "inner").mkdir()
+    path = folder / "inner" / rng.choice(["out.png", "n" * 255])
+    names = [path]
+    if rng.random() < 0.75:
+        path.write_bytes(rng.randbytes(rng.choice([0, rng.randrange(5000), rng.randrange(50000)])))
+        path.chmod(rng.choice([0o600, 0o644, 0o664, 0o755]))
+        os.utime(path, (1e9, 1e9))
+        if rng.random() < 0.3:
+            names.append(folder / "hard link")
+            os.link(path, names[1])
+    for depth in range(rng.choice([0, 0, 1, 2])):
+        link = folder / f"link {depth}"
+        link.symlink_to(rng.choice([path, path.relative_to(folder)]))
+        path = link
+    return path, names
+
+
+def contents(folder):
+    """Returns where each link in the folder leads, and each file's bytes, mode and time."""
+    return {
+        path: os.readlink(path) if path.is_symlink() else (path.read_bytes(), path.stat().st_mode, path.stat().st_mtime)
+        for path in folder.rglob("*") if not path.is_dir()
+    }
+
+
 class Output(unittest.TestCase):
     def new_folder(self):
         folder = tempfile.TemporaryDirectory()
@@ -197,6 +225,46 @@ class Output(unittest.TestCase):
                 self.assertEqual((done.returncode, done.stderr.decode()), (1, f"reduce: {folder / name}: File too large\n"))
                 self.assertEqual(list(folder.iterdir()), [folder / "old.png"])
                 self.assertTrue((folder / "old.png").read_bytes() == png)
+
+    def test_a_file_gets_the_whole_picture_or_nothing_changes(self):
+        source = self.scene("100")
+        png = run(source.read_bytes(), "32", "000000", "ffffff")[2]
+        for seed in range(300):
+            rng, folder = random.Random(seed), self.new_folder()
+            target, names = random_target(rng, folder)
+            limit = rng.choice([0, rng.randrange(len(png)), len(png) - 1, len(png), None])
+            before = contents(folder)
+            done = convert(source, target, limit, umask=0o027)
+            after = contents(folder)
+            with self.subTest(seed=seed):
+                fits = limit is None or limit >= len(png)
+                self.assertEqual((done.returncode, bool(done.stderr)), (0, False) if fits else (1, True))
+                for name in names if fits else []:
+                    mode = before.pop(name)[1] if name in before else 0o100640
+                    self.assertTrue(after.pop(name)[:2] == (png, mode))
+                self.assertTrue(after == before)
+
+    def test_a_pipe_or_a_file_that_is_already_open_gets_the_picture(self):
+        source, folder = self.scene("20"), self.new_folder()
+        png = run(source.read_bytes(), "32", "000000", "ffffff")[2]
+        self.assertEqual(convert(source, "/dev/stdout", stdout=subprocess.PIPE, check=True).stdout, png)
+
+        os.mkfifo(folder / "pipe")
+        with open(os.open(folder / "pipe", os.O_RDONLY | os.O_NONBLOCK), "rb") as pipe:
+            convert(source, folder / "pipe", check=True)
+            self.assertEqual(pipe.read(), png)
+
+        with open(folder / "named", "w+b") as named, tempfile.TemporaryFile() as nameless:
+            convert(source, "/dev/stdout", stdout=named, check=True)
+            convert(source, f"/dev/fd/{nameless.fileno()}", pass_fds=[nameless.fileno()], check=True)
+            self.assertEqual((named.read(), nameless.read()), (png, png))
+
+    def test_a_device_is_written_to(self):
+        source = self.scene("20")
+        self.assertEqual(convert(source, "/dev/null").returncode, 0)
+        done = convert(source, "/dev/full")
+        self.assertEqual((done.returncode, done.stderr), (1, b"reduce: /dev/full: No space left on device\n"))
+        self.assertTrue(Path("/dev/null").is_char_device() and Path("/dev/full").is_char_device())
 
 
 unittest.main()
