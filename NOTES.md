@@ -12,6 +12,7 @@
 9. **Opaque.** An opaque pixel stays opaque, unless no slot is left to pick and no reserved color is opaque.
 10. **No crash.** Whatever I ask, the call ends, and `palette_try_quantize` doesn't abort my program. If my indexes overlap my pixels or reserved colors, it gives a status and writes to none of my arrays. It gives a status if memory runs out, too. Only those two things can abort the plain `palette_quantize`.
 11. **Faint.** A pixel is faint if its alpha is from 1 to 7. If my picture's colors don't fit, I get the answer that I would if its faint pixels had alpha 0. So they come back transparent, and sway the palette no more than transparent ones. Rules 4, 8 and 9 then speak of that cleared picture.
+12. **Output.** After the converter reports a failure, my old file is as it was, and there's no new one. It can write through a link, or to a pipe or a device.
 
 ## Other rules
 - The color under a transparent pixel isn't kept, even when the colors fit. Every such pixel comes back as the one transparent entry.
@@ -32,3 +33,5 @@
 - An image with no pixels is accepted, and gets just the reserved colors.
 - The converter refuses a PAM unless it's RGB of depth 3 or RGB_ALPHA of depth 4. One that names no tuple type goes by its depth.
 - The converter reads a file's first picture. It refuses one that's followed by stray bytes, since its colors may be shifted, as they are if a PPM's header ends in CR LF. A last newline is let off, unless the pixels begin with a byte that could be a space in the header.
+- The converter writes a new file beside the old one and then renames it, so the disk needs room for both. The owner and the mode are kept, but not extended attributes or ACLs. If it's killed meanwhile, a file named .reduce-XXXXXX may be left.
+- If a new file can't stand in for the old one, because that has a hard link, is passed in open as /dev/stdout is, or is in a folder or of an owner that doesn't allow it, the converter writes in place and puts the old bytes back after a failure. It then has to be able to read the old file. If the disk refuses those bytes too, the message says so.

@@ -3,7 +3,7 @@
 A library for C that reduces a full-color image to at most 256 colors, for small displays and sprite tools. It picks the palette from the image's own colors by splitting the most varied group again and again, keeps your reserved colors in the first slots, and dithers everything but flat areas. It does no file handling.
 
 ## Try it
-This builds the library and a small converter, and turns a sample picture into an indexed PNG of 32 colors, with black and white reserved. The converter reads PPM and PAM.
+This builds the library and a small converter, and turns a sample picture into an indexed PNG of 32 colors, with black and white reserved. The converter reads PPM and PAM, and leaves your old PNG as it was if it can't write the new one.
 
     stet release --lib c palette.stet -o dist/c
     cc -O2 -iquote dist/c hosts/c/reduce.c dist/c/libpalette.a -pthread -o dist/reduce

@@ -1,9 +1,17 @@
 // A small converter, from a PPM or PAM picture to an indexed PNG. All the file handling is here.
+#define _XOPEN_SOURCE 700
+
 #include <ctype.h>
+#include <dirent.h>
 #include <errno.h>
+#include <fcntl.h>
+#include <limits.h>
+#include <signal.h>
 #include <stdio.h>
 #include <stdlib.h>
 #include <string.h>
+#include <sys/stat.h>
+#include <unistd.h>
 
 #include "palette.h"
 
@@ -114,24 +122,37 @@ static uint32_t update_crc(uint32_t crc, const void *bytes, size_t size) {
   return crc;
 }
 
-static void write_chunk(FILE *file, const char *kind, const void *bytes, size_t size) {
+// The PNG is made in memory, so that no file is touched until it's whole.
+typedef struct { char *bytes; size_t size, capacity; } Buffer;
+
+static void append(Buffer *buffer, const void *bytes, size_t size) {
+  if (buffer->size + size > buffer->capacity) {
+    buffer->capacity = 2 * (buffer->size + size);
+    buffer->bytes = realloc(buffer->bytes, buffer->capacity);
+    if (!buffer->bytes) stop("memory", strerror(errno));
+  }
+  memcpy(buffer->bytes + buffer->size, bytes, size);
+  buffer->size += size;
+}
+
+static void write_chunk(Buffer *png, const char *kind, const void *bytes, size_t size) {
   uint8_t length[4], crc[4];
   store_be32(length, size);
   store_be32(crc, ~update_crc(update_crc(~0u, kind, 4), bytes, size));
-  fwrite(length, 1, 4, file);
-  fwrite(kind, 1, 4, file);
-  fwrite(bytes, 1, size, file);
-  fwrite(crc, 1, 4, file);
+  append(png, length, 4);
+  append(png, kind, 4);
+  append(png, bytes, size);
+  append(png, crc, 4);
 }
 
 // Writes the rows as a zlib stream that isn't compressed, so that no other library is needed.
-static void write_rows(FILE *file, const uint8_t *indexes, size_t width, size_t height) {
+static void write_rows(Buffer *png, const uint8_t *indexes, size_t width, size_t height) {
   enum { block_limit = 65535 };
   static uint8_t block[5 + block_limit];
   uint32_t adler_low = 1, adler_high = 0;
   size_t size = 0;
 
-  write_chunk(file, "IDAT", "\x78\x01", 2);
+  write_chunk(png, "IDAT", "\x78\x01", 2);
   for (size_t y = 0; y < height; y++) {
     for (size_t x = 0; x <= width; x++) {
       uint8_t byte = x == 0 ? 0 : *indexes++;  // Each row begins by saying that it has no filter.
@@ -142,12 +163,100 @@ static void write_rows(FILE *file, const uint8_t *indexes, size_t width, size_t 
       bool is_last = y == height - 1 && x == width;
       if (size < block_limit && !is_last) continue;
       memcpy(block, (uint8_t[]){is_last, size, size >> 8, ~size, ~size >> 8}, 5);
-      write_chunk(file, "IDAT", block, 5 + size);
+      write_chunk(png, "IDAT", block, 5 + size);
       size = 0;
     }
   }
   store_be32(block, adler_high << 16 | adler_low);
-  write_chunk(file, "IDAT", block, 4);
+  write_chunk(png, "IDAT", block, 4);
+}
+
+// Returns how many bytes were written, which is fewer than `size` after an error.
+static size_t write_bytes(int file, const char *bytes, size_t size) {
+  size_t done = 0;
+  for (ssize_t more; done < size && (more = write(file, bytes + done, size - done)) > 0;) done += more;
+  return done;
+}
+
+// Some errors only show when the bytes reach the disk. EINVAL means that there's no way to ask.
+static bool is_stored(int file) { return !fsync(file) || errno == EINVAL; }
+
+// Whether the caller passed the file in already open, as it has if the path is /dev/stdout.
+static bool is_passed_open(struct stat wanted) {
+  DIR *files = opendir("/dev/fd");
+  if (!files) return false;
+  bool found = false;
+  struct stat each;
+  for (struct dirent *entry; !found && (entry = readdir(files));) {
+    found = !fstat(atoi(entry->d_name), &each) && each.st_dev == wanted.st_dev && each.st_ino == wanted.st_ino;
+  }
+  closedir(files);
+  return found;
+}
+
+// Writes a new file beside the old one, and renames it once it's whole. Returns false, with nothing changed,
+// if a new file can't stand in for the old: for all of its names and readers, with its owner and its mode.
+static bool replace_file(const char *path, struct stat old, const char *bytes, size_t size) {
+  char target[PATH_MAX], draft[PATH_MAX + sizeof "/.reduce-XXXXXX"];
+  if (old.st_nlink != 1 || is_passed_open(old) || access(path, W_OK) || !realpath(path, target)) return false;
+  strcpy(draft, target);
+  strcpy(strrchr(draft, '/'), "/.reduce-XXXXXX");
+  int file = mkstemp(draft);
+  if (file < 0) return false;
+
+  bool is_alike = !fchown(file, old.st_uid, old.st_gid) && !fchmod(file, old.st_mode & 07777);
+  if (is_alike && (write_bytes(file, bytes, size) < size || !is_stored(file))) {
+    int error = errno;
+    unlink(draft);
+    stop(path, strerror(error));
+  }
+  if (!close(file) && is_alike && !rename(draft, target)) return true;
+  unlink(draft);
+  return false;
+}
+
+// Writes over the old file itself, and puts its bytes back if that fails.
+static void overwrite_file(const char *path, struct stat old, const char *bytes, size_t size) {
+  size_t old_size = old.st_size, kept_size = old_size < size ? old_size : size;
+  char *kept = allocate(kept_size + 1, 1);
+  int file = open(path, kept_size ? O_RDWR : O_WRONLY);
+  if (file < 0) stop(path, strerror(errno));
+  if (kept_size && pread(file, kept, kept_size, 0) != (ssize_t)kept_size) stop(path, "the old file can't be read");
+
+  size_t done = write_bytes(file, bytes, size);
+  if (done < size || !is_stored(file) || ftruncate(file, size)) {
+    int error = errno;
+    size_t spoiled = done < kept_size ? done : kept_size;
+    bool is_restored = (done <= old_size || !ftruncate(file, old_size)) && !lseek(file, 0, SEEK_SET) &&
+                       write_bytes(file, kept, spoiled) == spoiled;
+    if (!is_restored) stop(path, "the write failed, and the old file couldn't be put back");
+    futimens(file, (struct timespec[]){old.st_atim, old.st_mtim});
+    stop(path, strerror(error));
+  }
+  close(file);
+  free(kept);
+}
+
+// After a failure, an old file is as it was, and there's no new one.
+static void save(const char *path, const char *bytes, size_t size) {
+  signal(SIGXFSZ, SIG_IGN);  // A limit on a file's size then fails the write, and doesn't kill us halfway.
+  struct stat old;
+  bool is_new = stat(path, &old);
+  if (is_new && errno != ENOENT) stop(path, strerror(errno));
+  if (!is_new && S_ISREG(old.st_mode)) {
+    if (!replace_file(path, old, bytes, size)) overwrite_file(path, old, bytes, size);
+    return;
+  }
+
+  // A new file, a pipe or a device has nothing to lose.
+  int file = open(path, O_WRONLY | O_CREAT | O_TRUNC, 0666);
+  if (file < 0) stop(path, strerror(errno));
+  if (write_bytes(file, bytes, size) < size || close(file)) {
+    int error = errno;
+    char target[PATH_MAX];
+    if (is_new) unlink(realpath(path, target) ? target : path);  // If the path is a link, that stays.
+    stop(path, strerror(error));
+  }
 }
 
 static void write_png(const char *path, palette_Image image, palette_ColorList palette, const uint8_t *indexes) {
@@ -160,15 +269,15 @@ static void write_png(const char *path, palette_Image image, palette_ColorList p
     alphas[slot] = palette.data[slot].alpha;
   }
 
-  FILE *file = fopen(path, "wb");
-  if (!file) stop(path, strerror(errno));
-  fputs("\x89PNG\r\n\x1a\n", file);
-  write_chunk(file, "IHDR", header, sizeof header);
-  write_chunk(file, "PLTE", colors, 3 * palette.size);
-  write_chunk(file, "tRNS", alphas, palette.size);
-  write_rows(file, indexes, image.width, image.height);
-  write_chunk(file, "IEND", "", 0);
-  if (ferror(file) || fclose(file)) stop(path, strerror(errno));
+  Buffer png = {0};
+  append(&png, "\x89PNG\r\n\x1a\n", 8);
+  write_chunk(&png, "IHDR", header, sizeof header);
+  write_chunk(&png, "PLTE", colors, 3 * palette.size);
+  write_chunk(&png, "tRNS", alphas, palette.size);
+  write_rows(&png, indexes, image.width, image.height);
+  write_chunk(&png, "IEND", "", 0);
+  save(path, png.bytes, png.size);
+  free(png.bytes);
 }
 
 static const char *const problems[] = {
