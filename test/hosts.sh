@@ -4,13 +4,16 @@ set -eu
 
 stet build --lib c palette.stet -o dist/c
 compile() {
-  cc -O2 -Wall -Wextra -Werror -iquote dist/c "hosts/c/$1.c" dist/c/palette_try.c dist/c/libpalette.a \
-    -pthread -lm -o "dist/$1"
+  name=$1
+  shift
+  cc -O2 -Wall -Wextra -Werror -iquote dist/c "hosts/c/$name.c" "$@" dist/c/palette_try.c \
+    dist/c/libpalette.a -pthread -lm -ldl -o "dist/$name"
 }
 
 compile test
 dist/test
 
 compile reduce
+compile faults hosts/c/reduce.c
 compile scene
 python3 hosts/c/test_reduce.py dist

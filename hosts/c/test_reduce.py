@@ -166,13 +166,13 @@ class Reduce(unittest.TestCase):
                     self.assertEqual(self.pixels_of(header + body + b"\n"), pixels)
 
 
-def convert(source, target, limit=None, **options):
+def convert(source, target, limit=None, program="reduce", **options):
     """Runs the converter as README.md does. `limit` is the most bytes that a file may have."""
     def limit_files():
         signal.signal(signal.SIGXFSZ, signal.SIG_IGN)
         resource.setrlimit(resource.RLIMIT_FSIZE, (limit, limit))
 
-    command = [PROGRAMS.resolve() / "reduce", source, target, "32", "000000", "ffffff"]
+    command = [PROGRAMS / program, source, target, "32", "000000", "ffffff"]
     return subprocess.run(command, preexec_fn=None if limit is None else limit_files, stderr=subprocess.PIPE,
                           timeout=60, **options)
 
@@ -222,7 +222,8 @@ class Output(unittest.TestCase):
         for name in "old.png", "new.png":
             with self.subTest(name=name):
                 done = convert(source, folder / name, limit=8192)
-                self.assertEqual((done.returncode, done.stderr.decode()), (1, f"reduce: {folder / name}: File too large\n"))
+                self.assertEqual(done.returncode, 1)
+                self.assertEqual(done.stderr.decode(), f"reduce: {folder / name}: File too large\n")
                 self.assertEqual(list(folder.iterdir()), [folder / "old.png"])
                 self.assertTrue((folder / "old.png").read_bytes() == png)
 
@@ -243,6 +244,18 @@ class Output(unittest.TestCase):
                     mode = before.pop(name)[1] if name in before else 0o100640
                     self.assertTrue(after.pop(name)[:2] == (png, mode))
                 self.assertTrue(after == before)
+
+    def test_a_file_that_cannot_be_replaced_is_written_in_place_and_a_late_error_is_undone(self):
+        source = self.scene("20")
+        png = run(source.read_bytes(), "32", "000000", "ffffff")[2]
+        cases = itertools.product(["", "mkstemp", "fchown", "rename"], ["", "fsync"], [b"old", png * 2])
+        for refused, late, old in cases:
+            with self.subTest(refused=refused, late=late, old_size=len(old)):
+                target = self.new_folder() / "out.png"
+                target.write_bytes(old)
+                done = convert(source, target, program="faults", env={"FAIL": f"{refused} {late}"})
+                self.assertEqual((done.returncode, target.read_bytes()), (1, old) if late else (0, png))
+                self.assertEqual(list(target.parent.iterdir()), [target])
 
     def test_a_pipe_or_a_file_that_is_already_open_gets_the_picture(self):
         source, folder = self.scene("20"), self.new_folder()
