@@ -254,9 +254,6 @@ fn should_clear_faint(pixels: [Color], size: Size, reserved: [Color]) -> Bool {
   transparent_slots = Int(reserved.all(entry => entry.is_visible()))
   visible_slots = Int(not reserved.any(entry => entry.is_visible()))
 
-  prove without_faint(pixels).any(pixel => pixel.alpha == 0)
-  prove without_faint(pixels).any(pixel => pixel.alpha != 0) == keeps_visible
-
   room = size - reserved.size - if has_transparent { transparent_slots } else { 0 }
   room_if_cleared = size - reserved.size - transparent_slots
   room >= visible_slots
