@@ -11,7 +11,7 @@
 8. **From the image.** Each picked entry is a color that my picture has, and never an average. None is picked twice, or is a reserved color, and no slot is left empty while a color goes without.
 9. **Opaque.** An opaque pixel stays opaque, unless no slot is left to pick and no reserved color is opaque.
 10. **No crash.** Whatever I ask, the call ends, and `palette_try_quantize` doesn't abort my program. If my indexes overlap my pixels or reserved colors, it gives a status and writes to none of my arrays. It gives a status if memory runs out, too. Only those two things can abort the plain `palette_quantize`.
-11. **Faint.** A pixel is faint if its alpha is from 1 to 7. If my picture's colors don't fit, I get the answer that I would if its faint pixels had alpha 0. So they come back transparent, and sway the palette no more than transparent ones. Rules 4, 8 and 9 then speak of that cleared picture.
+11. **Faint.** A pixel is faint if its alpha is from 1 to 7. If my picture's colors don't fit, and there's room for a transparent entry, I get the answer that I would if its faint pixels had alpha 0. So they come back transparent, and sway the palette no more than transparent ones. Rules 4, 8 and 9 then speak of that cleared picture.
 12. **Output.** After the converter reports a failure, my old file is as it was, and there's no new one. It can write through a link, or to a pipe or a device.
 
 ## Other rules

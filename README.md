@@ -64,7 +64,6 @@ The proofs stop at the C interface. They take it that your pointers and sizes ar
 
 ## What's only tested
 - Which of the image's colors are picked when they don't all fit. That's compared with a plain version of the same method, through `quantize`. Nothing says that they're the best ones.
-- The dithering of pixels outside flat areas, against a plain version.
-- That those pixels are dithered just as they would be if you had cleared the faint ones yourself.
+- The dithering of pixels outside flat areas, against a plain version, and that it's the same as if you had cleared the faint pixels yourself.
 - The weights in `distance`, the order of the colors when they fit, and which reason a refusal gives.
 - Running out of memory and overlapping indexes under `palette_try_quantize`, and the programs in hosts/c, which test/hosts.sh runs.
