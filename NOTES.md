@@ -1,18 +1,25 @@
 # Notes
 
+## Open question
+- Is one array of indexes for a whole set all right? The ticket speaks of each picture's number of indexes, but Stet can't write to a list of a caller's arrays. So a set has one array, with each picture's indexes after the last one's, and it's the total that has to be right.
+
 ## Rules that must always hold
+For a set or an animation, "my picture" is all of its pictures' pixels together, and what's said of `palette_quantize` goes for `palette_quantize_set`.
+
 1. **Exact.** If my picture's colors fit beside the reserved ones, I get it back unchanged, faint pixels and all.
 2. **Reserved.** My reserved colors are in the first slots, just as I gave them.
 3. **Real entries.** Every index names an entry of the palette, and the palette is no larger than I asked for.
 4. **Transparent.** A transparent pixel stays transparent, and no other pixel becomes so.
 5. **No influence.** Whatever is hidden under transparent pixels, and wherever they are, I get the same palette. If I reserve a transparent color, that holds however many there are, even none. If I don't, the first one takes a slot, and more change nothing.
-6. **Flat.** A flat area comes back as one color, with no speckles.
+6. **Flat.** A flat area comes back as one color, with no speckles, in every picture and every frame.
 7. **Refusal.** I'm refused only if my request can't be met, and then nothing of mine is written to.
 8. **From the image.** Each picked entry is a color that my picture has, and never an average. None is picked twice, or is a reserved color, and no slot is left empty while a color goes without.
 9. **Opaque.** An opaque pixel stays opaque, unless no slot is left to pick and no reserved color is opaque.
-10. **No crash.** Whatever I ask, the call ends, and `palette_try_quantize` doesn't abort my program. If my indexes overlap my pixels or reserved colors, it gives a status and writes to none of my arrays. It gives a status if memory runs out, too. Only those two things can abort the plain `palette_quantize`.
+10. **No crash.** Whatever I ask, the call ends, and `palette_try_quantize` doesn't abort my program. If my indexes overlap my pixels, my reserved colors or my list of pictures, it gives a status and writes to none of my arrays. It gives a status if memory runs out, too. Only those two things can abort the plain `palette_quantize`.
 11. **Faint.** A pixel is faint if its alpha is from 1 to 7. If my picture's colors don't fit, and there's room for a transparent entry, I get the answer that I would if its faint pixels had alpha 0. So they come back transparent, and sway the palette no more than transparent ones. Rules 4, 8 and 9 then speak of that cleared picture.
-12. **Output.** After the converter reports a failure, my old file is as it was, and there's no new one. It can write through a link, or to a pipe or a device.
+12. **Output.** After the converter reports a failure, every old file is as it was, and there's no new one. It can write through a link, or to a pipe or a device, and only what has gone to a pipe or a device can't be taken back.
+13. **One palette.** A set gets the palette that one picture would if it had all their pixels, in the order given. A set of one gets that picture's indexes too.
+14. **No flicker.** In an animation, a place that has the same color in two frames has the same index in both.
 
 ## Other rules
 - The color under a transparent pixel isn't kept, even when the colors fit. Every such pixel comes back as the one transparent entry.
@@ -30,8 +37,15 @@
 - Errors go by Floyd and Steinberg's weights, along rows that run each way in turn. They don't enter or leave a flat or transparent pixel, or pass between an opaque pixel and a partly transparent one.
 - Dithering passes on the whole error, so it can scatter dots of a far color, such as a reserved black.
 - Colors are compared and mixed as their bytes are, with no gamma correction. Squared differences in red, green, blue and alpha count 3, 4, 2 and 9 times.
-- An image with no pixels is accepted, and gets just the reserved colors.
+- An image with no pixels is accepted, and gets just the reserved colors. So does an empty set or animation.
+- Each picture of a set is dithered by itself, with its first row running rightward. No error or flat area crosses from one to another.
+- An animation gets the indexes that it would as a set, but for this. Frames that have the same color at the same place all get the index from the first of them in which that pixel is flat, or from the first of them if it's flat in none.
+- An animation's frames need one width and one height, even if they have no pixels.
+- A request with several faults is refused for the first of these: any picture's dimensions, the number of indexes, unequal frames, the size, and room.
+- Given unequal frames, the converter names the first input that differs from the first frame.
+- The converter fails if one ordinary file is given as two outputs, by any names. A pipe or a device may be given twice, and an output may be one of the inputs.
+- The converter writes to pipes and devices only once every file's bytes are written. With a set, a pipe that nobody reads any more is a reported failure.
 - The converter refuses a PAM unless it's RGB of depth 3 or RGB_ALPHA of depth 4. One that names no tuple type goes by its depth.
 - The converter reads a file's first picture. It refuses one that's followed by stray bytes, since its colors may be shifted, as they are if a PPM's header ends in CR LF. A last newline is let off, unless the pixels begin with a byte that could be a space in the header.
-- The converter writes a new file beside the old one and then renames it, so the disk needs room for both. The owner and the mode are kept, but not extended attributes or ACLs. If it's killed meanwhile, a file named .reduce-XXXXXX may be left.
-- If a new file can't stand in for the old one, because that has a hard link, is passed in open as /dev/stdout is, or is in a folder or of an owner that doesn't allow it, the converter writes in place and puts the old bytes back after a failure. It then has to be able to read the old file. If the disk refuses those bytes too, the message says so.
+- The converter writes a new file beside the old one and then renames it, so the disk needs room for both, and for a set, room for all of them. The owner and the mode are kept, but not extended attributes or ACLs. If it's killed meanwhile, files whose names begin with .reduce- may be left, and a set may be only partly converted.
+- If a new file can't stand in for the old one, because that has a hard link, is passed in open as /dev/stdout is, or is in a folder or of an owner that doesn't allow it, the converter writes in place and puts the old bytes back after a failure. With several outputs it also does so on a disk that has no hard links. It then has to be able to read the old file. If the disk refuses those bytes too, the message says so.
