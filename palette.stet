@@ -1,4 +1,4 @@
-// Reduces a full-color image to a small palette and an index for each pixel.
+// Reduces a full-color image, or a set of them, to a small palette and an index for each pixel.
 
 import ./area { clearing_keeps_flat_areas, is_in_flat_area, flat_pixels_are_visible }
 import ./color {
@@ -7,13 +7,11 @@ import ./color {
 import ./dither { dither }
 import ./flat { find_flat_pixels }
 import ./groups { are_pixel_counts }
+import ./image { Image, count_pixels, join_pixels }
 import ./pick { pick_colors }
 
 // An index is one byte.
 export const max_size = 256
-
-// The pixels go row by row from the top left, with no gaps between rows.
-pub data Image { pixels: [Color], width: Int, height: Int }
 
 pub type Problem =
   // The width times the height isn't the number of pixels, or one of them is negative.
@@ -135,32 +133,46 @@ export fn quantize(image: Image, size: Int, reserved: [Color], edit indexes: [u8
     }
   }
 
-  if not image.has_true_dimensions() { fail :bad_dimensions }
-  if indexes.size != image.pixels.size { fail :bad_index_count }
+  quantize_set([image], size, reserved, edit indexes)
+}
+
+// Picks one palette for all of `images`, which is the one that `quantize` would give a picture that
+// had all their pixels. Each picture is dithered by itself. `indexes` gets the first picture's
+// indexes, then the second's, and so on, so its size is the number of pixels in the whole set.
+//
+// After a failure, `indexes` is as it was. If it overlaps `images`, any of their pixels or
+// `reserved`, the call aborts the process, while `palette_try_quantize_set` gives a status and
+// writes to none of them.
+export fn quantize_set(
+  images: [Image],
+  size: Int,
+  reserved: [Color],
+  edit indexes: [u8],
+) -> List<Color> fails Problem {
+  if not images.all(image => image.has_true_dimensions()) { fail :bad_dimensions }
+  if count_pixels(images) != indexes.size { fail :bad_index_count }
   if not 1 <= size <= max_size { fail :bad_size }
 
-  pixels: [Color] = if should_clear_faint(image.pixels, size, reserved) {
-    image.pixels.map(pixel => pixel.cleared_if_faint())
+  // A single picture's pixels needn't be copied.
+  given: [Color] = if images.size == 1 { images[0].pixels } else { join_pixels(images) }
+  pixels: [Color] = if should_clear_faint(given, size, reserved) {
+    given.map(pixel => pixel.cleared_if_faint())
   } else {
-    image.pixels
+    given
   }
 
-  proof how_faint_pixels_are_seen(image.pixels, size, reserved)
-  prove if least_size(image.pixels, reserved) <= size { pixels == seen }
+  proof how_faint_pixels_are_seen(given, size, reserved)
   visible = pixels.filter(pixel => pixel.is_visible())
   needs_transparent_entry =
     pixels.any(pixel => not pixel.is_visible()) and reserved.all(entry => entry.is_visible())
   plan = plan_for(visible, needs_transparent_entry, size, reserved)
 
   proof are_as_many(new_colors(pixels, reserved), count_new_colors(visible, reserved).keys())
-  proof flat_pixels_are_visible(pixels, image.width)
-  proof flat_pixels_are_visible(image.pixels, image.width)
-  proof clearing_keeps_flat_areas(image.pixels, image.width)
   if plan.is_exact {
     write_exact(pixels, plan.palette, edit indexes)
   } else {
-    is_flat = find_flat_pixels(pixels, image.width)
-    dither(pixels, is_flat, image.width, plan.palette, edit indexes)
+    is_flat = find_flat_in_each(images, pixels)
+    dither_each(images, pixels, is_flat, plan.palette, edit indexes)
   }
 
   plan.palette
@@ -338,10 +350,6 @@ fn plan_for(visible: [Color], needs_transparent_entry: Bool, size: Size, reserve
   Plan { palette: fixed + picked, is_exact }
 }
 
-fn Image.has_true_dimensions(self) -> Bool {
-  @width >= 0 and @height >= 0 and @width.checked_mul(@height) == @pixels.size
-}
-
 // Counts the pixels of each color that isn't reserved.
 fn count_new_colors(pixels: [Color], reserved: [Color]) -> Map<Color, Int> {
   claim every color: Color {
@@ -392,4 +400,37 @@ fn write_exact(pixels: [Color], palette: [Color], edit indexes: [u8]) {
   }
 
   for at, pixel in pixels { indexes[at] = slots[pixel.normalized()] }
+}
+
+// Returns whether each of a set's pixels is in a flat area of its own picture. `pixels` may have
+// been cleared, so only the pictures' dimensions are read.
+fn find_flat_in_each(images: [Image], pixels: [Color]) -> List<Bool> {
+  var is_flat = List<Bool>()
+  for image in images {
+    if image.pixels.is_empty() { continue }
+
+    from = is_flat.size
+    is_flat.append(find_flat_pixels(pixels[from..from + image.pixels.size], image.width))
+  }
+
+  is_flat
+}
+
+// Dithers each picture's part of `pixels` by itself.
+fn dither_each(
+  images: [Image],
+  pixels: [Color],
+  is_flat: [Bool],
+  palette: [Color],
+  edit indexes: [u8],
+) {
+  var from = 0
+  for image in images {
+    // A picture with no pixels may have any width, even 0 or one that no row could have.
+    if image.pixels.is_empty() { continue }
+
+    to = from + image.pixels.size
+    dither(pixels[from..to], is_flat[from..to], image.width, palette, edit indexes[from..to])
+    from = to
+  }
 }

@@ -457,3 +457,126 @@ test "the picked colors agree with the plain version" (seed: u32) {
   expect palette.size == tight.size
   for at, entry in palette.last_items(room) { expect allowed[at].has(entry) }
 }
+
+// A set's answer, with a list of indexes for each picture.
+data IndexedSet { palette: List<Color>, indexes: List<List<u8>> }
+
+fn picture(pixels: [Color], width: Int) -> Image {
+  Image { pixels, width, height: pixels.size / width }
+}
+
+fn row(pixels: [Color]) -> Image { Image { pixels, width: pixels.size, height: 1 } }
+
+fn reduce_set(images: [Image], size: Int, reserved: [Color]) -> IndexedSet {
+  var all = List.filled(images.sum(image => image.pixels.size), u8(7))
+  palette = quantize_set(images, size, reserved, edit all) catch problem {
+    expect all.all(index => index == 7)
+    fail problem
+  }
+
+  var indexes = List<List<u8>>(), from = 0
+  for image in images {
+    indexes.push(copy all[from..from + image.pixels.size])
+    from += image.pixels.size
+  }
+
+  IndexedSet { palette, indexes }
+}
+
+test "pictures of different shapes share one palette" {
+  out = reduce_set([row([red, blue]), picture([blue, transparent, green], 1)], 5, [white])
+  expect out.palette == [white, transparent, red, blue, green]
+  expect out.indexes == [[2, 3], [3, 1, 4]]
+}
+
+test "an empty set gets just the reserved colors" {
+  expect reduce_set([], 5, [white]).palette == [white]
+}
+
+test "whether faint pixels are cleared is decided for the whole set" {
+  (first, second) = ([red, haze], [blue, transparent])
+  expect reduce_set([row(first)], 3, []).palette == [red, haze]
+  expect reduce_set([row(first), row(second)], 3, [])
+    == IndexedSet { palette: [transparent, red, blue], indexes: [[1, 0], [2, 0]] }
+  expect reduce_set([row(first), row(second)], 4, [])
+    == IndexedSet { palette: [transparent, red, haze, blue], indexes: [[1, 2], [3, 0]] }
+}
+
+const mid = gray(100)
+
+test "no error or flat area crosses from one picture to the next" {
+  expect reduce_set([row([mid]), row([mid])], 2, [black, white]).indexes == [[0], [0]]
+  expect reduce_set([row([mid, mid]), row([mid, mid])], 2, [black, white]).indexes
+    == [[0, 1], [0, 1]]
+}
+
+test "a picture with no pixels changes nothing in a set, whatever its width" {
+  (width, height) = each((0, 0), (0, Int.max_value()), (Int.max_value(), 0))
+  empty = Image { pixels: [], width, height }
+  expect reduce_set([empty, row([mid, mid]), empty], 2, [black, white]).indexes == [[], [0, 1], []]
+}
+
+test "a set may have no room, though each of its pictures has" {
+  expect reduce_set([row([red]), row([transparent])], 1, []) fails :no_room
+}
+
+test "one picture's bad dimensions get the whole set refused" {
+  expect reduce_set(
+    [row([red, blue]), Image { pixels: [red, blue, red], width: 2, height: 2 }],
+    4,
+    [],
+  ) fails :bad_dimensions
+}
+
+test "a set needs one index for each pixel of every picture" {
+  var indexes = List.filled(each(0, 1, 2, 4), u8(7))
+  expect quantize_set([row([red, blue]), row([red])], 4, [], edit indexes) fails :bad_index_count
+  expect indexes.all(index => index == 7)
+}
+
+// Cuts a request's pixels into pictures of any shape, some of them empty.
+fn Request.cut_up(self, seed: u32) -> List<Image> {
+  var rng = random.new(seed), images = List<Image>(), from = 0
+  while from < @pixels.size {
+    width = rng.between(1, 4)
+    height = min(rng.below(5), (@pixels.size - from) / width)
+    images.push(Image { pixels: @pixels[from..from + width * height], width, height })
+    from += width * height
+  }
+
+  images
+}
+
+// Repeats pixels, so that there are flat areas.
+fn Request.with_runs(self, length: Int) -> Request {
+  Request { ..self, pixels: List.filled_by(@pixels.size, at => @pixels[at / length]) }
+}
+
+test "a set gets the palette of one picture with all its pixels, and each is dithered by itself" (
+  seed: u32,
+) {
+  request = Request.random(seed).with_runs(each(1, 7)).with_room(each(0, 1, 3, 30))
+  images = request.cut_up(seed)
+  whole = request.answer() else {
+    expect reduce_set(images, request.size, request.reserved) fails :no_room | :bad_size
+    return
+  }
+
+  out = reduce_set(images, request.size, request.reserved)
+  expect out.palette == whole.palette
+
+  seen = request.as_seen().pixels
+  fits = seen.all(pixel => pixel.alpha == 0 or out.palette.has(pixel))
+  var from = 0
+  for at, image in images {
+    to = from + image.pixels.size
+    var expected = copy whole.indexes[from..to]
+    if not fits {
+      is_flat = find_flat_pixels(seen[from..to], image.width)
+      dither(seen[from..to], is_flat, image.width, out.palette, edit expected)
+    }
+
+    expect out.indexes[at] == expected
+    from = to
+  }
+}
