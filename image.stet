@@ -18,3 +18,7 @@ pub fn join_pixels(images: [Image]) -> List<Color> {
   for image in images { pixels.extend(image.pixels) }
   pixels
 }
+
+pub fn have_one_shape(images: [Image]) -> Bool {
+  images.all(image => image.width == images[0].width and image.height == images[0].height)
+}

@@ -7,8 +7,9 @@ import ./color {
 import ./dither { dither }
 import ./flat { find_flat_pixels }
 import ./groups { are_pixel_counts }
-import ./image { Image, count_pixels, join_pixels }
+import ./image { Image, count_pixels, have_one_shape, join_pixels }
 import ./pick { pick_colors }
+import ./steady { steady }
 
 // An index is one byte.
 export const max_size = 256
@@ -23,6 +24,8 @@ pub type Problem =
   // The palette can't hold the reserved colors, a transparent entry if the image needs one, and at
   // least one visible entry if it needs one.
   | no_room
+  // An animation's frames don't all have one width and one height.
+  | unequal_frames
 
 // Picks a palette of at most `size` colors, and writes each pixel's slot in it to `indexes`. The
 // palette begins with `reserved`. After a failure, `indexes` is as it was. It needs memory of its
@@ -133,24 +136,30 @@ export fn quantize(image: Image, size: Int, reserved: [Color], edit indexes: [u8
     }
   }
 
-  quantize_set([image], size, reserved, edit indexes)
+  quantize_set([image], false, size, reserved, edit indexes)
 }
 
 // Picks one palette for all of `images`, which is the one that `quantize` would give a picture that
 // had all their pixels. Each picture is dithered by itself. `indexes` gets the first picture's
 // indexes, then the second's, and so on, so its size is the number of pixels in the whole set.
 //
+// If `is_animation`, the pictures are frames, and need one width and one height. Those that have
+// the same color at the same place all get one index there. It's the one from the first of them in
+// which that pixel is flat, or else from the first of them.
+//
 // After a failure, `indexes` is as it was. If it overlaps `images`, any of their pixels or
 // `reserved`, the call aborts the process, while `palette_try_quantize_set` gives a status and
 // writes to none of them.
 export fn quantize_set(
   images: [Image],
+  is_animation: Bool,
   size: Int,
   reserved: [Color],
   edit indexes: [u8],
 ) -> List<Color> fails Problem {
   if not images.all(image => image.has_true_dimensions()) { fail :bad_dimensions }
   if count_pixels(images) != indexes.size { fail :bad_index_count }
+  if is_animation and not have_one_shape(images) { fail :unequal_frames }
   if not 1 <= size <= max_size { fail :bad_size }
 
   // A single picture's pixels needn't be copied.
@@ -173,6 +182,7 @@ export fn quantize_set(
   } else {
     is_flat = find_flat_in_each(images, pixels)
     dither_each(images, pixels, is_flat, plan.palette, edit indexes)
+    if is_animation { steady(pixels, is_flat, images[0].pixels.size, edit indexes) }
   }
 
   plan.palette

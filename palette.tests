@@ -467,9 +467,14 @@ fn picture(pixels: [Color], width: Int) -> Image {
 
 fn row(pixels: [Color]) -> Image { Image { pixels, width: pixels.size, height: 1 } }
 
-fn reduce_set(images: [Image], size: Int, reserved: [Color]) -> IndexedSet {
+fn reduce_set(
+  images: [Image],
+  size: Int,
+  reserved: [Color],
+  is_animation: Bool = false,
+) -> IndexedSet {
   var all = List.filled(images.sum(image => image.pixels.size), u8(7))
-  palette = quantize_set(images, size, reserved, edit all) catch problem {
+  palette = quantize_set(images, is_animation, size, reserved, edit all) catch problem {
     expect all.all(index => index == 7)
     fail problem
   }
@@ -489,8 +494,8 @@ test "pictures of different shapes share one palette" {
   expect out.indexes == [[2, 3], [3, 1, 4]]
 }
 
-test "an empty set gets just the reserved colors" {
-  expect reduce_set([], 5, [white]).palette == [white]
+test "an empty set or animation gets just the reserved colors" {
+  expect reduce_set([], 5, [white], is_animation: each(false, true)).palette == [white]
 }
 
 test "whether faint pixels are cleared is decided for the whole set" {
@@ -517,7 +522,12 @@ test "a picture with no pixels changes nothing in a set, whatever its width" {
 }
 
 test "a set may have no room, though each of its pictures has" {
-  expect reduce_set([row([red]), row([transparent])], 1, []) fails :no_room
+  expect reduce_set(
+    [row([red]), row([transparent])],
+    1,
+    [],
+    is_animation: each(false, true),
+  ) fails :no_room
 }
 
 test "one picture's bad dimensions get the whole set refused" {
@@ -525,12 +535,19 @@ test "one picture's bad dimensions get the whole set refused" {
     [row([red, blue]), Image { pixels: [red, blue, red], width: 2, height: 2 }],
     4,
     [],
+    is_animation: each(false, true),
   ) fails :bad_dimensions
 }
 
 test "a set needs one index for each pixel of every picture" {
   var indexes = List.filled(each(0, 1, 2, 4), u8(7))
-  expect quantize_set([row([red, blue]), row([red])], 4, [], edit indexes) fails :bad_index_count
+  expect quantize_set(
+    [row([red, blue]), row([red])],
+    each(false, true),
+    4,
+    [],
+    edit indexes,
+  ) fails :bad_index_count
   expect indexes.all(index => index == 7)
 }
 
@@ -578,5 +595,66 @@ test "a set gets the palette of one picture with all its pixels, and each is dit
 
     expect out.indexes[at] == expected
     from = to
+  }
+}
+
+test "an uncovered background comes back as it was" {
+  frames = [row([mid, mid, mid]), row([white, white, white]), row([black, mid, mid])]
+  expect reduce_set(frames, 2, [black, white]).indexes == [[0, 1, 0], [1, 1, 1], [0, 0, 1]]
+  expect reduce_set(frames, 2, [black, white], is_animation: true).indexes
+    == [[0, 1, 0], [1, 1, 1], [0, 1, 0]]
+}
+
+test "a frame in which a pixel is flat gives its index to an earlier one" {
+  frames = [picture([mid, mid, mid, white], 2), picture([mid, mid, mid, mid], 2)]
+  expect reduce_set(frames, 2, [black, white]).indexes == [[0, 1, 0, 1], [0, 0, 0, 0]]
+  expect reduce_set(frames, 2, [black, white], is_animation: true).indexes
+    == [[0, 0, 0, 1], [0, 0, 0, 0]]
+}
+
+test "frames need one width and one height, and not just as many pixels" {
+  frames = [row([red, blue]), picture([red, blue], 1)]
+  expect reduce_set(frames, 2, [], is_animation: true) fails :unequal_frames
+  expect reduce_set(frames, 2, []).indexes == [[0, 1], [0, 1]]
+}
+
+test "frames with no pixels need one width and one height too" {
+  empty = Image { pixels: [], width: 0, height: 0 }
+  (width, height) = each((0, 1), (Int.max_value(), 0))
+  other = Image { pixels: [], width, height }
+  expect reduce_set([other, other], 2, [white], is_animation: true).palette == [white]
+  expect reduce_set([empty, empty, other], 2, [white], is_animation: true) fails :unequal_frames
+}
+
+test "an animation gets a set's answer, but for one index where a place keeps its color" (
+  seed: u32,
+) {
+  var rng = random.new(seed)
+  first = Request.random(seed).with_runs(each(1, 7, 20))
+
+  // Each frame is an earlier one with some pixels changed, often to colors that others have there.
+  var frames: List<List<Color>> = [first.pixels]
+  stock = [mid, haze, first.pixels[0], random_color(edit rng)]
+  for _ in 0..rng.below(6) {
+    (earlier, share) = (copy frames[rng.below(frames.size)], rng.float())
+    paint = stock[rng.below(stock.size)]
+    frames.push(earlier.map(pixel => if rng.chance(share) { paint } else { pixel }))
+  }
+
+  whole = Request { ..first, pixels: frames.flat_map(frame => frame) }.with_room(each(1, 3, 30))
+  images = frames.map(frame => picture(frame, first.width))
+  set = reduce_set(images, whole.size, whole.reserved)
+  animation = reduce_set(images, whole.size, whole.reserved, is_animation: true)
+  expect animation.palette == set.palette
+
+  seen = whole.as_seen().pixels
+  is_flat = seen.chunks(first.pixels.size).map(frame => find_flat_pixels(frame, first.width))
+  for number, frame in frames {
+    for place, color in frame {
+      alike =
+        List.filled_by(frames.size, other => other).filter(other => frames[other][place] == color)
+      source = alike.first_where(other => is_flat[other][place]) else alike[0]
+      expect animation.indexes[number][place] == set.indexes[source][place]
+    }
   }
 }
