@@ -2,6 +2,7 @@
 #include <stdio.h>
 #include <stdlib.h>
 #include <string.h>
+#include <time.h>
 
 #include "palette.h"
 
@@ -142,6 +143,109 @@ static void test_any_overlap_gives_a_status_and_writes_nothing(void) {
   }
 }
 
+static void test_a_set_has_its_indexes_one_picture_after_another(void) {
+  palette_Color red = {255, 0, 0, 255}, blue = {0, 0, 255, 255}, first[] = {red, blue}, second[] = {blue, red};
+  palette_Image images[] = {{.pixels = {first, 2}, .width = 2, .height = 1},
+                            {.pixels = {second, 2}, .width = 1, .height = 2}};
+  palette_ImageSlice set = {images, 2};
+  uint8_t indexes[] = {7, 7, 7, 7};
+  palette_MutableBytes out = {indexes, 4};
+
+  palette_ColorListOrProblem result = palette_quantize_set(set, true, 2, none_reserved, out);
+  EXPECT(result.kind == palette_ColorListOrProblem_failed && result.failed == palette_Problem_unequal_frames);
+  EXPECT(memcmp(indexes, (uint8_t[]){7, 7, 7, 7}, 4) == 0);
+
+  result = palette_quantize_set(set, false, 2, none_reserved, out);
+  EXPECT(result.kind == palette_ColorListOrProblem_ok && result.ok.size == 2);
+  EXPECT(memcmp(indexes, (uint8_t[]){0, 1, 1, 0}, 4) == 0);
+  palette_drop_ColorList(&result.ok);
+
+  result = palette_quantize_set((palette_ImageSlice){NULL, 0}, true, 2, (palette_ColorSlice){&red, 1},
+                                (palette_MutableBytes){NULL, 0});
+  EXPECT(result.kind == palette_ColorListOrProblem_ok && result.ok.size == 1);
+  palette_drop_ColorList(&result.ok);
+}
+
+// This raises the limit until the call returns, so it runs out at many points on the way.
+static void test_a_set_can_survive_running_out_of_memory(bool is_animation) {
+  static uint8_t indexes[3 * 40 * 40];
+  palette_Image image = noise(40, 40), images[] = {image, image, image};
+  palette_TryStatus status = palette_OUT_OF_MEMORY;
+
+  for (size_t limit = 1 << 10; status == palette_OUT_OF_MEMORY; limit += 1 << 10) {
+    palette_Heap heap = {.limit = limit};
+    palette_ColorListOrProblem result;
+    status = palette_try_quantize_set(&heap, (palette_ImageSlice){images, 3}, is_animation, 32, none_reserved,
+                                      (palette_MutableBytes){indexes, sizeof indexes}, &result);
+    EXPECT(limit < 10 << 20 && (status == palette_OUT_OF_MEMORY || limit > 1 << 10));
+    EXPECT(status == palette_OUT_OF_MEMORY ||
+           (status == palette_RETURNED && result.kind == palette_ColorListOrProblem_ok && result.ok.size == 32));
+    palette_free_heap(&heap);
+  }
+  free((void *)image.pixels.data);
+}
+
+static bool is_overlap(const uint8_t *a, size_t a_size, const void *b, size_t b_size) {
+  return a < (const uint8_t *)b + b_size && (const uint8_t *)b < a + a_size;
+}
+
+// This slides four indexes along memory that has each of a set's other arrays, with gaps between them.
+static void test_any_overlap_in_a_set_gives_a_status_and_writes_nothing(bool is_animation) {
+  struct {
+    uint8_t gap_0[8];
+    palette_Image images[2];
+    palette_Color gap_1[2], first[2], gap_2[2], second[2], gap_3[2], reserved, gap_4[3];
+  } before = {.first = {{1, 1, 1, 255}, {2, 2, 2, 255}}, .second = {{3, 3, 3, 255}, {4, 4, 4, 255}}}, memory;
+  before.images[0] = (palette_Image){.pixels = {memory.first, 2}, .width = 2, .height = 1};
+  before.images[1] = (palette_Image){.pixels = {memory.second, 2}, .width = 2, .height = 1};
+
+  for (size_t from = 0; from + 4 <= sizeof memory; from++) {
+    memcpy(&memory, &before, sizeof memory);
+    uint8_t *indexes = (uint8_t *)&memory + from;
+    palette_ColorListOrProblem result;
+    palette_Heap heap = {0};
+    palette_TryStatus status =
+        palette_try_quantize_set(&heap, (palette_ImageSlice){memory.images, 2}, is_animation, 5,
+                                 (palette_ColorSlice){&memory.reserved, 1}, (palette_MutableBytes){indexes, 4}, &result);
+
+    bool overlaps = is_overlap(indexes, 4, memory.images, sizeof memory.images) ||
+                    is_overlap(indexes, 4, memory.first, 8) || is_overlap(indexes, 4, memory.second, 8) ||
+                    is_overlap(indexes, 4, &memory.reserved, 4);
+    EXPECT((status != palette_RETURNED) == overlaps);
+    if (!overlaps) {
+      EXPECT(memcmp(indexes, (uint8_t[]){1, 2, 3, 4}, 4) == 0);
+      memset(indexes, 0, 4);
+    }
+    EXPECT(memcmp(&memory, &before, sizeof memory) == 0);
+    palette_free_heap(&heap);
+  }
+}
+
+// Returns the processor's time, which other work on the machine sways less than it does the clock's.
+static clock_t time_of(palette_ImageSlice images, bool is_animation, palette_MutableBytes indexes) {
+  clock_t start = clock();
+  palette_ColorListOrProblem result = palette_quantize_set(images, is_animation, 256, none_reserved, indexes);
+  EXPECT(result.kind == palette_ColorListOrProblem_ok && result.ok.size == 256);
+  palette_drop_ColorList(&result.ok);
+  return clock() - start;
+}
+
+static void test_a_long_animation_takes_at_most_twice_as_long_as_a_set(void) {
+  enum { count = 10000, side = 32, area = side * side };
+  static palette_Image frames[count];
+  static uint8_t indexes[count * area];
+  palette_Color *pixels = (palette_Color *)noise(area, count).pixels.data;
+  for (size_t at = 0; at < sizeof indexes; at++) pixels[at].alpha = 255;
+  for (size_t at = 0; at < count; at++) {
+    frames[at] = (palette_Image){.pixels = {pixels + at * area, area}, .width = side, .height = side};
+  }
+
+  palette_ImageSlice images = {frames, count};
+  palette_MutableBytes out = {indexes, sizeof indexes};
+  EXPECT(time_of(images, true, out) <= 2 * time_of(images, false, out));
+  free(pixels);
+}
+
 int main(void) {
   test_plain_rgba_bytes_come_back();
   test_a_refusal_leaves_the_indexes_alone();
@@ -153,5 +257,11 @@ int main(void) {
   test_indexes_that_overlap_the_pixels_stop_the_call();
   test_indexes_that_overlap_a_reserved_color_stop_the_call();
   test_any_overlap_gives_a_status_and_writes_nothing();
+  test_a_set_has_its_indexes_one_picture_after_another();
+  for (int is_animation = 0; is_animation < 2; is_animation++) {
+    test_a_set_can_survive_running_out_of_memory(is_animation);
+    test_any_overlap_in_a_set_gives_a_status_and_writes_nothing(is_animation);
+  }
+  test_a_long_animation_takes_at_most_twice_as_long_as_a_set();
   return 0;
 }
