@@ -15,7 +15,10 @@
 
 #include "palette.h"
 
+static void undo_outputs(void);
+
 static _Noreturn void stop(const char *subject, const char *problem) {
+  undo_outputs();
   fprintf(stderr, "reduce: %s: %s\n", subject, problem);
   exit(1);
 }
@@ -194,72 +197,147 @@ static bool is_passed_open(struct stat wanted) {
   return found;
 }
 
-// Writes a new file beside the old one, and renames it once it's whole. Returns false, with nothing changed,
-// if a new file can't stand in for the old: for all of its names and readers, with its owner and its mode.
-static bool replace_file(const char *path, struct stat old, const char *bytes, size_t size) {
-  char target[PATH_MAX], draft[PATH_MAX + sizeof "/.reduce-XXXXXX"];
-  if (old.st_nlink != 1 || is_passed_open(old) || access(path, W_OK) || !realpath(path, target)) return false;
-  strcpy(draft, target);
-  strcpy(strrchr(draft, '/'), "/.reduce-XXXXXX");
-  int file = mkstemp(draft);
+// A PNG on its way to `path`, with what it takes to undo the steps so far.
+typedef struct {
+  const char *path;
+  Buffer png;
+  struct stat found;  // What was at the path, or the new file if nothing was.
+  enum { untouched, created, drafted, replaced, overwritten } state;
+  char *target, *draft;  // The old file's real name, and that of the new file beside it.
+  char *kept;            // The old bytes of a file that's overwritten.
+  size_t spoiled;        // How far from its start that file has been changed.
+} Output;
+
+// The outputs that are being saved, which a failure has to undo.
+static struct { Output *all; size_t count; } saving;
+
+// Closes the file first, or the message would go into it if it had taken the number of a closed stderr.
+static _Noreturn void stop_writing(const Output *output, int file) {
+  int error = errno;
+  close(file);
+  stop(output->path, strerror(error));
+}
+
+// A new file, a pipe or a device has nothing to lose.
+static void write_directly(Output *output, bool is_new) {
+  int file = open(output->path, O_WRONLY | O_CREAT | O_TRUNC, 0666);
+  if (file < 0) stop(output->path, strerror(errno));
+  if (is_new) output->state = created;
+  if (fstat(file, &output->found) || write_bytes(file, output->png.bytes, output->png.size) < output->png.size) {
+    stop_writing(output, file);
+  }
+  if (close(file)) stop(output->path, strerror(errno));
+}
+
+// Returns a new text of the first `size` bytes of `start`, and then `end`.
+static char *joined(const char *start, size_t size, const char *end) {
+  return strcat(memcpy(allocate(size + strlen(end) + 1, 1), start, size), end);
+}
+
+// Writes a new file beside the old one. Returns false, with nothing changed, if a new file can't stand in
+// for the old: for all of its names and readers, with its owner and its mode.
+static bool write_draft(Output *output) {
+  struct stat old = output->found;
+  if (old.st_nlink != 1 || is_passed_open(old) || access(output->path, W_OK)) return false;
+  if (!(output->target = realpath(output->path, NULL))) return false;
+  output->draft = joined(output->target, strrchr(output->target, '/') - output->target, "/.reduce-XXXXXX");
+  int file = mkstemp(output->draft);
   if (file < 0) return false;
 
+  output->state = drafted;
   bool is_alike = !fchown(file, old.st_uid, old.st_gid) && !fchmod(file, old.st_mode & 07777);
-  if (is_alike && (write_bytes(file, bytes, size) < size || !is_stored(file))) {
-    int error = errno;
-    unlink(draft);
-    stop(path, strerror(error));
+  if (is_alike && (write_bytes(file, output->png.bytes, output->png.size) < output->png.size || !is_stored(file))) {
+    stop_writing(output, file);
   }
-  if (!close(file) && is_alike && !rename(draft, target)) return true;
-  unlink(draft);
+  if (!close(file) && is_alike) return true;
+  unlink(output->draft);
+  output->state = untouched;
   return false;
 }
 
-// Writes over the old file itself, and puts its bytes back if that fails.
-static void overwrite_file(const char *path, struct stat old, const char *bytes, size_t size) {
-  size_t old_size = old.st_size, kept_size = old_size < size ? old_size : size;
-  char *kept = allocate(kept_size + 1, 1);
-  int file = open(path, kept_size ? O_RDWR : O_WRONLY);
-  if (file < 0) stop(path, strerror(errno));
-  if (kept_size && pread(file, kept, kept_size, 0) != (ssize_t)kept_size) stop(path, "the old file can't be read");
+// Gives the draft the old file's name. Returns false, with the draft gone, if that's refused.
+static bool replace_by_draft(Output *output) {
+  output->state = rename(output->draft, output->target) ? untouched : replaced;
+  if (output->state == untouched) unlink(output->draft);
+  return output->state == replaced;
+}
 
-  size_t done = write_bytes(file, bytes, size);
-  if (done < size || !is_stored(file) || ftruncate(file, size)) {
-    int error = errno;
-    size_t spoiled = done < kept_size ? done : kept_size;
-    bool is_restored = (done <= old_size || !ftruncate(file, old_size)) && !lseek(file, 0, SEEK_SET) &&
-                       write_bytes(file, kept, spoiled) == spoiled;
-    if (!is_restored) stop(path, "the write failed, and the old file couldn't be put back");
-    futimens(file, (struct timespec[]){old.st_atim, old.st_mtim});
-    stop(path, strerror(error));
+// Writes over the old file itself, and keeps the bytes that will be lost. A longer file is cut later.
+static void overwrite(Output *output) {
+  size_t old_size = output->found.st_size, size = output->png.size;
+  size_t kept_size = old_size < size ? old_size : size;
+  output->kept = allocate(kept_size + 1, 1);
+  int file = open(output->path, kept_size ? O_RDWR : O_WRONLY);
+  if (file < 0) stop(output->path, strerror(errno));
+  for (size_t done = 0; done < kept_size;) {
+    ssize_t more = pread(file, output->kept + done, kept_size - done, done);
+    if (more <= 0) {
+      close(file);
+      stop(output->path, "the old file can't be read");
+    }
+    done += more;
   }
+
+  output->state = overwritten;
+  output->spoiled = write_bytes(file, output->png.bytes, size);
+  if (output->spoiled < size || !is_stored(file)) stop_writing(output, file);
   close(file);
-  free(kept);
+}
+
+static void cut_off_old_end(Output *output) {
+  if ((size_t)output->found.st_size <= output->png.size) return;
+  int file = open(output->path, O_WRONLY);
+  if (file < 0 || ftruncate(file, output->png.size)) stop_writing(output, file);
+  close(file);
+  output->spoiled = output->found.st_size;
+}
+
+static bool put_old_bytes_back(const Output *output) {
+  size_t old_size = output->found.st_size, size = output->spoiled < old_size ? output->spoiled : old_size;
+  int file = open(output->path, O_WRONLY);
+  bool is_back = file >= 0 && (output->spoiled <= old_size || !ftruncate(file, old_size)) &&
+                 !lseek(file, 0, SEEK_SET) && write_bytes(file, output->kept, size) == size;
+  if (is_back) futimens(file, (struct timespec[]){output->found.st_atim, output->found.st_mtim});
+  close(file);
+  return is_back;
+}
+
+static void undo_outputs(void) {
+  for (Output *output = saving.all; saving.count; output++, saving.count--) {
+    char target[PATH_MAX];
+    if (output->state == created) {
+      unlink(realpath(output->path, target) ? target : output->path);  // If the path is a link, that stays.
+    } else if (output->state == drafted) {
+      unlink(output->draft);
+    } else if (output->state == overwritten && !put_old_bytes_back(output)) {
+      fprintf(stderr, "reduce: %s: the write failed, and the old file couldn't be put back\n", output->path);
+    }
+  }
 }
 
 // After a failure, an old file is as it was, and there's no new one.
-static void save(const char *path, const char *bytes, size_t size) {
+static void save(Output *output) {
   signal(SIGXFSZ, SIG_IGN);  // A limit on a file's size then fails the write, and doesn't kill us halfway.
-  struct stat old;
-  bool is_new = stat(path, &old);
-  if (is_new && errno != ENOENT) stop(path, strerror(errno));
-  if (!is_new && S_ISREG(old.st_mode)) {
-    if (!replace_file(path, old, bytes, size)) overwrite_file(path, old, bytes, size);
-    return;
+  saving.all = output;
+  saving.count = 1;
+
+  if (stat(output->path, &output->found)) {
+    if (errno != ENOENT) stop(output->path, strerror(errno));
+    write_directly(output, true);
+  } else if (!S_ISREG(output->found.st_mode)) {
+    write_directly(output, false);
+  } else if (!write_draft(output) || !replace_by_draft(output)) {
+    overwrite(output);
+    cut_off_old_end(output);
   }
 
-  // A new file, a pipe or a device has nothing to lose.
-  int file = open(path, O_WRONLY | O_CREAT | O_TRUNC, 0666);
-  if (file < 0) stop(path, strerror(errno));
-  if (write_bytes(file, bytes, size) < size || close(file)) {
-    int error = errno;
-    char target[PATH_MAX];
-    if (is_new) unlink(realpath(path, target) ? target : path);  // If the path is a link, that stays.
-    stop(path, strerror(error));
-  }
+  saving.count = 0;
+  free(output->target);
+  free(output->draft);
+  free(output->kept);
 }
 
-static void write_png(const char *path, palette_Image image, palette_ColorList palette, const uint8_t *indexes) {
+static Buffer make_png(palette_Image image, palette_ColorList palette, const uint8_t *indexes) {
   uint8_t header[13] = {[8] = 8, [9] = 3};  // Eight bits for each pixel, which are an index.
   store_be32(header, image.width);
   store_be32(header + 4, image.height);
@@ -276,8 +354,7 @@ static void write_png(const char *path, palette_Image image, palette_ColorList p
   write_chunk(&png, "tRNS", alphas, palette.size);
   write_rows(&png, indexes, image.width, image.height);
   write_chunk(&png, "IEND", "", 0);
-  save(path, png.bytes, png.size);
-  free(png.bytes);
+  return png;
 }
 
 static const char *const problems[] = {
@@ -304,7 +381,9 @@ int main(int argc, char **argv) {
                        (palette_MutableBytes){indexes, image.pixels.size});
   if (result.kind == palette_ColorListOrProblem_failed) stop(argv[3], problems[result.failed]);
 
-  write_png(argv[2], image, result.ok, indexes);
+  Output output = {.path = argv[2], .png = make_png(image, result.ok, indexes)};
+  save(&output);
+  free(output.png.bytes);
   palette_drop_ColorList(&result.ok);
   free(indexes);
   free((void *)image.pixels.data);
