@@ -1,4 +1,4 @@
-// A small converter, from a PPM or PAM picture to an indexed PNG. All the file handling is here.
+// A small converter, from PPM or PAM pictures to indexed PNGs. All the file handling is here.
 #define _XOPEN_SOURCE 700
 
 #include <ctype.h>
@@ -6,6 +6,7 @@
 #include <errno.h>
 #include <fcntl.h>
 #include <limits.h>
+#include <search.h>
 #include <signal.h>
 #include <stdio.h>
 #include <stdlib.h>
@@ -204,6 +205,7 @@ typedef struct {
   struct stat found;  // What was at the path, or the new file if nothing was.
   enum { untouched, created, drafted, replaced, overwritten } state;
   char *target, *draft;  // The old file's real name, and that of the new file beside it.
+  char *backup;          // A second name that holds on to the old file, once it's replaced.
   char *kept;            // The old bytes of a file that's overwritten.
   size_t spoiled;        // How far from its start that file has been changed.
 } Output;
@@ -256,16 +258,25 @@ static bool write_draft(Output *output) {
 }
 
 // Gives the draft the old file's name. Returns false, with the draft gone, if that's refused.
+// With other outputs a later step may still fail, so the old file needs a backup.
 static bool replace_by_draft(Output *output) {
-  output->state = rename(output->draft, output->target) ? untouched : replaced;
-  if (output->state == untouched) unlink(output->draft);
-  return output->state == replaced;
+  if (saving.count > 1) output->backup = joined(output->draft, strlen(output->draft), "-old");
+  bool is_ready = !output->backup || !link(output->target, output->backup);
+  if (is_ready && !rename(output->draft, output->target)) {
+    output->state = replaced;
+    return true;
+  }
+  if (is_ready && output->backup) unlink(output->backup);
+  unlink(output->draft);
+  output->state = untouched;
+  return false;
 }
 
-// Writes over the old file itself, and keeps the bytes that will be lost. A longer file is cut later.
+// Writes over the old file itself, and keeps the bytes that will be lost. A longer file is cut later,
+// and its end is only kept if another output could still fail after that.
 static void overwrite(Output *output) {
   size_t old_size = output->found.st_size, size = output->png.size;
-  size_t kept_size = old_size < size ? old_size : size;
+  size_t kept_size = old_size < size || output != &saving.all[saving.count - 1] ? old_size : size;
   output->kept = allocate(kept_size + 1, 1);
   int file = open(output->path, kept_size ? O_RDWR : O_WRONLY);
   if (file < 0) stop(output->path, strerror(errno));
@@ -309,32 +320,68 @@ static void undo_outputs(void) {
       unlink(realpath(output->path, target) ? target : output->path);  // If the path is a link, that stays.
     } else if (output->state == drafted) {
       unlink(output->draft);
+    } else if (output->state == replaced && rename(output->backup, output->target)) {
+      fprintf(stderr, "reduce: %s: the old file couldn't be put back, and is now %s\n", output->path, output->backup);
     } else if (output->state == overwritten && !put_old_bytes_back(output)) {
       fprintf(stderr, "reduce: %s: the write failed, and the old file couldn't be put back\n", output->path);
     }
   }
 }
 
-// After a failure, an old file is as it was, and there's no new one.
-static void save(Output *output) {
-  signal(SIGXFSZ, SIG_IGN);  // A limit on a file's size then fails the write, and doesn't kill us halfway.
-  saving.all = output;
-  saving.count = 1;
+static int compare_files(const void *a, const void *b) {
+  const struct stat *x = &((const Output *)a)->found, *y = &((const Output *)b)->found;
+  if (x->st_dev != y->st_dev) return x->st_dev < y->st_dev ? -1 : 1;
+  return x->st_ino < y->st_ino ? -1 : x->st_ino > y->st_ino;
+}
 
+// Finds what's at the path, and fails if it's an ordinary file that's already in the tree `seen`.
+// A new file is written at once, since only then can its other names be told.
+static void find_or_create(Output *output, void **seen) {
   if (stat(output->path, &output->found)) {
     if (errno != ENOENT) stop(output->path, strerror(errno));
     write_directly(output, true);
-  } else if (!S_ISREG(output->found.st_mode)) {
-    write_directly(output, false);
-  } else if (!write_draft(output) || !replace_by_draft(output)) {
-    overwrite(output);
-    cut_off_old_end(output);
+  }
+  if (S_ISDIR(output->found.st_mode)) stop(output->path, strerror(EISDIR));
+  if (!S_ISREG(output->found.st_mode)) return;
+
+  Output **first = tsearch(output, seen, compare_files);
+  if (!first) stop("memory", strerror(ENOMEM));
+  const char *problem = "the same file is already the output ";
+  if (*first != output) stop(output->path, joined(problem, strlen(problem), (*first)->path));
+}
+
+// After a failure, every old file is as it was, and there's no new one. The steps that are likeliest to fail
+// come before those that are hardest to undo. No file stays open, since there may be thousands.
+static void save(Output *outputs, size_t count) {
+  signal(SIGXFSZ, SIG_IGN);  // A limit on a file's size then fails the write, and doesn't kill us halfway.
+  saving.all = outputs;
+  saving.count = count;
+  Output *end = outputs + count;
+  void *seen = NULL;
+
+  for (Output *each = outputs; each < end; each++) find_or_create(each, &seen);
+  for (Output *each = outputs; each < end; each++) {
+    if (each->state == untouched && S_ISREG(each->found.st_mode) && !write_draft(each)) overwrite(each);
+  }
+  for (Output *each = outputs; each < end; each++) {
+    if (!S_ISREG(each->found.st_mode)) write_directly(each, false);
+  }
+  for (Output *each = outputs; each < end; each++) {
+    if (each->state == drafted && !replace_by_draft(each)) overwrite(each);
+  }
+  for (Output *each = outputs; each < end; each++) {
+    if (each->state == overwritten) cut_off_old_end(each);
   }
 
   saving.count = 0;
-  free(output->target);
-  free(output->draft);
-  free(output->kept);
+  for (Output *each = outputs; each < end; each++) {
+    if (each->state == replaced && each->backup) unlink(each->backup);
+    tdelete(each, &seen, compare_files);
+    free(each->target);
+    free(each->draft);
+    free(each->backup);
+    free(each->kept);
+  }
 }
 
 static Buffer make_png(palette_Image image, palette_ColorList palette, const uint8_t *indexes) {
@@ -362,31 +409,84 @@ static const char *const problems[] = {
     [palette_Problem_bad_index_count] = "there isn't one index for each pixel",
     [palette_Problem_bad_size] = "the size has to be from 1 to 256",
     [palette_Problem_no_room] = "that size is too small for the entries that have to be there",
+    [palette_Problem_unequal_frames] = "its width and height aren't those of the first frame",
 };
 
-int main(int argc, char **argv) {
-  if (argc < 4) {
-    fputs("usage: reduce IN.pam OUT.png SIZE [RRGGBB[AA] ...]\n", stderr);
-    return 2;
+// What the command line asks for. `paths` has an input and then an output for each picture.
+typedef struct {
+  bool is_set, is_animation;
+  const char *size;
+  char **colors, **paths;
+  size_t color_count, picture_count;
+} Request;
+
+static _Noreturn void stop_with_usage(void) {
+  fputs("usage: reduce IN.pam OUT.png SIZE [RRGGBB[AA] ...]\n"
+        "       reduce --set SIZE [RRGGBB[AA] ...] -- IN.pam OUT.png [IN.pam OUT.png ...]\n"
+        "       reduce --frames SIZE [RRGGBB[AA] ...] -- IN.pam OUT.png [IN.pam OUT.png ...]\n",
+        stderr);
+  exit(2);
+}
+
+static Request parse_arguments(int argc, char **argv) {
+  if (argc < 4) stop_with_usage();
+  bool is_animation = !strcmp(argv[1], "--frames");
+  if (!is_animation && strcmp(argv[1], "--set")) {
+    return (Request){.paths = argv + 1, .picture_count = 1, .size = argv[3], .colors = argv + 4, .color_count = argc - 4};
   }
 
-  size_t reserved_count = argc - 4;
-  palette_Color *reserved = allocate(reserved_count + 1, sizeof *reserved);
-  for (size_t slot = 0; slot < reserved_count; slot++) reserved[slot] = parse_color(argv[4 + slot]);
-  palette_Image image = read_picture(argv[1]);
-  uint8_t *indexes = allocate(image.pixels.size, 1);
+  int dashes = 2;
+  while (dashes < argc && strcmp(argv[dashes], "--")) dashes++;
+  int path_count = argc - dashes - 1;
+  if (dashes == 2 || path_count < 2 || path_count % 2) stop_with_usage();
+  return (Request){.is_set = true, .is_animation = is_animation, .size = argv[2], .colors = argv + 3,
+                   .color_count = dashes - 3, .paths = argv + dashes + 1, .picture_count = path_count / 2};
+}
+
+// Returns the argument that a refusal is about.
+static const char *subject_of(palette_Problem problem, Request request, const palette_Image *images) {
+  for (size_t at = 1; problem == palette_Problem_unequal_frames && at < request.picture_count; at++) {
+    if (images[at].width != images[0].width || images[at].height != images[0].height) return request.paths[2 * at];
+  }
+  return request.size;
+}
+
+int main(int argc, char **argv) {
+  Request request = parse_arguments(argc, argv);
+  if (request.is_set) signal(SIGPIPE, SIG_IGN);  // Or a closed pipe would kill us with half a set written.
+
+  palette_Color *reserved = allocate(request.color_count + 1, sizeof *reserved);
+  for (size_t slot = 0; slot < request.color_count; slot++) reserved[slot] = parse_color(request.colors[slot]);
+  size_t count = request.picture_count, pixel_count = 0;
+  palette_Image *images = allocate(count, sizeof *images);
+  for (size_t at = 0; at < count; at++) {
+    images[at] = read_picture(request.paths[2 * at]);
+    pixel_count += images[at].pixels.size;
+  }
+  uint8_t *indexes = allocate(pixel_count, 1);
 
   palette_ColorListOrProblem result =
-      palette_quantize(&image, parse_number(argv[3]), (palette_ColorSlice){reserved, reserved_count},
-                       (palette_MutableBytes){indexes, image.pixels.size});
-  if (result.kind == palette_ColorListOrProblem_failed) stop(argv[3], problems[result.failed]);
+      palette_quantize_set((palette_ImageSlice){images, count}, request.is_animation, parse_number(request.size),
+                           (palette_ColorSlice){reserved, request.color_count},
+                           (palette_MutableBytes){indexes, pixel_count});
+  if (result.kind == palette_ColorListOrProblem_failed) {
+    stop(subject_of(result.failed, request, images), problems[result.failed]);
+  }
 
-  Output output = {.path = argv[2], .png = make_png(image, result.ok, indexes)};
-  save(&output);
-  free(output.png.bytes);
+  Output *outputs = allocate(count, sizeof *outputs);
+  for (size_t at = 0, from = 0; at < count; from += images[at++].pixels.size) {
+    outputs[at] = (Output){.path = request.paths[2 * at + 1], .png = make_png(images[at], result.ok, indexes + from)};
+  }
+  save(outputs, count);
+
+  for (size_t at = 0; at < count; at++) {
+    free(outputs[at].png.bytes);
+    free((void *)images[at].pixels.data);
+  }
   palette_drop_ColorList(&result.ok);
+  free(outputs);
   free(indexes);
-  free((void *)image.pixels.data);
+  free(images);
   free(reserved);
   return 0;
 }

@@ -12,7 +12,7 @@ import unittest
 import zlib
 from pathlib import Path
 
-PROGRAMS = Path(sys.argv.pop())
+PROGRAMS = Path(sys.argv.pop()).resolve()
 
 
 def read_png(data):
@@ -204,7 +204,7 @@ def contents(folder):
     }
 
 
-class Output(unittest.TestCase):
+class FileTest(unittest.TestCase):
     def new_folder(self):
         folder = tempfile.TemporaryDirectory()
         self.addCleanup(folder.cleanup)
@@ -215,6 +215,8 @@ class Output(unittest.TestCase):
         source.write_bytes(subprocess.check_output([PROGRAMS / "scene", *height]))
         return source
 
+
+class Output(FileTest):
     def test_a_failed_write_keeps_the_last_good_picture(self):
         source, folder = self.scene(), self.new_folder()
         self.assertEqual(convert(source, folder / "old.png").returncode, 0)
@@ -278,6 +280,95 @@ class Output(unittest.TestCase):
         done = convert(source, "/dev/full")
         self.assertEqual((done.returncode, done.stderr), (1, b"reduce: /dev/full: No space left on device\n"))
         self.assertTrue(Path("/dev/null").is_char_device() and Path("/dev/full").is_char_device())
+
+
+def convert_set(pairs, size=32, colors=(), form="--set", limit=None, program="reduce", **options):
+    """Returns the exit code and the message. `limit` is the most bytes that a file may have."""
+    def set_limits():
+        resource.setrlimit(resource.RLIMIT_NOFILE, (32, 32))
+        if limit is not None:
+            resource.setrlimit(resource.RLIMIT_FSIZE, (limit, limit))
+
+    command = [PROGRAMS / program, form, str(size), *colors, "--", *itertools.chain(*pairs)]
+    done = subprocess.run(command, preexec_fn=set_limits, stderr=subprocess.PIPE, timeout=100, **options)
+    return done.returncode, done.stderr.decode()
+
+
+class Sets(FileTest):
+    def grays(self, width, *levels):
+        source = self.new_folder() / "grays.ppm"
+        header = f"P6 {width} {len(levels) // width} 255 ".encode()
+        source.write_bytes(header + b"".join(bytes([level] * 3) for level in levels))
+        return source
+
+    def test_a_set_shares_its_palette_and_a_failure_changes_no_file(self):
+        small, scene, folder = self.grays(2, 0, 80, 160, 240), self.scene(), self.new_folder()
+        first, second = folder / "first.png", folder / "second.png"
+        self.assertEqual(convert_set([(small, first), (scene, second)]), (0, ""))
+        (palette, few), (other_palette, many) = read_png(first.read_bytes()), read_png(second.read_bytes())
+        self.assertEqual((len(palette), other_palette, len(few), len(many)), (32, palette, 4, 480 * 320))
+
+        second.unlink()
+        soft, hard, missing = self.new_folder() / "soft", self.new_folder() / "hard", folder / "missing" / "out.png"
+        soft.symlink_to(first)
+        before = contents(folder)
+        for target, options, message in [
+            (second, {"limit": 8192}, f"{second}: File too large"),
+            (missing, {}, f"{missing}: No such file or directory"),
+            (soft, {}, f"{soft}: the same file is already the output {first}"),
+            (second, {"form": "--frames"}, f"{scene}: its width and height aren't those of the first frame"),
+            (hard, {}, f"{hard}: the same file is already the output {first}"),
+        ]:
+            with self.subTest(message=message):
+                if target == hard:
+                    os.link(first, hard)
+                done = convert_set([(small, first), (scene, target)], 16, **options)
+                self.assertEqual(done, (1, f"reduce: {message}\n"))
+                self.assertTrue(contents(folder) == before)
+
+    def test_frames_keep_their_background_and_a_set_need_not(self):
+        sources = [self.grays(3, 100, 100, 100), self.grays(3, 255, 255, 255), self.grays(3, 0, 100, 100)]
+        targets = [self.new_folder() / "out.png" for _ in sources]
+        for form, last in ("--set", [0, 0, 1]), ("--frames", [0, 1, 0]):
+            self.assertEqual(convert_set(zip(sources, targets), 2, ["000000", "ffffff"], form), (0, ""))
+            self.assertEqual([list(read_png(target.read_bytes())[1]) for target in targets], [[0, 1, 0], [1, 1, 1], last])
+
+    def test_a_set_of_one_gets_the_png_of_the_form_for_one_picture(self):
+        source, target = self.scene("40"), self.new_folder() / "out.png"
+        for form in "--set", "--frames":
+            self.assertEqual(convert_set([(source, target)], 32, ["000000"], form), (0, ""))
+            self.assertEqual(target.read_bytes(), run(source.read_bytes(), "32", "000000")[2])
+
+    def test_unequal_frames_name_the_first_input_to_differ(self):
+        folder = self.new_folder()
+        for odd in self.grays(1, 1, 2), self.grays(2, 1, 2, 3, 4), self.grays(1, 1):
+            sources = [self.grays(2, 1, 2), self.grays(2, 3, 4), odd, self.grays(3, 1, 2, 3)]
+            code, message = convert_set([(source, folder / str(at)) for at, source in enumerate(sources)], form="--frames")
+            self.assertEqual((code, message.split(": ")[1], contents(folder)), (1, str(odd), {}))
+
+    def test_a_missing_size_or_pair_gets_the_usage(self):
+        lines = ["", "8", "8 --", "8 000000 --", "8 -- a", "8 -- a b c", "8 a b", "-- a b", "-- a b c"]
+        for form, line in itertools.product(["--set", "--frames"], lines):
+            with self.subTest(form=form, line=line):
+                done = subprocess.run([PROGRAMS / "reduce", form, *line.split()], capture_output=True)
+                self.assertEqual((done.returncode, done.stderr[:6]), (2, b"usage:"))
+
+    def test_a_file_that_is_not_there_yet_cannot_be_two_outputs(self):
+        source, folder = self.grays(1, 9), self.new_folder()
+        (folder / "link").symlink_to("new")
+        (folder / "here").symlink_to(".")
+        before = contents(folder)
+        for one, other in itertools.product(["new", "./new", "link", "here/new", folder / "new"], repeat=2):
+            with self.subTest(one=one, other=other):
+                done = convert_set([(source, one), (source, "between"), (source, other)], cwd=folder)
+                self.assertEqual(done, (1, f"reduce: {other}: the same file is already the output {one}\n"))
+                self.assertEqual(contents(folder), before)
+
+    def test_a_device_may_be_two_outputs_and_an_output_may_be_an_input(self):
+        dark, light = self.grays(1, 9), self.grays(1, 200)
+        pairs = [(dark, "/dev/null"), (dark, light), (light, "/dev/null"), (light, dark)]
+        self.assertEqual(convert_set(pairs), (0, ""))
+        self.assertEqual([list(read_png(path.read_bytes())[1]) for path in (light, dark)], [[0], [1]])
 
 
 unittest.main()
