@@ -370,5 +370,98 @@ class Sets(FileTest):
         self.assertEqual(convert_set(pairs), (0, ""))
         self.assertEqual([list(read_png(path.read_bytes())[1]) for path in (light, dark)], [[0], [1]])
 
+    def pngs_of(self, sources):
+        targets = [self.new_folder() / "out.png" for _ in sources]
+        self.assertEqual(convert_set(zip(sources, targets)), (0, ""))
+        return [target.read_bytes() for target in targets]
+
+    def convert_to_random_targets(self, rng, sources, pngs, **options):
+        """Checks that every file gets its picture or none changes, and returns the exit code."""
+        folder = self.new_folder()
+        for at in range(len(sources)):
+            (folder / str(at)).mkdir()
+        targets = [random_target(rng, folder / str(at)) for at in range(len(sources))]
+        before = contents(folder)
+        code, message = convert_set(zip(sources, [path for path, _ in targets]), umask=0o027, **options)
+        after = contents(folder)
+        self.assertIn((code, message.count("\n")), [(0, 0), (1, 1)], message)
+        for png, (_, names) in zip(pngs, targets) if code == 0 else []:
+            for name in names:
+                mode = before.pop(name)[1] if name in before else 0o100640
+                self.assertTrue(after.pop(name)[:2] == (png, mode))
+        self.assertTrue(after == before)
+        return code
+
+    def test_every_file_gets_its_picture_just_if_all_fit_the_limit(self):
+        sources = [self.scene(height) for height in ("20", "60", "10", "100")]
+        pngs = self.pngs_of(sources)
+        for seed in range(200):
+            rng = random.Random(seed)
+            limit = rng.choice([rng.randrange(len(pngs[3])), len(pngs[3]) - 1, len(pngs[3]), None])
+            with self.subTest(seed=seed):
+                code = self.convert_to_random_targets(rng, sources, pngs, limit=limit)
+                self.assertEqual(code, 0 if limit in (None, len(pngs[3])) else 1)
+
+    def test_a_late_error_undoes_the_files_that_were_already_done(self):
+        sources = [self.scene(height) for height in ("20", "60", "10", "30")]
+        pngs, undone = self.pngs_of(sources), set()
+        for seed in range(400):
+            rng = random.Random(seed)
+            refused = rng.choice(["", "mkstemp", "fchown@2", "link", "link@2", "rename"])
+            late = rng.choice(["", "fsync", "ftruncate"])
+            fail = f"{refused} {late}@{rng.randint(1, 5)}"
+            with self.subTest(seed=seed, fail=fail):
+                if self.convert_to_random_targets(rng, sources, pngs, program="faults", env={"FAIL": fail}):
+                    undone.add(late)
+        self.assertEqual(undone, {"fsync", "ftruncate"})
+
+    def test_an_old_file_that_cannot_get_its_name_back_is_kept_and_named(self):
+        source, folder = self.grays(1, 9), self.new_folder()
+        (folder / "first").write_bytes(b"old")
+        (folder / "second").write_bytes(bytes(5000))
+        os.link(folder / "second", self.new_folder() / "hard link")
+        pairs = [(source, folder / "first"), (source, folder / "second")]
+        code, message = convert_set(pairs, program="faults", env={"FAIL": "ftruncate rename@2"})
+        backup = message.splitlines()[0].split("couldn't be put back, and is now ")[1]
+        self.assertEqual((code, Path(backup).read_bytes(), (folder / "second").read_bytes()), (1, b"old", bytes(5000)))
+
+    def test_a_pipe_or_a_device_that_fails_leaves_the_files_alone(self):
+        source, folder = self.scene("20"), self.new_folder()
+        for name in "old", "linked":
+            (folder / name).write_bytes(b"old")
+        os.link(folder / "linked", folder / "hard link")
+        before = contents(folder)
+        reader, writer = os.pipe()
+        os.close(reader)
+        self.addCleanup(os.close, writer)
+        for stream, problem in ("/dev/full", "No space left on device"), ("/dev/stdout", "Broken pipe"):
+            pairs = [(source, target) for target in (folder / "old", folder / "linked", folder / "new", stream)]
+            self.assertEqual(convert_set(pairs, stdout=writer), (1, f"reduce: {stream}: {problem}\n"))
+            self.assertEqual(contents(folder), before)
+
+    def test_a_pipe_gets_its_picture_only_if_the_files_can_be_written(self):
+        source, folder = self.scene("20"), self.new_folder()
+        (folder / "old").write_bytes(b"old")
+        for target, limit, code in (folder / "old", 100, 1), (folder / "new", 100, 1), (folder, None, 1), (folder / "old", None, 0):
+            reader, writer = os.pipe()
+            with open(reader, "rb") as pipe:
+                done = convert_set([(source, "/dev/stdout"), (source, target)], limit=limit, stdout=writer)
+                os.close(writer)
+                self.assertEqual((done[0], pipe.read()), (code, b"" if code else target.read_bytes()))
+
+    def test_there_may_be_more_frames_than_open_files(self):
+        source, folder = self.grays(1, 9), self.new_folder()
+        pairs = [(source, folder / str(at)) for at in range(300)]
+        for at, (_, target) in enumerate(pairs[:200]):
+            target.write_bytes(bytes(5000))
+            if at % 2:
+                os.link(target, folder / f"link {at}")
+        before = contents(folder)
+        self.assertEqual(convert_set([*pairs, (source, "/dev/full")], form="--frames"),
+                         (1, "reduce: /dev/full: No space left on device\n"))
+        self.assertTrue(contents(folder) == before)
+        self.assertEqual(convert_set(pairs, form="--frames"), (0, ""))
+        self.assertEqual([path.read_bytes() for path in folder.iterdir()], self.pngs_of([source]) * 400)
+
 
 unittest.main()
