@@ -4,12 +4,10 @@ import ./area { clearing_keeps_flat_areas, is_in_flat_area, flat_pixels_are_visi
 import ./color {
   Color, has_opaque, is_nearest, serves_transparent, suits, transparent, without_faint,
 }
-import ./dither { dither }
-import ./flat { find_flat_pixels }
+import ./dither_set { dither_set, exact_indexes_are_good, has_no_flicker, holds_before_clearing }
 import ./groups { are_pixel_counts }
-import ./image { Image, count_pixels, have_one_shape, join_pixels }
+import ./image { Image, count_pixels, have_one_shape, join_pixels, part_of, pixels_of, start_of }
 import ./pick { pick_colors }
-import ./steady { steady }
 
 // An index is one byte.
 export const max_size = 256
@@ -136,6 +134,9 @@ export fn quantize(image: Image, size: Int, reserved: [Color], edit indexes: [u8
     }
   }
 
+  prove pixels_of([image]) == image.pixels
+  prove part_of(seen, [image], 0) == seen and start_of([image], 0) == 0
+  proof flat_pixels_are_visible(image.pixels, image.width)
   quantize_set([image], false, size, reserved, edit indexes)
 }
 
@@ -157,6 +158,100 @@ export fn quantize_set(
   reserved: [Color],
   edit indexes: [u8],
 ) -> List<Color> fails Problem {
+  spec all = pixels_of(images)
+  spec seen = as_seen(all, size, reserved)
+
+  // Up to **Flat**, these say of all the set's pixels what `quantize` claims of one picture's.
+  // **No crash.**
+  claim never panics
+  claim terminates
+
+  // **Refusal.**
+  claim succeeds
+    == ((every image in images {
+      image.width >= 0 and image.height >= 0 and image.width * image.height == image.pixels.size
+    })
+      and indexes.size == all.size
+      and (not is_animation or every image in images {
+        image.width == images[0].width and image.height == images[0].height
+      })
+      and 1 <= size <= 256
+      and least_size(all, reserved) <= size)
+  claim if fails { indexes == old indexes }
+
+  // **Exact.**
+  claim if succeeds and exact_size(all, reserved) <= size {
+    every at, pixel in all {
+      if pixel.alpha != 0 { result[indexes[at]] == pixel }
+    }
+  }
+
+  claim if succeeds and exact_size(seen, reserved) <= size {
+    every at, pixel in seen {
+      if pixel.alpha != 0 { result[indexes[at]] == pixel }
+    }
+  }
+
+  // **Faint.**
+  claim if succeeds
+      and exact_size(all, reserved) > size
+      and (reserved.any(entry => entry.alpha == 0) or size > max(reserved.size, 1)) {
+    (every at, pixel in all { (result[indexes[at]].alpha == 0) == (pixel.alpha < 8) })
+      and every entry in result[reserved.size..] { not 1 <= entry.alpha <= 7 }
+  }
+
+  // **Reserved.**
+  claim if succeeds { reserved.is_prefix_of(result) and result.size <= size }
+
+  // **From the image.**
+  claim if succeeds { result.size == min(size, exact_size(seen, reserved)) }
+  claim if succeeds and adds_transparent(seen, reserved) { result[reserved.size] == transparent }
+
+  claim if succeeds {
+    picked = result[fixed_size(seen, reserved)..]
+    picked.all_distinct(entry => entry) and every entry in picked {
+      entry.alpha != 0 and seen.has(entry) and not reserved.has(entry)
+    }
+  }
+
+  // **Real entries** and **Transparent.**
+  claim if succeeds {
+    every at, pixel in seen { suits(result, indexes[at], pixel) }
+  }
+
+  // **Opaque.**
+  claim if succeeds and (fixed_size(seen, reserved) < size or has_opaque(reserved)) {
+    every at, pixel in seen {
+      if pixel.alpha == 255 { result[indexes[at]].alpha == 255 }
+    }
+  }
+
+  // **No influence** and **One palette.** `quantize` claims this same palette for these pixels.
+  claim if succeeds {
+    result
+      == plan_for(
+        seen.filter(pixel => pixel.alpha != 0),
+        adds_transparent(seen, reserved),
+        size,
+        reserved,
+      ).palette
+  }
+
+  // **Flat.** Each pixel that's in a flat area of its own picture gets its nearest entry.
+  claim if succeeds {
+    every number, image in images {
+      (from, own) = (start_of(images, number), part_of(seen, images, number))
+      every at in 0..image.pixels.size {
+        if is_in_flat_area(image.pixels, image.width, at) or is_in_flat_area(own, image.width, at) {
+          is_nearest(result, indexes[from + at], seen[from + at])
+        }
+      }
+    }
+  }
+
+  // **No flicker.** A place that has the same color in two frames has the same index in both.
+  claim if succeeds and is_animation { has_no_flicker(images, all, indexes) }
+
   if not images.all(image => image.has_true_dimensions()) { fail :bad_dimensions }
   if count_pixels(images) != indexes.size { fail :bad_index_count }
   if is_animation and not have_one_shape(images) { fail :unequal_frames }
@@ -164,6 +259,7 @@ export fn quantize_set(
 
   // A single picture's pixels needn't be copied.
   given: [Color] = if images.size == 1 { images[0].pixels } else { join_pixels(images) }
+  prove given == all
   pixels: [Color] = if should_clear_faint(given, size, reserved) {
     given.map(pixel => pixel.cleared_if_faint())
   } else {
@@ -171,6 +267,7 @@ export fn quantize_set(
   }
 
   proof how_faint_pixels_are_seen(given, size, reserved)
+  prove if least_size(given, reserved) <= size { pixels == seen }
   visible = pixels.filter(pixel => pixel.is_visible())
   needs_transparent_entry =
     pixels.any(pixel => not pixel.is_visible()) and reserved.all(entry => entry.is_visible())
@@ -179,12 +276,12 @@ export fn quantize_set(
   proof are_as_many(new_colors(pixels, reserved), count_new_colors(visible, reserved).keys())
   if plan.is_exact {
     write_exact(pixels, plan.palette, edit indexes)
+    proof exact_indexes_are_good(images, is_animation, pixels, plan.palette, indexes)
   } else {
-    is_flat = find_flat_in_each(images, pixels)
-    dither_each(images, pixels, is_flat, plan.palette, edit indexes)
-    if is_animation { steady(pixels, is_flat, images[0].pixels.size, edit indexes) }
+    dither_set(images, is_animation, pixels, plan.palette, edit indexes)
   }
 
+  proof holds_before_clearing(images, is_animation, pixels, plan.palette, indexes)
   plan.palette
 }
 
@@ -367,7 +464,7 @@ fn count_new_colors(pixels: [Color], reserved: [Color]) -> Map<Color, Int> {
   }
 
   claim every color, count in result { count == pixels.count_of(color) }
-  claim are_pixel_counts(result)
+  claim are_pixel_counts(result) and result.keys().all_distinct(color => color)
 
   var counts = Map<Color, Int>()
   for at, pixel in pixels {
@@ -410,37 +507,4 @@ fn write_exact(pixels: [Color], palette: [Color], edit indexes: [u8]) {
   }
 
   for at, pixel in pixels { indexes[at] = slots[pixel.normalized()] }
-}
-
-// Returns whether each of a set's pixels is in a flat area of its own picture. `pixels` may have
-// been cleared, so only the pictures' dimensions are read.
-fn find_flat_in_each(images: [Image], pixels: [Color]) -> List<Bool> {
-  var is_flat = List<Bool>()
-  for image in images {
-    if image.pixels.is_empty() { continue }
-
-    from = is_flat.size
-    is_flat.append(find_flat_pixels(pixels[from..from + image.pixels.size], image.width))
-  }
-
-  is_flat
-}
-
-// Dithers each picture's part of `pixels` by itself.
-fn dither_each(
-  images: [Image],
-  pixels: [Color],
-  is_flat: [Bool],
-  palette: [Color],
-  edit indexes: [u8],
-) {
-  var from = 0
-  for image in images {
-    // A picture with no pixels may have any width, even 0 or one that no row could have.
-    if image.pixels.is_empty() { continue }
-
-    to = from + image.pixels.size
-    dither(pixels[from..to], is_flat[from..to], image.width, palette, edit indexes[from..to])
-    from = to
-  }
 }

@@ -1,4 +1,6 @@
 import random
+import ./dither { dither }
+import ./flat { find_flat_pixels }
 import ./plain_pick { plain_picks }
 import ./samples {
   black, blue, gray, green, haze, hidden_pink, random_color, red, rgb, rgba, white,

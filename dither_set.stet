@@ -1,0 +1,146 @@
+// Writes the indexes of a set whose colors don't fit, picture by picture.
+
+part proofs/dither_set
+
+import ./area { clearing_keeps_flat_areas, flat_pixels_are_visible, is_in_flat_area }
+import ./color { Color, is_nearest, serves_transparent, suits, without_faint }
+import ./dither { dither }
+import ./flat { find_flat_pixels }
+import ./image { Image, part_of, pictures_follow_in_turn, pixels_of, start_of }
+import ./steady { are_fitting, is_steady, place_of, places_repeat, steady }
+
+// `pixels` are the whole set's. They may have been cleared, so `images` only give the dimensions.
+pub fn dither_set(
+  images: [Image],
+  is_animation: Bool,
+  pixels: [Color],
+  palette: [Color],
+  edit indexes: [u8],
+) {
+  proved require are_shapes_of(images, pixels)
+    and indexes.size == pixels.size
+    and not pixels.is_empty()
+  proved require not is_animation or have_one_size(images)
+  proved require palette.size <= 256 and palette.any(entry => entry.alpha != 0)
+  proved require serves_transparent(palette, pixels)
+
+  claim never panics
+  claim every at, pixel in pixels { suits(palette, indexes[at], pixel) }
+  claim spares_flat_areas(images, pixels, palette, indexes)
+  claim if is_animation { has_no_flicker(images, pixels, indexes) }
+
+  is_flat = find_flat_in_each(images, pixels)
+  dither_each(images, pixels, is_flat, palette, edit indexes)
+  if is_animation {
+    steady(pixels, is_flat, images[0].pixels.size, proof_only(palette), edit indexes)
+    proof steady_frames_have_no_flicker(images, pixels, indexes)
+  }
+
+  proof marks_spare_flat_areas(images, pixels, is_flat, palette, indexes)
+}
+
+// Returns whether each pixel is in a flat area of its own picture.
+fn find_flat_in_each(images: [Image], pixels: [Color]) -> List<Bool> {
+  proved require are_shapes_of(images, pixels)
+
+  claim never panics
+  claim result.size == pixels.size
+  claim marks_flat_areas(images, images.size, pixels, result)
+
+  proof pictures_follow_in_turn(images)
+  var is_flat = List<Bool>()
+  for number, image in images {
+    invariant is_flat.size == start_of(images, number)
+    invariant marks_flat_areas(images, number, pixels, is_flat)
+
+    if image.pixels.is_empty() { continue }
+
+    from = is_flat.size
+    prove pixels[from..from + image.pixels.size] == part_of(pixels, images, number)
+    is_flat.append(find_flat_pixels(pixels[from..from + image.pixels.size], image.width))
+  }
+
+  is_flat
+}
+
+fn dither_each(
+  images: [Image],
+  pixels: [Color],
+  is_flat: [Bool],
+  palette: [Color],
+  edit indexes: [u8],
+) {
+  proved require are_shapes_of(images, pixels)
+  proved require is_flat.size == pixels.size and indexes.size == pixels.size
+  proved require palette.size <= 256 and palette.any(entry => entry.alpha != 0)
+  proved require serves_transparent(palette, pixels)
+
+  claim never panics
+  claim are_fitting(pixels, is_flat, palette, indexes)
+
+  proof pictures_follow_in_turn(images)
+  var from = 0
+  for number, image in images {
+    invariant from == start_of(images, number)
+    invariant every at in 0..from { suits(palette, indexes[at], pixels[at]) }
+    invariant every at in 0..from {
+      if is_flat[at] and pixels[at].alpha != 0 { is_nearest(palette, indexes[at], pixels[at]) }
+    }
+
+    // A picture with no pixels may have any width, even 0 or one that no row could have.
+    if image.pixels.is_empty() { continue }
+
+    to = from + image.pixels.size
+    dither(pixels[from..to], is_flat[from..to], image.width, palette, edit indexes[from..to])
+    from = to
+  }
+}
+
+// Whether the pictures' dimensions are true, and account for all of `pixels`.
+pub spec fn are_shapes_of(images: [Image], pixels: [Color]) -> Bool {
+  pixels.size == pixels_of(images).size and every image in images {
+    image.width >= 0 and image.height >= 0 and image.width * image.height == image.pixels.size
+  }
+}
+
+pub spec fn have_one_size(images: [Image]) -> Bool {
+  every image in images { image.pixels.size == images[0].pixels.size }
+}
+
+// Whether each pixel that's in a flat area of its own picture has its nearest entry.
+pub spec fn spares_flat_areas(
+  images: [Image],
+  pixels: [Color],
+  palette: [Color],
+  indexes: [u8],
+) -> Bool {
+  opaque
+
+  pixels.size == pixels_of(images).size
+    and indexes.size == pixels.size
+    and every number, image in images {
+      from = start_of(images, number)
+      every at in 0..image.pixels.size {
+        if is_in_flat_area(part_of(pixels, images, number), image.width, at) {
+          is_nearest(palette, indexes[from + at], pixels[from + at])
+        }
+      }
+    }
+}
+
+// Whether a place that has the same color in two frames has the same index in both.
+pub spec fn has_no_flicker(images: [Image], pixels: [Color], indexes: [u8]) -> Bool {
+  opaque
+
+  pixels.size == pixels_of(images).size
+    and indexes.size == pixels.size
+    and have_one_size(images)
+    and every a in 0..images.size {
+      every b in 0..images.size {
+        every place in 0..images[0].pixels.size {
+          (one, other) = (start_of(images, a) + place, start_of(images, b) + place)
+          if pixels[one] == pixels[other] { indexes[one] == indexes[other] }
+        }
+      }
+    }
+}

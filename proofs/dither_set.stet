@@ -1,0 +1,127 @@
+// Why what's true of a set's one list of pixels is true of each of its pictures.
+
+part of dither_set
+
+// Whether `is_flat` is right about the first `count` pictures.
+spec fn marks_flat_areas(images: [Image], count: Int, pixels: [Color], is_flat: [Bool]) -> Bool {
+  pixels.size == pixels_of(images).size and count <= images.size and every number in 0..count {
+    every at in 0..images[number].pixels.size {
+      is_flat.get(start_of(images, number) + at)
+        == is_in_flat_area(part_of(pixels, images, number), images[number].width, at)
+    }
+  }
+}
+
+proof fn marks_spare_flat_areas(
+  images: [Image],
+  pixels: [Color],
+  is_flat: [Bool],
+  palette: [Color],
+  indexes: [u8],
+) {
+  require pixels.size <= 1 << 48, marks_flat_areas(images, images.size, pixels, is_flat)
+  require are_fitting(pixels, is_flat, palette, indexes)
+
+  claim spares_flat_areas(images, pixels, palette, indexes)
+
+  pictures_follow_in_turn(images)
+  prove every number, image in images {
+    from = start_of(images, number)
+    every at in 0..image.pixels.size {
+      if is_in_flat_area(part_of(pixels, images, number), image.width, at) {
+        pixels[from + at].alpha != 0
+      }
+    }
+  } by {
+    flat_pixels_are_visible(part_of(pixels, images, number), image.width)
+  }
+}
+
+proof fn steady_frames_have_no_flicker(images: [Image], pixels: [Color], indexes: [u8]) {
+  require images.size > 0,
+    have_one_size(images),
+    pixels.size == pixels_of(images).size,
+    indexes.size == pixels.size
+  require every place in 0..images[0].pixels.size {
+    is_steady(pixels, images[0].pixels.size, place, indexes)
+  }
+
+  claim has_no_flicker(images, pixels, indexes)
+
+  pictures_follow_in_turn(images)
+  frame_size = images[0].pixels.size
+  prove every number in 0..images.size {
+    every place in 0..frame_size {
+      place_of(start_of(images, number) + place, frame_size) == place
+    }
+  } by {
+    frames_line_up(images, number)
+  }
+}
+
+proof fn frames_line_up(images: [Image], number: Int) {
+  require 0 <= number < images.size, have_one_size(images)
+  decreases number
+
+  spec frame_size = images[0].pixels.size
+
+  claim every place in 0..frame_size {
+    place_of(start_of(images, number) + place, frame_size) == place
+  } by {
+    pictures_follow_in_turn(images)
+    if number > 0 { frames_line_up(images, number - 1) }
+    places_repeat(frame_size, start_of(images, max(number - 1, 0)) + place)
+  }
+}
+
+// Where every pixel has its nearest entry, there's nothing to speckle or flicker.
+pub proof fn exact_indexes_are_good(
+  images: [Image],
+  is_animation: Bool,
+  pixels: [Color],
+  palette: [Color],
+  indexes: [u8],
+) {
+  require pixels.size == pixels_of(images).size, indexes.size == pixels.size, palette.size <= 256
+  require not is_animation or have_one_size(images)
+  require every at, pixel in pixels { is_nearest(palette, indexes[at], pixel) }
+
+  claim spares_flat_areas(images, pixels, palette, indexes)
+  claim if is_animation { has_no_flicker(images, pixels, indexes) }
+
+  pictures_follow_in_turn(images)
+}
+
+// What holds of `pixels`, which may have been cleared, holds of the pictures as they were given.
+pub proof fn holds_before_clearing(
+  images: [Image],
+  is_animation: Bool,
+  pixels: [Color],
+  palette: [Color],
+  indexes: [u8],
+) {
+  require pixels.size <= 1 << 48,
+    pixels == pixels_of(images) or pixels == without_faint(pixels_of(images))
+  require indexes.size == pixels.size,
+    every at, pixel in pixels { suits(palette, indexes[at], pixel) }
+  require spares_flat_areas(images, pixels, palette, indexes)
+  require not is_animation or has_no_flicker(images, pixels, indexes)
+
+  claim every number, image in images {
+    (from, own) = (start_of(images, number), part_of(pixels, images, number))
+    every at in 0..image.pixels.size {
+      if is_in_flat_area(image.pixels, image.width, at) or is_in_flat_area(own, image.width, at) {
+        is_nearest(palette, indexes[from + at], pixels[from + at])
+      }
+    }
+  } by {
+    pictures_follow_in_turn(images)
+    prove part_of(pixels, images, number) == image.pixels
+      or part_of(pixels, images, number) == without_faint(image.pixels)
+    clearing_keeps_flat_areas(image.pixels, image.width)
+  }
+
+  claim if is_animation { has_no_flicker(images, pixels_of(images), indexes) }
+
+  pictures_follow_in_turn(images)
+}
