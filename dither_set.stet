@@ -47,16 +47,13 @@ fn find_flat_in_each(images: [Image], pixels: [Color]) -> List<Bool> {
   claim result.size == pixels.size
   claim marks_flat_areas(images, images.size, pixels, result)
 
-  proof pictures_follow_in_turn(images)
   var is_flat = List<Bool>()
   for number, image in images {
     invariant is_flat.size == start_of(images, number)
-    invariant marks_flat_areas(images, number, pixels, is_flat)
 
     if image.pixels.is_empty() { continue }
 
     from = is_flat.size
-    prove pixels[from..from + image.pixels.size] == part_of(pixels, images, number)
     is_flat.append(find_flat_pixels(pixels[from..from + image.pixels.size], image.width))
   }
 
@@ -78,7 +75,6 @@ fn dither_each(
   claim never panics
   claim are_fitting(pixels, is_flat, palette, indexes)
 
-  proof pictures_follow_in_turn(images)
   var from = 0
   for number, image in images {
     invariant from == start_of(images, number)

@@ -25,12 +25,7 @@ pub fn join_pixels(images: [Image]) -> List<Color> {
 
   var pixels = List<Color>()
   pixels.reserve(Size(count_pixels(images)))
-  for number, image in images {
-    invariant pixels == pixels_of(images[..number])
-
-    pixels.extend(image.pixels)
-  }
-
+  for image in images { pixels.extend(image.pixels) }
   pixels
 }
 

@@ -22,9 +22,13 @@ pub fn steady(
   var chosen = Map<Color, u8>()
   for place in 0..frame_size {
     invariant are_fitting(pixels, is_flat, palette, indexes)
+
+    // A place that's done isn't written again.
     invariant every done in 0..place { is_steady(pixels, frame_size, done, indexes) }
 
     proof places_repeat(frame_size, place)
+
+    // The frames that are flat here choose first.
     chosen.clear()
     for at in place..pixels.size by frame_size {
       invariant place_of(at, frame_size) == place
@@ -40,6 +44,7 @@ pub fn steady(
       if is_flat[at] { _ = chosen.get_or_insert(pixels[at], indexes[at]) }
     }
 
+    // Any other color keeps the index from the first frame that has it here.
     spec before = copy indexes
     for at in place..pixels.size by frame_size {
       invariant place_of(at, frame_size) == place

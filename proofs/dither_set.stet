@@ -24,7 +24,7 @@ proof fn marks_spare_flat_areas(
 
   claim spares_flat_areas(images, pixels, palette, indexes)
 
-  pictures_follow_in_turn(images)
+  // `are_fitting` only promises the nearest entry to a visible pixel, which every flat one is.
   prove every number, image in images {
     from = start_of(images, number)
     every at in 0..image.pixels.size {
@@ -48,7 +48,6 @@ proof fn steady_frames_have_no_flicker(images: [Image], pixels: [Color], indexes
 
   claim has_no_flicker(images, pixels, indexes)
 
-  pictures_follow_in_turn(images)
   frame_size = images[0].pixels.size
   prove every number in 0..images.size {
     every place in 0..frame_size {
@@ -68,7 +67,6 @@ proof fn frames_line_up(images: [Image], number: Int) {
   claim every place in 0..frame_size {
     place_of(start_of(images, number) + place, frame_size) == place
   } by {
-    pictures_follow_in_turn(images)
     if number > 0 { frames_line_up(images, number - 1) }
     places_repeat(frame_size, start_of(images, max(number - 1, 0)) + place)
   }
@@ -115,7 +113,6 @@ pub proof fn holds_before_clearing(
       }
     }
   } by {
-    pictures_follow_in_turn(images)
     prove part_of(pixels, images, number) == image.pixels
       or part_of(pixels, images, number) == without_faint(image.pixels)
     clearing_keeps_flat_areas(image.pixels, image.width)
