@@ -44,6 +44,7 @@ For a set or an animation, "my picture" is all of its pictures' pixels together,
 - A request with several faults is refused for the first of these: any picture's dimensions, the number of indexes, unequal frames, the size, and room.
 - Given unequal frames, the converter names the first input that differs from the first frame.
 - The converter fails if one ordinary file is given as two outputs, by any names. A pipe or a device may be given twice, and an output may be one of the inputs.
+- The converter takes a first argument of --set or --frames as a form, so a single input of that name has to be given as ./--set.
 - The converter writes to pipes and devices only once every file's bytes are written. With a set, a pipe that nobody reads any more is a reported failure.
 - The converter refuses a PAM unless it's RGB of depth 3 or RGB_ALPHA of depth 4. One that names no tuple type goes by its depth.
 - The converter reads a file's first picture. It refuses one that's followed by stray bytes, since its colors may be shifted, as they are if a PPM's header ends in CR LF. A last newline is let off, unless the pixels begin with a byte that could be a space in the header.

@@ -1,6 +1,6 @@
 # palette
 
-A library for C that reduces a full-color image to at most 256 colors, for small displays and sprite tools. It picks the palette from the image's own colors by splitting the most varied group again and again, keeps your reserved colors in the first slots, and dithers everything but flat areas. It does no file handling.
+A library for C that reduces a full-color image to at most 256 colors, for small displays and sprite tools. It picks the palette from the image's own colors by splitting the most varied group again and again, keeps your reserved colors in the first slots, and dithers everything but flat areas. A set of sprites or an animation's frames can share one palette. It does no file handling.
 
 ## Try it
 This builds the library and a small converter, and turns a sample picture into an indexed PNG of 32 colors, with black and white reserved. The converter reads PPM and PAM, and leaves your old PNG as it was if it can't write the new one.
@@ -41,15 +41,55 @@ Running out of memory aborts the process, and so do indexes that overlap the pix
 
 On one core, a 320x240 photo takes about 15 ms. A 12-megapixel one takes about 2 s and 110 MB, and noise of that size about 6 s and 650 MB. Clearing faint pixels takes four more bytes for each pixel.
 
+## Sets and animations
+`palette_quantize_set` takes any number of pictures, each of its own width and height. It gives them the palette that one picture would get if it had all their pixels, and dithers each by itself. There's one array of indexes, with the first picture's, then the second's, and so on.
+
+Pass `true` to say that the set is an animation, whose frames need one width and one height. Frames that have the same color at the same place then get one index there, even if they aren't neighbors. It's the index from the first of them in which that pixel is flat, or else from the first of them.
+
+```c
+#include <stdio.h>
+#include "palette.h"
+
+int main(void) {
+  // Something black moves onto a gray background.
+  palette_Color black = {0, 0, 0, 255}, white = {255, 255, 255, 255}, gray = {100, 100, 100, 255};
+  palette_Color before[] = {gray, gray, gray}, after[] = {black, gray, gray}, reserved[] = {black, white};
+  palette_Image frames[] = {{.pixels = {before, 3}, .width = 3, .height = 1},
+                            {.pixels = {after, 3}, .width = 3, .height = 1}};
+  uint8_t indexes[3 + 3];
+
+  bool is_animation = true;
+  palette_ColorListOrProblem result =
+      palette_quantize_set((palette_ImageSlice){frames, 2}, is_animation, 2,
+                           (palette_ColorSlice){reserved, 2}, (palette_MutableBytes){indexes, 6});
+  if (result.kind == palette_ColorListOrProblem_failed) return 1;
+
+  // This prints "010 010". As a plain set it would be "010 001", and the gray would flicker.
+  printf("%d%d%d %d%d%d\n", indexes[0], indexes[1], indexes[2], indexes[3], indexes[4], indexes[5]);
+  palette_drop_ColorList(&result.ok);
+}
+```
+
+`palette_try_quantize_set` gives a status if memory runs out, or if the indexes overlap the list of pictures, any picture's pixels or the reserved colors.
+
+The converter takes an input and an output for each picture, and every PNG gets the whole palette. If it reports a failure, every old file is as it was and there's no new one. Only what has gone to a pipe or a device can't be taken back.
+
+    dist/reduce --set 32 000000 ffffff -- hero.pam hero.png tree.pam tree.png
+    dist/reduce --frames 32 -- walk1.pam walk1.png walk2.pam walk2.png
+
+A set takes about as long as one picture of all its pixels, plus a few microseconds for each picture, and four more bytes for each pixel. 10,000 frames of noise, each 32x32, take about 4.5 s as a set and 5 s as an animation.
+
 ## Limits
 A pixel whose alpha is from 1 to 7 is faint. If the image's colors don't all fit, its faint pixels are cleared: you get the answer that you would if they had alpha 0, so long as there's room for a transparent entry. From alpha 8 up, a pixel counts in full, and may come back solid.
 
 An area of one color is flat, and so isn't dithered, if it holds a 2x2 square and is large for its border. It needs 16 pixels for each pixel's side of border where the largest change in a channel is 1, and 4 for each side where it's 2, 3 or 4. So a smooth gradient's bands are dithered until they're 32 pixels wide, and stripes that differ by 2 to 4 are flat from 8. An enlarged gradient with steps over 4 comes back in bands.
 
+In an animation, a pixel that changes at all, as with a camera's noise, may still flicker. In any set, colors count by their pixels, so a large picture sways the palette more than a small one.
+
 ## What's proved
-These are claims on `quantize`, in palette.stet.
+These are claims on `quantize` and `quantize_set`, in palette.stet. For a set or an animation, "the image" is all of its pictures' pixels together, but each picture has its own dimensions and flat areas.
 - Every call ends, and none panics, whatever the image and the size. That doesn't cover running out of memory, or say how long a call takes.
-- A call is refused just if the dimensions or the number of indexes don't match the pixels, the size isn't from 1 to 256, or there's no room for the reserved colors and for a transparent and a visible entry where the image needs them. The indexes are then unchanged.
+- A call is refused just if the dimensions or the number of indexes don't match the pixels, an animation's frames differ in width or height, the size isn't from 1 to 256, or there's no room for the reserved colors and for a transparent and a visible entry where the image needs them. The indexes are then unchanged.
 - If the image's colors fit beside the reserved ones, and the transparent entry if it needs one, every visible pixel comes back exactly, even a faint one.
 - If they don't fit, and there's room for a transparent entry and a visible one, just the pixels under alpha 8 come back transparent, and no faint color is picked.
 
@@ -59,11 +99,14 @@ In the rest, the image has its faint pixels cleared, unless it fits or would the
 - Every index names an entry, which is transparent just if its pixel is, and is then the first such entry. An opaque pixel stays opaque if there's a slot to pick, or an opaque reserved color.
 - The palette is worked out from the visible pixels, the size and the reserved colors. If a transparent color is reserved, nothing else counts. If none is, it also counts whether any pixel is transparent, since that takes a slot.
 - Every pixel of a flat area gets its nearest visible entry, so the area comes back as one color. For an opaque area that's the nearest opaque entry, if there is one. An area that was flat before the clearing comes back as one color too. area.stet says what a flat area is, and "nearest" is by `distance` in color.stet.
+- A set or an animation gets the palette that one picture would with all its pixels, in the order given.
+- In an animation, a place that has the same color in two frames has the same index in both. That holds of the colors as you gave them, too.
 
-The proofs stop at the C interface. They take it that your pointers and sizes are true, and that the indexes don't overlap the pixels or the reserved colors.
+The proofs stop at the C interface. They take it that your pointers and sizes are true, and that the indexes don't overlap your other arrays.
 
 ## What's only tested
 - Which of the image's colors are picked when they don't all fit. That's compared with a plain version of the same method, through `quantize`. Nothing says that they're the best ones.
 - The dithering of pixels outside flat areas, against a plain version, and that it's the same as if you had cleared the faint pixels yourself.
+- That each picture of a set is dithered by itself, and which frame's index a place gets in an animation, where the pixel is flat in none.
 - The weights in `distance`, the order of the colors when they fit, and which reason a refusal gives.
-- Running out of memory and overlapping indexes under `palette_try_quantize`, and the programs in hosts/c, which test/hosts.sh runs.
+- Running out of memory and overlapping indexes under `palette_try_quantize` and `palette_try_quantize_set`, how long an animation takes, and the programs in hosts/c, which test/hosts.sh runs.
