@@ -1,7 +1,9 @@
 # Notes
 
-## Open question
-- Is one array of indexes for a whole set all right? The ticket speaks of each picture's number of indexes, but Stet can't write to a list of a caller's arrays. So a set has one array, with each picture's indexes after the last one's, and it's the total that has to be right.
+## Open questions
+- Should a flat area that matches a reserved color get that color, where another entry is nearer? The ticket gives a matching pixel its slot "whatever is around it", but also says that flat areas stay as they are. They stay, so with 128 reserved and 129 picked, a block of 129 keeps 129 while a line of it gets 128. By rules 6 and 14, a line in an animation then gets 129 too, at each place where another frame has that block.
+- Is it right that rules 1, 4 and 9 outrank a match? The ticket doesn't name them, so they're kept. A picture that fits keeps its 129 though 128 is reserved, a transparent pixel doesn't match a color of alpha 1, and an opaque pixel doesn't match one of alpha 254 if the palette has an opaque entry.
+- Should the color under a transparent pixel choose between two reserved transparent colors? It doesn't count as the pixel's own color, so every such pixel still gets the first.
 
 ## Rules that must always hold
 For a set or an animation, "my picture" is all of its pictures' pixels together, and what's said of `palette_quantize` goes for `palette_quantize_set`.
@@ -20,6 +22,8 @@ For a set or an animation, "my picture" is all of its pictures' pixels together,
 12. **Output.** After the converter reports a failure, every old file is as it was, and there's no new one. It can write through a link, or to a pipe or a device, and only what has gone to a pipe or a device can't be taken back.
 13. **One palette.** A set gets the palette that one picture would if it had all their pixels, in the order given. A set of one gets that picture's indexes too.
 14. **No flicker.** In an animation, a place that has the same color in two frames has the same index in both.
+15. **Matches.** Dithering never takes a pixel off the reserved color that it matches. They match if they differ by at most 1 in each channel before any error is added, and rules 4 and 9 let the pixel have that color. Of several, it gets the nearest, and the first of any that tie.
+16. **Only matches.** Matching never changes my palette, and if no pixel matches, it changes no index.
 
 ## Other rules
 - The color under a transparent pixel isn't kept, even when the colors fit. Every such pixel comes back as the one transparent entry.
@@ -34,12 +38,17 @@ For a set or an animation, "my picture" is all of its pictures' pixels together,
 - Any partly transparent pixel that isn't cleared is a visible color of four channels. It counts in full, and may become opaque.
 - An area is all the pixels of one visible color that are joined by their sides. It's flat if it holds a 2x2 square, and has the pixels that its border needs. Each pixel's side of border needs 16 if the largest change in a channel is 1, and 4 if it's 2, 3 or 4. Those needs add up. A side needs none if the change is larger, or if it's beside a transparent pixel or the picture's edge.
 - A flat area gets its nearest entry, which needn't be its own color. To keep its own color, reserve it.
-- Errors go by Floyd and Steinberg's weights, along rows that run each way in turn. They don't enter or leave a flat or transparent pixel, or pass between an opaque pixel and a partly transparent one.
+- Errors go by Floyd and Steinberg's weights, along rows that run each way in turn. They don't enter or leave a pixel that's flat, is transparent or matches a reserved color, or pass between an opaque pixel and a partly transparent one.
+- A picture that fits and a flat area aren't dithered, so their pixels get their nearest entries, even if they match another.
+- An opaque pixel that rule 9 keeps from a reserved color gets the nearest opaque one that it matches, and is dithered if there's none.
+- Faint pixels are cleared before they're matched, and a transparent pixel matches nothing.
+- A picked color may go unused, if its pixels all match a reserved one.
 - Dithering passes on the whole error, so it can scatter dots of a far color, such as a reserved black.
 - Colors are compared and mixed as their bytes are, with no gamma correction. Squared differences in red, green, blue and alpha count 3, 4, 2 and 9 times.
 - An image with no pixels is accepted, and gets just the reserved colors. So does an empty set or animation.
+- A set has one array of indexes, with each picture's after the last one's. It's the total that's checked, and not each picture's number.
 - Each picture of a set is dithered by itself, with its first row running rightward. No error or flat area crosses from one to another.
-- An animation gets the indexes that it would as a set, but for this. Frames that have the same color at the same place all get the index from the first of them in which that pixel is flat, or from the first of them if it's flat in none.
+- An animation gets the indexes that it would as a set, but for this. Frames that have the same color at the same place all get the index from the first of them in which that pixel is flat, or from the first of them if it's flat in none. That goes for a pixel that matches a reserved color too.
 - An animation's frames need one width and one height, even if they have no pixels.
 - A request with several faults is refused for the first of these: any picture's dimensions, the number of indexes, unequal frames, the size, and room.
 - Given unequal frames, the converter names the first input that differs from the first frame.
