@@ -3,6 +3,7 @@
 
 import ./color { Color, Point, is_nearest, serves_transparent, suits }
 import ./nearest { Matcher }
+import ./reserved { ReservedColors }
 
 // How far each channel of a pixel's entry fell short of what was wanted.
 type Shortfall = i16 where -255 <= it <= 255
@@ -12,9 +13,16 @@ type Error = [Shortfall; 4]
 // kind, or the large errors along a sprite's soft edge would speckle its inside.
 type Leftover { for_opaque: Error = [0; 4], for_translucent: Error = [0; 4] }
 
-// A flat pixel gets its nearest entry. Like a transparent one, it takes no error and passes none
-// on.
-pub fn dither(pixels: [Color], is_flat: [Bool], width: Size, palette: [Color], edit indexes: [u8]) {
+// A flat pixel gets its nearest entry, and any other that matches a reserved color gets that. Like
+// a transparent one, they take no error and pass none on.
+pub fn dither(
+  pixels: [Color],
+  is_flat: [Bool],
+  width: Size,
+  palette: [Color],
+  reserved: ReservedColors,
+  edit indexes: [u8],
+) {
   require width > 0, pixels.size % width == 0
   require is_flat.size == pixels.size, indexes.size == pixels.size
   proved require palette.size <= 256 and palette.any(entry => entry.alpha != 0)
@@ -30,7 +38,13 @@ pub fn dither(pixels: [Color], is_flat: [Bool], width: Size, palette: [Color], e
   for y in 0..pixels.size / width {
     // Rows go each way in turn, so that errors don't drift to one side.
     (from, to) = (y * width, (y + 1) * width)
-    ditherer.write_row(pixels[from..to], is_flat[from..to], y % 2 == 0, edit indexes[from..to])
+    ditherer.write_row(
+      pixels[from..to],
+      is_flat[from..to],
+      reserved,
+      y % 2 == 0,
+      edit indexes[from..to],
+    )
   }
 }
 
@@ -55,6 +69,7 @@ fn Ditherer.write_row(
   edit self,
   pixels: [Color],
   is_flat: [Bool],
+  reserved: ReservedColors,
   is_rightward: Bool,
   edit indexes: [u8],
 ) {
@@ -89,6 +104,9 @@ fn Ditherer.write_row(
     pixel = pixels[x]
     if is_flat[x] or not pixel.is_visible() {
       indexes[x] = @matcher.slot_for(pixel, pixel.point())
+      previous = Leftover {}
+    } else if reserved.match_for(pixel) is some(slot) {
+      indexes[x] = slot
       previous = Leftover {}
     } else {
       target =

@@ -1,16 +1,24 @@
 import random
 import ./color { distance, transparent }
+import ./plain_match { nudged, plain_match }
 import ./samples { black, gray, hidden_pink, random_color, rgba, white }
 
 fn dithered(pixels: [Color], width: Size, palette: [Color]) -> List<u8> {
   var indexes = List.filled(pixels.size, u8(0))
-  dither(pixels, List.filled(pixels.size, false), width, palette, edit indexes)
+  reserved = ReservedColors.new(palette, 0)
+  dither(pixels, List.filled(pixels.size, false), width, palette, reserved, edit indexes)
   indexes
 }
 
 // The method as textbooks give it, where each pixel pushes its error to those that come after it.
 // The palette needs a transparent entry and an opaque one.
-fn plain_dithered(pixels: [Color], is_flat: [Bool], width: Size, palette: [Color]) -> List<u8> {
+fn plain_dithered(
+  pixels: [Color],
+  is_flat: [Bool],
+  width: Size,
+  palette: [Color],
+  reserved_count: Size,
+) -> List<u8> {
   var indexes = List.filled(pixels.size, u8(0)), owed = List.filled(pixels.size, [0; 4])
   for turn in 0..pixels.size {
     y = turn / width
@@ -20,6 +28,11 @@ fn plain_dithered(pixels: [Color], is_flat: [Bool], width: Size, palette: [Color
     pixel = pixels[at]
     if pixel.alpha == 0 {
       indexes[at] = u8(palette.find_where(entry => entry.alpha == 0) else panic("no entry"))
+      continue
+    }
+
+    if not is_flat[at] and plain_match(palette, reserved_count, pixel) is some(matched) {
+      indexes[at] = matched
       continue
     }
 
@@ -61,8 +74,24 @@ test "dithering agrees with the plain version" (seed: u32) {
   palette = List.filled_by(rng.below(12), _ => any_kind_of_color(edit rng)) + [transparent, white]
   is_flat = pixels.map(_ => rng.chance(0.1))
   var indexes = List.filled(pixels.size, u8(0))
-  dither(pixels, is_flat, width, palette, edit indexes)
-  expect indexes == plain_dithered(pixels, is_flat, width, palette)
+  dither(pixels, is_flat, width, palette, ReservedColors.new(palette, 0), edit indexes)
+  expect indexes == plain_dithered(pixels, is_flat, width, palette, 0)
+}
+
+test "it agrees where pixels are near to entries, both reserved and picked" (seed: u32) {
+  var rng = random.new(seed)
+  width = rng.between(1, 9)
+  palette = List.filled_by(rng.below(12), _ => any_kind_of_color(edit rng)) + [transparent, white]
+  pixels = List.filled_by(width * rng.between(1, 6), _ => {
+    entry = palette[rng.below(palette.size)]
+    [entry, nudged(entry, edit rng), any_kind_of_color(edit rng)][rng.below(3)]
+  })
+
+  is_flat = pixels.map(_ => rng.chance(0.1))
+  count = rng.between(0, palette.size)
+  var indexes = List.filled(pixels.size, u8(0))
+  dither(pixels, is_flat, width, palette, ReservedColors.new(palette, count), edit indexes)
+  expect indexes == plain_dithered(pixels, is_flat, width, palette, count)
 }
 
 test "a mix of two entries averages to the color between them" {

@@ -7,6 +7,7 @@ import ./color { Color, is_nearest, serves_transparent, suits, without_faint }
 import ./dither { dither }
 import ./flat { find_flat_pixels }
 import ./image { Image, part_of, pictures_follow_in_turn, pixels_of, start_of }
+import ./reserved { ReservedColors }
 import ./steady { are_fitting, is_steady, place_of, places_repeat, steady }
 
 // `pixels` are the whole set's. They may have been cleared, so `images` only give the dimensions.
@@ -15,6 +16,7 @@ pub fn dither_set(
   is_animation: Bool,
   pixels: [Color],
   palette: [Color],
+  reserved_count: Size,
   edit indexes: [u8],
 ) {
   proved require are_shapes_of(images, pixels)
@@ -30,7 +32,8 @@ pub fn dither_set(
   claim if is_animation { has_no_flicker(images, pixels, indexes) }
 
   is_flat = find_flat_in_each(images, pixels)
-  dither_each(images, pixels, is_flat, palette, edit indexes)
+  reserved = ReservedColors.new(palette, reserved_count)
+  dither_each(images, pixels, is_flat, palette, reserved, edit indexes)
   if is_animation {
     steady(pixels, is_flat, images[0].pixels.size, proof_only(palette), edit indexes)
     proof steady_frames_have_no_flicker(images, pixels, indexes)
@@ -65,6 +68,7 @@ fn dither_each(
   pixels: [Color],
   is_flat: [Bool],
   palette: [Color],
+  reserved: ReservedColors,
   edit indexes: [u8],
 ) {
   proved require are_shapes_of(images, pixels)
@@ -87,7 +91,14 @@ fn dither_each(
     if image.pixels.is_empty() { continue }
 
     to = from + image.pixels.size
-    dither(pixels[from..to], is_flat[from..to], image.width, palette, edit indexes[from..to])
+    dither(
+      pixels[from..to],
+      is_flat[from..to],
+      image.width,
+      palette,
+      reserved,
+      edit indexes[from..to],
+    )
     from = to
   }
 }

@@ -32,6 +32,9 @@ pub type Problem =
 //
 // If the colors don't fit, pixels with an alpha from 1 to 7 count as transparent, so long as
 // there's room for a transparent entry.
+//
+// A pixel that would be dithered gets a reserved color instead, if that's within 1 of it in each
+// channel. An opaque pixel still stays opaque.
 export fn quantize(image: Image, size: Int, reserved: [Color], edit indexes: [u8]) -> List<Color>
     fails Problem {
   // The picture that's reduced, which may have its faint pixels cleared.
@@ -278,7 +281,7 @@ export fn quantize_set(
     write_exact(pixels, plan.palette, edit indexes)
     proof exact_indexes_are_good(images, is_animation, pixels, plan.palette, indexes)
   } else {
-    dither_set(images, is_animation, pixels, plan.palette, edit indexes)
+    dither_set(images, is_animation, pixels, plan.palette, reserved.size, edit indexes)
   }
 
   proof holds_before_clearing(images, is_animation, pixels, plan.palette, indexes)
