@@ -33,10 +33,12 @@ pub fn ReservedColors.new(palette: [Color], count: Size) -> ReservedColors {
   require count <= palette.size <= 256
 
   colors = palette[..count]
-  var bands = List.filled(count.ceil_div(band_size), Band {}), known = Set<Color>()
+  var bands = List.filled(count.ceil_div(band_size), Band {})
   for slot, color in colors {
     // A repeat can't win, and a palette that's padded with black would make each black pixel slow.
-    if known.add(color) { bands[slot / band_size].add(slot % band_size, color) }
+    edit band = bands[slot / band_size]
+    is_repeat = band.colors_near(color) != 0 and colors[..slot].has(color)
+    if not is_repeat { band.add(slot % band_size, color) }
   }
 
   ReservedColors { colors, bands, has_opaque_entry: palette.any(entry => entry.is_opaque()) }
@@ -51,7 +53,10 @@ pub fn ReservedColors.match_for(self, pixel: Color) -> u8? {
       slot = number * band_size + masks.first_set_bit(left)
       left = masks.clear_first_set_bit(left)
       gap = distance(@colors[slot].point(), pixel.point())
-      if gap < least and @allows(@colors[slot], pixel) { (best, least) = (u8(slot), gap) }
+      if gap < least and @allows(@colors[slot], pixel) {
+        if gap == 0 { return u8(slot) }
+        (best, least) = (u8(slot), gap)
+      }
     }
   }
 
