@@ -222,9 +222,10 @@ static void test_any_overlap_in_a_set_gives_a_status_and_writes_nothing(bool is_
 }
 
 // Returns the processor's time, which other work on the machine sways less than it does the clock's.
-static clock_t time_of(palette_ImageSlice images, bool is_animation, palette_MutableBytes indexes) {
+static clock_t time_of(palette_ImageSlice images, bool is_animation, palette_ColorSlice reserved,
+                       palette_MutableBytes indexes) {
   clock_t start = clock();
-  palette_ColorListOrProblem result = palette_quantize_set(images, is_animation, 256, none_reserved, indexes);
+  palette_ColorListOrProblem result = palette_quantize_set(images, is_animation, 256, reserved, indexes);
   EXPECT(result.kind == palette_ColorListOrProblem_ok && result.ok.size == 256);
   palette_drop_ColorList(&result.ok);
   return clock() - start;
@@ -242,7 +243,26 @@ static void test_a_long_animation_takes_at_most_twice_as_long_as_a_set(void) {
 
   palette_ImageSlice images = {frames, count};
   palette_MutableBytes out = {indexes, sizeof indexes};
-  EXPECT(time_of(images, true, out) <= 2 * time_of(images, false, out));
+  EXPECT(time_of(images, true, none_reserved, out) <= 2 * time_of(images, false, none_reserved, out));
+  free(pixels);
+}
+
+// The picture has few colors, so that picking them doesn't hide the time that matching takes.
+static void test_reserving_255_colors_at_most_doubles_the_time(void) {
+  palette_Image image = noise(2000, 1000);
+  palette_Color *pixels = (palette_Color *)image.pixels.data;
+  for (size_t at = 1000; at < image.pixels.size; at++) pixels[at] = pixels[rand() % 1000];
+
+  palette_ImageSlice images = {&image, 1};
+  palette_ColorSlice reserved = {pixels, 255};
+  palette_MutableBytes out = {malloc(image.pixels.size), image.pixels.size};
+  clock_t with = 0, without = 0;
+  for (int round = 0; round < 5; round++) {
+    with += time_of(images, false, reserved, out);
+    without += time_of(images, false, none_reserved, out);
+  }
+  EXPECT(with <= 2 * without);
+  free(out.data);
   free(pixels);
 }
 
@@ -263,5 +283,6 @@ int main(void) {
     test_any_overlap_in_a_set_gives_a_status_and_writes_nothing(is_animation);
   }
   test_a_long_animation_takes_at_most_twice_as_long_as_a_set();
+  test_reserving_255_colors_at_most_doubles_the_time();
   return 0;
 }

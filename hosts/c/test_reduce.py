@@ -97,6 +97,25 @@ class Reduce(unittest.TestCase):
             self.assertEqual(alpha_after == 0, alpha_before < 8)
             self.assertTrue(alpha_after == 255 or alpha_before < 255)
 
+    def test_a_thin_grid_keeps_its_reserved_color(self):
+        header, end, body = subprocess.check_output([PROGRAMS / "scene"]).partition(b"ENDHDR\n")
+        grid = [y * 480 + x for y in range(320) for x in range(480) if x % 20 == 10 or y % 20 == 10]
+
+        # These are the palettes from before pixels were matched.
+        palettes = {
+            128: "808080ff 00000000 22543eff 925e6bff 4a6e54ff ddb599ff 554071ff d07b64ff "
+                 "427ca9ff f3e6bfff ac8989ff 6bb5d1ff f1895fff 323175ff 744e6dff b26a64ff",
+            129: "808080ff 00000000 2b2e76ff 9b6169ff 714d6dff ddb599ff 22543eff d47d64ff "
+                 "3a72a2ff 4a6e54ff 6cb6d2ff f4e6bfff af8b89ff 463a73ff f1895fff b76c64ff",
+        }
+        for level, expected in palettes.items():
+            pixels = bytearray(body)
+            for at in grid:
+                pixels[4 * at:4 * at + 4] = level, level, level, 255
+            palette, indexes = self.reduced(header + end + pixels, "16", "808080")
+            self.assertEqual([entry.hex() for entry in palette], expected.split())
+            self.assertEqual((len(grid), sum(indexes[at] == 0 for at in grid)), (14976, 14976))
+
     def test_a_bad_request_is_explained_and_writes_nothing(self):
         dot = b"P6 1 1 255 abc"
         for picture, arguments, reason in [
@@ -332,6 +351,13 @@ class Sets(FileTest):
         for form, last in ("--set", [0, 0, 1]), ("--frames", [0, 1, 0]):
             self.assertEqual(convert_set(zip(sources, targets), 2, ["000000", "ffffff"], form), (0, ""))
             self.assertEqual([list(read_png(target.read_bytes())[1]) for target in targets], [[0, 1, 0], [1, 1, 1], last])
+
+    def test_pixels_match_reserved_colors_in_a_set_and_in_frames(self):
+        sources = [self.grays(3, 60, 129, 140), self.grays(3, 0, 60, 140)]
+        targets = [self.new_folder() / "out.png" for _ in sources]
+        for form, last in ("--set", [0, 0, 2]), ("--frames", [0, 0, 1]):
+            self.assertEqual(convert_set(zip(sources, targets), 3, ["000000", "808080", "a0a0a0"], form), (0, ""))
+            self.assertEqual([list(read_png(target.read_bytes())[1]) for target in targets], [[0, 1, 1], last])
 
     def test_a_set_of_one_gets_the_png_of_the_form_for_one_picture(self):
         source, target = self.scene("40"), self.new_folder() / "out.png"
