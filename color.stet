@@ -80,3 +80,24 @@ pub spec fn is_nearest(palette: [Color], slot: Int, pixel: Color) -> Bool {
     }
   }
 }
+
+// Whether `pixel` matches the entry at `slot`, which takes a reserved one that it may have.
+pub spec fn is_match(palette: [Color], reserved_count: Int, slot: Int, pixel: Color) -> Bool {
+  slot < reserved_count
+    and pixel.alpha != 0
+    and suits(palette, slot, pixel)
+    and -1 <= palette[slot].red - pixel.red <= 1
+    and -1 <= palette[slot].green - pixel.green <= 1
+    and -1 <= palette[slot].blue - pixel.blue <= 1
+    and -1 <= palette[slot].alpha - pixel.alpha <= 1
+}
+
+// Whether `slot` is the nearest of the pixel's matches, if it has any, and the first that ties.
+pub spec fn keeps_match(palette: [Color], reserved_count: Int, slot: Int, pixel: Color) -> Bool {
+  every other, entry in palette {
+    if is_match(palette, reserved_count, other, pixel) {
+      is_match(palette, reserved_count, slot, pixel)
+        and rank(palette[slot], slot, pixel.point()) <= rank(entry, other, pixel.point())
+    }
+  }
+}
