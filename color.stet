@@ -94,10 +94,30 @@ pub spec fn is_match(palette: [Color], reserved_count: Int, slot: Int, pixel: Co
 
 // Whether `slot` is the nearest of the pixel's matches, if it has any, and the first that ties.
 pub spec fn keeps_match(palette: [Color], reserved_count: Int, slot: Int, pixel: Color) -> Bool {
+  opaque
+
   every other, entry in palette {
     if is_match(palette, reserved_count, other, pixel) {
       is_match(palette, reserved_count, slot, pixel)
         and rank(palette[slot], slot, pixel.point()) <= rank(entry, other, pixel.point())
     }
+  }
+}
+
+// A pixel's own color is both its best match and its nearest entry.
+pub proof fn own_color_is_kept(
+  pixels: [Color],
+  palette: [Color],
+  reserved: [Color],
+  indexes: [u8],
+) {
+  require reserved.is_prefix_of(palette), palette.size <= 256, indexes.size == pixels.size
+  require every at, pixel in pixels {
+    keeps_match(palette, reserved.size, indexes[at], pixel)
+      or is_nearest(palette, indexes[at], pixel)
+  }
+
+  claim every at, pixel in pixels {
+    if pixel.alpha != 0 and reserved.has(pixel) { reserved.get(indexes[at]) == pixel }
   }
 }

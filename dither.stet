@@ -1,7 +1,7 @@
 // Writes each pixel's index, and passes its error on to its neighbors (Floyd and Steinberg's
 // method).
 
-import ./color { Color, Point, is_nearest, serves_transparent, suits }
+import ./color { Color, Point, is_nearest, keeps_match, serves_transparent, suits }
 import ./nearest { Matcher }
 import ./reserved { ReservedColors }
 
@@ -26,12 +26,16 @@ pub fn dither(
   require width > 0, pixels.size % width == 0
   require is_flat.size == pixels.size, indexes.size == pixels.size
   proved require palette.size <= 256 and palette.any(entry => entry.alpha != 0)
-  proved require serves_transparent(palette, pixels)
+  proved require serves_transparent(palette, pixels) and reserved.palette == palette
 
   claim never panics
   claim every at, pixel in pixels { suits(palette, indexes[at], pixel) }
   claim every at, pixel in pixels {
     if is_flat[at] and pixel.alpha != 0 { is_nearest(palette, indexes[at], pixel) }
+  }
+
+  claim every at, pixel in pixels {
+    is_flat[at] or keeps_match(palette, reserved.colors.size, indexes[at], pixel)
   }
 
   var ditherer = Ditherer.new(palette, width)
@@ -77,11 +81,16 @@ fn Ditherer.write_row(
   require @above.size == pixels.size + 2, @current.size == pixels.size + 2
   proved require @points.size == @matcher.palette.size
     and serves_transparent(@matcher.palette, pixels)
+  proved require reserved.palette == @matcher.palette
 
   claim never panics
   claim every x, pixel in pixels { suits(@matcher.palette, indexes[x], pixel) }
   claim every x, pixel in pixels {
     if is_flat[x] and pixel.alpha != 0 { is_nearest(@matcher.palette, indexes[x], pixel) }
+  }
+
+  claim every x, pixel in pixels {
+    is_flat[x] or keeps_match(reserved.palette, reserved.colors.size, indexes[x], pixel)
   }
 
   swap(edit @above, edit @current)
@@ -97,6 +106,13 @@ fn Ditherer.write_row(
       is_done = if is_rightward { x < done } else { x >= pixels.size - done }
       if is_done and is_flat[x] and pixels[x].alpha != 0 {
         is_nearest(@matcher.palette, indexes[x], pixels[x])
+      }
+    }
+
+    invariant every x in 0..pixels.size {
+      is_done = if is_rightward { x < done } else { x >= pixels.size - done }
+      if is_done and not is_flat[x] {
+        keeps_match(reserved.palette, reserved.colors.size, indexes[x], pixels[x])
       }
     }
 

@@ -2,9 +2,12 @@
 
 import ./area { clearing_keeps_flat_areas, is_in_flat_area, flat_pixels_are_visible }
 import ./color {
-  Color, has_opaque, is_nearest, serves_transparent, suits, transparent, without_faint,
+  Color, has_opaque, is_nearest, keeps_match, own_color_is_kept, serves_transparent, suits,
+  transparent, without_faint,
 }
-import ./dither_set { dither_set, exact_indexes_are_good, has_no_flicker, holds_before_clearing }
+import ./dither_set {
+  dither_set, exact_indexes_are_good, has_no_flicker, holds_before_clearing, keeps_matches,
+}
 import ./groups { are_pixel_counts }
 import ./image { Image, count_pixels, have_one_shape, join_pixels, part_of, pixels_of, start_of }
 import ./pick { pick_colors }
@@ -137,6 +140,21 @@ export fn quantize(image: Image, size: Int, reserved: [Color], edit indexes: [u8
     }
   }
 
+  // **Matches.** Dithering never takes a pixel off the reserved color that it matches.
+  claim if succeeds and exact_size(seen, reserved) > size {
+    every at, pixel in seen {
+      is_in_flat_area(seen, image.width, at)
+        or keeps_match(result, reserved.size, indexes[at], pixel)
+    }
+  }
+
+  // What's drawn in a reserved color comes back in it, however thin or thick it is.
+  claim if succeeds {
+    every at, pixel in seen {
+      if pixel.alpha != 0 and reserved.has(pixel) { reserved.get(indexes[at]) == pixel }
+    }
+  }
+
   prove pixels_of([image]) == image.pixels
   prove part_of(seen, [image], 0) == seen and start_of([image], 0) == 0
   proof flat_pixels_are_visible(image.pixels, image.width)
@@ -255,6 +273,18 @@ export fn quantize_set(
   // **No flicker.** A place that has the same color in two frames has the same index in both.
   claim if succeeds and is_animation { has_no_flicker(images, all, indexes) }
 
+  // **Matches.**
+  claim if succeeds and exact_size(seen, reserved) > size {
+    keeps_matches(images, is_animation, seen, result, reserved.size, indexes)
+  }
+
+  // What's drawn in a reserved color comes back in it, whatever the other frames have there.
+  claim if succeeds {
+    every at, pixel in seen {
+      if pixel.alpha != 0 and reserved.has(pixel) { reserved.get(indexes[at]) == pixel }
+    }
+  }
+
   if not images.all(image => image.has_true_dimensions()) { fail :bad_dimensions }
   if count_pixels(images) != indexes.size { fail :bad_index_count }
   if is_animation and not have_one_shape(images) { fail :unequal_frames }
@@ -284,6 +314,7 @@ export fn quantize_set(
     dither_set(images, is_animation, pixels, plan.palette, reserved.size, edit indexes)
   }
 
+  proof own_color_is_kept(pixels, plan.palette, reserved, indexes)
   proof holds_before_clearing(images, is_animation, pixels, plan.palette, indexes)
   plan.palette
 }

@@ -17,11 +17,18 @@ pub fn steady(
   claim never panics
   claim are_fitting(pixels, is_flat, palette, indexes)
   claim every place in 0..frame_size { is_steady(pixels, frame_size, place, indexes) }
+  claim every at, pixel in pixels {
+    is_given(pixels, frame_size, old indexes, place_of(at, frame_size), pixel, indexes[at])
+  }
 
   // Going place by place keeps this to one entry for each frame, at most.
   var chosen = Map<Color, u8>()
   for place in 0..frame_size {
     invariant are_fitting(pixels, is_flat, palette, indexes)
+
+    invariant every at, pixel in pixels {
+      is_given(pixels, frame_size, old indexes, place_of(at, frame_size), pixel, indexes[at])
+    }
 
     // A place that's done isn't written again.
     invariant every done in 0..place { is_steady(pixels, frame_size, done, indexes) }
@@ -32,6 +39,10 @@ pub fn steady(
     chosen.clear()
     for at in place..pixels.size by frame_size {
       invariant place_of(at, frame_size) == place
+      invariant every color, index in chosen {
+        is_given(pixels, frame_size, old indexes, place, color, index)
+      }
+
       invariant every color, index in chosen {
         suits(palette, index, color) and (color.alpha == 0 or is_nearest(palette, index, color))
       }
@@ -50,6 +61,21 @@ pub fn steady(
       invariant place_of(at, frame_size) == place
       invariant are_fitting(pixels, is_flat, palette, indexes)
       invariant every color, index in chosen { suits(palette, index, color) }
+      invariant every color, index in chosen {
+        is_given(pixels, frame_size, old indexes, place, color, index)
+      }
+
+      invariant every other, pixel in pixels {
+        is_given(
+          pixels,
+          frame_size,
+          old indexes,
+          place_of(other, frame_size),
+          pixel,
+          indexes[other],
+        )
+      }
+
       invariant every other in 0..pixels.size {
         if place_of(other, frame_size) == place and is_flat[other] and pixels[other].alpha != 0 {
           chosen.get(pixels[other]) is some(index) and is_nearest(palette, index, pixels[other])
@@ -88,6 +114,22 @@ pub spec fn is_steady(pixels: [Color], frame_size: Int, place: Int, indexes: [u8
         indexes[a] == indexes[b]
       }
     }
+  }
+}
+
+// Whether some frame has `color` at `place`, and `index` for it.
+pub spec fn is_given(
+  pixels: [Color],
+  frame_size: Int,
+  indexes: [u8],
+  place: Int,
+  color: Color,
+  index: u8,
+) -> Bool {
+  opaque
+
+  indexes.size == pixels.size and any at in 0..pixels.size {
+    place_of(at, frame_size) == place and pixels[at] == color and indexes[at] == index
   }
 }
 

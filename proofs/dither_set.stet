@@ -72,6 +72,88 @@ proof fn frames_line_up(images: [Image], number: Int) {
   }
 }
 
+proof fn pictures_keep_matches(
+  images: [Image],
+  pixels: [Color],
+  is_flat: [Bool],
+  palette: [Color],
+  reserved_count: Int,
+  indexes: [u8],
+) {
+  require is_flat.size == pixels.size, indexes.size == pixels.size
+  require marks_flat_areas(images, images.size, pixels, is_flat)
+  require every at, pixel in pixels {
+    is_flat[at] or keeps_match(palette, reserved_count, indexes[at], pixel)
+  }
+
+  claim keeps_matches(images, false, pixels, palette, reserved_count, indexes)
+
+  pictures_follow_in_turn(images)
+}
+
+// Each index comes from a pixel of the same color and place, which is flat or has kept its match.
+proof fn steady_frames_keep_matches(
+  images: [Image],
+  pixels: [Color],
+  is_flat: [Bool],
+  palette: [Color],
+  reserved_count: Int,
+  dithered: [u8],
+  indexes: [u8],
+) {
+  require images.size > 0, have_one_size(images)
+  require is_flat.size == pixels.size, dithered.size == pixels.size, indexes.size == pixels.size
+  require marks_flat_areas(images, images.size, pixels, is_flat)
+  require every at, pixel in pixels {
+    is_flat[at] or keeps_match(palette, reserved_count, dithered[at], pixel)
+  }
+
+  require every at, pixel in pixels {
+    size = images[0].pixels.size
+    is_given(pixels, size, dithered, place_of(at, size), pixel, indexes[at])
+  }
+
+  claim keeps_matches(images, true, pixels, palette, reserved_count, indexes)
+
+  frame_size = images[0].pixels.size
+  pictures_follow_in_turn(images)
+  prove every at, pixel in pixels {
+    if is_flat[at] {
+      is_flat_in_a_frame(images, pixels, place_of(at, frame_size), pixel)
+    }
+  } by {
+    number = picture_at(images, images.size, at)
+    place = at - start_of(images, number)
+    frames_line_up(images, number)
+    prove place_of(start_of(images, number) + place, frame_size) == place
+    prove is_flat.get(start_of(images, number) + place)
+      == is_in_flat_area(part_of(pixels, images, number), images[number].width, place)
+  }
+
+  prove every at, pixel in pixels {
+    keeps_match(palette, reserved_count, indexes[at], pixel)
+      or is_flat_in_a_frame(images, pixels, place_of(at, frame_size), pixel)
+  }
+
+  prove every number in 0..images.size {
+    every place in 0..frame_size {
+      place_of(start_of(images, number) + place, frame_size) == place
+    }
+  } by {
+    frames_line_up(images, number)
+  }
+}
+
+// Which of the first `count` pictures has the set's pixel at `at`.
+spec fn picture_at(images: [Image], count: Int, at: Int) -> Int {
+  require 0 < count <= images.size, 0 <= at < start_of(images, count)
+  decreases count
+
+  claim 0 <= result < count and start_of(images, result) <= at < start_of(images, result + 1)
+
+  if at < start_of(images, count - 1) { picture_at(images, count - 1, at) } else { count - 1 }
+}
+
 // Where every pixel has its nearest entry, there's nothing to speckle or flicker.
 pub proof fn exact_indexes_are_good(
   images: [Image],
