@@ -47,10 +47,9 @@ pub fn dither_set(
     proof steady_frames_keep_matches(
       images, pixels, is_flat, palette, reserved_count, dithered, indexes,
     )
-  } else {
-    proof pictures_keep_matches(images, pixels, is_flat, palette, reserved_count, indexes)
   }
 
+  // The marked pixels have their nearest entries, and they're just those of the flat areas.
   proof marks_spare_flat_areas(images, pixels, is_flat, palette, indexes)
 }
 

@@ -91,7 +91,6 @@ pub fn ReservedColors.new(palette: [Color], count: Size) -> ReservedColors {
     proof has_a_first(colors, slot)
     spec first = colors.find(color) else slot
     prove first == slot or has_bit(bands[first / band_size].colors_near(color), first % band_size)
-    prove is_repeat != is_first(colors, slot)
     if not is_repeat { bands[slot / band_size].add(slot % band_size, color) }
   }
 
@@ -145,6 +144,15 @@ pub fn ReservedColors.match_for(self, pixel: Color) -> u8? {
         (best, least) = (u8(slot), gap)
       }
     }
+  }
+
+  // The table has no repeats, but each ranks behind the first slot with its color.
+  prove every slot in 0..@colors.size {
+    if is_match(@palette, @colors.size, slot, pixel) {
+      best is some(found) and least * 256 + found <= rank(@palette[slot], slot, pixel.point())
+    }
+  } by {
+    has_a_first(@colors, slot)
   }
 
   best

@@ -26,6 +26,7 @@ pub fn steady(
   for place in 0..frame_size {
     invariant are_fitting(pixels, is_flat, palette, indexes)
 
+    // An index is only ever copied between pixels of one color and place.
     invariant every at, pixel in pixels {
       is_given(pixels, frame_size, old indexes, place_of(at, frame_size), pixel, indexes[at])
     }

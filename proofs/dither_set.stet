@@ -68,27 +68,10 @@ proof fn frames_line_up(images: [Image], number: Int) {
     place_of(start_of(images, number) + place, frame_size) == place
   } by {
     if number > 0 { frames_line_up(images, number - 1) }
+
+    // This frame's pixel is one frame's size past the last one's.
     places_repeat(frame_size, start_of(images, max(number - 1, 0)) + place)
   }
-}
-
-proof fn pictures_keep_matches(
-  images: [Image],
-  pixels: [Color],
-  is_flat: [Bool],
-  palette: [Color],
-  reserved_count: Int,
-  indexes: [u8],
-) {
-  require is_flat.size == pixels.size, indexes.size == pixels.size
-  require marks_flat_areas(images, images.size, pixels, is_flat)
-  require every at, pixel in pixels {
-    is_flat[at] or keeps_match(palette, reserved_count, indexes[at], pixel)
-  }
-
-  claim keeps_matches(images, false, pixels, palette, reserved_count, indexes)
-
-  pictures_follow_in_turn(images)
 }
 
 // Each index comes from a pixel of the same color and place, which is flat or has kept its match.
@@ -116,23 +99,13 @@ proof fn steady_frames_keep_matches(
   claim keeps_matches(images, true, pixels, palette, reserved_count, indexes)
 
   frame_size = images[0].pixels.size
-  pictures_follow_in_turn(images)
   prove every at, pixel in pixels {
     if is_flat[at] {
       is_flat_in_a_frame(images, pixels, place_of(at, frame_size), pixel)
     }
   } by {
     number = picture_at(images, images.size, at)
-    place = at - start_of(images, number)
     frames_line_up(images, number)
-    prove place_of(start_of(images, number) + place, frame_size) == place
-    prove is_flat.get(start_of(images, number) + place)
-      == is_in_flat_area(part_of(pixels, images, number), images[number].width, place)
-  }
-
-  prove every at, pixel in pixels {
-    keeps_match(palette, reserved_count, indexes[at], pixel)
-      or is_flat_in_a_frame(images, pixels, place_of(at, frame_size), pixel)
   }
 
   prove every number in 0..images.size {
