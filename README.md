@@ -1,6 +1,6 @@
 # palette
 
-A library for C that reduces a full-color image to at most 256 colors, for small displays and sprite tools. It picks the palette from the image's own colors by splitting the most varied group again and again, keeps your reserved colors in the first slots, and dithers everything but flat areas. A set of sprites or an animation's frames can share one palette. It does no file handling.
+A library for C that reduces a full-color image to at most 256 colors, for small displays and sprite tools. It picks the palette from the image's own colors by splitting the most varied group again and again, keeps your reserved colors in the first slots, and dithers everything but flat areas and what's drawn in a reserved color. A set of sprites or an animation's frames can share one palette. It does no file handling.
 
 ## Try it
 This builds the library and a small converter, and turns a sample picture into an indexed PNG of 32 colors, with black and white reserved. The converter reads PPM and PAM, and leaves your old PNG as it was if it can't write the new one.
@@ -40,6 +40,16 @@ The size counts every entry, and the palette is shorter if the image needs fewer
 Running out of memory aborts the process, and so do indexes that overlap the pixels or the reserved colors. To get a status instead, call `palette_try_quantize`, as hosts/c/test.c does, and compile dist/c/palette_try.c with your program. If the indexes overlap, it writes to none of your arrays.
 
 On one core, a 320x240 photo takes about 15 ms. A 12-megapixel one takes about 2 s and 110 MB, and noise of that size about 6 s and 650 MB. Clearing faint pixels takes four more bytes for each pixel.
+
+## Thin lines and text
+Reserve the colors of your text, grids and outlines, and dithering won't break them up. A pixel matches a reserved color if they differ by at most 1 in each of red, green, blue and alpha, before any error is added. It then gets that color's slot, takes no error and passes none on. If it matches several, it gets the nearest, and the first of any that tie. Picked colors aren't matched, and matching doesn't change the palette. That goes for one picture, a set and an animation.
+
+These come before a match:
+- A picture whose colors fit comes back exactly, so its 129 stays 129 though 128 is reserved.
+- A flat area gets its nearest entry, which may be nearer than the color that it matches. In an animation, so do the other frames that have its color at the same place.
+- A transparent or cleared pixel matches nothing. An opaque one doesn't match a color of alpha 254, unless the palette has no opaque entry.
+
+Matching usually adds at most a tenth to a photo's time, and up to about 10 microseconds to a call. If most pixels each match dozens of reserved colors, a call can take about twice as long.
 
 ## Sets and animations
 `palette_quantize_set` takes any number of pictures, each of its own width and height. It gives them the palette that one picture would get if it had all their pixels, and dithers each by itself. There's one array of indexes, with the first picture's, then the second's, and so on.
@@ -84,6 +94,8 @@ A pixel whose alpha is from 1 to 7 is faint. If the image's colors don't all fit
 
 An area of one color is flat, and so isn't dithered, if it holds a 2x2 square and is large for its border. It needs 16 pixels for each pixel's side of border where the largest change in a channel is 1, and 4 for each side where it's 2, 3 or 4. So a smooth gradient's bands are dithered until they're 32 pixels wide, and stripes that differ by 2 to 4 are flat from 8. An enlarged gradient with steps over 4 comes back in bands.
 
+A smooth gradient that runs through a reserved color has a narrow undithered band there, since those pixels match it.
+
 In an animation, a pixel that changes at all, as with a camera's noise, may still flicker. In any set, colors count by their pixels, so a large picture sways the palette more than a small one.
 
 ## What's proved
@@ -99,6 +111,8 @@ In the rest, the image has its faint pixels cleared, unless it fits or would the
 - Every index names an entry, which is transparent just if its pixel is, and is then the first such entry. An opaque pixel stays opaque if there's a slot to pick, or an opaque reserved color.
 - The palette is worked out from the visible pixels, the size and the reserved colors. If a transparent color is reserved, nothing else counts. If none is, it also counts whether any pixel is transparent, since that takes a slot.
 - Every pixel of a flat area gets its nearest visible entry, so the area comes back as one color. For an opaque area that's the nearest opaque entry, if there is one. An area that was flat before the clearing comes back as one color too. area.stet says what a flat area is, and "nearest" is by `distance` in color.stet.
+- A visible pixel whose color is reserved comes back in a reserved slot of just that color.
+- If the image doesn't fit, a visible pixel that matches reserved colors gets the nearest of them, and the first of any that tie. That leaves out a pixel of a flat area, and in an animation, one whose color is flat at that place in any frame. A match has to be visible, and opaque if the pixel is and the palette has an opaque entry.
 - A set or an animation gets the palette that one picture would with all its pixels, in the order given.
 - In an animation, a place that has the same color in two frames has the same index in both. That holds of the colors as you gave them, too.
 
@@ -107,6 +121,7 @@ The proofs stop at the C interface. They take it that your pointers and sizes ar
 ## What's only tested
 - Which of the image's colors are picked when they don't all fit. That's compared with a plain version of the same method, through `quantize`. Nothing says that they're the best ones.
 - The dithering of pixels outside flat areas, against a plain version, and that it's the same as if you had cleared the faint pixels yourself.
+- That a pixel that matches passes on no error, and that those that match nothing are dithered by the usual rules.
 - That each picture of a set is dithered by itself, and which frame's index a place gets in an animation, where the pixel is flat in none.
 - The weights in `distance`, the order of the colors when they fit, and which reason a refusal gives.
-- Running out of memory and overlapping indexes under `palette_try_quantize` and `palette_try_quantize_set`, how long an animation takes, and the programs in hosts/c, which test/hosts.sh runs.
+- Running out of memory and overlapping indexes under `palette_try_quantize` and `palette_try_quantize_set`, how long an animation or 255 reserved colors take, and the programs in hosts/c, which test/hosts.sh runs.
