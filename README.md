@@ -105,23 +105,23 @@ These are claims on `quantize` and `quantize_set`, in palette.stet. For a set or
 - If the image's colors fit beside the reserved ones, and the transparent entry if it needs one, every visible pixel comes back exactly, even a faint one.
 - If they don't fit, and there's room for a transparent entry and a visible one, just the pixels under alpha 8 come back transparent, and no faint color is picked.
 
-In the rest, the image has its faint pixels cleared, unless it fits or would then be refused.
+In the rest, "the image" is what's left once its faint pixels are made transparent. That isn't done if its colors already fit, or if the call would then be refused.
 - If that image fits, every visible pixel of it comes back exactly.
-- The palette begins with the reserved colors, and then the transparent entry if one has to be added. Each other entry is a different visible color of the image, and isn't a reserved one. The palette has the size that you asked for, or less if every color already has an entry.
+- The palette begins with the reserved colors, and then the transparent entry if one has to be added. Each other entry is a different visible color of the image, and isn't a reserved one. The palette has the size that you asked for, or less if every color already has an entry. An entry may go unused.
 - Every index names an entry, which is transparent just if its pixel is, and is then the first such entry. An opaque pixel stays opaque if there's a slot to pick, or an opaque reserved color.
 - The palette is worked out from the visible pixels, the size and the reserved colors. If a transparent color is reserved, nothing else counts. If none is, it also counts whether any pixel is transparent, since that takes a slot.
-- Every pixel of a flat area gets its nearest visible entry, so the area comes back as one color. For an opaque area that's the nearest opaque entry, if there is one. An area that was flat before the clearing comes back as one color too. area.stet says what a flat area is, and "nearest" is by `distance` in color.stet.
+- Every pixel of a flat area gets its nearest visible entry, so the area comes back as one color. For an opaque area that's the nearest opaque entry, if there is one. An area that was flat before the clearing comes back as one color too. Limits, above, says what a flat area is, and "nearest" is by `distance` in color.stet.
 - A visible pixel whose color is reserved comes back in a reserved slot of just that color.
-- If the image doesn't fit, a visible pixel that matches reserved colors gets the nearest of them, and the first of any that tie. That leaves out a pixel of a flat area, and in an animation, one whose color is flat at that place in any frame. A match has to be visible, and opaque if the pixel is and the palette has an opaque entry.
+- If the image doesn't fit, a visible pixel that matches reserved colors gets the nearest of them, and the first of any that tie. Only visible reserved colors count, and for an opaque pixel only opaque ones, if the palette has any opaque entry. This doesn't cover a flat area, which takes in any thin line of its color that's joined to it. Nor does it cover an animation's pixel whose color is flat at that place in another frame.
 - A set or an animation gets the palette that one picture would with all its pixels, in the order given.
-- In an animation, a place that has the same color in two frames has the same index in both. That holds of the colors as you gave them, too.
+- In an animation, a place that has the same color in two frames has the same index in both.
 
 The proofs stop at the C interface. They take it that your pointers and sizes are true, and that the indexes don't overlap your other arrays.
 
 ## What's only tested
-- Which of the image's colors are picked when they don't all fit. That's compared with a plain version of the same method, through `quantize`. Nothing says that they're the best ones.
-- The dithering of pixels outside flat areas, against a plain version, and that it's the same as if you had cleared the faint pixels yourself.
-- That a pixel that matches passes on no error, and that those that match nothing are dithered by the usual rules.
+- Which of the image's colors are picked when they don't all fit. That's compared with a plain version of the same method, through `quantize`. Nothing says that they're good ones: a slot can go to a color one level off a reserved one while a very different color gets none, as REVIEWS.md shows.
+- The dithering of pixels that are neither flat nor a match, against a plain version, and that it's the same as if you had cleared the faint pixels yourself.
+- That a pixel that matches passes on no error.
 - That each picture of a set is dithered by itself, and which frame's index a place gets in an animation, where the pixel is flat in none.
 - The weights in `distance`, the order of the colors when they fit, and which reason a refusal gives.
 - Running out of memory and overlapping indexes under `palette_try_quantize` and `palette_try_quantize_set`, how long an animation or 255 reserved colors take, and the programs in hosts/c, which test/hosts.sh runs.
