@@ -1,9 +1,7 @@
 # Notes
 
 ## Open questions
-- Should a flat area that matches a reserved color get that color, where another entry is nearer? The ticket gives a matching pixel its slot "whatever is around it", but also says that flat areas stay as they are. They stay, so with 128 reserved and 129 picked, a block of 129 keeps 129 while a line of it gets 128. By rules 6 and 14, a line in an animation then gets 129 too, at each place where another frame has that block.
-- Is it right that rules 1, 4 and 9 outrank a match? The ticket doesn't name them, so they're kept. A picture that fits keeps its 129 though 128 is reserved, a transparent pixel doesn't match a color of alpha 1, and an opaque pixel doesn't match one of alpha 254 if the palette has an opaque entry.
-- Should the color under a transparent pixel choose between two reserved transparent colors? It doesn't count as the pixel's own color, so every such pixel still gets the first.
+There are none.
 
 ## Rules that must always hold
 For a set or an animation, "my picture" is all of its pictures' pixels together, and what's said of `palette_quantize` goes for `palette_quantize_set`.
@@ -22,13 +20,13 @@ For a set or an animation, "my picture" is all of its pictures' pixels together,
 12. **Output.** After the converter reports a failure, every old file is as it was, and there's no new one. It can write through a link, or to a pipe or a device, and only what has gone to a pipe or a device can't be taken back.
 13. **One palette.** A set gets the palette that one picture would if it had all their pixels, in the order given. A set of one gets that picture's indexes too.
 14. **No flicker.** In an animation, a place that has the same color in two frames has the same index in both.
-15. **Matches.** Dithering never takes a pixel off the reserved color that it matches. They match if they differ by at most 1 in each channel before any error is added, and rules 4 and 9 let the pixel have that color. Of several, it gets the nearest, and the first of any that tie.
+15. **Matches.** Dithering never takes a pixel off the reserved color that it matches. They match if they differ by at most 1 in each channel before any error is added, and rules 4 and 9 let the pixel have that color. Of several, it gets the nearest, and the first of any that tie. There are two exceptions. A picture that fits comes back exactly, by rule 1. A flat pixel gets its nearest entry, and in an animation so does each pixel that has its color at the same place, by rules 6 and 14.
 16. **Only matches.** Matching never changes my palette, and if no pixel matches, it changes no index.
 
 ## Other rules
 - The color under a transparent pixel isn't kept, even when the colors fit. Every such pixel comes back as the one transparent entry.
 - The transparent entry counts toward the palette's size.
-- If the image has a transparent pixel, it gets the first reserved color whose alpha is 0. If there's none, (0, 0, 0, 0) is added right after the reserved colors.
+- If the image has a transparent pixel, it gets the first reserved color whose alpha is 0, whatever color is hidden under it. If there's none, (0, 0, 0, 0) is added right after the reserved colors.
 - A color that's reserved twice keeps both slots. Of entries that are equally near, a pixel gets the first.
 - When the colors fit, they follow in the order that they first appear.
 - Colors count by how many pixels they have, both in splitting a group and in choosing its entry.
@@ -39,7 +37,8 @@ For a set or an animation, "my picture" is all of its pictures' pixels together,
 - An area is all the pixels of one visible color that are joined by their sides. It's flat if it holds a 2x2 square, and has the pixels that its border needs. Each pixel's side of border needs 16 if the largest change in a channel is 1, and 4 if it's 2, 3 or 4. Those needs add up. A side needs none if the change is larger, or if it's beside a transparent pixel or the picture's edge.
 - A flat area gets its nearest entry, which needn't be its own color. To keep its own color, reserve it.
 - Errors go by Floyd and Steinberg's weights, along rows that run each way in turn. They don't enter or leave a pixel that's flat, is transparent or matches a reserved color, or pass between an opaque pixel and a partly transparent one.
-- A picture that fits and a flat area aren't dithered, so their pixels get their nearest entries, even if they match another.
+- Rules 1, 4 and 9 outrank a match. A picture that fits keeps its 129 though 128 is reserved, a transparent pixel doesn't match a color of alpha 1, and an opaque pixel doesn't match one of alpha 254 if the palette has an opaque entry.
+- A flat area gets its nearest entry even if it matches another. So with 128 reserved and 129 picked, a block of 129 keeps 129 while a line of it gets 128.
 - An opaque pixel that rule 9 keeps from a reserved color gets the nearest opaque one that it matches, and is dithered if there's none.
 - Faint pixels are cleared before they're matched, and a transparent pixel matches nothing.
 - A picked color may go unused, if its pixels all match a reserved one.
