@@ -13,6 +13,7 @@ import zlib
 from pathlib import Path
 
 PROGRAMS = Path(sys.argv.pop()).resolve()
+NOT_AN_INPUT = "it's a PPM or PAM that isn't an input, so it won't be replaced"
 
 
 def read_png(data):
@@ -488,6 +489,34 @@ class Sets(FileTest):
         self.assertTrue(contents(folder) == before)
         self.assertEqual(convert_set(pairs, form="--frames"), (0, ""))
         self.assertEqual([path.read_bytes() for path in folder.iterdir()], self.pngs_of([source]) * 400)
+
+
+class Originals(FileTest):
+    def test_a_wildcard_destroys_no_frame(self):
+        picture, folder = self.scene().read_bytes(), self.new_folder()
+        frames = [f"walk{number}.pam" for number in range(1, 5)]
+        for name in frames:
+            (folder / name).write_bytes(picture)
+        (folder / "link").symlink_to("walk2.pam")
+        before = contents(folder)
+        for arguments, named in [
+            (["--frames", "16", "--", *frames], "walk2.pam"),
+            (["--set", "16", "--", *frames], "walk2.pam"),
+            (["walk1.pam", "walk2.pam", "16"], "walk2.pam"),
+            (["walk1.pam", "link", "16"], "link"),
+        ]:
+            done = subprocess.run([PROGRAMS / "reduce", *arguments], cwd=folder, capture_output=True, text=True)
+            self.assertEqual((done.returncode, done.stderr), (1, f"reduce: {named}: {NOT_AN_INPUT}\n"))
+            self.assertTrue(contents(folder) == before)
+
+    def test_an_input_an_old_png_or_an_empty_file_is_replaced(self):
+        source, folder = self.scene(), self.new_folder()
+        png = run(source.read_bytes(), "32", "000000", "ffffff")[2]
+        (folder / "old.png").write_bytes(run(source.read_bytes(), "4")[2])
+        (folder / "empty").touch()
+        for target in folder / "old.png", folder / "empty", source:
+            convert(source, target, check=True)
+            self.assertTrue(target.read_bytes() == png)
 
 
 unittest.main()
