@@ -518,5 +518,43 @@ class Originals(FileTest):
             convert(source, target, check=True)
             self.assertTrue(target.read_bytes() == png)
 
+    def test_a_run_is_refused_just_if_it_would_replace_a_picture_that_it_does_not_read(self):
+        pictures = [b"P6 1 1 255 abc", b"P7\nWIDTH 1\nHEIGHT 1\nDEPTH 3\nMAXVAL 255\nENDHDR\nabc"]
+        others = [b"P6", b"P7x", b"P6 1 1 65535 aabbcc", b"", b"P", b"P5 1 1 255 a", b"p6", b" P6", b"Q7", None]
+        for seed in range(300):
+            rng, folder = random.Random(seed), self.new_folder()
+            held = [pictures[0], *(rng.choice(rng.choice([pictures, others])) for _ in range(5))]
+            names = []
+            for at, data in enumerate(held):
+                names.append([f"{at}", f"./{at}", f"soft {at}"])
+                (folder / f"soft {at}").symlink_to(f"{at}")
+                if data is not None:
+                    (folder / f"{at}").write_bytes(data)
+                    if rng.random() < 0.5:
+                        os.link(folder / f"{at}", folder / f"hard {at}")
+                        names[at].append(f"hard {at}")
+
+            written = rng.sample(range(len(held)), rng.randint(1, 4))
+            read = rng.choices([at for at, data in enumerate(held) if data in pictures], k=len(written))
+            pairs = [(rng.choice(names[source]), rng.choice(names[target])) for source, target in zip(read, written)]
+            lost = [name for at, (_, name) in zip(written, pairs)
+                    if at not in read and (held[at] or b"")[:2] in (b"P6", b"P7")]
+            if len(pairs) == 1:
+                arguments = [*pairs[0], "4"]
+            else:
+                arguments = [rng.choice(["--set", "--frames"]), "4", "--", pairs[0][0], "/dev/stdout", *itertools.chain(*pairs)]
+
+            os.utime(folder, (1e9, 1e9))
+            before = contents(folder)
+            done = subprocess.run([PROGRAMS / "reduce", *arguments], cwd=folder, capture_output=True)
+            with self.subTest(seed=seed):
+                if lost:
+                    self.assertEqual((done.returncode, done.stderr.decode()), (1, f"reduce: {lost[0]}: {NOT_AN_INPUT}\n"))
+                    # The folder's time shows that no file was there even for a moment.
+                    self.assertEqual((done.stdout, contents(folder), folder.stat().st_mtime), (b"", before, 1e9))
+                else:
+                    self.assertEqual((done.returncode, done.stderr), (0, b""))
+                    self.assertEqual({read_png((folder / name).read_bytes())[0][0] for _, name in pairs}, {b"abc\xff"})
+
 
 unittest.main()
