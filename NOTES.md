@@ -22,6 +22,7 @@ For a set or an animation, "my picture" is all of its pictures' pixels together,
 14. **No flicker.** In an animation, a place that has the same color in two frames has the same index in both.
 15. **Matches.** Dithering never takes a pixel off the reserved color that it matches. They match if they differ by at most 1 in each channel before any error is added, and rules 4 and 9 let the pixel have that color. Of several, it gets the nearest, and the first of any that tie. There are two exceptions. A picture that fits comes back exactly, by rule 1. A flat pixel gets its nearest entry, and in an animation so does each pixel that has its color at the same place, by rules 6 and 14.
 16. **Only matches.** Matching never changes my palette, and if no pixel matches, it changes no index.
+17. **Originals.** The converter never replaces a readable PPM or PAM, unless it's also an input.
 
 ## Other rules
 - The color under a transparent pixel isn't kept, even when the colors fit. Every such pixel comes back as the one transparent entry.

@@ -11,6 +11,8 @@ This builds the library and a small converter, and turns a sample picture into a
     dist/scene > dist/scene.pam
     dist/reduce dist/scene.pam dist/scene.png 32 000000 ffffff
 
+The converter won't replace an ordinary file that begins with P6 or P7, unless that file is also one of the run's inputs, by any name. It exits with 1, names the first such output and writes nothing, even to a pipe. So a slip such as `reduce --frames 16 -- *.pam` costs you no picture. That's all that it protects: an input that you also give as an output is replaced, and so is any other kind of file, or one that it can't read.
+
 ## Call it
 Build this in the same way as reduce.c. dist/c/palette.h describes the types and the failures.
 

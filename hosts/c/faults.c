@@ -27,3 +27,4 @@ int fsync(int file) { return CALL(fsync, file); }
 int rename(const char *from, const char *to) { return CALL(rename, from, to); }
 int link(const char *from, const char *to) { return CALL(link, from, to); }
 int ftruncate(int file, off_t size) { return CALL(ftruncate, file, size); }
+ssize_t pread(int file, void *bytes, size_t size, off_t at) { return CALL(pread, file, bytes, size, at); }

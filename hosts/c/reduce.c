@@ -74,9 +74,10 @@ static bool is_at_picture_end(FILE *file, uint8_t first_level) {
   return c == EOF || (c == 'P' && isdigit(getc(file)) && isspace(getc(file)));
 }
 
-static palette_Image read_picture(const char *path) {
+// Sets `found` to the file that was read.
+static palette_Image read_picture(const char *path, struct stat *found) {
   FILE *file = fopen(path, "rb");
-  if (!file) stop(path, strerror(errno));
+  if (!file || fstat(fileno(file), found)) stop(path, strerror(errno));
 
   long width = -1, height = -1, depth = -1, max_level = -1;
   char kind[word_capacity] = "";
@@ -329,9 +330,34 @@ static void undo_outputs(void) {
 }
 
 static int compare_files(const void *a, const void *b) {
-  const struct stat *x = &((const Output *)a)->found, *y = &((const Output *)b)->found;
+  const struct stat *x = a, *y = b;
   if (x->st_dev != y->st_dev) return x->st_dev < y->st_dev ? -1 : 1;
   return x->st_ino < y->st_ino ? -1 : x->st_ino > y->st_ino;
+}
+
+static int compare_outputs(const void *a, const void *b) {
+  return compare_files(&((const Output *)a)->found, &((const Output *)b)->found);
+}
+
+// Returns false if the file can't be read.
+static bool begins_as_picture(const char *path) {
+  int file = open(path, O_RDONLY);
+  if (file < 0) return false;
+  char start[2];
+  bool is_picture = pread(file, start, 2, 0) == 2 && start[0] == 'P' && (start[1] == '6' || start[1] == '7');
+  close(file);
+  return is_picture;
+}
+
+// Fails if an output is a PPM or PAM that isn't an input, as a wildcard makes every second one. It sorts `inputs`.
+static void protect_originals(const Output *outputs, struct stat *inputs, size_t count) {
+  qsort(inputs, count, sizeof *inputs, compare_files);
+  for (const Output *each = outputs; each < outputs + count; each++) {
+    struct stat found;
+    if (stat(each->path, &found) || !S_ISREG(found.st_mode)) continue;
+    if (bsearch(&found, inputs, count, sizeof *inputs, compare_files)) continue;
+    if (begins_as_picture(each->path)) stop(each->path, "it's a PPM or PAM that isn't an input, so it won't be replaced");
+  }
 }
 
 // Finds what's at the path, and fails if it's an ordinary file that's already in the tree `seen`.
@@ -344,7 +370,7 @@ static void find_or_create(Output *output, void **seen) {
   if (S_ISDIR(output->found.st_mode)) stop(output->path, strerror(EISDIR));
   if (!S_ISREG(output->found.st_mode)) return;
 
-  Output **first = tsearch(output, seen, compare_files);
+  Output **first = tsearch(output, seen, compare_outputs);
   if (!first) stop("memory", strerror(ENOMEM));
   const char *problem = "the same file is already the output ";
   if (*first != output) stop(output->path, joined(problem, strlen(problem), (*first)->path));
@@ -376,7 +402,7 @@ static void save(Output *outputs, size_t count) {
   saving.count = 0;
   for (Output *each = outputs; each < end; each++) {
     if (each->state == replaced && each->backup) unlink(each->backup);
-    tdelete(each, &seen, compare_files);
+    tdelete(each, &seen, compare_outputs);
     free(each->target);
     free(each->draft);
     free(each->backup);
@@ -459,8 +485,9 @@ int main(int argc, char **argv) {
   for (size_t slot = 0; slot < request.color_count; slot++) reserved[slot] = parse_color(request.colors[slot]);
   size_t count = request.picture_count, pixel_count = 0;
   palette_Image *images = allocate(count, sizeof *images);
+  struct stat *inputs = allocate(count, sizeof *inputs);
   for (size_t at = 0; at < count; at++) {
-    images[at] = read_picture(request.paths[2 * at]);
+    images[at] = read_picture(request.paths[2 * at], &inputs[at]);
     pixel_count += images[at].pixels.size;
   }
   uint8_t *indexes = allocate(pixel_count, 1);
@@ -477,6 +504,7 @@ int main(int argc, char **argv) {
   for (size_t at = 0, from = 0; at < count; from += images[at++].pixels.size) {
     outputs[at] = (Output){.path = request.paths[2 * at + 1], .png = make_png(images[at], result.ok, indexes + from)};
   }
+  protect_originals(outputs, inputs, count);
   save(outputs, count);
 
   for (size_t at = 0; at < count; at++) {
@@ -486,6 +514,7 @@ int main(int argc, char **argv) {
   palette_drop_ColorList(&result.ok);
   free(outputs);
   free(indexes);
+  free(inputs);
   free(images);
   free(reserved);
   return 0;

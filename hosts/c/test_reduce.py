@@ -556,5 +556,10 @@ class Originals(FileTest):
                     self.assertEqual((done.returncode, done.stderr), (0, b""))
                     self.assertEqual({read_png((folder / name).read_bytes())[0][0] for _, name in pairs}, {b"abc\xff"})
 
+    def test_a_picture_that_cannot_be_read_is_replaced(self):
+        target = self.scene("10")
+        convert(self.scene("20"), target, program="faults", env={"FAIL": "pread"}, check=True)
+        self.assertEqual(len(read_png(target.read_bytes())[1]), 30 * 20)
+
 
 unittest.main()
