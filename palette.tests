@@ -176,6 +176,21 @@ test "an opaque pixel gets a faint entry, and not a transparent one, if there's 
   expect reduce([black], 1, 2, [transparent, rgba(255, 255, 255, 1)]).indexes == [1]
 }
 
+const nearly_red = rgba(255, 0, 0, 254)
+const yellow = rgb(255, 255, 0)
+
+test "one opaque pixel doesn't outvote many that are nearly opaque" {
+  out = reduce([yellow] + List.filled(49, nearly_red) + List.filled(50, black), 10, 2, [])
+  expect Set.of(out.palette) == Set.of([black, nearly_red])
+  expect out.pixels() == [black] + List.filled(49, nearly_red) + List.filled(50, black)
+}
+
+test "a single entry is opaque if any pixel is" {
+  expect reduce([yellow] + List.filled(49, nearly_red) + List.filled(50, black), 10, 1, []).palette
+    == [black]
+  expect reduce([yellow] + List.filled(99, nearly_red), 10, 1, []).palette == [yellow]
+}
+
 test "a flat patch is one color, while the gradient around it is dithered" {
   in_patch = List.filled_by(64 * 32, at => 20 <= at % 64 < 40 and 4 <= at / 64 < 12)
   pixels = List.filled_by(64 * 32, at => gray(if in_patch[at] { 140 } else { 96 + at % 64 / 4 }))

@@ -117,6 +117,18 @@ class Reduce(unittest.TestCase):
             self.assertEqual([entry.hex() for entry in palette], expected.split())
             self.assertEqual((len(grid), sum(indexes[at] == 0 for at in grid)), (14976, 14976))
 
+    def test_a_nearly_opaque_banner_keeps_its_color(self):
+        header, end, body = subprocess.check_output([PROGRAMS / "scene"]).partition(b"ENDHDR\n")
+        header = header.replace(b"HEIGHT 320", b"HEIGHT 360")
+        for color, last, sizes in ("ff0000fe", "c04000ff", [16, 32, 48, 64]), ("fffffffe", "fffffffe", [16, 32]):
+            pixels = body + bytes.fromhex(color * 19199 + last)
+            for size in sizes:
+                with self.subTest(color=color, size=size):
+                    palette, indexes = self.reduced(header + end + pixels, str(size))
+                    self.assertEqual({palette[index].hex() for index in indexes[-19200:-1]}, {color})
+                    opaque = {index for index, alpha in zip(indexes, pixels[3::4], strict=True) if alpha == 255}
+                    self.assertEqual({palette[index][3] for index in opaque}, {255})
+
     def test_a_bad_request_is_explained_and_writes_nothing(self):
         dot = b"P6 1 1 255 abc"
         for picture, arguments, reason in [
