@@ -1,4 +1,5 @@
 import random
+import ./color { distance }
 import ./dither { dither }
 import ./flat { find_flat_pixels }
 import ./plain_pick { plain_picks }
@@ -680,6 +681,52 @@ test "an animation gets a set's answer, but for one index where a place keeps it
       source = alike.first_where(other => is_flat[other][place]) else alike[0]
       expect animation.indexes[number][place] == set.indexes[source][place]
     }
+  }
+}
+
+// Returns opaque colors that are far from each other.
+fn distant_colors(count: Size, edit rng: random.Rng) -> List<Color> {
+  var colors = List.filled_by(27, at => rgb(at / 9 * 127, at / 3 % 3 * 127, at % 3 * 127))
+  rng.shuffle(edit colors)
+  colors.truncate(count)
+  colors
+}
+
+test "large areas keep their colors at any alpha, whatever few opaque pixels there are" (
+  seed: u32,
+) {
+  var rng = random.new(seed)
+  areas = distant_colors(rng.between(1, 5), edit rng).map(color => {
+    Color { ..color, alpha: [255, 254, 254, u8(rng.between(8, 254))][rng.below(4)] }
+  })
+
+  // A stray that's much like an area may stand for it, since that does no harm.
+  strays = List
+    .filled_by(rng.between(1, 3), _ => Color { ..random_color(edit rng), alpha: 255 })
+    .filter(stray => areas.all(area => distance(area.point(), stray.point()) > 2000))
+
+  // There's a slot for each area, and one for the strays if no other entry is opaque.
+  reserved = List.filled(each(0, 1), rgba(60, 60, 60, each(254, 255)))
+  size = reserved.size + areas.size + Int(not (areas + reserved).any(color => color.is_opaque()))
+  pictures = areas.map(area => List.filled(1000, area)) + [strays]
+  out = reduce_set(pictures.map(pixels => row(pixels)), size, reserved)
+  for at, area in areas {
+    expect out.indexes[at].all(index => out.palette[index] == area)
+  }
+
+  expect out.indexes[areas.size].all(index => out.palette[index].is_opaque())
+}
+
+test "an area keeps its color if its pixels are a mix of opaque and nearly opaque" (seed: u32) {
+  var rng = random.new(seed)
+  areas = distant_colors(rng.between(1, 5), edit rng)
+  pixels = areas.flat_map(area => {
+    opaque = rng.between(0, 100)
+    List.filled(opaque, area) + List.filled(100 - opaque, Color { ..area, alpha: 254 })
+  })
+
+  for at, after in reduce(pixels, 10, areas.size, []).pixels() {
+    expect Color { ..after, alpha: 255 } == areas[at / 100]
   }
 }
 

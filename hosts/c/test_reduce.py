@@ -129,6 +129,13 @@ class Reduce(unittest.TestCase):
                     opaque = {index for index, alpha in zip(indexes, pixels[3::4], strict=True) if alpha == 255}
                     self.assertEqual({palette[index][3] for index in opaque}, {255})
 
+    def test_a_picture_with_hard_edges_and_nothing_reserved_gets_the_png_that_it_always_has(self):
+        header, end, body = subprocess.check_output([PROGRAMS / "scene"]).partition(b"ENDHDR\n")
+        pixels = bytearray(body)
+        pixels[3::4] = bytes(255 if alpha >= 128 else 0 for alpha in body[3::4])
+        for size, checksum in (2, 0x44efcd3b), (16, 0x1a71e58f), (256, 0x094a4582):
+            self.assertEqual(zlib.crc32(run(header + end + pixels, str(size))[2]), checksum)
+
     def test_a_bad_request_is_explained_and_writes_nothing(self):
         dot = b"P6 1 1 255 abc"
         for picture, arguments, reason in [
