@@ -31,6 +31,8 @@ For a set or an animation, "my picture" is all of its pictures' pixels together,
 - A color that's reserved twice keeps both slots. Of entries that are equally near, a pixel gets the first.
 - When the colors fit, they follow in the order that they first appear.
 - Colors count by how many pixels they have, both in splitting a group and in choosing its entry.
+- A group's entry needn't be opaque though some of its pixels are, and those then get another entry that is. An opaque color stands for the group instead if that leaves its pixels nearer to their entries in all. So an area of alpha 254 may come back opaque, where opaque pixels have much the same color.
+- If no entry would be opaque and a pixel is, an opaque color takes the slot that's least missed.
 - A group of colors that's near a reserved one gives up its slot, if splitting another group gains more.
 - Whether a request is refused goes by the picture as it was given. If only the cleared picture would be refused, since there's no room for a transparent entry, its faint pixels stay visible.
 - The cleared picture may fit, and then the rest of it comes back exactly. Reserved colors are never cleared, but a faint pixel is even if its color is reserved.

@@ -15,6 +15,8 @@ type Spread = i128 where 0 <= it < 1 << 68
 // One of the image's colors. `id` is its position in the counts that it came from.
 pub data Swatch { id: u32, point: Point, pixels: PixelCount }
 
+pub fn Swatch.is_opaque(self) -> Bool { @point[alpha_channel] == 255 }
+
 pub spec fn pixels_in(swatches: [Swatch]) -> Int {
   claim result >= swatches.size
 
@@ -51,7 +53,8 @@ pub data Group {
   from: Size,
   to: Size,
   pixels: PixelCount,
-  // The mean of its pixels. If any of them is opaque, so is the center, as its entry has to be.
+  opaque_pixels: Size,
+  // The mean of its pixels.
   center: Point,
   // For each channel, the sum of its pixels' weighted squared distances from the center.
   spreads: [Spread; 4],
@@ -68,12 +71,11 @@ pub spec fn Group.describes(self, swatches: [Swatch]) -> Bool {
   if not @from < @to <= swatches.size { return false }
 
   members = @members(swatches)
-  @is_opaque() == members.any(swatch => swatch.point[alpha_channel] == 255)
-    and every channel in 0..4 {
-      is_amid(members, channel, @center[channel])
-        and (@spreads[channel] == 0)
-          == members.all(swatch => swatch.point[channel] == @center[channel])
-    }
+  @has_opaque() == members.any(swatch => swatch.is_opaque()) and every channel in 0..4 {
+    is_amid(members, channel, @center[channel])
+      and (@spreads[channel] == 0)
+        == members.all(swatch => swatch.point[channel] == @center[channel])
+  }
 }
 
 spec fn is_amid(swatches: [Swatch], channel: Int, level: Int) -> Bool {
@@ -92,10 +94,11 @@ pub fn Group.of(swatches: [Swatch], from: Size, to: Size) -> Group {
 
   members = swatches[from..to]
   prove pixels_in(members) <= max_pixels
-  var pixels = 0, sums = [0; 4], squares = [u64(0); 4], has_opaque = false
+  var pixels = 0, opaque_pixels = 0, sums = [0; 4], squares = [u64(0); 4]
   for at, swatch in members {
     invariant pixels == pixels_in(members[..at])
-    invariant has_opaque == members[..at].any(each => each.point[alpha_channel] == 255)
+    invariant 0 <= opaque_pixels <= pixels
+    invariant (opaque_pixels > 0) == members[..at].any(each => each.is_opaque())
     invariant every c in 0..4 {
       sums[c] == level_sum(members[..at], c) and squares[c] == square_sum(members[..at], c)
     }
@@ -106,7 +109,7 @@ pub fn Group.of(swatches: [Swatch], from: Size, to: Size) -> Group {
 
     prove pixels + swatch.pixels == pixels_in(members[..at + 1]) <= max_pixels
     pixels += swatch.pixels
-    has_opaque |= swatch.point[alpha_channel] == 255
+    opaque_pixels += if swatch.is_opaque() { swatch.pixels } else { 0 }
     for channel, level in swatch.point {
       sums[channel] += swatch.pixels * level
       squares[channel] += u64(swatch.pixels * level) * level
@@ -120,7 +123,7 @@ pub fn Group.of(swatches: [Swatch], from: Size, to: Size) -> Group {
         and (spreads[c] == 0) == members.all(swatch => swatch.point[c] == center[c])
     }
 
-    level = if channel == alpha_channel and has_opaque { 255 } else { (sum + pixels / 2) / pixels }
+    level = (sum + pixels / 2) / pixels
     proof mean_is_amid(members, channel)
     prove is_amid(members, channel, level) and 0 <= level <= 255
     proof scatter_is_a_sum_of_squares(members, channel, level)
@@ -129,7 +132,7 @@ pub fn Group.of(swatches: [Swatch], from: Size, to: Size) -> Group {
       (i128(squares[channel]) - i128(2 * sum - pixels * level) * level) * weights[channel]
   }
 
-  Group { from, to, pixels, center, spreads }
+  Group { from, to, pixels, opaque_pixels, center, spreads }
 }
 
 // How varied the group is. It's 0 only if it has one color.
@@ -139,7 +142,14 @@ pub fn Group.spread(self) -> i128 {
   @spreads.sum()
 }
 
-pub fn Group.is_opaque(self) -> Bool { @center[alpha_channel] == 255 }
+pub fn Group.has_opaque(self) -> Bool { @opaque_pixels > 0 }
+
+// How much further the group's pixels are from `point` than from its center.
+pub fn Group.loss_at(self, point: Point) -> i128 {
+  claim 0 <= result < 1 << 70
+
+  i128(@pixels) * distance(point, @center)
+}
 
 // Cuts the group across its most varied channel. This only reorders the group's own swatches, so
 // the whole is still as good a group as its halves.
@@ -150,7 +160,7 @@ pub fn Group.split(self, edit swatches: [Swatch]) -> (Group, Group) {
   claim never panics
   claim result.0.from == @from and result.0.to == result.1.from and result.1.to == @to
   claim result.0.describes(swatches) and result.1.describes(swatches) and @describes(swatches)
-  claim if @is_opaque() { result.0.is_opaque() or result.1.is_opaque() }
+  claim if @has_opaque() { result.0.has_opaque() or result.1.has_opaque() }
   claim is_permutation(swatches, old swatches)
   claim swatches[..@from] == (old swatches)[..@from] and swatches[@to..] == (old swatches)[@to..]
 
@@ -238,17 +248,16 @@ fn best_cut(swatches: [Swatch], channel: Int) -> Int {
   best
 }
 
-// Returns the member that stands for the group, which is the one nearest to its center. An opaque
-// group gets an opaque one.
-pub fn Group.representative(self, swatches: [Swatch]) -> Swatch {
-  proved require @describes(swatches)
+// Returns the member that's nearest to the group's center, or the nearest opaque one.
+pub fn Group.representative(self, swatches: [Swatch], must_be_opaque: Bool = false) -> Swatch {
+  proved require @describes(swatches) and (@has_opaque() or not must_be_opaque)
 
   claim never panics
   claim @members(swatches).has(result)
-  claim if @is_opaque() { result.point[alpha_channel] == 255 }
+  claim if must_be_opaque { result.is_opaque() }
 
   nearest = swatches[@from..@to].min_by(swatch => {
-    is_ruled_out = @is_opaque() and swatch.point[alpha_channel] != 255
+    is_ruled_out = must_be_opaque and not swatch.is_opaque()
     (is_ruled_out, distance(swatch.point, @center))
   })
 

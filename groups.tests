@@ -40,16 +40,17 @@ test "the member nearest the center stands for a group" {
   expect whole(swatches).representative(swatches).id == 1
 }
 
-test "a group with one opaque pixel is represented by it" {
+test "one opaque pixel stands for a group only if an opaque one has to" {
   swatches = swatches_of(Map.of_pairs([(rgba(0, 0, 0, 254), 99), (gray(200), 1)]))
-  expect whole(swatches).representative(swatches).id == 1
+  expect whole(swatches).representative(swatches).id == 0
+  expect whole(swatches).representative(swatches, must_be_opaque: true).id == 1
 }
 
 test "the sums hold for the most pixels that an image can have" {
   half = max_pixels / 2
   var swatches = swatches_of(Map.of_pairs([(rgba(0, 0, 0, 1), half), (gray(255), half)]))
   group = whole(swatches)
-  expect group.spread() == i128(half) * (9 * (128 * 128 + 127 * 127) + 9 * 254 * 254)
+  expect group.spread() == i128(half) * (9 * (128 * 128 + 127 * 127) + 9 * 2 * 127 * 127)
 
   (low, high) = group.split(edit swatches)
   expect (low.center, high.center) == (rgba(0, 0, 0, 1).point(), gray(255).point())

@@ -479,7 +479,7 @@ test "the picked colors agree with the plain version" (seed: u32) {
   allowed = plain_picks(seen.pixels, room, reserved) else return
   palette = tight.reduced().palette
   expect palette.size == tight.size
-  for at, entry in palette.last_items(room) { expect allowed[at].has(entry) }
+  expect allowed.has(palette.last_items(room))
 }
 
 // A set's answer, with a list of indexes for each picture.

@@ -2,7 +2,8 @@
 
 part proofs/pick
 
-import ./color { Color, distance, has_opaque }
+import ./color { Color, has_opaque }
+import ./entries { choose_entries }
 import ./groups { Group, Swatch, are_pixel_counts, max_pixels, pixels_in, swatches_of }
 
 // Picks from the colors in `counts`, to go beside `reserved`.
@@ -24,7 +25,7 @@ pub fn pick_colors(counts: Map<Color, Int>, room: Size, reserved: [Color]) -> Li
     // Splitting only reorders the swatches, and no two groups share one.
     invariant are_sound(groups, swatches) and is_permutation(swatches, unsorted)
     invariant 1 <= groups.size <= room and members_in(groups) == swatches.size
-    invariant if has_opaque(counts.keys()) { any_is_opaque(groups) }
+    invariant if has_opaque(counts.keys()) { any_has_opaque(groups) }
 
     groups = split_most_varied(groups, edit swatches) else break
   }
@@ -36,7 +37,7 @@ pub fn pick_colors(counts: Map<Color, Int>, room: Size, reserved: [Color]) -> Li
   for _ in stand_ins {
     invariant are_sound(groups, swatches) and is_permutation(swatches, unsorted)
     invariant groups.size == min(room, counts.size)
-    invariant if has_opaque(counts.keys()) { any_is_opaque(groups) or has_opaque(stand_ins) }
+    invariant if has_opaque(counts.keys()) { any_has_opaque(groups) or has_opaque(stand_ins) }
 
     groups = trade_for_split(groups, stand_ins, edit swatches) else break
   }
@@ -46,16 +47,8 @@ pub fn pick_colors(counts: Map<Color, Int>, room: Size, reserved: [Color]) -> Li
     swatch.id < counts.size and counts.key_at(swatch.id).point() == swatch.point
   }
 
-  picked = groups.map(group => counts.key_at(group.representative(swatches).id))
-  prove every at, color in picked {
-    any member in groups[at].from..groups[at].to { swatches[member].point == color.point() }
-  }
-
-  prove every at, group in groups {
-    if group.is_opaque() { picked[at].alpha == 255 }
-  }
-
-  picked
+  entries = choose_entries(groups, swatches, stand_ins.map(entry => entry.point()))
+  entries.map(swatch => counts.key_at(swatch.id))
 }
 
 // Returns the groups with one of them split in two, or none if none can be.
@@ -66,7 +59,7 @@ fn split_most_varied(groups: [Group], edit swatches: [Swatch]) -> List<Group>? {
   claim is_permutation(swatches, old swatches) and are_sound(groups, swatches)
   claim if result is some(more) { more.size == groups.size + 1 and are_sound(more, swatches) }
   claim if result is some(more) { members_in(more) == members_in(groups) }
-  claim if result is some(more) and any_is_opaque(groups) { any_is_opaque(more) }
+  claim if result is some(more) and any_has_opaque(groups) { any_has_opaque(more) }
   claim if result is none {
     every group in groups { group.spread() == 0 }
   }
@@ -90,8 +83,8 @@ fn trade_for_split(groups: [Group], stand_ins: [Color], edit swatches: [Swatch])
   claim never panics
   claim is_permutation(swatches, old swatches) and are_sound(groups, swatches)
   claim if result is some(traded) { traded.size == groups.size and are_sound(traded, swatches) }
-  claim if result is some(traded) and any_is_opaque(groups) {
-    any_is_opaque(traded) or has_opaque(stand_ins)
+  claim if result is some(traded) and any_has_opaque(groups) {
+    any_has_opaque(traded) or has_opaque(stand_ins)
   }
 
   var finer = try split_most_varied(groups, edit swatches)
@@ -121,10 +114,10 @@ fn total_spread(groups: [Group]) -> i128 {
 // Returns how much further the group's pixels would be from the best stand-in than from its center,
 // or none if no stand-in may serve it.
 fn loss_if_dropped(group: Group, stand_ins: [Color]) -> i128? {
-  claim if result is not none and group.is_opaque() { has_opaque(stand_ins) }
+  claim if result is not none and group.has_opaque() { has_opaque(stand_ins) }
 
   stand_ins
-    .filter(entry => entry.is_opaque() or not group.is_opaque())
-    .map(entry => i128(group.pixels) * distance(entry.point(), group.center))
+    .filter(entry => entry.is_opaque() or not group.has_opaque())
+    .map(entry => group.loss_at(entry.point()))
     .min()
 }

@@ -1,12 +1,12 @@
 // A slow, plain version of how colors are picked. It works on lists of pixels, so it has no counts
-// or running sums, and it shares no code with pick.stet or groups.stet.
+// or running sums, and it shares no code with pick.stet, groups.stet or entries.stet.
 
 import ./color { Color }
 
-// For each slot that's left to pick, returns the colors that may fill it. There are several if they
+// Returns each list of colors that may be picked. There are several if two members of a group
 // tie. Returns none if two cuts tie, since rounding then decides between them.
 pub fn plain_picks(pixels: [Color], room: Int, reserved: [Color]) -> List<List<Color>>? {
-  if room == 0 { return [] }
+  if room == 0 { return [[]] }
 
   var groups: List<List<Color>> = [
     pixels.filter(pixel => pixel.alpha > 0 and not reserved.has(pixel)),
@@ -26,7 +26,62 @@ pub fn plain_picks(pixels: [Color], room: Int, reserved: [Color]) -> List<List<C
     groups = finer
   }
 
-  groups.map(group => nearest_members(group))
+  var picks = List<List<Color>>()
+  for entries in every_choice(groups.map(group => nearest_members(group, group))) {
+    slots = List
+      .filled_by(groups.size, slot => slot)
+      .filter(slot => has_opaque(groups[slot]) and entries[slot].alpha < 255)
+    rivals = slots.map(slot => nearest_members(opaque_of(groups[slot]), groups[slot]))
+    for chosen in every_choice(rivals) {
+      offers = List.filled_by(slots.size, at => (slots[at], chosen[at]))
+      picks.push(with_opaque_entries(groups, entries, offers, stand_ins))
+    }
+  }
+
+  picks
+}
+
+fn every_choice(options: [List<Color>]) -> List<List<Color>> {
+  var choices: List<List<Color>> = [[]]
+  for colors in options {
+    choices = choices.flat_map(start => colors.map(color => start + [color]))
+  }
+
+  choices
+}
+
+// Each offer is a slot whose entry isn't opaque, and the opaque color that could stand for its
+// group.
+fn with_opaque_entries(
+  groups: [List<Color>],
+  first: [Color],
+  offers: [(Int, Color)],
+  stand_ins: [Color],
+) -> List<Color> {
+  var entries = copy first
+  by_harm = offers.sorted_by(((slot, color)) => {
+    loss_at(groups[slot], color) - loss_at(groups[slot], first[slot])
+  })
+
+  for (slot, color) in by_harm {
+    if opaque_of(stand_ins + entries).min_by(entry => gap(entry, color)) is some(fallback) {
+      (group, own) = (groups[slot], entries[slot])
+      if_kept = group.sum(pixel => gap(pixel, if pixel.alpha == 255 { fallback } else { own }))
+      if own.alpha < 255 and group.sum(pixel => gap(pixel, color)) < if_kept {
+        entries[slot] = color
+      }
+    } else {
+      least_missed = List.filled_by(entries.size, each => each).min_by(each => {
+        others = stand_ins + [color] + entries[..each] + entries[each + 1..]
+        next_best = others.map(other => loss_at(groups[each], other)).min() else panic("it has one")
+        next_best - loss_at(groups[each], entries[each])
+      })
+
+      entries[least_missed else panic("there's a slot")] = color
+    }
+  }
+
+  entries
 }
 
 fn level(color: Color, channel: Int) -> Int {
@@ -35,16 +90,23 @@ fn level(color: Color, channel: Int) -> Int {
 
 fn gap_in(channel: Int, a: Int, b: Int) -> Int { [3, 4, 2, 9][channel] * (a - b) * (a - b) }
 
+fn gap(a: Color, b: Color) -> Int {
+  [0, 1, 2, 3].sum(channel => gap_in(channel, level(a, channel), level(b, channel)))
+}
+
+fn opaque_of(colors: [Color]) -> List<Color> { colors.filter(color => color.alpha == 255) }
+
 fn has_opaque(group: [Color]) -> Bool { group.any(pixel => pixel.alpha == 255) }
 
 fn center(group: [Color], channel: Int) -> Int {
-  if channel == 3 and has_opaque(group) { return 255 }
   (2 * group.sum(pixel => level(pixel, channel)) + group.size) / (2 * group.size)
 }
 
 fn distance_to_center(color: Color, group: [Color]) -> Int {
   [0, 1, 2, 3].sum(channel => gap_in(channel, level(color, channel), center(group, channel)))
 }
+
+fn loss_at(group: [Color], entry: Color) -> Int { group.size * distance_to_center(entry, group) }
 
 fn spread_in(group: [Color], channel: Int) -> Int {
   middle = center(group, channel)
@@ -89,11 +151,11 @@ fn may_serve(color: Color, group: [Color]) -> Bool { color.alpha == 255 or not h
 
 fn loss(group: [Color], stand_ins: [Color]) -> Int {
   allowed = stand_ins.filter(entry => may_serve(entry, group))
-  allowed.map(entry => group.size * distance_to_center(entry, group)).min() else Int.max_value()
+  allowed.map(entry => loss_at(group, entry)).min() else Int.max_value()
 }
 
-fn nearest_members(group: [Color]) -> List<Color> {
-  allowed = Set.of(group).keys().filter(color => may_serve(color, group))
+fn nearest_members(members: [Color], group: [Color]) -> List<Color> {
+  allowed = Set.of(members).keys()
   least = allowed.map(color => distance_to_center(color, group)).min()
   allowed.filter(color => distance_to_center(color, group) == least)
 }
