@@ -814,3 +814,37 @@ test "a flat area keeps its nearest entry, and gives it to a line at its place i
   expect reduce_set(frames, 2, [gray(128)], is_animation: true).indexes
     == [[1, 1, 0, 1], [1, 1, 1, 1]]
 }
+
+const chart_colors = [black, white, gray(128)]
+const dark_green = rgb(0, 160, 0)
+
+// Returns a chart of 320x240, whose border, background and grid are `off` levels from those colors.
+fn chart(off: Int) -> List<Color> {
+  List.filled_by(320 * 240, at => {
+    (x, y) = (at % 320, at / 320)
+    if x == 0 or x == 319 or y == 0 or y == 239 { return gray(off) }
+    if 11 <= y < 21 and 11 <= x < 21 { return red }
+    if 11 <= y < 21 and 31 <= x < 41 { return dark_green }
+    if x % 20 == 10 or y % 20 == 10 { return gray(128 + off) }
+    gray(255 - off)
+  })
+}
+
+test "a chart's free slots go to its bright colors, and not to near copies of reserved ones" {
+  pixels = chart(each(1, 2))
+  out = reduce(pixels, 320, 5, chart_colors)
+  expect Set.of(out.palette[3..]) == Set.of([red, dark_green])
+  for at, after in out.pixels() {
+    if pixels[at] == red or pixels[at] == dark_green { expect after == pixels[at] }
+  }
+}
+
+test "colors that match reserved ones get only the slots that are spare" {
+  pixels = grays([1, 254, 254, 129, 129, 129, 129]) + [red]
+  expect reduce(pixels, 8, 4, chart_colors)
+    == Indexed { palette: chart_colors + [red], indexes: [0, 1, 1, 2, 2, 2, 2, 3] }
+
+  picked = reduce(pixels, 8, 5, chart_colors).palette[3..]
+  expect picked.has(red) and picked.any(entry => grays([1, 254, 129]).has(entry))
+  expect reduce(pixels, 8, 7, chart_colors).indexes == [3, 4, 4, 5, 5, 5, 5, 6]
+}

@@ -117,6 +117,16 @@ class Reduce(unittest.TestCase):
             self.assertEqual([entry.hex() for entry in palette], expected.split())
             self.assertEqual((len(grid), sum(indexes[at] == 0 for at in grid)), (14976, 14976))
 
+    def test_a_flat_grid_that_matches_a_reserved_color_takes_no_slot(self):
+        header, end, body = subprocess.check_output([PROGRAMS / "scene"]).partition(b"ENDHDR\n")
+        grid = [y * 480 + x for y in range(320) for x in range(480) if x % 20 == 10 or y % 20 == 10 or x == y == 111]
+        pixels = bytearray(body)
+        for at in grid:
+            pixels[4 * at:4 * at + 4] = 129, 129, 129, 255
+        palette, indexes = self.reduced(header + end + pixels, "128", "808080")
+        self.assertFalse(bytes([129, 129, 129, 255]) in palette)
+        self.assertEqual((len(grid), sum(indexes[at] == 0 for at in grid)), (14977, 14977))
+
     def test_a_nearly_opaque_banner_keeps_its_color(self):
         header, end, body = subprocess.check_output([PROGRAMS / "scene"]).partition(b"ENDHDR\n")
         header = header.replace(b"HEIGHT 320", b"HEIGHT 360")
