@@ -92,6 +92,20 @@ pub spec fn is_match(palette: [Color], reserved_count: Int, slot: Int, pixel: Co
     and -1 <= palette[slot].alpha - pixel.alpha <= 1
 }
 
+// Whether `color` matches a reserved one, where there's a slot to pick. An opaque pixel always has
+// an opaque entry then, so it only matches those.
+pub spec fn matches_any(reserved: [Color], color: Color) -> Bool {
+  reserved.any(entry => {
+    color.alpha != 0
+      and entry.alpha != 0
+      and (color.alpha != 255 or entry.alpha == 255)
+      and -1 <= entry.red - color.red <= 1
+      and -1 <= entry.green - color.green <= 1
+      and -1 <= entry.blue - color.blue <= 1
+      and -1 <= entry.alpha - color.alpha <= 1
+  })
+}
+
 // Whether `slot` is the nearest of the pixel's matches, if it has any, and the first that ties.
 pub spec fn keeps_match(palette: [Color], reserved_count: Int, slot: Int, pixel: Color) -> Bool {
   opaque

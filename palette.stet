@@ -2,8 +2,8 @@
 
 import ./area { clearing_keeps_flat_areas, is_in_flat_area, flat_pixels_are_visible }
 import ./color {
-  Color, has_opaque, is_nearest, keeps_match, own_color_is_kept, serves_transparent, suits,
-  transparent, without_faint,
+  Color, has_opaque, is_nearest, keeps_match, matches_any, own_color_is_kept, serves_transparent,
+  suits, transparent, without_faint,
 }
 import ./dither_set {
   dither_set, exact_indexes_are_good, has_no_flicker, holds_before_clearing, keeps_matches,
@@ -91,6 +91,14 @@ export fn quantize(image: Image, size: Int, reserved: [Color], edit indexes: [u8
     picked = result[fixed_size(seen, reserved)..]
     picked.all_distinct(entry => entry) and every entry in picked {
       entry.alpha != 0 and seen.has(entry) and not reserved.has(entry)
+    }
+  }
+
+  // **Matches last.** No slot goes to a color that matches a reserved one, while a color that
+  // matches none has no entry.
+  claim if succeeds and result[reserved.size..].any(entry => matches_any(reserved, entry)) {
+    every pixel in seen {
+      pixel.alpha == 0 or matches_any(reserved, pixel) or result.has(pixel)
     }
   }
 
@@ -232,6 +240,13 @@ export fn quantize_set(
     picked = result[fixed_size(seen, reserved)..]
     picked.all_distinct(entry => entry) and every entry in picked {
       entry.alpha != 0 and seen.has(entry) and not reserved.has(entry)
+    }
+  }
+
+  // **Matches last.**
+  claim if succeeds and result[reserved.size..].any(entry => matches_any(reserved, entry)) {
+    every pixel in seen {
+      pixel.alpha == 0 or matches_any(reserved, pixel) or result.has(pixel)
     }
   }
 

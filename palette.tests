@@ -848,3 +848,21 @@ test "colors that match reserved ones get only the slots that are spare" {
   expect picked.has(red) and picked.any(entry => grays([1, 254, 129]).has(entry))
   expect reduce(pixels, 8, 7, chart_colors).indexes == [3, 4, 4, 5, 5, 5, 5, 6]
 }
+
+test "each bright color gets a slot, whatever near copies the reserved colors have" (seed: u32) {
+  var rng = random.new(seed)
+  (reserved_count, bright_count) = (rng.between(1, 5), rng.between(1, 6))
+  colors = distant_colors(reserved_count + bright_count, edit rng)
+  (reserved, bright) = (colors[..reserved_count], colors[reserved_count..])
+
+  // The copies have more pixels, but lose far less in a reserved color than a bright one would.
+  off = each(1, 2, 3)
+  var pictures = bright.map(color => List.filled(rng.between(10, 30), color))
+  for color in reserved.repeat(rng.between(1, 4)) {
+    levels = color.point().map(level => (Int(level) + rng.between(-off, off)).clamp(0, 255))
+    pictures.push(List.filled(rng.between(1, 300), rgb(levels[0], levels[1], levels[2])))
+  }
+
+  palette = reduce_set(pictures.map(pixels => row(pixels)), colors.size, reserved).palette
+  expect Set.of(palette) == Set.of(colors)
+}
