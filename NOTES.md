@@ -21,7 +21,7 @@ For a set or an animation, "my picture" is all of its pictures' pixels together,
 13. **One palette.** A set gets the palette that one picture would if it had all their pixels, in the order given. A set of one gets that picture's indexes too.
 14. **No flicker.** In an animation, a place that has the same color in two frames has the same index in both.
 15. **Matches.** Dithering never takes a pixel off the reserved color that it matches. They match if they differ by at most 1 in each channel before any error is added, and rules 4 and 9 let the pixel have that color. Of several, it gets the nearest, and the first of any that tie. There are two exceptions. A picture that fits comes back exactly, by rule 1. A flat pixel gets its nearest entry, and in an animation so does each pixel that has its color at the same place, by rules 6 and 14.
-16. **Only matches.** Matching never changes my palette, and if no pixel matches, it changes no index.
+16. **Matches last.** No slot goes to a color that matches a reserved one, while a color that matches none has no entry. If no pixel matches, matching changes neither my palette nor any index.
 17. **Originals.** The converter never replaces a readable PPM or PAM, unless it's also an input.
 
 ## Other rules
@@ -44,7 +44,7 @@ For a set or an animation, "my picture" is all of its pictures' pixels together,
 - A flat area gets its nearest entry even if it matches another. So with 128 reserved and 129 picked, a block of 129 keeps 129 while a line of it gets 128.
 - An opaque pixel that rule 9 keeps from a reserved color gets the nearest opaque one that it matches, and is dithered if there's none.
 - Faint pixels are cleared before they're matched, and a transparent pixel matches nothing.
-- A picked color may go unused, if its pixels all match a reserved one.
+- Colors that match a reserved one fill any slots that the others leave, and come after them unless the picture fits. Such an entry goes unused if none of its pixels is flat and no other pixel is dithered to it.
 - Dithering passes on the whole error, so it can scatter dots of a far color, such as a reserved black.
 - Colors are compared and mixed as their bytes are, with no gamma correction. Squared differences in red, green, blue and alpha count 3, 4, 2 and 9 times.
 - An image with no pixels is accepted, and gets just the reserved colors. So does an empty set or animation.

@@ -464,7 +464,7 @@ test "the picked colors agree with the plain version" (seed: u32) {
   // Reserved colors only stand in for a group if they're near it.
   nearby = List.filled_by(rng.below(7), _ => {
     pixel = request.pixels[rng.below(request.pixels.size)]
-    Color { ..pixel, green: pixel.green ^ u8(rng.below(16)) }
+    Color { ..pixel, green: pixel.green ^ u8(rng.below(each(2, 16))) }
   })
 
   reserved = request.reserved + nearby
@@ -807,7 +807,7 @@ test "a transparent or cleared pixel stays transparent, though it's near a reser
 }
 
 test "a flat area keeps its nearest entry, and gives it to a line at its place in an animation" {
-  (lines, block) = (grays([129, 129, 126, 129]), grays([129, 129, 129, 129]))
+  (lines, block) = (grays([129, 129, 127, 129]), grays([129, 129, 129, 129]))
   frames = [picture(lines, 2), picture(block, 2)]
   expect reduce_set(frames, 2, [gray(128)])
     == IndexedSet { palette: grays([128, 129]), indexes: [[0, 0, 0, 0], [1, 1, 1, 1]] }

@@ -2,30 +2,48 @@
 
 part proofs/pick
 
-import ./color { Color, has_opaque }
+import ./color { Color, has_opaque, matches_any }
 import ./entries { choose_entries }
 import ./groups { Group, Swatch, are_pixel_counts, max_pixels, pixels_in, swatches_of }
+import ./reserved { ReservedColors }
 
-// Picks from the colors in `counts`, to go beside `reserved`.
+// Picks from the colors in `counts`, to go beside `reserved`. Those that match a reserved color
+// only get the slots that the others leave.
 pub fn pick_colors(counts: Map<Color, Int>, room: Size, reserved: [Color]) -> List<Color> {
-  proved require are_pixel_counts(counts) and room <= 256
+  proved require are_pixel_counts(counts) and reserved.size + room <= 256
 
   claim never panics
   claim terminates
   claim result.size == min(room, counts.size) and result.all_distinct(color => color)
   claim every color in result { counts.has(color) }
   claim if room > 0 and has_opaque(counts.keys()) { has_opaque(result) or has_opaque(reserved) }
+  claim if result.any(color => matches_any(reserved, color)) {
+    every color, _ in counts { matches_any(reserved, color) or result.has(color) }
+  }
 
-  if room == 0 or counts.is_empty() { return [] }
+  if room == 0 { return [] }
 
-  var swatches = swatches_of(counts)
+  table = ReservedColors.new(reserved, reserved.size)
+  var unmatched = swatches_of(counts)
+  matched = unmatched.filter(swatch => table.has_match_for(counts.key_at(swatch.id)))
+  unmatched.retain(swatch => not table.has_match_for(counts.key_at(swatch.id)))
+
+  first = pick_swatches(unmatched, room, reserved)
+  spare = pick_swatches(matched, room - first.size, reserved)
+  (first + spare).map(swatch => counts.key_at(swatch.id))
+}
+
+fn pick_swatches(take given: List<Swatch>, room: Size, reserved: [Color]) -> List<Swatch> {
+  if room == 0 or given.is_empty() { return [] }
+
+  var swatches = given
   var groups: List<Group> = [Group.of(swatches, 0, swatches.size)]
   spec unsorted = swatches
   while groups.size < room {
     // Splitting only reorders the swatches, and no two groups share one.
     invariant are_sound(groups, swatches) and is_permutation(swatches, unsorted)
     invariant 1 <= groups.size <= room and members_in(groups) == swatches.size
-    invariant if has_opaque(counts.keys()) { any_has_opaque(groups) }
+    invariant if unsorted.any(swatch => swatch.is_opaque()) { any_has_opaque(groups) }
 
     groups = split_most_varied(groups, edit swatches) else break
   }
@@ -36,19 +54,15 @@ pub fn pick_colors(counts: Map<Color, Int>, room: Size, reserved: [Color]) -> Li
   stand_ins = reserved.filter(entry => entry.is_visible())
   for _ in stand_ins {
     invariant are_sound(groups, swatches) and is_permutation(swatches, unsorted)
-    invariant groups.size == min(room, counts.size)
-    invariant if has_opaque(counts.keys()) { any_has_opaque(groups) or has_opaque(stand_ins) }
+    invariant groups.size == min(room, swatches.size)
+    invariant if unsorted.any(swatch => swatch.is_opaque()) {
+      any_has_opaque(groups) or has_opaque(stand_ins)
+    }
 
     groups = trade_for_split(groups, stand_ins, edit swatches) else break
   }
 
-  prove swatches.all_distinct(swatch => swatch.point)
-  prove every swatch in swatches {
-    swatch.id < counts.size and counts.key_at(swatch.id).point() == swatch.point
-  }
-
-  entries = choose_entries(groups, swatches, stand_ins.map(entry => entry.point()))
-  entries.map(swatch => counts.key_at(swatch.id))
+  choose_entries(groups, swatches, stand_ins.map(entry => entry.point()))
 }
 
 // Returns the groups with one of them split in two, or none if none can be.

@@ -2,15 +2,28 @@
 // or running sums, and it shares no code with pick.stet, groups.stet or entries.stet.
 
 import ./color { Color }
+import ./plain_match { plain_match }
+import ./samples { black }
 
 // Returns each list of colors that may be picked. There are several if two members of a group
 // tie. Returns none if two cuts tie, since rounding then decides between them.
 pub fn plain_picks(pixels: [Color], room: Int, reserved: [Color]) -> List<List<Color>>? {
+  // Any opaque pixel will have an opaque entry, which black stands for here.
+  wanted = pixels.filter(pixel => pixel.alpha > 0 and not reserved.has(pixel))
+  matched =
+    wanted.filter(pixel => plain_match(reserved + [black], reserved.size, pixel) is not none)
+  unmatched = wanted.filter(pixel => not matched.has(pixel))
+
+  first_room = min(room, Set.of(unmatched).size)
+  firsts = try picks_among(unmatched, first_room, reserved)
+  spares = try picks_among(matched, room - first_room, reserved)
+  firsts.flat_map(first => spares.map(spare => first + spare))
+}
+
+fn picks_among(pixels: [Color], room: Int, reserved: [Color]) -> List<List<Color>>? {
   if room == 0 { return [[]] }
 
-  var groups: List<List<Color>> = [
-    pixels.filter(pixel => pixel.alpha > 0 and not reserved.has(pixel)),
-  ]
+  var groups: List<List<Color>> = [pixels]
   while groups.size < room { groups = try with_one_split(groups) }
 
   stand_ins = reserved.filter(entry => entry.alpha > 0)

@@ -4,7 +4,7 @@
 // the colors that are near each level of each channel, and a match has to be in all four sets.
 
 import masks
-import ./color { Color, distance, has_opaque, is_match, keeps_match, rank }
+import ./color { Color, distance, has_opaque, is_match, keeps_match, matches_any, rank }
 
 // A band is as many slots as a mask has bits.
 const band_size = 64
@@ -156,6 +156,16 @@ pub fn ReservedColors.match_for(self, pixel: Color) -> u8? {
   }
 
   best
+}
+
+// Whether `color` will match once colors are picked, which gives an opaque one an opaque entry.
+pub fn ReservedColors.has_match_for(self, color: Color) -> Bool {
+  proved require @palette == @colors
+
+  claim never panics
+  claim result == matches_any(@colors, color)
+
+  @match_for(color) is not none and (@has_opaque_entry or not color.is_opaque())
 }
 
 // Whether `best` is the best match below slot `to`, and `least` is its distance.

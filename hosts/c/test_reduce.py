@@ -102,14 +102,10 @@ class Reduce(unittest.TestCase):
         header, end, body = subprocess.check_output([PROGRAMS / "scene"]).partition(b"ENDHDR\n")
         grid = [y * 480 + x for y in range(320) for x in range(480) if x % 20 == 10 or y % 20 == 10]
 
-        # These are the palettes from before pixels were matched.
-        palettes = {
-            128: "808080ff 00000000 22543eff 925e6bff 4a6e54ff ddb599ff 554071ff d07b64ff "
-                 "427ca9ff f3e6bfff ac8989ff 6bb5d1ff f1895fff 323175ff 744e6dff b26a64ff",
-            129: "808080ff 00000000 2b2e76ff 9b6169ff 714d6dff ddb599ff 22543eff d47d64ff "
-                 "3a72a2ff 4a6e54ff 6cb6d2ff f4e6bfff af8b89ff 463a73ff f1895fff b76c64ff",
-        }
-        for level, expected in palettes.items():
+        # A grid that matches sways the palette no more than one in the reserved color itself.
+        expected = ("808080ff 00000000 22543eff 925e6bff 4a6e54ff ddb599ff 554071ff d07b64ff "
+                    "427ca9ff f3e6bfff ac8989ff 6bb5d1ff f1895fff 323175ff 744e6dff b26a64ff")
+        for level in 128, 129:
             pixels = bytearray(body)
             for at in grid:
                 pixels[4 * at:4 * at + 4] = level, level, level, 255
