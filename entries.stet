@@ -12,29 +12,36 @@ data Offer { slot: Size, swatch: Swatch, harm: i128 }
 // Returns an entry for each group, to go beside the reserved `stand_ins`.
 pub fn choose_entries(groups: [Group], swatches: [Swatch], stand_ins: [Point]) -> List<Swatch> {
   var entries = groups.map(group => group.representative(swatches))
-  for offer in offers_for(groups, entries, swatches) {
-    if entries.has(offer.swatch) { continue }
+  offers = offers_for(groups, entries, swatches)
 
-    (group, own) = (groups[offer.slot], entries[offer.slot])
-    palette = stand_ins + entries.map(entry => entry.point)
-    other = palette
-      .filter(point => point[alpha_channel] == 255)
-      .min_by(point => distance(point, offer.swatch.point))
-    if other is some(fallback) {
-      if own.is_opaque() { continue }
+  // Some entry has to be opaque if a pixel is, but a large group needn't be the one that pays for
+  // it.
+  if opaque_points(entries, stand_ins).is_empty()
+      and (offers.first()?.swatch else commonest_opaque(swatches)) is some(needed) {
+    entries[least_missed(groups, entries, stand_ins + [needed.point])] = needed
+  }
 
-      members = swatches[group.from..group.to]
-      if error_of(members, offer.swatch.point, offer.swatch.point)
-          < error_of(members, fallback, own.point) {
-        entries[offer.slot] = offer.swatch
-      }
-    } else {
-      // Some entry has to be opaque, but a large group needn't be the one that pays for it.
-      entries[least_missed(groups, entries, stand_ins + [offer.swatch.point])] = offer.swatch
+  for offer in offers {
+    (group, own, rival) = (groups[offer.slot], entries[offer.slot], offer.swatch)
+    if own.is_opaque() or entries.has(rival) { continue }
+
+    members = swatches[group.from..group.to]
+    fallback = opaque_points(entries, stand_ins).min_by(point => distance(point, rival.point))
+      else panic("an entry is opaque by now")
+    if error_of(members, rival.point, rival.point) < error_of(members, fallback, own.point) {
+      entries[offer.slot] = rival
     }
   }
 
   entries
+}
+
+fn opaque_points(entries: [Swatch], stand_ins: [Point]) -> List<Point> {
+  (stand_ins + entries.map(entry => entry.point)).filter(point => point[alpha_channel] == 255)
+}
+
+fn commonest_opaque(swatches: [Swatch]) -> Swatch? {
+  swatches.filter(swatch => swatch.is_opaque()).max_by(swatch => swatch.pixels)
 }
 
 // Returns an offer for each group whose opaque pixels can't have its entry. The least harmful come

@@ -107,7 +107,8 @@ test "the color that most pixels have is picked over the one in the middle" {
 
 test "every reserved color frees the slot of the colors that are nearly its own" {
   reserved = List.filled_by(each(1, 2, 3, 8, 9), at => gray(at * 30))
-  nearly_reserved = reserved.map(entry => Color { ..entry, blue: entry.blue + 1 })
+  off: u8 = each(1, 2)
+  nearly_reserved = reserved.map(entry => Color { ..entry, blue: entry.blue + off })
   others = List.filled_by(reserved.size + 1, at => rgba(255, at * 5, 0, 255))
   palette = reduce(nearly_reserved + others, 1, reserved.size + others.size, reserved).palette
   expect Set.of(palette) == Set.of(reserved + others)
@@ -116,8 +117,12 @@ test "every reserved color frees the slot of the colors that are nearly its own"
 test "reserved colors go on freeing slots, up to the most that a palette allows" {
   reserved =
     List.filled_by(each(10, 33, 127), at => rgb(at / 25 * 30, at / 5 % 5 * 60, at % 5 * 60))
-  nearly_reserved = reserved.map(entry => Color { ..entry, blue: entry.blue + 1 })
-  others = List.filled_by(reserved.size + 1, at => rgb(255, at * 2, 0))
+  off: u8 = each(1, 2)
+  nearly_reserved = reserved.map(entry => Color { ..entry, blue: entry.blue + off })
+
+  // A split has to gain more than the 8 that a color loses if it's two levels off.
+  others =
+    List.filled_by(reserved.size + 1, at => rgb(255, at * 2, if off == 2 { at % 2 * 4 } else { 0 }))
   palette = reduce(nearly_reserved + others, 1, reserved.size + others.size, reserved).palette
   expect Set.of(palette) == Set.of(reserved + others)
 }

@@ -2,7 +2,7 @@
 
 part proofs/pick
 
-import ./color { Color, has_opaque, matches_any }
+import ./color { Color, Point, alpha_channel, distance, has_opaque, matches_any }
 import ./entries { choose_entries }
 import ./groups { Group, Swatch, are_pixel_counts, max_pixels, pixels_in, swatches_of }
 import ./reserved { ReservedColors }
@@ -26,7 +26,9 @@ pub fn pick_colors(counts: Map<Color, Int>, room: Size, reserved: [Color]) -> Li
   table = ReservedColors.new(reserved, reserved.size)
   var unmatched = swatches_of(counts)
   matched = unmatched.filter(swatch => table.has_match_for(counts.key_at(swatch.id)))
-  unmatched.retain(swatch => not table.has_match_for(counts.key_at(swatch.id)))
+  if not matched.is_empty() {
+    unmatched.retain(swatch => not table.has_match_for(counts.key_at(swatch.id)))
+  }
 
   first = pick_swatches(unmatched, room, reserved)
   spare = pick_swatches(matched, room - first.size, reserved)
@@ -43,26 +45,15 @@ fn pick_swatches(take given: List<Swatch>, room: Size, reserved: [Color]) -> Lis
     // Splitting only reorders the swatches, and no two groups share one.
     invariant are_sound(groups, swatches) and is_permutation(swatches, unsorted)
     invariant 1 <= groups.size <= room and members_in(groups) == swatches.size
-    invariant if unsorted.any(swatch => swatch.is_opaque()) { any_has_opaque(groups) }
 
     groups = split_most_varied(groups, edit swatches) else break
   }
 
   proof groups_run_out_at_one_color_each(groups, swatches)
 
-  // Each reserved color may stand in for a group, which frees a slot for one more split.
-  stand_ins = reserved.filter(entry => entry.is_visible())
-  for _ in stand_ins {
-    invariant are_sound(groups, swatches) and is_permutation(swatches, unsorted)
-    invariant groups.size == min(room, swatches.size)
-    invariant if unsorted.any(swatch => swatch.is_opaque()) {
-      any_has_opaque(groups) or has_opaque(stand_ins)
-    }
-
-    groups = trade_for_split(groups, stand_ins, edit swatches) else break
-  }
-
-  choose_entries(groups, swatches, stand_ins.map(entry => entry.point()))
+  stand_ins = reserved.filter(entry => entry.is_visible()).map(entry => entry.point())
+  if not stand_ins.is_empty() { groups = trade_slots(groups, stand_ins, edit swatches) }
+  choose_entries(groups, swatches, stand_ins)
 }
 
 // Returns the groups with one of them split in two, or none if none can be.
@@ -73,7 +64,6 @@ fn split_most_varied(groups: [Group], edit swatches: [Swatch]) -> List<Group>? {
   claim is_permutation(swatches, old swatches) and are_sound(groups, swatches)
   claim if result is some(more) { more.size == groups.size + 1 and are_sound(more, swatches) }
   claim if result is some(more) { members_in(more) == members_in(groups) }
-  claim if result is some(more) and any_has_opaque(groups) { any_has_opaque(more) }
   claim if result is none {
     every group in groups { group.spread() == 0 }
   }
@@ -89,49 +79,77 @@ fn split_most_varied(groups: [Group], edit swatches: [Swatch]) -> List<Group>? {
   finer
 }
 
-// Makes one more split, and drops the group that a stand-in serves best. Returns none unless the
-// split gains more than that loses.
-fn trade_for_split(groups: [Group], stand_ins: [Color], edit swatches: [Swatch]) -> List<Group>? {
-  proved require are_sound(groups, swatches) and groups.size <= 256
+// Goes on splitting, while the groups that lose least by it give up their slots and go to
+// stand-ins. Returns those that had the slots when the error was least.
+//
+// A group that has no slot can still be split, since a bright color may be hidden in it. And a
+// split that doesn't pay is still made, since the next may part the near copies of two stand-ins.
+fn trade_slots(given: [Group], stand_ins: [Point], edit swatches: [Swatch]) -> List<Group> {
+  // The first `slots` groups have one each, and no later group has a greater loss than theirs.
+  slots = given.size
+  var groups = copy given, losses = given.map(group => loss_without_slot(group, stand_ins))
+  var best = copy given, gain = i128(0), best_net_gain = i128(0)
 
-  claim never panics
-  claim is_permutation(swatches, old swatches) and are_sound(groups, swatches)
-  claim if result is some(traded) { traded.size == groups.size and are_sound(traded, swatches) }
-  claim if result is some(traded) and any_has_opaque(groups) {
-    any_has_opaque(traded) or has_opaque(stand_ins)
+  // With many stand-ins, a photo's colors would otherwise be gone through again and again.
+  var work_left = 4 * max(given.sum(group => i128(group.pixels)), 256)
+
+  // It takes a split for each stand-in to part its near copies from the rest. The others are spare.
+  for _ in 0..2 * stand_ins.size {
+    at = next_to_split(groups, losses, slots) else break
+    work_left -= groups[at].to - groups[at].from
+    if work_left < 0 { break }
+
+    (low, high) = groups[at].split(edit swatches)
+    gain += groups[at].spread() - low.spread() - high.spread()
+    groups[at] = low
+    groups.push(high)
+    losses[at] = loss_without_slot(low, stand_ins)
+    losses.push(loss_without_slot(high, stand_ins))
+
+    // Each half may be in the wrong part of the list.
+    for _ in 0..2 {
+      loser = losses[..slots].find_min_by(loss => loss) else panic("there's a slot")
+      winner = slots + (losses[slots..].find_max_by(loss => loss) else panic("one has none"))
+      if losses[winner] <= losses[loser] { break }
+
+      // The others keep their order, and the winner gets the last slot.
+      for place in loser..slots {
+        next = if place + 1 < slots { place + 1 } else { winner }
+        groups.swap(place, next)
+        losses.swap(place, next)
+      }
+    }
+
+    net_gain = gain - losses[slots..].sum()
+    if net_gain > best_net_gain {
+      best = copy groups[..slots]
+      best_net_gain = net_gain
+    }
   }
 
-  var finer = try split_most_varied(groups, edit swatches)
-  gain = total_spread(groups) - total_spread(finer)
-  losses = finer.map(group => loss_if_dropped(group, stand_ins))
-  at = try losses.find_min_by(loss => loss else i128.max_value())
-  if (try losses[at]) >= gain { return none }
-
-  _ = finer.remove(at)
-  finer
+  best
 }
 
-fn total_spread(groups: [Group]) -> i128 {
-  claim never panics
-  claim 0 <= result <= groups.size * (1 << 70)
-
-  var total = i128(0)
+// Returns the most varied group that has a slot, or has enough error for a part of it to win one.
+fn next_to_split(groups: [Group], losses: [i128], slots: Size) -> Size? {
+  price = try losses[..slots].min()
+  var found: Size? = none, most = i128(0)
   for at, group in groups {
-    invariant 0 <= total <= at * (1 << 70)
-
-    total += group.spread()
+    spread = group.spread()
+    if spread > most and spread + losses[at] > price { (found, most) = (at, spread) }
   }
 
-  total
+  found
 }
 
-// Returns how much further the group's pixels would be from the best stand-in than from its center,
-// or none if no stand-in may serve it.
-fn loss_if_dropped(group: Group, stand_ins: [Color]) -> i128? {
-  claim if result is not none and group.has_opaque() { has_opaque(stand_ins) }
+// Returns how much further the group's pixels would be from the best stand-in than from its center.
+// Opaque pixels can't have one that isn't opaque, and might have to go any distance for another.
+fn loss_without_slot(group: Group, stand_ins: [Point]) -> i128 {
+  penalty = i128(group.opaque_pixels) * distance([0, 0, 0, 255], [255; 4])
+  var least = i128(1) << 71
+  for point in stand_ins {
+    least = min(least, group.loss_at(point) + if point[alpha_channel] == 255 { 0 } else { penalty })
+  }
 
-  stand_ins
-    .filter(entry => entry.is_opaque() or not group.has_opaque())
-    .map(entry => group.loss_at(entry.point()))
-    .min()
+  least
 }

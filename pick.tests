@@ -1,4 +1,4 @@
-import ./samples { black, gray, red, rgba, white }
+import ./samples { black, gray, green, red, rgb, rgba, white }
 
 fn grays(levels: [Int]) -> Map<Color, Int> { Map.of(levels, level => (gray(level), 1)) }
 
@@ -44,13 +44,35 @@ test "a reserved color that's like nothing in the image changes nothing" {
 }
 
 test "a reserved color doesn't stand in for opaque ones unless it's opaque" {
-  counts = grays([1, 100, 120])
-  expect pick_colors(counts, 2, [rgba(0, 0, 0, 254)]).has(gray(1))
-  expect not pick_colors(counts, 2, [black]).has(gray(1))
+  dark = each(1, 2)
+  counts = grays([dark, 100, 120])
+  expect pick_colors(counts, 2, [rgba(0, 0, 0, 254)]).has(gray(dark))
+  expect not pick_colors(counts, 2, [black]).has(gray(dark))
 }
 
 test "a transparent color doesn't stand in for faint ones" {
   var counts = grays([100, 120])
   counts[rgba(0, 0, 0, 1)] = 1
   expect pick_colors(counts, 2, [rgba(0, 0, 0, 0)]).has(rgba(0, 0, 0, 1))
+}
+
+test "near copies of two reserved colors give up the slot that they share" {
+  // Parting the bright color from them doesn't pay until they're parted from each other too.
+  (purple, pink, bright) = (rgb(176, 72, 186), rgb(228, 42, 95), rgb(245, 146, 177))
+  counts =
+    Map.of_pairs([(rgb(174, 70, 188), 1400), (rgb(230, 40, 97), 1400), (bright, 465), (green, 465)])
+  expect Set.of(pick_colors(counts, 2, [purple, pink])) == Set.of([bright, green])
+}
+
+test "one opaque pixel doesn't keep a slot for a near copy of a color that isn't opaque" {
+  counts =
+    Map.of_pairs([(rgba(253, 253, 253, 254), 5000), (gray(250), 1), (red, 100), (green, 100)])
+  expect Set.of(pick_colors(counts, 2, [rgba(255, 255, 255, 254)])) == Set.of([red, green])
+}
+
+test "an opaque color is picked even if its group gave up its slot" {
+  (clear_red, clear_green) = (rgba(255, 0, 0, 200), rgba(0, 255, 0, 200))
+  counts =
+    Map.of_pairs([(clear_red, 100), (clear_green, 50), (gray(2), 1), (rgba(2, 2, 2, 254), 99)])
+  expect Set.of(pick_colors(counts, 2, [rgba(0, 0, 0, 254)])) == Set.of([clear_red, gray(2)])
 }

@@ -3,7 +3,7 @@
 
 import ./color { Color }
 import ./plain_match { plain_match }
-import ./samples { black }
+import ./samples { black, white }
 
 // Returns each list of colors that may be picked. There are several if two members of a group
 // tie. Returns none if two cuts tie, since rounding then decides between them.
@@ -24,20 +24,13 @@ fn picks_among(pixels: [Color], room: Int, reserved: [Color]) -> List<List<Color
   if room == 0 { return [[]] }
 
   var groups: List<List<Color>> = [pixels]
-  while groups.size < room { groups = try with_one_split(groups) }
+  while groups.size < room {
+    at = groups.find_max_by(group => spread(group)) else panic("there's a group")
+    groups = try with_split(groups, at)
+  }
 
   stand_ins = reserved.filter(entry => entry.alpha > 0)
-  for _ in stand_ins {
-    if groups.all(group => spread(group) == 0) { break }
-
-    var finer = try with_one_split(groups)
-    gain = groups.sum(group => spread(group)) - finer.sum(group => spread(group))
-    at = try finer.find_min_by(group => loss(group, stand_ins))
-    if loss(finer[at], stand_ins) >= gain { break }
-
-    _ = finer.remove(at)
-    groups = finer
-  }
+  if not stand_ins.is_empty() { groups = try traded(groups, stand_ins) }
 
   var picks = List<List<Color>>()
   for entries in every_choice(groups.map(group => nearest_members(group, group))) {
@@ -46,12 +39,64 @@ fn picks_among(pixels: [Color], room: Int, reserved: [Color]) -> List<List<Color
       .filter(slot => has_opaque(groups[slot]) and entries[slot].alpha < 255)
     rivals = slots.map(slot => nearest_members(opaque_of(groups[slot]), groups[slot]))
     for chosen in every_choice(rivals) {
-      offers = List.filled_by(slots.size, at => (slots[at], chosen[at]))
-      picks.push(with_opaque_entries(groups, entries, offers, stand_ins))
+      offers = List
+        .filled_by(slots.size, at => (slots[at], chosen[at]))
+        .sorted_by(((slot, color)) => {
+          loss_at(groups[slot], color) - loss_at(groups[slot], entries[slot])
+        })
+
+      if has_opaque(stand_ins + entries) or not has_opaque(pixels) {
+        picks.push(with_offers(groups, entries, offers, stand_ins))
+        continue
+      }
+
+      for needed in if offers.is_empty() { commonest(opaque_of(pixels)) } else { [offers[0].1] } {
+        picks.push(
+          with_offers(groups, with_entry(groups, entries, needed, stand_ins), offers, stand_ins)
+        )
+      }
     }
   }
 
   picks
+}
+
+// Makes two more splits for each stand-in. Returns the groups that had slots at the least error.
+fn traded(first: [List<Color>], stand_ins: [Color]) -> List<List<Color>>? {
+  room = first.size
+  var groups = copy first, stages: List<List<List<Color>>> = [copy first]
+  var colors_split = 0
+  for _ in 0..2 * stand_ins.size {
+    price = try groups[..room].map(group => loss(group, stand_ins)).min()
+    promises = groups.map(group => {
+      if spread(group) + loss(group, stand_ins) > price { spread(group) } else { 0 }
+    })
+
+    at = try promises.find_max_by(promise => promise)
+    if promises[at] == 0 { break }
+
+    colors_split += Set.of(groups[at]).size
+    if colors_split > 4 * max(first.sum(group => group.size), 256) { break }
+
+    groups = try with_split(groups, at)
+    loop {
+      losses = groups.map(group => loss(group, stand_ins))
+      loser = try losses[..room].find_min_by(each => each)
+      winner = room + (try losses[room..].find_max_by(each => each))
+      if losses[winner] <= losses[loser] { break }
+
+      groups.swap(loser, winner)
+      groups.insert(room - 1, groups.remove(loser))
+    }
+
+    stages.push(groups)
+  }
+
+  best = try stages.min_by(stage => {
+    stage.sum(group => spread(group)) + stage[room..].sum(group => loss(group, stand_ins))
+  })
+
+  copy best[..room]
 }
 
 fn every_choice(options: [List<Color>]) -> List<List<Color>> {
@@ -65,36 +110,48 @@ fn every_choice(options: [List<Color>]) -> List<List<Color>> {
 
 // Each offer is a slot whose entry isn't opaque, and the opaque color that could stand for its
 // group.
-fn with_opaque_entries(
+fn with_offers(
   groups: [List<Color>],
   first: [Color],
   offers: [(Int, Color)],
   stand_ins: [Color],
 ) -> List<Color> {
   var entries = copy first
-  by_harm = offers.sorted_by(((slot, color)) => {
-    loss_at(groups[slot], color) - loss_at(groups[slot], first[slot])
-  })
-
-  for (slot, color) in by_harm {
-    if opaque_of(stand_ins + entries).min_by(entry => gap(entry, color)) is some(fallback) {
-      (group, own) = (groups[slot], entries[slot])
-      if_kept = group.sum(pixel => gap(pixel, if pixel.alpha == 255 { fallback } else { own }))
-      if own.alpha < 255 and group.sum(pixel => gap(pixel, color)) < if_kept {
-        entries[slot] = color
-      }
-    } else {
-      least_missed = List.filled_by(entries.size, each => each).min_by(each => {
-        others = stand_ins + [color] + entries[..each] + entries[each + 1..]
-        next_best = others.map(other => loss_at(groups[each], other)).min() else panic("it has one")
-        next_best - loss_at(groups[each], entries[each])
-      })
-
-      entries[least_missed else panic("there's a slot")] = color
+  for (slot, color) in offers {
+    (group, own) = (groups[slot], entries[slot])
+    fallback =
+      opaque_of(stand_ins + entries).min_by(entry => gap(entry, color)) else panic("one is")
+    if_kept = group.sum(pixel => gap(pixel, if pixel.alpha == 255 { fallback } else { own }))
+    if own.alpha < 255
+        and not entries.has(color)
+        and group.sum(pixel => gap(pixel, color)) < if_kept {
+      entries[slot] = color
     }
   }
 
   entries
+}
+
+// Puts `color` in the slot that's least missed.
+fn with_entry(
+  groups: [List<Color>],
+  entries: [Color],
+  color: Color,
+  stand_ins: [Color],
+) -> List<Color> {
+  losses = List.filled_by(entries.size, slot => {
+    others = stand_ins + [color] + entries[..slot] + entries[slot + 1..]
+    next_best = others.map(other => loss_at(groups[slot], other)).min() else panic("there's one")
+    next_best - loss_at(groups[slot], entries[slot])
+  })
+
+  at = losses.find_min_by(each => each) else panic("there's a slot")
+  entries[..at] + [color] + entries[at + 1..]
+}
+
+fn commonest(pixels: [Color]) -> List<Color> {
+  most = pixels.map(color => pixels.count(each => each == color)).max()
+  Set.of(pixels).keys().filter(color => pixels.count(each => each == color) == most)
 }
 
 fn level(color: Color, channel: Int) -> Int {
@@ -128,8 +185,7 @@ fn spread_in(group: [Color], channel: Int) -> Int {
 
 fn spread(group: [Color]) -> Int { [0, 1, 2, 3].sum(channel => spread_in(group, channel)) }
 
-fn with_one_split(groups: [List<Color>]) -> List<List<Color>>? {
-  at = groups.find_max_by(group => spread(group)) else panic("there's a group")
+fn with_split(groups: [List<Color>], at: Int) -> List<List<Color>>? {
   group = groups[at]
   channel = [0, 1, 2, 3].find_max_by(each => spread_in(group, each)) else panic("there's a channel")
   cut = try only_best_cut(group.map(pixel => level(pixel, channel)))
@@ -160,11 +216,13 @@ fn size_times_spread(levels: [Int]) -> Int {
   levels.size * levels.sum(each => each * each) - levels.sum() * levels.sum()
 }
 
-fn may_serve(color: Color, group: [Color]) -> Bool { color.alpha == 255 or not has_opaque(group) }
-
 fn loss(group: [Color], stand_ins: [Color]) -> Int {
-  allowed = stand_ins.filter(entry => may_serve(entry, group))
-  allowed.map(entry => loss_at(group, entry)).min() else Int.max_value()
+  losses = stand_ins.map(entry => {
+    strays = if entry.alpha == 255 { 0 } else { opaque_of(group).size }
+    loss_at(group, entry) + strays * gap(black, white)
+  })
+
+  losses.min() else panic("there's a stand-in")
 }
 
 fn nearest_members(members: [Color], group: [Color]) -> List<Color> {

@@ -15,8 +15,6 @@ spec fn are_sound(groups: [Group], swatches: [Swatch]) -> Bool {
 
 spec fn members_in(groups: [Group]) -> Int { groups.sum(group => group.to - group.from) }
 
-spec fn any_has_opaque(groups: [Group]) -> Bool { groups.any(group => group.has_opaque()) }
-
 proof fn groups_run_out_at_one_color_each(groups: [Group], swatches: [Swatch]) {
   require are_sound(groups, swatches), swatches.all_distinct(swatch => swatch.point)
 
