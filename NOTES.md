@@ -31,7 +31,7 @@ For a set or an animation, "my picture" is all of its pictures' pixels together,
 - A color that's reserved twice keeps both slots. Of entries that are equally near, a pixel gets the first.
 - When the colors fit, they follow in the order that they first appear.
 - Colors count by how many pixels they have, both in splitting a group and in choosing its entry.
-- A group's entry needn't be opaque though some of its pixels are, and those then get another entry that is. An opaque color stands for the group instead if that leaves its pixels nearer to their entries in all. So an area of alpha 254 may come back opaque, where opaque pixels have much the same color.
+- A group's entry needn't be opaque though some of its pixels are, and those then get another entry that is. An opaque color stands for the group instead only if the opaque pixels gain over 16 times what the rest lose. So an area of alpha 254 may come back opaque, where opaque pixels have much the same color.
 - If no entry would be opaque and a pixel is, an opaque color takes the slot that's least missed.
 - A group of colors that's near a reserved one gives up its slot, if splitting another group gains more. It can still be split itself, so a bright color that's in it can win a slot. Gains and losses are measured from the groups' centers, and the search for them is bounded, so a close trade can be missed.
 - Whether a request is refused goes by the picture as it was given. If only the cleared picture would be refused, since there's no room for a transparent entry, its faint pixels stay visible.

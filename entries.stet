@@ -1,10 +1,14 @@
 // Chooses the color that stands for each group.
 //
 // That's the member nearest to its center, which needn't be opaque though others are. Those then
-// have to go to some other entry, so an opaque member takes its place if that does less harm.
+// have to go to some other entry, so an opaque member takes its place if that does far less harm.
 
 import ./color { Point, alpha_channel, distance }
 import ./groups { Group, Swatch }
+
+// How many times more a group's opaque pixels have to gain by an opaque entry than the rest lose.
+// With an even trade, a nearly opaque area would take the color of any hill that shares its group.
+const handicap = 16
 
 // The opaque member that could stand for the group at `slot`, and how much worse it would do.
 data Offer { slot: Size, swatch: Swatch, harm: i128 }
@@ -28,9 +32,7 @@ pub fn choose_entries(groups: [Group], swatches: [Swatch], stand_ins: [Point]) -
     members = swatches[group.from..group.to]
     fallback = opaque_points(entries, stand_ins).min_by(point => distance(point, rival.point))
       else panic("an entry is opaque by now")
-    if error_of(members, rival.point, rival.point) < error_of(members, fallback, own.point) {
-      entries[offer.slot] = rival
-    }
+    if is_worth_it(members, own.point, rival.point, fallback) { entries[offer.slot] = rival }
   }
 
   entries
@@ -60,12 +62,17 @@ fn offers_for(groups: [Group], entries: [Swatch], swatches: [Swatch]) -> List<Of
   offers
 }
 
-// The sum of the pixels' distances from their entries, if the opaque ones have one of their own.
-fn error_of(members: [Swatch], for_opaque: Point, for_others: Point) -> i128 {
-  members.sum(swatch => {
-    entry = if swatch.is_opaque() { for_opaque } else { for_others }
-    i128(swatch.pixels) * distance(swatch.point, entry)
-  })
+// Whether `rival` should stand for `members` in place of `own`, which sends the opaque ones to
+// `fallback`.
+fn is_worth_it(members: [Swatch], own: Point, rival: Point, fallback: Point) -> Bool {
+  var balance = i128(0)
+  for swatch in members {
+    (before, weight) = if swatch.is_opaque() { (fallback, 1) } else { (own, handicap) }
+    gain = distance(swatch.point, before) - distance(swatch.point, rival)
+    balance += i128(swatch.pixels) * (gain * weight)
+  }
+
+  balance > 0
 }
 
 // Returns the slot whose group would lose least by going to another entry, or to one of `others`.

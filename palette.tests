@@ -191,6 +191,12 @@ test "one opaque pixel doesn't outvote many that are nearly opaque" {
   expect out.pixels() == [black] + List.filled(49, nearly_red) + List.filled(50, black)
 }
 
+test "a nearly opaque area gives way to fewer opaque pixels only if their color is much the same" {
+  (opaque, expected) = each((rgb(255, 64, 0), nearly_red), (rgb(255, 4, 0), rgb(255, 4, 0)))
+  pixels = List.filled(100, nearly_red) + List.filled(50, opaque) + List.filled(200, black)
+  expect Set.of(reduce(pixels, 10, 2, []).palette) == Set.of([black, expected])
+}
+
 test "a single entry is opaque if any pixel is" {
   expect reduce([yellow] + List.filled(49, nearly_red) + List.filled(50, black), 10, 1, []).palette
     == [black]

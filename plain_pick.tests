@@ -121,12 +121,10 @@ fn with_offers(
     (group, own) = (groups[slot], entries[slot])
     fallback =
       opaque_of(stand_ins + entries).min_by(entry => gap(entry, color)) else panic("one is")
-    if_kept = group.sum(pixel => gap(pixel, if pixel.alpha == 255 { fallback } else { own }))
-    if own.alpha < 255
-        and not entries.has(color)
-        and group.sum(pixel => gap(pixel, color)) < if_kept {
-      entries[slot] = color
-    }
+    gained = opaque_of(group).sum(pixel => gap(pixel, fallback) - gap(pixel, color))
+    lost =
+      group.filter(pixel => pixel.alpha < 255).sum(pixel => gap(pixel, color) - gap(pixel, own))
+    if own.alpha < 255 and not entries.has(color) and gained > 16 * lost { entries[slot] = color }
   }
 
   entries
