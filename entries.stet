@@ -4,7 +4,7 @@
 // have to go to some other entry, so an opaque member takes its place if that does far less harm.
 
 import ./color { Point, alpha_channel, distance }
-import ./groups { Group, Swatch }
+import ./groups { Group, Swatch, are_sound }
 
 // How many times more a group's opaque pixels have to gain by an opaque entry than the rest lose.
 // With an even trade, a nearly opaque area would take the color of any hill that shares its group.
@@ -15,6 +15,14 @@ data Offer { slot: Size, swatch: Swatch, harm: i128 }
 
 // Returns an entry for each group, to go beside the reserved `stand_ins`.
 pub fn choose_entries(groups: [Group], swatches: [Swatch], stand_ins: [Point]) -> List<Swatch> {
+  proved require 1 <= groups.size <= 256 and stand_ins.size <= 256
+  proved require are_sound(groups, swatches) and swatches.all_distinct(swatch => swatch.point)
+
+  claim never panics
+  claim result.size == groups.size and result.all_distinct(entry => entry.point)
+  claim every entry in result { swatches.has(entry) }
+  claim if swatches.any(swatch => swatch.is_opaque()) { is_any_opaque(result, stand_ins) }
+
   var entries = groups.map(group => group.representative(swatches))
   offers = offers_for(groups, entries, swatches)
 
@@ -26,6 +34,10 @@ pub fn choose_entries(groups: [Group], swatches: [Swatch], stand_ins: [Point]) -
   }
 
   for offer in offers {
+    invariant entries.size == groups.size and entries.all_distinct(entry => entry.point)
+    invariant every entry in entries { swatches.has(entry) }
+    invariant if swatches.any(swatch => swatch.is_opaque()) { is_any_opaque(entries, stand_ins) }
+
     (group, own, rival) = (groups[offer.slot], entries[offer.slot], offer.swatch)
     if own.is_opaque() or entries.has(rival) { continue }
 
@@ -38,7 +50,16 @@ pub fn choose_entries(groups: [Group], swatches: [Swatch], stand_ins: [Point]) -
   entries
 }
 
+spec fn is_any_opaque(entries: [Swatch], stand_ins: [Point]) -> Bool {
+  entries.any(entry => entry.is_opaque()) or stand_ins.any(point => point[alpha_channel] == 255)
+}
+
 fn opaque_points(entries: [Swatch], stand_ins: [Point]) -> List<Point> {
+  proved require entries.size <= 256 and stand_ins.size <= 256
+
+  claim never panics
+  claim result.is_empty() == not is_any_opaque(entries, stand_ins)
+
   (stand_ins + entries.map(entry => entry.point)).filter(point => point[alpha_channel] == 255)
 }
 
@@ -49,6 +70,13 @@ fn commonest_opaque(swatches: [Swatch]) -> Swatch? {
 // Returns an offer for each group whose opaque pixels can't have its entry. The least harmful come
 // first, since each that's taken may spare the others.
 fn offers_for(groups: [Group], entries: [Swatch], swatches: [Swatch]) -> List<Offer> {
+  proved require are_sound(groups, swatches) and entries.size == groups.size
+
+  claim never panics
+  claim every offer in result {
+    offer.slot < groups.size and offer.swatch.is_opaque() and swatches.has(offer.swatch)
+  }
+
   var offers = List<Offer>()
   for slot, group in groups {
     if not group.has_opaque() or entries[slot].is_opaque() { continue }
@@ -65,8 +93,12 @@ fn offers_for(groups: [Group], entries: [Swatch], swatches: [Swatch]) -> List<Of
 // Whether `rival` should stand for `members` in place of `own`, which sends the opaque ones to
 // `fallback`.
 fn is_worth_it(members: [Swatch], own: Point, rival: Point, fallback: Point) -> Bool {
+  claim never panics
+
   var balance = i128(0)
-  for swatch in members {
+  for at, swatch in members {
+    invariant -at * (1 << 74) <= balance <= at * (1 << 74)
+
     (before, weight) = if swatch.is_opaque() { (fallback, 1) } else { (own, handicap) }
     gain = distance(swatch.point, before) - distance(swatch.point, rival)
     balance += i128(swatch.pixels) * (gain * weight)
@@ -77,6 +109,11 @@ fn is_worth_it(members: [Swatch], own: Point, rival: Point, fallback: Point) -> 
 
 // Returns the slot whose group would lose least by going to another entry, or to one of `others`.
 fn least_missed(groups: [Group], entries: [Swatch], others: [Point]) -> Size {
+  proved require 1 <= entries.size <= 256 and groups.size == entries.size and others.size <= 257
+
+  claim never panics
+  claim result < entries.size
+
   points = entries.map(entry => entry.point) + others
   losses = List.filled_by(entries.size, slot => {
     group = groups[slot]

@@ -12,8 +12,12 @@ type PixelCount = Int where 1 <= it <= max_pixels
 // A sum of weighted squared distances, which the largest images would take past 64 bits.
 type Spread = i128 where 0 <= it < 1 << 68
 
-// One of the image's colors. `id` is its position in the counts that it came from.
-pub data Swatch { id: u32, point: Point, pixels: PixelCount }
+// One of the image's colors.
+pub data Swatch { point: Point, pixels: PixelCount }
+
+pub fn Swatch.color(self) -> Color {
+  Color { red: @point[0], green: @point[1], blue: @point[2], alpha: @point[3] }
+}
 
 pub fn Swatch.is_opaque(self) -> Bool { @point[alpha_channel] == 255 }
 
@@ -34,15 +38,13 @@ pub fn swatches_of(counts: Map<Color, Int>) -> List<Swatch> {
 
   claim never panics
   claim result.size == counts.size and pixels_in(result) <= max_pixels
-  claim every at, swatch in result {
-    swatch.id == at and swatch.point == counts.key_at(at).point()
-  }
+  claim every at, swatch in result { swatch.color() == counts.key_at(at) }
 
   var swatches = List<Swatch>()
   for color, pixels in counts {
     invariant pixels_in(swatches) == counts.entry_list()[..swatches.size].sum(entry => entry.value)
 
-    swatches.push(Swatch { id: u32(swatches.size), point: color.point(), pixels })
+    swatches.push(Swatch { point: color.point(), pixels })
   }
 
   swatches
@@ -53,7 +55,7 @@ pub data Group {
   from: Size,
   to: Size,
   pixels: PixelCount,
-  opaque_pixels: Size,
+  opaque_pixels: Int where 0 <= it <= max_pixels,
   // The mean of its pixels.
   center: Point,
   // For each channel, the sum of its pixels' weighted squared distances from the center.
@@ -76,6 +78,17 @@ pub spec fn Group.describes(self, swatches: [Swatch]) -> Bool {
       and (@spreads[channel] == 0)
         == members.all(swatch => swatch.point[channel] == @center[channel])
   }
+}
+
+// Whether each group describes swatches of its own.
+pub spec fn are_sound(groups: [Group], swatches: [Swatch]) -> Bool {
+  pixels_in(swatches) <= max_pixels
+    and (every group in groups { group.describes(swatches) })
+    and every j in 0..groups.size {
+      every i in 0..j {
+        groups[i].to <= groups[j].from or groups[j].to <= groups[i].from
+      }
+    }
 }
 
 spec fn is_amid(swatches: [Swatch], channel: Int, level: Int) -> Bool {

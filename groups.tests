@@ -32,18 +32,18 @@ test "a split loses no color, and leaves some on each side" (first: Color, rest:
   (low, high) = group.split(edit swatches)
   expect (low.from, low.to, high.to) == (0, high.from, swatches.size)
   expect 0 < low.to < swatches.size
-  expect swatches.map(each => Int(each.id)).sorted() == List.filled_by(swatches.size, id => id)
+  expect Set.of(swatches.map(each => each.color())) == Set.of([first] + rest)
 }
 
 test "the member nearest the center stands for a group" {
   swatches = swatches_of(Map.of_pairs([(gray(0), 1), (gray(90), 1), (gray(120), 1)]))
-  expect whole(swatches).representative(swatches).id == 1
+  expect whole(swatches).representative(swatches).color() == gray(90)
 }
 
 test "one opaque pixel stands for a group only if an opaque one has to" {
   swatches = swatches_of(Map.of_pairs([(rgba(0, 0, 0, 254), 99), (gray(200), 1)]))
-  expect whole(swatches).representative(swatches).id == 0
-  expect whole(swatches).representative(swatches, must_be_opaque: true).id == 1
+  expect whole(swatches).representative(swatches).color() == rgba(0, 0, 0, 254)
+  expect whole(swatches).representative(swatches, must_be_opaque: true).color() == gray(200)
 }
 
 test "the sums hold for the most pixels that an image can have" {

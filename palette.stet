@@ -491,6 +491,10 @@ fn plan_for(visible: [Color], needs_transparent_entry: Bool, size: Size, reserve
     every pixel in visible { result.palette.has(pixel) }
   }
 
+  claim if succeeds and result.palette[fixed_count..].any(entry => matches_any(reserved, entry)) {
+    every pixel in visible { matches_any(reserved, pixel) or result.palette.has(pixel) }
+  }
+
   claim if succeeds and fixed_count < size and has_opaque(visible) { has_opaque(result.palette) }
 
   var fixed = copy reserved

@@ -2,17 +2,6 @@
 
 part of pick
 
-// Whether each group describes swatches of its own.
-spec fn are_sound(groups: [Group], swatches: [Swatch]) -> Bool {
-  pixels_in(swatches) <= max_pixels
-    and (every group in groups { group.describes(swatches) })
-    and every j in 0..groups.size {
-      every i in 0..j {
-        groups[i].to <= groups[j].from or groups[j].to <= groups[i].from
-      }
-    }
-}
-
 spec fn members_in(groups: [Group]) -> Int { groups.sum(group => group.to - group.from) }
 
 proof fn groups_run_out_at_one_color_each(groups: [Group], swatches: [Swatch]) {
@@ -42,4 +31,78 @@ proof fn split_keeps_others(groups: [Group], at: Int, before: [Swatch], after: [
   prove every other, group in groups {
     other == at or group.members(after) == group.members(before)
   }
+}
+
+// Whether there's one swatch for each color that matches, or else for each that doesn't.
+spec fn are_swatches_of(
+  swatches: [Swatch],
+  counts: Map<Color, Int>,
+  reserved: [Color],
+  do_match: Bool,
+) -> Bool {
+  pixels_in(swatches) <= max_pixels
+    and swatches.all_distinct(swatch => swatch.point)
+    and (every swatch in swatches {
+      counts.has(swatch.color()) and matches_any(reserved, swatch.color()) == do_match
+    })
+    and every color, _ in counts {
+      matches_any(reserved, color) != do_match or swatches.any(swatch => swatch.color() == color)
+    }
+}
+
+proof fn parting_keeps_swatches(all: [Swatch], counts: Map<Color, Int>, reserved: [Color]) {
+  require all.size == counts.size, pixels_in(all) <= max_pixels
+  require every at, swatch in all { swatch.color() == counts.key_at(at) }
+
+  spec matched = all.filter(swatch => matches_any(reserved, swatch.color()))
+  spec unmatched = all.filter(swatch => not matches_any(reserved, swatch.color()))
+
+  claim matched.size + unmatched.size == all.size
+  claim are_swatches_of(matched, counts, reserved, true)
+  claim are_swatches_of(unmatched, counts, reserved, false)
+
+  prove all.all_distinct(swatch => swatch.point)
+  filter_sum(all, swatch => matches_any(reserved, swatch.color()), swatch => swatch.pixels)
+  prove pixels_in(matched) + pixels_in(unmatched) == pixels_in(all)
+  prove every swatch in all { matched.has(swatch) or unmatched.has(swatch) }
+  prove every color, _ in counts { all.any(swatch => swatch.color() == color) }
+}
+
+// Whether each of `finer` is within one of `groups`, or apart from it.
+spec fn are_nested(finer: [Group], groups: [Group]) -> Bool {
+  every inner in finer {
+    every outer in groups {
+      (outer.from <= inner.from and inner.to <= outer.to)
+        or inner.to <= outer.from
+        or outer.to <= inner.from
+    }
+  }
+}
+
+// Reordering one group's swatches leaves the members of each group that it was split from.
+proof fn split_keeps_coarser(coarser: [Group], inner: Group, before: [Swatch], after: [Swatch]) {
+  require are_sound(coarser, before), are_nested([inner], coarser), is_permutation(after, before)
+  require inner.from <= inner.to <= before.size
+  require after[..inner.from] == before[..inner.from], after[inner.to..] == before[inner.to..]
+
+  claim are_sound(coarser, after)
+
+  prove every group in coarser { group.describes(after) } by {
+    if group.from <= inner.from and inner.to <= group.to {
+      reordering_keeps_group(group, before, after)
+    } else {
+      prove group.members(after) == group.members(before)
+    }
+  }
+}
+
+proof fn reordering_keeps_group(group: Group, before: [Swatch], after: [Swatch]) {
+  require group.describes(before), is_permutation(after, before)
+  require after[..group.from] == before[..group.from], after[group.to..] == before[group.to..]
+
+  claim group.describes(after)
+
+  prove before == before[..group.from] + group.members(before) + before[group.to..]
+  prove after == before[..group.from] + group.members(after) + before[group.to..]
+  prove is_permutation(group.members(after), group.members(before))
 }
