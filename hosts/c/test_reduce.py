@@ -587,4 +587,21 @@ class Originals(FileTest):
         self.assertEqual(len(read_png(target.read_bytes())[1]), 30 * 20)
 
 
+class OpenFiles(FileTest):
+    def test_a_log_keeps_what_it_held(self):
+        source, log = self.scene(), self.new_folder() / "log"
+        png = run(source.read_bytes(), "32", "000000", "ffffff")[2]
+        for limit, code, added in (None, 0, png), (8192, 1, b""):
+            log.write_bytes(b"a line\n")
+            with open(log, "ab") as stdout:
+                self.assertEqual(convert(source, "/dev/stdout", limit, stdout=stdout).returncode, code)
+            self.assertTrue(log.read_bytes() == b"a line\n" + added)
+
+    def test_a_file_gets_the_bytes_that_a_pipe_would(self):
+        source, file = self.scene(), self.new_folder() / "file"
+        script = '{ echo before; "$0" "$1" /dev/stdout 4; "$0" "$1" /dev/stdout 4; echo after; }'
+        subprocess.run(["sh", "-c", script + ' > "$2"', PROGRAMS / "reduce", source, file], check=True)
+        self.assertTrue(file.read_bytes() == subprocess.check_output(["sh", "-c", script, PROGRAMS / "reduce", source]))
+
+
 unittest.main()
