@@ -603,5 +603,46 @@ class OpenFiles(FileTest):
         subprocess.run(["sh", "-c", script + ' > "$2"', PROGRAMS / "reduce", source, file], check=True)
         self.assertTrue(file.read_bytes() == subprocess.check_output(["sh", "-c", script, PROGRAMS / "reduce", source]))
 
+    def test_an_open_file_gets_what_a_plain_write_would_give_it_or_is_left_as_it_was(self):
+        source = self.scene("20")
+        png = self.new_folder() / "out.png"
+        self.assertEqual(convert_set([(source, png)]), (0, ""))
+        png = png.read_bytes()
+        for seed in range(400):
+            rng, folder = random.Random(seed), self.new_folder()
+            old = rng.choice([b"", b"P6", b"P7", b"log"]) + rng.randbytes(rng.choice([0, 100, 3000]))
+            flags = rng.choice([os.O_WRONLY, os.O_RDWR]) | rng.choice([0, os.O_APPEND])
+            offset = rng.choice([0, len(old), rng.randrange(4000)])
+            given, plain = files = [os.open(folder / name, flags | os.O_CREAT) for name in ("given", "plain")]
+            for file in files:
+                os.write(file, old)
+                os.lseek(file, offset, os.SEEK_SET)
+            os.utime(given, (1e9, 1e9))
+
+            # Unless it's the one that's named, standard output has the same file open at another place.
+            (folder / "link").symlink_to(f"/dev/fd/{given}")
+            (folder / "link to link").symlink_to("link")
+            name = rng.choice(["/dev/stdout", f"/dev/fd/{given}", f"/proc/self/fd/{given}", folder / "link to link"])
+            other = os.open(folder / "given", os.O_WRONLY)
+
+            start = len(old) if flags & os.O_APPEND else offset
+            fault = rng.choice([None, None, None, "limit", "fsync", "device", "twice"])
+            later = {"device": ["/dev/full"], "twice": [folder / "given"]}.get(fault, [])
+            code, message = convert_set(
+                [(source, target) for target in [name, *later]], stdout=given if name == "/dev/stdout" else other,
+                pass_fds=[given], limit=rng.randrange(start + len(png)) if fault == "limit" else None,
+                program="faults", env={"FAIL": "fsync" if fault == "fsync" else ""})
+            with self.subTest(seed=seed, fault=fault):
+                if fault or (old.startswith((b"P6", b"P7")) and start < len(old)):
+                    self.assertEqual((code, message.count("\n"), os.stat(given).st_mtime), (1, 1, 1e9), message)
+                else:
+                    self.assertEqual((code, message), (0, ""))
+                    os.write(plain, png)
+                for file in files:
+                    os.write(file, b"next")
+                self.assertTrue((folder / "given").read_bytes() == (folder / "plain").read_bytes())
+            for file in given, plain, other:
+                os.close(file)
+
 
 unittest.main()
