@@ -1,7 +1,8 @@
 # Notes
 
 ## Open questions
-There are none.
+- Should `reduce in.pam /dev/stdout 4 >> other.pam` be refused? Adding to a picture's end replaces none of it, so it's allowed, though the converter then won't read that picture. Writing over any of its bytes is refused.
+- What should a failure do to a log that another program has added to since the PNG was written? Cutting the PNG out would lose those lines, so the file is left as it is, and the message says that it couldn't be put back.
 
 ## Rules that must always hold
 For a set or an animation, "my picture" is all of its pictures' pixels together, and what's said of `palette_quantize` goes for `palette_quantize_set`.
@@ -23,6 +24,7 @@ For a set or an animation, "my picture" is all of its pictures' pixels together,
 15. **Matches.** Dithering never takes a pixel off the reserved color that it matches. They match if they differ by at most 1 in each channel before any error is added, and rules 4 and 9 let the pixel have that color. Of several, it gets the nearest, and the first of any that tie. There are two exceptions. A picture that fits comes back exactly, by rule 1. A flat pixel gets its nearest entry, and in an animation so does each pixel that has its color at the same place, by rules 6 and 14.
 16. **Matches last.** No slot goes to a color that matches a reserved one, while a color that matches none has no entry. If no pixel matches, matching changes neither my palette nor any index.
 17. **Originals.** The converter never replaces a readable PPM or PAM, unless it's also an input.
+18. **Open files.** If /dev/stdout or /dev/fd/N is an ordinary file, the PNG goes where any program's output would: after what was written before, and before what's written next.
 
 ## Other rules
 - The color under a transparent pixel isn't kept, even when the colors fit. Every such pixel comes back as the one transparent entry.
@@ -60,4 +62,5 @@ For a set or an animation, "my picture" is all of its pictures' pixels together,
 - The converter refuses a PAM unless it's RGB of depth 3 or RGB_ALPHA of depth 4. One that names no tuple type goes by its depth.
 - The converter reads a file's first picture. It refuses one that's followed by stray bytes, since its colors may be shifted, as they are if a PPM's header ends in CR LF. A last newline is let off, unless the pixels begin with a byte that could be a space in the header.
 - The converter writes a new file beside the old one and then renames it, so the disk needs room for both, and for a set, room for all of them. The owner and the mode are kept, but not extended attributes or ACLs. If it's killed meanwhile, files whose names begin with .reduce- may be left, and a set may be only partly converted.
-- If a new file can't stand in for the old one, because that has a hard link, is passed in open as /dev/stdout is, or is in a folder or of an owner that doesn't allow it, the converter writes in place and puts the old bytes back after a failure. With several outputs it also does so on a disk that has no hard links. It then has to be able to read the old file. If the disk refuses those bytes too, the message says so.
+- A link to /dev/stdout or /dev/fd/N counts as that descriptor. One that's only open for reading fails. After a failure, its position is put back along with its bytes.
+- If a new file can't stand in for the old one, because that has a hard link, is given by its own name while the converter has it open too, or is in a folder or of an owner that doesn't allow it, the converter writes in place and puts the old bytes back after a failure. With several outputs it also does so on a disk that has no hard links. It then has to be able to read the old file. If the disk refuses those bytes too, the message says so.

@@ -186,7 +186,7 @@ static size_t write_bytes(int file, const char *bytes, size_t size) {
 // Some errors only show when the bytes reach the disk. EINVAL means that there's no way to ask.
 static bool is_stored(int file) { return !fsync(file) || errno == EINVAL; }
 
-// Whether the caller passed the file in already open, as it has if the path is /dev/stdout.
+// Whether the caller passed the file in already open, and so would miss a new one that took its name.
 static bool is_passed_open(struct stat wanted) {
   DIR *files = opendir("/dev/fd");
   if (!files) return false;
@@ -204,11 +204,13 @@ typedef struct {
   const char *path;
   Buffer png;
   struct stat found;  // What was at the path, or the new file if nothing was.
-  enum { untouched, created, drafted, replaced, overwritten } state;
+  enum { untouched, created, drafted, replaced, overwritten, continued } state;
   char *target, *draft;  // The old file's real name, and that of the new file beside it.
   char *backup;          // A second name that holds on to the old file, once it's replaced.
   char *kept;            // The old bytes of a file that's overwritten.
-  size_t spoiled;        // How far from its start that file has been changed.
+  size_t spoiled;        // How far that file has been changed, from its start or from `start`.
+  int descriptor;        // The caller's open file that the path names, if that's continued.
+  off_t position, start; // Where that descriptor was, and where the PNG begins. They differ if it appends.
 } Output;
 
 // The outputs that are being saved, which a failure has to undo.
@@ -273,6 +275,13 @@ static bool replace_by_draft(Output *output) {
   return false;
 }
 
+// Returns false unless all `size` bytes at `from` are read.
+static bool read_bytes(int file, char *bytes, size_t size, off_t from) {
+  size_t done = 0;
+  for (ssize_t more; done < size && (more = pread(file, bytes + done, size - done, from + done)) > 0;) done += more;
+  return done == size;
+}
+
 // Writes over the old file itself, and keeps the bytes that will be lost. A longer file is cut later,
 // and its end is only kept if another output could still fail after that.
 static void overwrite(Output *output) {
@@ -281,13 +290,9 @@ static void overwrite(Output *output) {
   output->kept = allocate(kept_size + 1, 1);
   int file = open(output->path, kept_size ? O_RDWR : O_WRONLY);
   if (file < 0) stop(output->path, strerror(errno));
-  for (size_t done = 0; done < kept_size;) {
-    ssize_t more = pread(file, output->kept + done, kept_size - done, done);
-    if (more <= 0) {
-      close(file);
-      stop(output->path, "the old file can't be read");
-    }
-    done += more;
+  if (!read_bytes(file, output->kept, kept_size, 0)) {
+    close(file);
+    stop(output->path, "the old file can't be read");
   }
 
   output->state = overwritten;
@@ -314,6 +319,70 @@ static bool put_old_bytes_back(const Output *output) {
   return is_back;
 }
 
+// Returns the descriptor that the path names, as /dev/stdout, /dev/fd/N and links to them do, or else -1.
+static int descriptor_named(const char *path) {
+  char descriptors[PATH_MAX], found[PATH_MAX];
+  if (!realpath("/dev/fd", descriptors)) return -1;
+  for (char *name = joined("", 0, path);;) {
+    char *last = strrchr(name, '/') ? strrchr(name, '/') + 1 : name, *folder = joined(name, last - name, ".");
+    int descriptor = realpath(folder, found) && !strcmp(found, descriptors) ? parse_number(last) : -1;
+    ssize_t size = descriptor < 0 ? readlink(name, found, sizeof found - 1) : -1;
+    char *next = NULL;
+    if (size > 0) {
+      found[size] = 0;
+      next = joined(name, found[0] == '/' ? 0 : last - name, found);
+    }
+    free(folder);
+    free(name);
+    if (!(name = next)) return descriptor;
+  }
+}
+
+// Returns where the next write will go, in an open file of `size` bytes.
+static off_t next_place(int descriptor, off_t size) {
+  return fcntl(descriptor, F_GETFL) & O_APPEND ? size : lseek(descriptor, 0, SEEK_CUR);
+}
+
+// Returns how many of the file's old bytes are among the `size` at `start`.
+static size_t old_bytes_within(const Output *output, size_t size) {
+  off_t left = output->found.st_size - output->start;
+  return left <= 0 ? 0 : (size_t)left < size ? (size_t)left : size;
+}
+
+// Writes through the caller's own descriptor, as any program's output goes. Opening the path would begin again
+// at the file's start, and leave the caller's position where it was.
+static void continue_file(Output *output) {
+  int file = output->descriptor;
+  if (fstat(file, &output->found) || (output->position = lseek(file, 0, SEEK_CUR)) < 0) stop(output->path, strerror(errno));
+  output->start = next_place(file, output->found.st_size);
+
+  size_t kept_size = old_bytes_within(output, output->png.size);
+  output->kept = allocate(kept_size + 1, 1);
+  if (!read_bytes(file, output->kept, kept_size, output->start)) {
+    int reader = open(output->path, O_RDONLY);  // The descriptor may be only for writing.
+    bool is_kept = read_bytes(reader, output->kept, kept_size, output->start);
+    close(reader);
+    if (!is_kept) stop(output->path, "the old file can't be read");
+  }
+
+  output->spoiled = write_bytes(file, output->png.bytes, output->png.size);
+  if (output->spoiled) output->state = continued;
+  if (output->spoiled < output->png.size || !is_stored(file)) stop(output->path, strerror(errno));
+}
+
+// Leaves the file alone if its size shows that another program has added to it, since that would be lost.
+static bool take_png_back(const Output *output) {
+  int file = output->descriptor;
+  off_t old_size = output->found.st_size, end = output->start + output->spoiled;
+  size_t size = old_bytes_within(output, output->spoiled);
+  struct stat now;
+  if (fstat(file, &now) || now.st_size != (end > old_size ? end : old_size)) return false;
+  bool is_back = (end <= old_size || !ftruncate(file, old_size)) && lseek(file, output->start, SEEK_SET) >= 0 &&
+                 write_bytes(file, output->kept, size) == size && lseek(file, output->position, SEEK_SET) >= 0;
+  if (is_back) futimens(file, (struct timespec[]){output->found.st_atim, output->found.st_mtim});
+  return is_back;
+}
+
 static void undo_outputs(void) {
   for (Output *output = saving.all; saving.count; output++, saving.count--) {
     char target[PATH_MAX];
@@ -323,7 +392,8 @@ static void undo_outputs(void) {
       unlink(output->draft);
     } else if (output->state == replaced && rename(output->backup, output->target)) {
       fprintf(stderr, "reduce: %s: the old file couldn't be put back, and is now %s\n", output->path, output->backup);
-    } else if (output->state == overwritten && !put_old_bytes_back(output)) {
+    } else if ((output->state == overwritten && !put_old_bytes_back(output)) ||
+               (output->state == continued && !take_png_back(output))) {
       fprintf(stderr, "reduce: %s: the write failed, and the old file couldn't be put back\n", output->path);
     }
   }
@@ -344,7 +414,7 @@ static bool begins_as_picture(const char *path) {
   int file = open(path, O_RDONLY);
   if (file < 0) return false;
   char start[2];
-  bool is_picture = pread(file, start, 2, 0) == 2 && start[0] == 'P' && (start[1] == '6' || start[1] == '7');
+  bool is_picture = read_bytes(file, start, 2, 0) && start[0] == 'P' && (start[1] == '6' || start[1] == '7');
   close(file);
   return is_picture;
 }
@@ -356,6 +426,8 @@ static void protect_originals(const Output *outputs, struct stat *inputs, size_t
     struct stat found;
     if (stat(each->path, &found) || !S_ISREG(found.st_mode)) continue;
     if (bsearch(&found, inputs, count, sizeof *inputs, compare_files)) continue;
+    int descriptor = descriptor_named(each->path);
+    if (descriptor >= 0 && next_place(descriptor, found.st_size) >= found.st_size) continue;  // That replaces nothing.
     if (begins_as_picture(each->path)) stop(each->path, "it's a PPM or PAM that isn't an input, so it won't be replaced");
   }
 }
@@ -387,7 +459,12 @@ static void save(Output *outputs, size_t count) {
 
   for (Output *each = outputs; each < end; each++) find_or_create(each, &seen);
   for (Output *each = outputs; each < end; each++) {
-    if (each->state == untouched && S_ISREG(each->found.st_mode) && !write_draft(each)) overwrite(each);
+    if (each->state != untouched || !S_ISREG(each->found.st_mode)) continue;
+    each->descriptor = descriptor_named(each->path);
+    if (each->descriptor < 0 && !write_draft(each)) overwrite(each);
+  }
+  for (Output *each = outputs; each < end; each++) {
+    if (each->descriptor >= 0) continue_file(each);
   }
   for (Output *each = outputs; each < end; each++) {
     if (!S_ISREG(each->found.st_mode)) write_directly(each, false);
@@ -502,7 +579,8 @@ int main(int argc, char **argv) {
 
   Output *outputs = allocate(count, sizeof *outputs);
   for (size_t at = 0, from = 0; at < count; from += images[at++].pixels.size) {
-    outputs[at] = (Output){.path = request.paths[2 * at + 1], .png = make_png(images[at], result.ok, indexes + from)};
+    outputs[at] = (Output){.path = request.paths[2 * at + 1], .png = make_png(images[at], result.ok, indexes + from),
+                           .descriptor = -1};
   }
   protect_originals(outputs, inputs, count);
   save(outputs, count);

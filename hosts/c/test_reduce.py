@@ -317,7 +317,7 @@ class Output(FileTest):
         with open(folder / "named", "w+b") as named, tempfile.TemporaryFile() as nameless:
             convert(source, "/dev/stdout", stdout=named, check=True)
             convert(source, f"/dev/fd/{nameless.fileno()}", pass_fds=[nameless.fileno()], check=True)
-            self.assertEqual((named.read(), nameless.read()), (png, png))
+            self.assertEqual([os.pread(file.fileno(), 2 * len(png), 0) for file in (named, nameless)], [png, png])
 
     def test_a_device_is_written_to(self):
         source = self.scene("20")
@@ -643,6 +643,40 @@ class OpenFiles(FileTest):
                 self.assertTrue((folder / "given").read_bytes() == (folder / "plain").read_bytes())
             for file in given, plain, other:
                 os.close(file)
+
+    def test_a_file_that_is_given_by_its_own_name_is_replaced_though_it_is_open(self):
+        source, log = self.scene("20"), self.new_folder() / "1"
+        log.write_bytes(bytes(5000))
+        with open(log, "ab") as stdout:
+            convert(source, log, stdout=stdout, check=True)
+        self.assertEqual(log.read_bytes(), run(source.read_bytes(), "32", "000000", "ffffff")[2])
+
+    def test_a_file_that_is_only_open_for_reading_is_not_written(self):
+        log = self.new_folder() / "log"
+        log.write_bytes(b"a line\n")
+        with open(log, "rb") as stdin:
+            done = convert(self.scene("20"), "/dev/stdin", stdin=stdin)
+        self.assertEqual((done.returncode, done.stderr, log.read_bytes()),
+                         (1, b"reduce: /dev/stdin: Bad file descriptor\n", b"a line\n"))
+
+    def test_a_message_goes_where_the_png_was_taken_back_from(self):
+        source, log = self.scene(), self.new_folder() / "log"
+        script = '{ echo before; "$0" --set 4 -- "$1" /dev/stdout "$1" /dev/full; } > "$2" 2>&1'
+        subprocess.run(["sh", "-c", script, PROGRAMS / "reduce", source, log])
+        self.assertEqual(log.read_bytes(), b"before\nreduce: /dev/full: No space left on device\n")
+
+    def test_a_failure_does_not_take_back_what_another_program_has_added(self):
+        source, folder = self.scene(), self.new_folder()
+        os.mkfifo(folder / "pipe")
+        command = [PROGRAMS / "reduce", "--set", "4", "--", source, "/dev/stdout", source, folder / "pipe"]
+        with open(folder / "log", "ab", buffering=0) as log:
+            converter = subprocess.Popen(command, stdout=log, stderr=subprocess.PIPE)
+            # The PNG is in the log by the time that the pipe is opened, and is too long for the pipe to hold.
+            with open(folder / "pipe", "rb"):
+                log.write(b"a later line\n")
+            message = converter.communicate(timeout=60)[1]
+        self.assertEqual((converter.returncode, (folder / "log").read_bytes()[-13:]), (1, b"a later line\n"))
+        self.assertIn(b"/dev/stdout: the write failed, and the old file couldn't be put back", message)
 
 
 unittest.main()
