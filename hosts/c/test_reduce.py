@@ -327,7 +327,7 @@ class Output(FileTest):
         self.assertTrue(Path("/dev/null").is_char_device() and Path("/dev/full").is_char_device())
 
 
-def convert_set(pairs, size=32, colors=(), form="--set", limit=None, program="reduce", **options):
+def convert_set(pairs, size=32, colors=(), form="--set", limit=None, program="reduce", timeout=100, **options):
     """Returns the exit code and the message. `limit` is the most bytes that a file may have."""
     def set_limits():
         resource.setrlimit(resource.RLIMIT_NOFILE, (32, 32))
@@ -335,7 +335,7 @@ def convert_set(pairs, size=32, colors=(), form="--set", limit=None, program="re
             resource.setrlimit(resource.RLIMIT_FSIZE, (limit, limit))
 
     command = [PROGRAMS / program, form, str(size), *colors, "--", *itertools.chain(*pairs)]
-    done = subprocess.run(command, preexec_fn=set_limits, stderr=subprocess.PIPE, timeout=100, **options)
+    done = subprocess.run(command, preexec_fn=set_limits, stderr=subprocess.PIPE, timeout=timeout, **options)
     return done.returncode, done.stderr.decode()
 
 
@@ -677,6 +677,27 @@ class OpenFiles(FileTest):
             message = converter.communicate(timeout=60)[1]
         self.assertEqual((converter.returncode, (folder / "log").read_bytes()[-13:]), (1, b"a later line\n"))
         self.assertIn(b"/dev/stdout: the write failed, and the old file couldn't be put back", message)
+
+
+class Pipes(FileTest):
+    def start_reader(self, pipe, delay=0):
+        """Makes the pipe, and has one cat read it. Returns a function that waits for what the cat got."""
+        os.mkfifo(pipe)
+        got = Path(f"{pipe}.got")
+        reader = subprocess.Popen(["sh", "-c", f'sleep {delay}; exec cat "$0" > "$1"', pipe, got])
+        self.addCleanup(reader.wait)
+        self.addCleanup(reader.kill)
+        return lambda: (reader.wait(timeout=10), got.read_bytes())[1]
+
+    def test_a_pipe_that_is_given_twice_gets_both_pictures(self):
+        source = self.scene()
+        png = run(source.read_bytes(), "16")[2]
+        for targets, delay in [("aa", 0)] * 30 + [("aba", 1)]:
+            folder = self.new_folder()
+            readers = {name: self.start_reader(folder / name, delay if name == "b" else 0) for name in set(targets)}
+            self.assertEqual(convert_set([(source, name) for name in targets], 16, cwd=folder, timeout=10), (0, ""))
+            for name, got in readers.items():
+                self.assertTrue(got() == png * targets.count(name))
 
 
 unittest.main()
