@@ -260,6 +260,11 @@ class FileTest(unittest.TestCase):
         source.write_bytes(subprocess.check_output([PROGRAMS / "scene", *height]))
         return source
 
+    def pngs_of(self, sources):
+        targets = [self.new_folder() / "out.png" for _ in sources]
+        self.assertEqual(convert_set(zip(sources, targets)), (0, ""))
+        return [target.read_bytes() for target in targets]
+
 
 class Output(FileTest):
     def test_a_failed_write_keeps_the_last_good_picture(self):
@@ -421,11 +426,6 @@ class Sets(FileTest):
         pairs = [(dark, "/dev/null"), (dark, light), (light, "/dev/null"), (light, dark)]
         self.assertEqual(convert_set(pairs), (0, ""))
         self.assertEqual([list(read_png(path.read_bytes())[1]) for path in (light, dark)], [[0], [1]])
-
-    def pngs_of(self, sources):
-        targets = [self.new_folder() / "out.png" for _ in sources]
-        self.assertEqual(convert_set(zip(sources, targets)), (0, ""))
-        return [target.read_bytes() for target in targets]
 
     def convert_to_random_targets(self, rng, sources, pngs, **options):
         """Checks that every file gets its picture or none changes, and returns the exit code."""
@@ -605,9 +605,7 @@ class OpenFiles(FileTest):
 
     def test_an_open_file_gets_what_a_plain_write_would_give_it_or_is_left_as_it_was(self):
         source = self.scene("20")
-        png = self.new_folder() / "out.png"
-        self.assertEqual(convert_set([(source, png)]), (0, ""))
-        png = png.read_bytes()
+        [png] = self.pngs_of([source])
         for seed in range(400):
             rng, folder = random.Random(seed), self.new_folder()
             old = rng.choice([b"", b"P6", b"P7", b"log"]) + rng.randbytes(rng.choice([0, 100, 3000]))
@@ -698,6 +696,35 @@ class Pipes(FileTest):
             self.assertEqual(convert_set([(source, name) for name in targets], 16, cwd=folder, timeout=10), (0, ""))
             for name, got in readers.items():
                 self.assertTrue(got() == png * targets.count(name))
+
+    def test_each_reader_gets_all_of_its_pictures_in_order_before_the_end(self):
+        # The largest is more than a pipe holds, and the last run has more pipes than it may have files open.
+        sources = [self.scene(height) for height in ("2", "10", "20", "220")]
+        for seed, count in enumerate([1, 2, 3, 4] * 5 + [40]):
+            rng, folder = random.Random(seed), self.new_folder()
+            readers = [self.start_reader(folder / f"{at}", rng.choice([0, 0, 0.05])) for at in range(count)]
+            for at in range(count):
+                (folder / f"soft {at}").symlink_to(f"{at}")
+                os.link(folder / f"{at}", folder / f"hard {at}")
+            order = [*range(count), *rng.choices(range(count), k=3 * count)]
+            pairs = [(rng.choice(sources), rng.choice(["", "./", "soft ", "hard "]) + f"{at}") for at in order]
+            with self.subTest(seed=seed):
+                self.assertEqual(convert_set(pairs, cwd=folder, timeout=10), (0, ""))
+                pngs = self.pngs_of([source for source, _ in pairs])
+                for pipe, got in enumerate(readers):
+                    self.assertTrue(got() == b"".join(png for at, png in zip(order, pngs) if at == pipe))
+
+    def test_one_reader_can_take_pictures_from_two_pipes_in_turn(self):
+        source, folder = self.scene(), self.new_folder()
+        png = run(source.read_bytes(), "16")[2]
+        os.mkfifo(folder / "a")
+        os.mkfifo(folder / "b")
+        script = f'exec 3< a; head -c {len(png)} <&3; cat b; cat <&3'
+        with open(folder / "got", "wb") as got:
+            reader = subprocess.Popen(["timeout", "20", "sh", "-c", script], cwd=folder, stdout=got)
+        self.addCleanup(reader.wait)
+        self.assertEqual(convert_set([(source, name) for name in "aba"], 16, cwd=folder, timeout=10), (0, ""))
+        self.assertTrue((reader.wait(), (folder / "got").read_bytes()) == (0, png * 3))
 
 
 unittest.main()
