@@ -25,6 +25,7 @@ For a set or an animation, "my picture" is all of its pictures' pixels together,
 16. **Matches last.** No slot goes to a color that matches a reserved one, while a color that matches none has no entry. If no pixel matches, matching changes neither my palette nor any index.
 17. **Originals.** The converter never replaces a readable PPM or PAM, unless it's also an input.
 18. **Open files.** If /dev/stdout or /dev/fd/N is an ordinary file, the PNG goes where any program's output would: after what was written before, and before what's written next.
+19. **Pipes.** A pipe's reader gets all of that pipe's PNGs, in the order given, and sees the end only after the last.
 
 ## Other rules
 - The color under a transparent pixel isn't kept, even when the colors fit. Every such pixel comes back as the one transparent entry.
@@ -58,7 +59,7 @@ For a set or an animation, "my picture" is all of its pictures' pixels together,
 - Given unequal frames, the converter names the first input that differs from the first frame.
 - The converter fails if one ordinary file is given as two outputs, by any names. A pipe or a device may be given twice, and an output may be one of the inputs.
 - The converter takes a first argument of --set or --frames as a form, so a single input of that name has to be given as ./--set.
-- The converter writes to pipes and devices only once every file's bytes are written. With a set, a pipe that nobody reads any more is a reported failure.
+- The converter writes to pipes and devices only once every file's bytes are written, and in the order given. So a pipe that's given twice stays open until the outputs between have been taken, unless the converter is out of descriptors, and then it gets all of its PNGs at once. With a set, a pipe that nobody reads any more is a reported failure.
 - The converter refuses a PAM unless it's RGB of depth 3 or RGB_ALPHA of depth 4. One that names no tuple type goes by its depth.
 - The converter reads a file's first picture. It refuses one that's followed by stray bytes, since its colors may be shifted, as they are if a PPM's header ends in CR LF. A last newline is let off, unless the pixels begin with a byte that could be a space in the header.
 - The converter writes a new file beside the old one and then renames it, so the disk needs room for both, and for a set, room for all of them. The owner and the mode are kept, but not extended attributes or ACLs. If it's killed meanwhile, files whose names begin with .reduce- may be left, and a set may be only partly converted.

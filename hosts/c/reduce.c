@@ -200,17 +200,18 @@ static bool is_passed_open(struct stat wanted) {
 }
 
 // A PNG on its way to `path`, with what it takes to undo the steps so far.
-typedef struct {
+typedef struct Output {
   const char *path;
   Buffer png;
   struct stat found;  // What was at the path, or the new file if nothing was.
-  enum { untouched, created, drafted, replaced, overwritten, continued } state;
+  enum { untouched, created, drafted, replaced, overwritten, continued, held, sent } state;
   char *target, *draft;  // The old file's real name, and that of the new file beside it.
   char *backup;          // A second name that holds on to the old file, once it's replaced.
   char *kept;            // The old bytes of a file that's overwritten.
   size_t spoiled;        // How far that file has been changed, from its start or from `start`.
-  int descriptor;        // The caller's open file that the path names, if that's continued.
-  off_t position, start; // Where that descriptor was, and where the PNG begins. They differ if it appends.
+  int descriptor;        // The caller's open file that the path names, or a pipe that's held open for this PNG.
+  off_t position, start; // Where the caller's descriptor was, and where the PNG begins. They differ if it appends.
+  struct Output *next;   // The next output that's the same pipe.
 } Output;
 
 // The outputs that are being saved, which a failure has to undo.
@@ -223,13 +224,36 @@ static _Noreturn void stop_writing(const Output *output, int file) {
   stop(output->path, strerror(error));
 }
 
-// A new file, a pipe or a device has nothing to lose.
-static void write_directly(Output *output, bool is_new) {
+// A new file has nothing to lose.
+static void create(Output *output) {
   int file = open(output->path, O_WRONLY | O_CREAT | O_TRUNC, 0666);
   if (file < 0) stop(output->path, strerror(errno));
-  if (is_new) output->state = created;
+  output->state = created;
   if (fstat(file, &output->found) || write_bytes(file, output->png.bytes, output->png.size) < output->png.size) {
     stop_writing(output, file);
+  }
+  if (close(file)) stop(output->path, strerror(errno));
+}
+
+static bool can_open_another(int file) {
+  int spare = dup(file);
+  return spare >= 0 && !close(spare);
+}
+
+// Writes to a pipe or a device. A pipe is held open until its last PNG, or its reader would see the end too soon.
+// If that would leave no descriptor for the outputs between, it gets the rest of its PNGs now.
+static void send_png(Output *output) {
+  int file = output->state == held ? output->descriptor : open(output->path, O_WRONLY);
+  if (file < 0) stop(output->path, strerror(errno));
+  for (;; output = output->next) {
+    output->state = sent;
+    if (write_bytes(file, output->png.bytes, output->png.size) < output->png.size) stop_writing(output, file);
+    if (!output->next) break;
+    if (can_open_another(file)) {
+      output->next->state = held;
+      output->next->descriptor = file;
+      return;
+    }
   }
   if (close(file)) stop(output->path, strerror(errno));
 }
@@ -384,6 +408,10 @@ static bool take_png_back(const Output *output) {
 }
 
 static void undo_outputs(void) {
+  // A pipe may have taken the number of a closed stderr, and mustn't get a message.
+  for (size_t at = 0; at < saving.count; at++) {
+    if (saving.all[at].state == held) close(saving.all[at].descriptor);
+  }
   for (Output *output = saving.all; saving.count; output++, saving.count--) {
     char target[PATH_MAX];
     if (output->state == created) {
@@ -433,23 +461,26 @@ static void protect_originals(const Output *outputs, struct stat *inputs, size_t
 }
 
 // Finds what's at the path, and fails if it's an ordinary file that's already in the tree `seen`.
-// A new file is written at once, since only then can its other names be told.
+// A pipe that's there is linked to this output. A new file is written at once, since only then can its other names be told.
 static void find_or_create(Output *output, void **seen) {
   if (stat(output->path, &output->found)) {
     if (errno != ENOENT) stop(output->path, strerror(errno));
-    write_directly(output, true);
+    create(output);
   }
   if (S_ISDIR(output->found.st_mode)) stop(output->path, strerror(EISDIR));
-  if (!S_ISREG(output->found.st_mode)) return;
+  if (!S_ISREG(output->found.st_mode) && !S_ISFIFO(output->found.st_mode)) return;
 
-  Output **first = tsearch(output, seen, compare_outputs);
-  if (!first) stop("memory", strerror(ENOMEM));
+  Output **latest = tsearch(output, seen, compare_outputs);
+  if (!latest) stop("memory", strerror(ENOMEM));
+  if (*latest == output) return;
   const char *problem = "the same file is already the output ";
-  if (*first != output) stop(output->path, joined(problem, strlen(problem), (*first)->path));
+  if (S_ISREG(output->found.st_mode)) stop(output->path, joined(problem, strlen(problem), (*latest)->path));
+  (*latest)->next = output;
+  *latest = output;
 }
 
 // After a failure, every old file is as it was, and there's no new one. The steps that are likeliest to fail
-// come before those that are hardest to undo. No file stays open, since there may be thousands.
+// come before those that are hardest to undo. No ordinary file stays open, since there may be thousands.
 static void save(Output *outputs, size_t count) {
   signal(SIGXFSZ, SIG_IGN);  // A limit on a file's size then fails the write, and doesn't kill us halfway.
   saving.all = outputs;
@@ -467,7 +498,7 @@ static void save(Output *outputs, size_t count) {
     if (each->descriptor >= 0) continue_file(each);
   }
   for (Output *each = outputs; each < end; each++) {
-    if (!S_ISREG(each->found.st_mode)) write_directly(each, false);
+    if (!S_ISREG(each->found.st_mode) && each->state != sent) send_png(each);
   }
   for (Output *each = outputs; each < end; each++) {
     if (each->state == drafted && !replace_by_draft(each)) overwrite(each);
