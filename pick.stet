@@ -49,6 +49,7 @@ fn part_by_match(counts: Map<Color, Int>, reserved: [Color]) -> (List<Swatch>, L
     swatches.retain(swatch => not table.has_match_for(swatch.color()))
   }
 
+  // The table agrees with the rule.
   proof filter_same(
     all,
     swatch => table.has_match_for(swatch.color()),
@@ -59,8 +60,6 @@ fn part_by_match(counts: Map<Color, Int>, reserved: [Color]) -> (List<Swatch>, L
     swatch => not table.has_match_for(swatch.color()),
     swatch => not matches_any(reserved, swatch.color()),
   )
-  prove matched == all.filter(swatch => matches_any(reserved, swatch.color()))
-  prove swatches == all.filter(swatch => not matches_any(reserved, swatch.color()))
   proof parting_keeps_swatches(all, counts, reserved)
   (swatches, matched)
 }
@@ -96,6 +95,8 @@ fn pick_swatches(take given: List<Swatch>, room: Size, reserved: [Color]) -> Lis
   stand_ins = reserved.filter(entry => entry.is_visible()).map(entry => entry.point())
   if not stand_ins.is_empty() { groups = trade_slots(groups, stand_ins, edit swatches) }
   entries = choose_entries(groups, swatches, stand_ins)
+
+  // With as many entries as swatches, none is left out.
   proof pigeonhole(entries, swatch => swatch, unsorted)
   entries
 }

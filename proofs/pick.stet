@@ -62,7 +62,6 @@ proof fn parting_keeps_swatches(all: [Swatch], counts: Map<Color, Int>, reserved
   claim are_swatches_of(unmatched, counts, reserved, false)
 
   prove all.all_distinct(swatch => swatch.point)
-  filter_sum(all, swatch => matches_any(reserved, swatch.color()), swatch => swatch.pixels)
   prove pixels_in(matched) + pixels_in(unmatched) == pixels_in(all)
   prove every swatch in all { matched.has(swatch) or unmatched.has(swatch) }
   prove every color, _ in counts { all.any(swatch => swatch.color() == color) }
@@ -90,8 +89,6 @@ proof fn split_keeps_coarser(coarser: [Group], inner: Group, before: [Swatch], a
   prove every group in coarser { group.describes(after) } by {
     if group.from <= inner.from and inner.to <= group.to {
       reordering_keeps_group(group, before, after)
-    } else {
-      prove group.members(after) == group.members(before)
     }
   }
 }
@@ -102,7 +99,5 @@ proof fn reordering_keeps_group(group: Group, before: [Swatch], after: [Swatch])
 
   claim group.describes(after)
 
-  prove before == before[..group.from] + group.members(before) + before[group.to..]
-  prove after == before[..group.from] + group.members(after) + before[group.to..]
   prove is_permutation(group.members(after), group.members(before))
 }
