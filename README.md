@@ -13,6 +13,8 @@ This builds the library and a small converter, and turns a sample picture into a
 
 The converter won't replace an ordinary file that begins with P6 or P7, unless that file is also one of the run's inputs, by any name. It exits with 1, names the first such output and writes nothing, even to a pipe. So a slip such as `reduce --frames 16 -- *.pam` costs you no picture. That's all that it protects: an input that you also give as an output is replaced, and so is any other kind of file, or one that it can't read.
 
+An output may be a pipe, a device or /dev/stdout. If /dev/stdout or /dev/fd/N is an ordinary file, the PNG goes where any program's output would, so `>> log` adds to the log, whatever that begins with. A failure takes the PNG back, unless another program has added to the file since. A pipe that's given twice gets its PNGs in the order given, and its reader sees the end only after the last.
+
 ## Call it
 Build this in the same way as reduce.c. dist/c/palette.h describes the types and the failures.
 
@@ -44,14 +46,14 @@ Running out of memory aborts the process, and so do indexes that overlap the pix
 On one core, a 320x240 photo takes about 15 ms. A 12-megapixel one takes about 2 s and 110 MB, and noise of that size about 6 s and 650 MB. Clearing faint pixels takes four more bytes for each pixel.
 
 ## Thin lines and text
-Reserve the colors of your text, grids and outlines, and dithering won't break them up. A pixel matches a reserved color if they differ by at most 1 in each of red, green, blue and alpha, before any error is added. It then gets that color's slot, takes no error and passes none on. If it matches several, it gets the nearest, and the first of any that tie. Picked colors aren't matched, and matching doesn't change the palette. That goes for one picture, a set and an animation.
+Reserve the colors of your text, grids and outlines, and dithering won't break them up. A pixel matches a reserved color if they differ by at most 1 in each of red, green, blue and alpha, before any error is added. It then gets that color's slot, takes no error and passes none on. If it matches several, it gets the nearest, and the first of any that tie. Picked colors aren't matched. A color that matches is only picked if every color that matches none has an entry, so an export that's one level off costs you no slot that another color needs. That goes for one picture, a set and an animation.
 
 These come before a match:
 - A picture whose colors fit comes back exactly, so its 129 stays 129 though 128 is reserved.
 - A flat area gets its nearest entry, which may be nearer than the color that it matches. In an animation, so do the other frames that have its color at the same place.
 - A transparent or cleared pixel matches nothing. An opaque one doesn't match a color of alpha 254, unless the palette has no opaque entry.
 
-Matching usually adds at most a tenth to a photo's time, and up to about 10 microseconds to a call. If most pixels each match dozens of reserved colors, a call can take about twice as long.
+Reserving colors usually adds up to a third to a photo's time, and matching them up to about 25 microseconds to a call. If most pixels each match dozens of reserved colors, a call can take about twice as long.
 
 ## Sets and animations
 `palette_quantize_set` takes any number of pictures, each of its own width and height. It gives them the palette that one picture would get if it had all their pixels, and dithers each by itself. There's one array of indexes, with the first picture's, then the second's, and so on.
@@ -94,6 +96,10 @@ A set takes about as long as one picture of all its pixels, plus a few microseco
 ## Limits
 A pixel whose alpha is from 1 to 7 is faint. If the image's colors don't all fit, its faint pixels are cleared: you get the answer that you would if they had alpha 0, so long as there's room for a transparent entry. From alpha 8 up, a pixel counts in full, and may come back solid.
 
+Opaque pixels count no more than others in picking, so a few of them in a large area of alpha 254 may get an opaque entry that's far from their color. If no entry would be opaque, they take the slot that's least missed, and at a small size that can recolor an area.
+
+Colors that are two or more levels off a reserved one match nothing. They give up their slot if another color gains more by it, so a very large area of one can still keep a slot from a few bright pixels.
+
 An area of one color is flat, and so isn't dithered, if it holds a 2x2 square and is large for its border. It needs 16 pixels for each pixel's side of border where the largest change in a channel is 1, and 4 for each side where it's 2, 3 or 4. So a smooth gradient's bands are dithered until they're 32 pixels wide, and stripes that differ by 2 to 4 are flat from 8. An enlarged gradient with steps over 4 comes back in bands.
 
 A smooth gradient that runs through a reserved color has a narrow undithered band there, since those pixels match it.
@@ -110,6 +116,7 @@ These are claims on `quantize` and `quantize_set`, in palette.stet. For a set or
 In the rest, "the image" is what's left once its faint pixels are made transparent. That isn't done if its colors already fit, or if the call would then be refused.
 - If that image fits, every visible pixel of it comes back exactly.
 - The palette begins with the reserved colors, and then the transparent entry if one has to be added. Each other entry is a different visible color of the image, and isn't a reserved one. The palette has the size that you asked for, or less if every color already has an entry. An entry may go unused.
+- If a picked color matches a reserved one, every visible color of the image that matches none has an entry. Here an opaque color only matches an opaque one.
 - Every index names an entry, which is transparent just if its pixel is, and is then the first such entry. An opaque pixel stays opaque if there's a slot to pick, or an opaque reserved color.
 - The palette is worked out from the visible pixels, the size and the reserved colors. If a transparent color is reserved, nothing else counts. If none is, it also counts whether any pixel is transparent, since that takes a slot.
 - Every pixel of a flat area gets its nearest visible entry, so the area comes back as one color. For an opaque area that's the nearest opaque entry, if there is one. An area that was flat before the clearing comes back as one color too. Limits, above, says what a flat area is, and "nearest" is by `distance` in color.stet.
@@ -121,9 +128,9 @@ In the rest, "the image" is what's left once its faint pixels are made transpare
 The proofs stop at the C interface. They take it that your pointers and sizes are true, and that the indexes don't overlap your other arrays.
 
 ## What's only tested
-- Which of the image's colors are picked when they don't all fit. That's compared with a plain version of the same method, through `quantize`. Nothing says that they're good ones: a slot can go to a color one level off a reserved one while a very different color gets none, as REVIEWS.md shows.
+- Which of the image's colors are picked when they don't all fit, but for the rule that matches come last. That's compared with a plain version of the same method, through `quantize`. Drawn pictures test that a few opaque pixels don't recolor a large area, and that near copies of reserved colors leave the slots to bright ones. Nothing proves that the picks are good ones.
 - The dithering of pixels that are neither flat nor a match, against a plain version, and that it's the same as if you had cleared the faint pixels yourself.
 - That a pixel that matches passes on no error.
 - That each picture of a set is dithered by itself, and which frame's index a place gets in an animation, where the pixel is flat in none.
 - The weights in `distance`, the order of the colors when they fit, and which reason a refusal gives.
-- Running out of memory and overlapping indexes under `palette_try_quantize` and `palette_try_quantize_set`, how long an animation or 255 reserved colors take, and the programs in hosts/c, which test/hosts.sh runs.
+- Running out of memory and overlapping indexes under `palette_try_quantize` and `palette_try_quantize_set`, how long an animation or 255 reserved colors take, and the programs in hosts/c, which test/hosts.sh runs. So all that's said here of the converter's files and pipes is only tested.

@@ -37,7 +37,8 @@ pub type Problem =
 // there's room for a transparent entry.
 //
 // A pixel that would be dithered gets a reserved color instead, if that's within 1 of it in each
-// channel. An opaque pixel still stays opaque.
+// channel. An opaque pixel still stays opaque. Such a pixel's own color is only picked if there's a
+// slot to spare.
 export fn quantize(image: Image, size: Int, reserved: [Color], edit indexes: [u8]) -> List<Color>
     fails Problem {
   // The picture that's reduced, which may have its faint pixels cleared.
