@@ -1,8 +1,7 @@
 # Notes
 
 ## Open questions
-- Should `reduce in.pam /dev/stdout 4 >> other.pam` be refused? Adding to a picture's end replaces none of it, so it's allowed, though the converter then won't read that picture. Writing over any of its bytes is refused.
-- What should a failure do to a log that another program has added to since the PNG was written? Cutting the PNG out would lose those lines, so the file is left as it is, and the message says that it couldn't be put back.
+None.
 
 ## Rules that must always hold
 For a set or an animation, "my picture" is all of its pictures' pixels together, and what's said of `palette_quantize` goes for `palette_quantize_set`.
@@ -18,7 +17,7 @@ For a set or an animation, "my picture" is all of its pictures' pixels together,
 9. **Opaque.** An opaque pixel stays opaque, unless no slot is left to pick and no reserved color is opaque.
 10. **No crash.** Whatever I ask, the call ends, and `palette_try_quantize` doesn't abort my program. If my indexes overlap my pixels, my reserved colors or my list of pictures, it gives a status and writes to none of my arrays. It gives a status if memory runs out, too. Only those two things can abort the plain `palette_quantize`.
 11. **Faint.** A pixel is faint if its alpha is from 1 to 7. If my picture's colors don't fit, and there's room for a transparent entry, I get the answer that I would if its faint pixels had alpha 0. So they come back transparent, and sway the palette no more than transparent ones. Rules 4, 8 and 9 then speak of that cleared picture.
-12. **Output.** After the converter reports a failure, every old file is as it was, and there's no new one. It can write through a link, or to a pipe or a device, and only what has gone to a pipe or a device can't be taken back.
+12. **Output.** After the converter reports a failure, every old file is as it was, and there's no new one. It can write through a link, or to a pipe or a device. There are two exceptions. What has gone to a pipe or a device can't be taken back. And a file that another program has added to since the PNG was written is left as it is, since cutting the PNG out would lose what was added. The message then says that it couldn't be put back.
 13. **One palette.** A set gets the palette that one picture would if it had all their pixels, in the order given. A set of one gets that picture's indexes too.
 14. **No flicker.** In an animation, a place that has the same color in two frames has the same index in both.
 15. **Matches.** Dithering never takes a pixel off the reserved color that it matches. They match if they differ by at most 1 in each channel before any error is added, and rules 4 and 9 let the pixel have that color. Of several, it gets the nearest, and the first of any that tie. There are two exceptions. A picture that fits comes back exactly, by rule 1. A flat pixel gets its nearest entry, and in an animation so does each pixel that has its color at the same place, by rules 6 and 14.
@@ -63,5 +62,6 @@ For a set or an animation, "my picture" is all of its pictures' pixels together,
 - The converter refuses a PAM unless it's RGB of depth 3 or RGB_ALPHA of depth 4. One that names no tuple type goes by its depth.
 - The converter reads a file's first picture. It refuses one that's followed by stray bytes, since its colors may be shifted, as they are if a PPM's header ends in CR LF. A last newline is let off, unless the pixels begin with a byte that could be a space in the header.
 - The converter writes a new file beside the old one and then renames it, so the disk needs room for both, and for a set, room for all of them. The owner and the mode are kept, but not extended attributes or ACLs. If it's killed meanwhile, files whose names begin with .reduce- may be left, and a set may be only partly converted.
+- Adding to a picture's end replaces none of it, so `reduce in.pam /dev/stdout 4 >> other.pam` is allowed, though the converter then won't read that picture. Writing over any of its bytes is refused.
 - A link to /dev/stdout or /dev/fd/N counts as that descriptor. One that's only open for reading fails. After a failure, its position is put back along with its bytes.
 - If a new file can't stand in for the old one, because that has a hard link, is given by its own name while the converter has it open too, or is in a folder or of an owner that doesn't allow it, the converter writes in place and puts the old bytes back after a failure. With several outputs it also does so on a disk that has no hard links. It then has to be able to read the old file. If the disk refuses those bytes too, the message says so.

@@ -86,7 +86,7 @@ int main(void) {
 
 `palette_try_quantize_set` gives a status if memory runs out, or if the indexes overlap the list of pictures, any picture's pixels or the reserved colors.
 
-The converter takes an input and an output for each picture, and every PNG gets the whole palette. If it reports a failure, every old file is as it was and there's no new one. Only what has gone to a pipe or a device can't be taken back.
+The converter takes an input and an output for each picture, and every PNG gets the whole palette. If it reports a failure, every old file is as it was and there's no new one. Only what has gone to a pipe or a device can't be taken back, or to a file that another program has added to since.
 
     dist/reduce --set 32 000000 ffffff -- hero.pam hero.png tree.pam tree.png
     dist/reduce --frames 32 -- walk1.pam walk1.png walk2.pam walk2.png
