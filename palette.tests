@@ -741,6 +741,65 @@ test "an area keeps its color if its pixels are a mix of opaque and nearly opaqu
   }
 }
 
+const orange = rgb(255, 128, 0)
+const purple = rgb(128, 0, 255)
+
+// Returns a sprite of 64x64 in two halves. Its middle is solid, and fades out over 16 pixels.
+fn feathered_sprite(left: Color, right: Color) -> List<Color> {
+  List.filled_by(64 * 64, at => {
+    (x, y) = (at % 64, at / 64)
+    steps = max(max(16 - x, x - 47), max(16 - y, y - 47))
+    color = if x < 32 { left } else { right }
+    if steps > 0 { Color { ..color, alpha: u8(256 - 16 * steps) } } else { color }
+  })
+}
+
+test "a sprite with a soft edge keeps its solid colors" {
+  (size, reserved_count) = each((6, 0), (7, 0), (8, 0), (8, 2), (9, 2))
+  pixels = feathered_sprite(orange, purple)
+  expect pixels.count(pixel => pixel.is_opaque()) == 1024
+  for at, after in reduce(pixels, 64, size, [black, white][..reserved_count]).pixels() {
+    if pixels[at].is_opaque() { expect after == pixels[at] }
+  }
+}
+
+const soft_red = rgba(255, 0, 0, 192)
+
+// Returns 100 red pixels, of which the first are solid and the rest soft, and then 100 blue ones.
+fn reds_and_blues(solid: Int) -> List<Color> {
+  List.filled(solid, red) + List.filled(100 - solid, soft_red) + List.filled(100, blue)
+}
+
+test "solid pixels keep their color if they gain more than the soft ones lose" {
+  reserved = [black, white][..each(0, 2)]
+  out = reduce(reds_and_blues(40), 10, reserved.size + 2, reserved)
+  expect Set.of(out.palette[reserved.size..]) == Set.of([red, blue])
+  expect out.pixels()[..100].all(after => after == red)
+}
+
+test "solid pixels keep their color in a set and in an animation" {
+  pixels = reds_and_blues(40)
+  frames = [picture(pixels[..100], 10), picture(pixels[100..], 10)]
+  out = reduce_set(frames, 2, [], is_animation: each(false, true))
+  expect Set.of(out.palette) == Set.of([red, blue])
+  expect out.indexes[0].all(index => out.palette[index] == red)
+}
+
+test "a few solid pixels don't outvote a large soft area" {
+  out = reduce(reds_and_blues(2), 10, 2, [])
+  expect Set.of(out.palette) == Set.of([soft_red, blue])
+  expect out.pixels()[..2] == [blue, blue]
+}
+
+test "an area is nearly opaque from alpha 240 up, and soft below that" {
+  (area, solid) = (rgba(255, 0, 0, each(239, 240)), rgb(255, 64, 0))
+  out = reduce(List.filled(100, area) + List.filled(50, solid) + List.filled(200, black), 10, 2, [])
+  expected = if area.alpha == 240 { area } else { solid }
+  expect Set.of(out.palette) == Set.of([expected, black])
+  expect out.pixels()[..100].all(after => after == expected)
+  expect out.pixels()[100..150].all(after => after == if area.alpha == 240 { black } else { solid })
+}
+
 fn grays(levels: [Int]) -> List<Color> { levels.map(level => gray(level)) }
 
 // Returns the indexes of one row, in a palette of just the reserved colors.
