@@ -93,7 +93,21 @@ fn offers_for(groups: [Group], entries: [Swatch], swatches: [Swatch]) -> List<Of
 // Whether `rival` should stand for `members` in place of `own`, which sends the opaque ones to
 // `fallback`.
 fn is_worth_it(members: [Swatch], own: Point, rival: Point, fallback: Point) -> Bool {
+  spec saved = error_of(members, fallback, own) - error_of(members, rival, rival)
+  spec nearly_opaque = members.filter(swatch => 240 <= swatch.point[alpha_channel] <= 254)
+  spec nearly_opaque_loss =
+    error_of(nearly_opaque, rival, rival) - error_of(nearly_opaque, own, own)
+
   claim never panics
+
+  // Only nearly opaque pixels can keep the group from an opaque entry that leaves it less error.
+  // They've counted once in `saved`, and count 16 times in all.
+  claim if saved > 15 * max(nearly_opaque_loss, 0) { result }
+
+  // The pixels that aren't opaque never lose more than the opaque ones gain.
+  claim if result {
+    saved >= 0 or error_of(members, rival, rival) <= error_of(members, rival, own)
+  }
 
   var balance = i128(0)
   for at, swatch in members {
@@ -105,6 +119,13 @@ fn is_worth_it(members: [Swatch], own: Point, rival: Point, fallback: Point) -> 
   }
 
   balance > 0
+}
+
+// The pixels' distances from their entries, with each pixel counted once.
+spec fn error_of(members: [Swatch], for_opaque: Point, for_others: Point) -> Int {
+  members.sum(swatch => {
+    swatch.pixels * distance(swatch.point, if swatch.is_opaque() { for_opaque } else { for_others })
+  })
 }
 
 // Returns the slot whose group would lose least by going to another entry, or to one of `others`.

@@ -478,11 +478,32 @@ test "the picked colors agree with the plain version" (seed: u32) {
     Color { ..pixel, green: pixel.green ^ u8(rng.below(each(2, 16))) }
   })
 
-  reserved = request.reserved + nearby
+  expect_plain_picks(Request { ..request, reserved: request.reserved + nearby }, edit rng)
+}
+
+test "the picked colors agree with the plain version, where a color has several alphas" (
+  seed: u32,
+) {
+  var rng = random.new(seed), pixels = List<Color>()
+  for _ in 0..rng.between(2, 4) {
+    color = random_color(edit rng)
+    for alpha in [255, rng.between(241, 254), 240, 239, rng.between(160, 238)] {
+      count = rng.below([1, 4, 30][rng.below(3)])
+      pixels.append(List.filled(count, Color { ..color, alpha: u8(alpha) }))
+    }
+  }
+
+  reserved = [black, white][..rng.below(3)]
+  expect_plain_picks(Request { pixels, width: 1, size: 0, reserved }, edit rng)
+}
+
+// Compares the picks at a size that's too small for the request's colors.
+fn expect_plain_picks(request: Request, edit rng: random.Rng) {
+  reserved = request.reserved
   colors = Set.of(request.pixels.filter(pixel => pixel.alpha > 0 and not reserved.has(pixel)))
   if colors.size < 2 { return }
 
-  tight = Request { ..request, reserved }.with_room(rng.between(1, colors.size - 1))
+  tight = request.with_room(rng.between(1, colors.size - 1))
   seen = tight.as_seen()
   if seen.fitting_size() <= seen.size { return }
 
@@ -798,6 +819,40 @@ test "an area is nearly opaque from alpha 240 up, and soft below that" {
   expect Set.of(out.palette) == Set.of([expected, black])
   expect out.pixels()[..100].all(after => after == expected)
   expect out.pixels()[100..150].all(after => after == if area.alpha == 240 { black } else { solid })
+}
+
+test "solid parts keep their colors, though most of each area is soft" (seed: u32) {
+  var rng = random.new(seed)
+  colors = distant_colors(rng.between(3, 7), edit rng)
+  reserved_count = rng.below(3)
+  (reserved, areas) = (colors[..reserved_count], colors[reserved_count..])
+
+  // A solid pixel loses over three times more in another color than a soft one does by turning
+  // solid.
+  frames = areas.map(color => {
+    solid = rng.between(25, 50)
+    soft = List.filled_by(100 - solid, _ => Color { ..color, alpha: u8(rng.between(224, 239)) })
+    List.filled(solid, color) + soft
+  })
+
+  images = frames.map(frame => picture(frame, 10))
+  out = reduce_set(images, colors.size, reserved, is_animation: each(false, true))
+  for number, frame in frames {
+    for at, pixel in frame {
+      if pixel.is_opaque() { expect out.palette[out.indexes[number][at]] == pixel }
+    }
+  }
+}
+
+test "a large soft area stays soft beside a few pixels that are solid or nearly so" (seed: u32) {
+  var rng = random.new(seed)
+  soft = Color { ..red, alpha: u8(rng.between(160, 200)) }
+  nearly_solid = Color { ..red, alpha: u8(rng.between(240, 254)) }
+  pixels = List.filled(900, soft)
+    + List.filled(rng.between(0, 100), nearly_solid)
+    + List.filled(rng.between(1, 10), red)
+    + List.filled(1000, blue)
+  expect Set.of(reduce(pixels, 1, 2, []).palette) == Set.of([soft, blue])
 }
 
 fn grays(levels: [Int]) -> List<Color> { levels.map(level => gray(level)) }

@@ -122,9 +122,13 @@ fn with_offers(
     fallback =
       opaque_of(stand_ins + entries).min_by(entry => gap(entry, color)) else panic("one is")
     gained = opaque_of(group).sum(pixel => gap(pixel, fallback) - gap(pixel, color))
-    lost =
-      group.filter(pixel => pixel.alpha < 255).sum(pixel => gap(pixel, color) - gap(pixel, own))
-    if own.alpha < 255 and not entries.has(color) and gained > 16 * lost { entries[slot] = color }
+    lost = group
+      .filter(pixel => pixel.alpha < 255)
+      .map(pixel => (pixel.alpha, gap(pixel, color) - gap(pixel, own)))
+    weighted = lost.sum(((alpha, each)) => if alpha < 240 { each } else { 16 * each })
+    unweighted = lost.sum(((_, each)) => each)
+    is_outvoted = gained <= weighted or (unweighted > 0 and unweighted > gained)
+    if own.alpha < 255 and not entries.has(color) and not is_outvoted { entries[slot] = color }
   }
 
   entries

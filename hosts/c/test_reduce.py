@@ -142,6 +142,14 @@ class Reduce(unittest.TestCase):
         for size, checksum in (2, 0x44efcd3b), (16, 0x1a71e58f), (256, 0x094a4582):
             self.assertEqual(zlib.crc32(run(header + end + pixels, str(size))[2]), checksum)
 
+    def test_a_picture_with_no_soft_pixel_keeps_the_png_that_it_had(self):
+        header, end, body = subprocess.check_output([PROGRAMS / "scene"]).partition(b"ENDHDR\n")
+        pixels = bytearray(body)
+        pixels[3::4] = bytes(alpha and (255 if at % 3 == 0 else 240 + at // 480 % 15)
+                             for at, alpha in enumerate(body[3::4]))
+        for size, checksum in (4, 0x0373131c), (32, 0xd7cb18a1), (256, 0xd4fdfa76):
+            self.assertEqual(zlib.crc32(run(header + end + pixels, str(size))[2]), checksum)
+
     def test_a_bad_request_is_explained_and_writes_nothing(self):
         dot = b"P6 1 1 255 abc"
         for picture, arguments, reason in [
