@@ -1,13 +1,14 @@
 // Chooses the color that stands for each group.
 //
 // That's the member nearest to its center, which needn't be opaque though others are. Those then
-// have to go to some other entry, so an opaque member takes its place if that does far less harm.
+// have to go to some other entry, so an opaque member takes its place if that does less harm.
 
 import ./color { Point, alpha_channel, distance }
 import ./groups { Group, Swatch, are_sound }
 
-// How many times more a group's opaque pixels have to gain by an opaque entry than the rest lose.
-// With an even trade, a nearly opaque area would take the color of any hill that shares its group.
+// How many times a nearly opaque pixel counts in deciding that. With an even trade, a nearly opaque
+// area would take the color of any hill that shares its group. A soft pixel, whose alpha is under
+// 240, counts once, or a sprite's edge would cost its solid parts their colors.
 const handicap = 16
 
 // The opaque member that could stand for the group at `slot`, and how much worse it would do.
@@ -94,37 +95,55 @@ fn offers_for(groups: [Group], entries: [Swatch], swatches: [Swatch]) -> List<Of
 // `fallback`.
 fn is_worth_it(members: [Swatch], own: Point, rival: Point, fallback: Point) -> Bool {
   spec saved = error_of(members, fallback, own) - error_of(members, rival, rival)
-  spec nearly_opaque = members.filter(swatch => 240 <= swatch.point[alpha_channel] <= 254)
-  spec nearly_opaque_loss =
-    error_of(nearly_opaque, rival, rival) - error_of(nearly_opaque, own, own)
 
   claim never panics
 
   // Only nearly opaque pixels can keep the group from an opaque entry that leaves it less error.
   // They've counted once in `saved`, and count 16 times in all.
-  claim if saved > 15 * max(nearly_opaque_loss, 0) { result }
+  claim if saved > 15 * max(nearly_opaque_loss(members, own, rival), 0) { result }
 
   // The pixels that aren't opaque never lose more than the opaque ones gain.
   claim if result {
     saved >= 0 or error_of(members, rival, rival) <= error_of(members, rival, own)
   }
 
-  var balance = i128(0)
+  var opaque_gain = i128(0), nearly_opaque_gain = i128(0), soft_gain = i128(0)
   for at, swatch in members {
-    invariant -at * (1 << 74) <= balance <= at * (1 << 74)
+    invariant -at * (1 << 70) <= opaque_gain <= at * (1 << 70)
+    invariant -at * (1 << 70) <= nearly_opaque_gain <= at * (1 << 70)
+    invariant -at * (1 << 70) <= soft_gain <= at * (1 << 70)
+    invariant nearly_opaque_gain == -nearly_opaque_loss(members[..at], own, rival)
+    invariant nearly_opaque_gain + soft_gain
+      == error_of(members[..at], rival, own) - error_of(members[..at], rival, rival)
+    invariant opaque_gain
+      == error_of(members[..at], fallback, own) - error_of(members[..at], rival, own)
 
-    (before, weight) = if swatch.is_opaque() { (fallback, 1) } else { (own, handicap) }
-    gain = distance(swatch.point, before) - distance(swatch.point, rival)
-    balance += i128(swatch.pixels) * (gain * weight)
+    before = if swatch.is_opaque() { fallback } else { own }
+    gain = i128(swatch.pixels) * (distance(swatch.point, before) - distance(swatch.point, rival))
+    match swatch.point[alpha_channel] {
+      255 => opaque_gain += gain
+      240..=254 => nearly_opaque_gain += gain
+      else => soft_gain += gain
+    }
   }
 
-  balance > 0
+  // The handicap also multiplies what nearly opaque pixels gain. Without the second test, a few of
+  // them and one opaque pixel could turn a large soft area solid.
+  opaque_gain + handicap * nearly_opaque_gain + soft_gain > 0
+    and max(opaque_gain, 0) + nearly_opaque_gain + soft_gain >= 0
 }
 
 // The pixels' distances from their entries, with each pixel counted once.
 spec fn error_of(members: [Swatch], for_opaque: Point, for_others: Point) -> Int {
   members.sum(swatch => {
     swatch.pixels * distance(swatch.point, if swatch.is_opaque() { for_opaque } else { for_others })
+  })
+}
+
+spec fn nearly_opaque_loss(members: [Swatch], own: Point, rival: Point) -> Int {
+  members.sum(swatch => {
+    loss = swatch.pixels * (distance(swatch.point, rival) - distance(swatch.point, own))
+    if 240 <= swatch.point[alpha_channel] <= 254 { loss } else { 0 }
   })
 }
 
