@@ -112,6 +112,8 @@ fn is_worth_it(members: [Swatch], own: Point, rival: Point, fallback: Point) -> 
     invariant -at * (1 << 70) <= opaque_gain <= at * (1 << 70)
     invariant -at * (1 << 70) <= nearly_opaque_gain <= at * (1 << 70)
     invariant -at * (1 << 70) <= soft_gain <= at * (1 << 70)
+
+    // What each sum is, in the claims' terms.
     invariant nearly_opaque_gain == -nearly_opaque_loss(members[..at], own, rival)
     invariant nearly_opaque_gain + soft_gain
       == error_of(members[..at], rival, own) - error_of(members[..at], rival, rival)

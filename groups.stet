@@ -138,7 +138,6 @@ pub fn Group.of(swatches: [Swatch], from: Size, to: Size) -> Group {
 
     level = (sum + pixels / 2) / pixels
     proof mean_is_amid(members, channel)
-    prove is_amid(members, channel, level) and 0 <= level <= 255
     proof scatter_is_a_sum_of_squares(members, channel, level)
     center[channel] = u8(level)
     spreads[channel] =
@@ -239,7 +238,6 @@ fn best_cut(swatches: [Swatch], channel: Int) -> Int {
 
     prove low_pixels + count + histogram[level + 1..].sum() == pixels
     prove histogram[level + 1..].sum() >= 0
-    prove (histogram[level + 1..].sum() > 0) == histogram[level + 1..].any(each => each > 0)
     prove every swatch in swatches {
       if swatch.point[channel] > level {
         histogram[level + 1..][swatch.point[channel] - level - 1] > 0

@@ -66,17 +66,6 @@ pub fn steady(
         is_given(pixels, frame_size, old indexes, place, color, index)
       }
 
-      invariant every other, pixel in pixels {
-        is_given(
-          pixels,
-          frame_size,
-          old indexes,
-          place_of(other, frame_size),
-          pixel,
-          indexes[other],
-        )
-      }
-
       invariant every other in 0..pixels.size {
         if place_of(other, frame_size) == place and is_flat[other] and pixels[other].alpha != 0 {
           chosen.get(pixels[other]) is some(index) and is_nearest(palette, index, pixels[other])

@@ -62,8 +62,6 @@ proof fn parting_keeps_swatches(all: [Swatch], counts: Map<Color, Int>, reserved
   claim are_swatches_of(unmatched, counts, reserved, false)
 
   prove all.all_distinct(swatch => swatch.point)
-  prove pixels_in(matched) + pixels_in(unmatched) == pixels_in(all)
-  prove every swatch in all { matched.has(swatch) or unmatched.has(swatch) }
   prove every color, _ in counts { all.any(swatch => swatch.color() == color) }
 }
 
