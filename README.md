@@ -55,6 +55,14 @@ These come before a match:
 
 Reserving colors usually adds up to a third to a photo's time, and matching them up to about 25 microseconds to a call. If most pixels each match dozens of reserved colors, a call can take about twice as long.
 
+## Soft edges
+A sprite's solid parts usually keep their colors, even if some of its edge has to turn solid. Similar colors share one entry, and if that isn't opaque, the opaque pixels among them have to go to some other. So an opaque color takes its place if they gain more by that than the rest lose, in squared distance.
+- A soft pixel, whose alpha is under 240, counts once, as an opaque one does.
+- A nearly opaque pixel, with an alpha from 240 to 254, counts 16 times, so that a banner of alpha 254 doesn't take the color of what's beside it.
+- The rest, each counted once, never lose more than the opaque pixels gain. So a few solid pixels can't outvote a large soft area.
+
+That goes for one picture, a set and an animation. A very small palette can still cost a solid part its color, and so can an edge that's much larger than the part. A 64x64 sprite that's half orange and half purple, with an edge 16 pixels wide, keeps both from size 5 up, but only one at size 4. To be sure of a color, reserve it.
+
 ## Sets and animations
 `palette_quantize_set` takes any number of pictures, each of its own width and height. It gives them the palette that one picture would get if it had all their pixels, and dithers each by itself. There's one array of indexes, with the first picture's, then the second's, and so on.
 
@@ -96,7 +104,7 @@ A set takes about as long as one picture of all its pixels, plus a few microseco
 ## Limits
 A pixel whose alpha is from 1 to 7 is faint. If the image's colors don't all fit, its faint pixels are cleared: you get the answer that you would if they had alpha 0, so long as there's room for a transparent entry. From alpha 8 up, a pixel counts in full, and may come back solid.
 
-Opaque pixels count no more than others in picking, so a few of them in a large area of alpha 254 may get an opaque entry that's far from their color. If no entry would be opaque, they take the slot that's least missed, and at a small size that can recolor an area.
+Opaque pixels count no more than others in picking, so a few of them in a large area that's soft or nearly opaque may get an opaque entry that's far from their color. If no entry would be opaque, they take the slot that's least missed, and at a small size that can recolor an area.
 
 Colors that are two or more levels off a reserved one match nothing. They give up their slot if another color gains more by it, so a very large area of one can still keep a slot from a few bright pixels.
 
@@ -128,7 +136,8 @@ In the rest, "the image" is what's left once its faint pixels are made transpare
 The proofs stop at the C interface. They take it that your pointers and sizes are true, and that the indexes don't overlap your other arrays.
 
 ## What's only tested
-- Which of the image's colors are picked when they don't all fit, but for the rule that matches come last. That's compared with a plain version of the same method, through `quantize`. Drawn pictures test that a few opaque pixels don't recolor a large area, and that near copies of reserved colors leave the slots to bright ones. Nothing proves that the picks are good ones.
+- Which of the image's colors are picked when they don't all fit, but for the rule that matches come last. That's compared with a plain version of the same method, through `quantize`. Drawn pictures test that a few opaque pixels don't recolor a large area, that solid parts keep their colors beside soft ones, and that near copies of reserved colors leave the slots to bright ones. Nothing proves that the picks are good ones.
+- The rule on soft edges, but for one step. `is_worth_it`, in entries.stet, weighs an opaque color against a group's entry. It's proved to accept one that leaves less error, unless what the nearly opaque pixels lose, counted 16 times, outweighs that. It's also proved never to cost the rest more than the opaque pixels gain. Finding the groups and the colors to weigh is only tested, and so is the protection of nearly opaque areas.
 - The dithering of pixels that are neither flat nor a match, against a plain version, and that it's the same as if you had cleared the faint pixels yourself.
 - That a pixel that matches passes on no error.
 - That each picture of a set is dithered by itself, and which frame's index a place gets in an animation, where the pixel is flat in none.
