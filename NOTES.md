@@ -1,8 +1,5 @@
 # Notes
 
-## Open questions
-- Should a few nearly opaque pixels be able to turn a large soft area solid? They count 16 times in what they gain by an opaque entry too, so one ff0000ff and 7 of ff0000fe would outvote 92 of ff0000c0. The ticket says that a few solid pixels can't, so an opaque color is also refused if the rest, each counted once, lose more than the opaque pixels gain. The price is that a sprite whose edge is as wide as its middle loses a solid color somewhat more often, at the smallest sizes.
-
 ## Rules that must always hold
 For a set or an animation, "my picture" is all of its pictures' pixels together, and what's said of `palette_quantize` goes for `palette_quantize_set`.
 
@@ -35,7 +32,7 @@ For a set or an animation, "my picture" is all of its pictures' pixels together,
 - When the colors fit, they follow in the order that they first appear.
 - Colors count by how many pixels they have, both in splitting a group and in choosing its entry.
 - A group's entry needn't be opaque though some of its pixels are, and those then get another entry that is. An opaque color stands for the group instead only if the opaque pixels gain more than the soft ones lose, plus 16 times what the nearly opaque ones lose. So a soft edge may come back solid, and so may an area of alpha 254, where opaque pixels have much the same color.
-- If nearly opaque pixels would gain by an opaque entry, that counts 16 times too. But the group's pixels that aren't opaque, each counted once, never lose more than the opaque ones gain.
+- If nearly opaque pixels would gain by an opaque entry, that counts 16 times too. But the group's pixels that aren't opaque, each counted once, never lose more than the opaque ones gain. So a few nearly opaque pixels can't turn a large soft area solid.
 - If no entry would be opaque and a pixel is, an opaque color takes the slot that's least missed.
 - A group of colors that's near a reserved one gives up its slot, if splitting another group gains more. It can still be split itself, so a bright color that's in it can win a slot. Gains and losses are measured from the groups' centers, and the search for them is bounded, so a close trade can be missed.
 - Whether a request is refused goes by the picture as it was given. If only the cleared picture would be refused, since there's no room for a transparent entry, its faint pixels stay visible.
