@@ -683,6 +683,24 @@ test "frames with no pixels need one width and one height too" {
   expect reduce_set([empty, empty, other], 2, [white], is_animation: true) fails :unequal_frames
 }
 
+// Reduces two frames of red and blue, of which the first is one row and the second is as given.
+fn two_frames(width: Int, height: Int, index_count: Int, size: Int) -> List<u8> {
+  pixels = [red, blue]
+  frames = [row(pixels), Image { pixels, width, height }]
+  var indexes = List.filled(index_count, u8(7))
+  _ = quantize_set(frames, true, size, [black, white], edit indexes)
+  indexes
+}
+
+test "a request with several faults is refused for the first of them" {
+  expect two_frames(width: 1, height: 3, index_count: 3, size: 0) fails :bad_dimensions
+  expect two_frames(width: 1, height: 2, index_count: 3, size: 0) fails :bad_index_count
+  expect two_frames(width: 1, height: 2, index_count: 4, size: 0) fails :unequal_frames
+  expect two_frames(width: 2, height: 1, index_count: 4, size: 0) fails :bad_size
+  expect two_frames(width: 2, height: 1, index_count: 4, size: 1) fails :no_room
+  expect two_frames(width: 2, height: 1, index_count: 4, size: 4) == [2, 3, 2, 3]
+}
+
 test "an animation gets a set's answer, but for one index where a place keeps its color" (
   seed: u32,
 ) {
@@ -784,6 +802,16 @@ test "a sprite with a soft edge keeps its solid colors" {
   }
 }
 
+test "a sprite with a soft edge needs five slots to keep both of its solid colors" {
+  size = each(4, 5)
+  pixels = feathered_sprite(orange, purple)
+  for at, after in reduce(pixels, 64, size, []).pixels() {
+    if pixels[at].is_opaque() {
+      expect after == if size == 5 { pixels[at] } else { purple }
+    }
+  }
+}
+
 const soft_red = rgba(255, 0, 0, 192)
 
 // Returns 100 red pixels, of which the first are solid and the rest soft, and then 100 blue ones.
@@ -810,6 +838,13 @@ test "a few solid pixels don't outvote a large soft area" {
   out = reduce(reds_and_blues(2), 10, 2, [])
   expect Set.of(out.palette) == Set.of([soft_red, blue])
   expect out.pixels()[..2] == [blue, blue]
+}
+
+test "a few nearly opaque pixels don't help a solid one to outvote a large soft area" {
+  pixels = [red] + List.filled(7, nearly_red) + List.filled(92, soft_red) + List.filled(100, blue)
+  out = reduce(pixels, 10, 2, [])
+  expect Set.of(out.palette) == Set.of([soft_red, blue])
+  expect out.pixels() == [blue] + List.filled(99, soft_red) + List.filled(100, blue)
 }
 
 test "an area is nearly opaque from alpha 240 up, and soft below that" {

@@ -13,6 +13,7 @@ import zlib
 from pathlib import Path
 
 PROGRAMS = Path(sys.argv.pop()).resolve()
+DOT = b"P6 1 1 255 abc"
 NOT_AN_INPUT = "it's a PPM or PAM that isn't an input, so it won't be replaced"
 
 
@@ -522,6 +523,53 @@ class Sets(FileTest):
         self.assertTrue(contents(folder) == before)
         self.assertEqual(convert_set(pairs, form="--frames"), (0, ""))
         self.assertEqual([path.read_bytes() for path in folder.iterdir()], self.pngs_of([source]) * 400)
+
+
+class CommandLines(FileTest):
+    """Each test has a folder of its own, with the pictures dot.ppm and other.ppm."""
+
+    def setUp(self):
+        self.folder = self.new_folder()
+        (self.folder / "dot.ppm").write_bytes(DOT)
+        (self.folder / "other.ppm").write_bytes(b"P6 1 1 255 xyz")
+
+    def run_line(self, line, **options):
+        done = subprocess.run([PROGRAMS / "reduce", *line.split()], cwd=self.folder, stderr=subprocess.PIPE, **options)
+        return done.returncode, done.stderr.decode()
+
+    def assert_fails(self, line, message):
+        before = contents(self.folder)
+        self.assertEqual(self.run_line(line), (1, f"reduce: {message}\n"))
+        self.assertEqual(contents(self.folder), before)
+
+    def test_an_input_that_is_named_like_a_form_needs_a_folder_before_it(self):
+        (self.folder / "--set").write_bytes(DOT)
+        before = contents(self.folder)
+        code, message = self.run_line("--set out.png 4")
+        self.assertEqual((code, message[:6], contents(self.folder)), (2, "usage:", before))
+
+        self.assertEqual(self.run_line("./--set out.png 4"), (0, ""))
+        self.assertEqual(read_png((self.folder / "out.png").read_bytes())[0], [b"abc\xff"])
+
+    def test_a_folder_or_a_loop_of_links_as_an_output_changes_no_file(self):
+        (self.folder / "art").mkdir()
+        (self.folder / "loop").symlink_to("loop")
+        (self.folder / "old.png").write_bytes(b"old")
+        line = "--set 4 -- dot.ppm new.png dot.ppm old.png dot.ppm"
+        self.assert_fails(f"{line} art", "art: Is a directory")
+        self.assert_fails(f"{line} loop", "loop: Too many levels of symbolic links")
+
+    def test_a_png_may_be_added_to_a_picture_which_then_cannot_be_read(self):
+        with open(self.folder / "other.ppm", "ab") as stdout:
+            self.assertEqual(self.run_line("dot.ppm /dev/stdout 4", stdout=stdout), (0, ""))
+        self.assertEqual((self.folder / "other.ppm").read_bytes(), b"P6 1 1 255 xyz" + run(DOT, "4")[2])
+        self.assert_fails("other.ppm out.png 4", "other.ppm: bytes are left over after the pixels")
+
+    def test_of_several_faults_a_color_comes_first_and_then_an_input_the_size_and_an_output(self):
+        self.assert_fails("gone.ppm other.ppm 0 red", "red: a color is RRGGBB or RRGGBBAA, in hex")
+        self.assert_fails("gone.ppm other.ppm 0", "gone.ppm: No such file or directory")
+        self.assert_fails("dot.ppm other.ppm 0", "0: the size has to be from 1 to 256")
+        self.assert_fails("dot.ppm other.ppm 4", f"other.ppm: {NOT_AN_INPUT}")
 
 
 class Originals(FileTest):
