@@ -6,7 +6,7 @@ A library for C that reduces a full-color image to at most 256 colors, for small
 This builds the library and a small converter, and turns a sample picture into an indexed PNG of 32 colors, with black and white reserved. The converter reads PPM and PAM, and leaves your old PNG as it was if it can't write the new one.
 
     stet release --lib c palette.stet -o dist/c
-    cc -O2 -iquote dist/c hosts/c/reduce.c dist/c/libpalette.a -pthread -o dist/reduce
+    cc -O2 -iquote dist/c hosts/c/reduce.c hosts/c/converter/*.c dist/c/libpalette.a -pthread -o dist/reduce
     cc -O2 hosts/c/scene.c -lm -o dist/scene
     dist/scene > dist/scene.pam
     dist/reduce dist/scene.pam dist/scene.png 32 000000 ffffff

@@ -13,7 +13,7 @@ compile() {
 compile test
 dist/test
 
-compile reduce
-compile faults hosts/c/reduce.c
+compile reduce hosts/c/converter/*.c
+compile faults hosts/c/reduce.c hosts/c/converter/*.c
 compile scene
 python3 hosts/c/test_reduce.py dist

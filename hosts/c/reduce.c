@@ -1,7 +1,6 @@
 // A small converter, from PPM or PAM pictures to indexed PNGs. All the file handling is here.
 #define _XOPEN_SOURCE 700
 
-#include <ctype.h>
 #include <dirent.h>
 #include <errno.h>
 #include <fcntl.h>
@@ -14,167 +13,11 @@
 #include <sys/stat.h>
 #include <unistd.h>
 
+#include "converter/arguments.h"
+#include "converter/common.h"
+#include "converter/picture.h"
+#include "converter/png.h"
 #include "palette.h"
-
-static void undo_outputs(void);
-
-static _Noreturn void stop(const char *subject, const char *problem) {
-  undo_outputs();
-  fprintf(stderr, "reduce: %s: %s\n", subject, problem);
-  exit(1);
-}
-
-static void *allocate(size_t count, size_t size) {
-  void *memory = calloc(count, size);
-  if (!memory) stop("memory", strerror(errno));
-  return memory;
-}
-
-// Returns -1 unless the text is a whole number from 0 to PNG's limit on a width or a height.
-static long parse_number(const char *text) {
-  char *end;
-  long number = strtol(text, &end, 10);
-  return end == text || *end || number < 0 || number > INT32_MAX ? -1 : number;
-}
-
-static palette_Color parse_color(const char *text) {
-  size_t digits = strlen(text);
-  if ((digits != 6 && digits != 8) || strspn(text, "0123456789abcdefABCDEF") != digits) {
-    stop(text, "a color is RRGGBB or RRGGBBAA, in hex");
-  }
-  uint32_t rgba = strtoul(text, NULL, 16);
-  if (digits == 6) rgba = rgba << 8 | 255;
-  return (palette_Color){.red = rgba >> 24, .green = rgba >> 16, .blue = rgba >> 8, .alpha = rgba};
-}
-
-enum { word_capacity = 32 };
-
-// Reads a header's next word, skipping comments, and leaves the space after it. It's empty at the end.
-static const char *read_word(FILE *file) {
-  static char word[word_capacity];
-  size_t size = 0;
-  for (int c; size < sizeof word - 1 && (c = getc(file)) != EOF;) {
-    if (c == '#') while (c != '\n' && c != '\r' && c != EOF) c = getc(file);
-    if (c > ' ') {
-      word[size++] = c;
-    } else if (size) {
-      ungetc(c, file);
-      break;
-    }
-  }
-  word[size] = 0;
-  return word;
-}
-
-// Whether the file ends here, or goes on to another picture. A last newline is let off, unless the
-// first level was a space. That may have been the header's, and the newline a level.
-static bool is_at_picture_end(FILE *file, uint8_t first_level) {
-  int c = getc(file);
-  if (c == '\n' && !isspace(first_level)) c = getc(file);
-  return c == EOF || (c == 'P' && isdigit(getc(file)) && isspace(getc(file)));
-}
-
-// Sets `found` to the file that was read.
-static palette_Image read_picture(const char *path, struct stat *found) {
-  FILE *file = fopen(path, "rb");
-  if (!file || fstat(fileno(file), found)) stop(path, strerror(errno));
-
-  long width = -1, height = -1, depth = -1, max_level = -1;
-  char kind[word_capacity] = "";
-  const char *word = read_word(file);
-  if (!strcmp(word, "P6")) {
-    depth = 3;
-    width = parse_number(read_word(file));
-    height = parse_number(read_word(file));
-    max_level = parse_number(read_word(file));
-    getc(file);  // A PPM's pixels begin after one space.
-  } else if (!strcmp(word, "P7")) {
-    while (*(word = read_word(file)) && strcmp(word, "ENDHDR")) {
-      if (!strcmp(word, "WIDTH")) width = parse_number(read_word(file));
-      else if (!strcmp(word, "HEIGHT")) height = parse_number(read_word(file));
-      else if (!strcmp(word, "DEPTH")) depth = parse_number(read_word(file));
-      else if (!strcmp(word, "MAXVAL")) max_level = parse_number(read_word(file));
-      else if (!strcmp(word, "TUPLTYPE")) strcpy(kind, read_word(file));
-    }
-    for (int c = 0; c != '\n' && c != EOF;) c = getc(file);  // A PAM's begin on the next line.
-  }
-  bool is_rgb = depth == 3 && (!*kind || !strcmp(kind, "RGB"));
-  bool is_rgba = depth == 4 && (!*kind || !strcmp(kind, "RGB_ALPHA"));
-  if (width < 1 || height < 1 || !(is_rgb || is_rgba) || max_level != 255) {
-    stop(path, "not a binary PPM or PAM with 8-bit RGB or RGBA pixels");
-  }
-
-  size_t count = (size_t)width * height;
-  palette_Color *pixels = allocate(count, sizeof *pixels);
-  for (size_t at = 0; at < count; at++) {
-    pixels[at].alpha = 255;
-    if (fread(&pixels[at], depth, 1, file) != 1) stop(path, "the pixels are cut short");
-  }
-  if (!is_at_picture_end(file, pixels[0].red)) stop(path, "bytes are left over after the pixels");
-  fclose(file);
-  return (palette_Image){.pixels = {pixels, count}, .width = width, .height = height};
-}
-
-static void store_be32(uint8_t *to, uint32_t number) {
-  for (int at = 0; at < 4; at++) to[at] = number >> (24 - 8 * at);
-}
-
-static uint32_t update_crc(uint32_t crc, const void *bytes, size_t size) {
-  for (size_t at = 0; at < size; at++) {
-    crc ^= ((const uint8_t *)bytes)[at];
-    for (int bit = 0; bit < 8; bit++) crc = crc >> 1 ^ (0xedb88320 & -(crc & 1));
-  }
-  return crc;
-}
-
-// The PNG is made in memory, so that no file is touched until it's whole.
-typedef struct { char *bytes; size_t size, capacity; } Buffer;
-
-static void append(Buffer *buffer, const void *bytes, size_t size) {
-  if (buffer->size + size > buffer->capacity) {
-    buffer->capacity = 2 * (buffer->size + size);
-    buffer->bytes = realloc(buffer->bytes, buffer->capacity);
-    if (!buffer->bytes) stop("memory", strerror(errno));
-  }
-  memcpy(buffer->bytes + buffer->size, bytes, size);
-  buffer->size += size;
-}
-
-static void write_chunk(Buffer *png, const char *kind, const void *bytes, size_t size) {
-  uint8_t length[4], crc[4];
-  store_be32(length, size);
-  store_be32(crc, ~update_crc(update_crc(~0u, kind, 4), bytes, size));
-  append(png, length, 4);
-  append(png, kind, 4);
-  append(png, bytes, size);
-  append(png, crc, 4);
-}
-
-// Writes the rows as a zlib stream that isn't compressed, so that no other library is needed.
-static void write_rows(Buffer *png, const uint8_t *indexes, size_t width, size_t height) {
-  enum { block_limit = 65535 };
-  static uint8_t block[5 + block_limit];
-  uint32_t adler_low = 1, adler_high = 0;
-  size_t size = 0;
-
-  write_chunk(png, "IDAT", "\x78\x01", 2);
-  for (size_t y = 0; y < height; y++) {
-    for (size_t x = 0; x <= width; x++) {
-      uint8_t byte = x == 0 ? 0 : *indexes++;  // Each row begins by saying that it has no filter.
-      block[5 + size++] = byte;
-      adler_low = (adler_low + byte) % 65521;
-      adler_high = (adler_high + adler_low) % 65521;
-
-      bool is_last = y == height - 1 && x == width;
-      if (size < block_limit && !is_last) continue;
-      memcpy(block, (uint8_t[]){is_last, size, size >> 8, ~size, ~size >> 8}, 5);
-      write_chunk(png, "IDAT", block, 5 + size);
-      size = 0;
-    }
-  }
-  store_be32(block, adler_high << 16 | adler_low);
-  write_chunk(png, "IDAT", block, 4);
-}
 
 // Returns how many bytes were written, which is fewer than `size` after an error.
 static size_t write_bytes(int file, const char *bytes, size_t size) {
@@ -485,6 +328,7 @@ static void save(Output *outputs, size_t count) {
   signal(SIGXFSZ, SIG_IGN);  // A limit on a file's size then fails the write, and doesn't kill us halfway.
   saving.all = outputs;
   saving.count = count;
+  undo_on_stop(undo_outputs);
   Output *end = outputs + count;
   void *seen = NULL;
 
@@ -507,7 +351,7 @@ static void save(Output *outputs, size_t count) {
     if (each->state == overwritten) cut_off_old_end(each);
   }
 
-  saving.count = 0;
+  undo_on_stop(NULL);
   for (Output *each = outputs; each < end; each++) {
     if (each->state == replaced && each->backup) unlink(each->backup);
     tdelete(each, &seen, compare_outputs);
@@ -518,26 +362,6 @@ static void save(Output *outputs, size_t count) {
   }
 }
 
-static Buffer make_png(palette_Image image, palette_ColorList palette, const uint8_t *indexes) {
-  uint8_t header[13] = {[8] = 8, [9] = 3};  // Eight bits for each pixel, which are an index.
-  store_be32(header, image.width);
-  store_be32(header + 4, image.height);
-  uint8_t colors[palette_max_size][3], alphas[palette_max_size];
-  for (size_t slot = 0; slot < palette.size; slot++) {
-    memcpy(colors[slot], &palette.data[slot], 3);
-    alphas[slot] = palette.data[slot].alpha;
-  }
-
-  Buffer png = {0};
-  append(&png, "\x89PNG\r\n\x1a\n", 8);
-  write_chunk(&png, "IHDR", header, sizeof header);
-  write_chunk(&png, "PLTE", colors, 3 * palette.size);
-  write_chunk(&png, "tRNS", alphas, palette.size);
-  write_rows(&png, indexes, image.width, image.height);
-  write_chunk(&png, "IEND", "", 0);
-  return png;
-}
-
 static const char *const problems[] = {
     [palette_Problem_bad_dimensions] = "the width and height don't match the pixels",
     [palette_Problem_bad_index_count] = "there isn't one index for each pixel",
@@ -546,41 +370,10 @@ static const char *const problems[] = {
     [palette_Problem_unequal_frames] = "its width and height aren't those of the first frame",
 };
 
-// What the command line asks for. `paths` has an input and then an output for each picture.
-typedef struct {
-  bool is_set, is_animation;
-  const char *size;
-  char **colors, **paths;
-  size_t color_count, picture_count;
-} Request;
-
-static _Noreturn void stop_with_usage(void) {
-  fputs("usage: reduce IN.pam OUT.png SIZE [RRGGBB[AA] ...]\n"
-        "       reduce --set SIZE [RRGGBB[AA] ...] -- IN.pam OUT.png [IN.pam OUT.png ...]\n"
-        "       reduce --frames SIZE [RRGGBB[AA] ...] -- IN.pam OUT.png [IN.pam OUT.png ...]\n",
-        stderr);
-  exit(2);
-}
-
-static Request parse_arguments(int argc, char **argv) {
-  if (argc < 4) stop_with_usage();
-  bool is_animation = !strcmp(argv[1], "--frames");
-  if (!is_animation && strcmp(argv[1], "--set")) {
-    return (Request){.paths = argv + 1, .picture_count = 1, .size = argv[3], .colors = argv + 4, .color_count = argc - 4};
-  }
-
-  int dashes = 2;
-  while (dashes < argc && strcmp(argv[dashes], "--")) dashes++;
-  int path_count = argc - dashes - 1;
-  if (dashes == 2 || path_count < 2 || path_count % 2) stop_with_usage();
-  return (Request){.is_set = true, .is_animation = is_animation, .size = argv[2], .colors = argv + 3,
-                   .color_count = dashes - 3, .paths = argv + dashes + 1, .picture_count = path_count / 2};
-}
-
 // Returns the argument that a refusal is about.
 static const char *subject_of(palette_Problem problem, Request request, const palette_Image *images) {
   for (size_t at = 1; problem == palette_Problem_unequal_frames && at < request.picture_count; at++) {
-    if (images[at].width != images[0].width || images[at].height != images[0].height) return request.paths[2 * at];
+    if (images[at].width != images[0].width || images[at].height != images[0].height) return input_path(request, at);
   }
   return request.size;
 }
@@ -589,28 +382,26 @@ int main(int argc, char **argv) {
   Request request = parse_arguments(argc, argv);
   if (request.is_set) signal(SIGPIPE, SIG_IGN);  // Or a closed pipe would kill us with half a set written.
 
-  palette_Color *reserved = allocate(request.color_count + 1, sizeof *reserved);
-  for (size_t slot = 0; slot < request.color_count; slot++) reserved[slot] = parse_color(request.colors[slot]);
+  palette_ColorSlice reserved = parse_colors(request);
   size_t count = request.picture_count, pixel_count = 0;
   palette_Image *images = allocate(count, sizeof *images);
   struct stat *inputs = allocate(count, sizeof *inputs);
   for (size_t at = 0; at < count; at++) {
-    images[at] = read_picture(request.paths[2 * at], &inputs[at]);
+    images[at] = read_picture(input_path(request, at), &inputs[at]);
     pixel_count += images[at].pixels.size;
   }
   uint8_t *indexes = allocate(pixel_count, 1);
 
   palette_ColorListOrProblem result =
       palette_quantize_set((palette_ImageSlice){images, count}, request.is_animation, parse_number(request.size),
-                           (palette_ColorSlice){reserved, request.color_count},
-                           (palette_MutableBytes){indexes, pixel_count});
+                           reserved, (palette_MutableBytes){indexes, pixel_count});
   if (result.kind == palette_ColorListOrProblem_failed) {
     stop(subject_of(result.failed, request, images), problems[result.failed]);
   }
 
   Output *outputs = allocate(count, sizeof *outputs);
   for (size_t at = 0, from = 0; at < count; from += images[at++].pixels.size) {
-    outputs[at] = (Output){.path = request.paths[2 * at + 1], .png = make_png(images[at], result.ok, indexes + from),
+    outputs[at] = (Output){.path = output_path(request, at), .png = make_png(images[at], result.ok, indexes + from),
                            .descriptor = -1};
   }
   protect_originals(outputs, inputs, count);
@@ -625,6 +416,6 @@ int main(int argc, char **argv) {
   free(indexes);
   free(inputs);
   free(images);
-  free(reserved);
+  free((void *)reserved.data);
   return 0;
 }
