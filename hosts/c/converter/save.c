@@ -1,0 +1,285 @@
+#define _XOPEN_SOURCE 700
+
+#include "save.h"
+
+#include <errno.h>
+#include <fcntl.h>
+#include <limits.h>
+#include <search.h>
+#include <signal.h>
+#include <stdio.h>
+#include <stdlib.h>
+#include <string.h>
+#include <unistd.h>
+
+#include "files.h"
+
+// A PNG on its way to `path`, with what it takes to undo the steps so far.
+typedef struct Output {
+  const char *path;
+  Buffer png;
+  struct stat found;  // What was at the path, or the new file if nothing was.
+  enum { untouched, created, drafted, replaced, overwritten, continued, held, sent } state;
+  char *target, *draft;  // The old file's real name, and that of the new file beside it.
+  char *backup;          // A second name that holds on to the old file, once it's replaced.
+  char *kept;            // The old bytes of a file that's overwritten.
+  size_t spoiled;        // How far that file has been changed, from its start or from `start`.
+  int descriptor;        // The caller's open file that the path names, or a pipe that's held open for this PNG.
+  off_t position, start; // Where the caller's descriptor was, and where the PNG begins. They differ if it appends.
+  struct Output *next;   // The next output that's the same pipe.
+} Output;
+
+// The outputs that are being saved, which a failure has to undo.
+static struct { Output *all; size_t count; } saving;
+
+// Closes the file first, or the message would go into it if it had taken the number of a closed stderr.
+static _Noreturn void stop_writing(const Output *output, int file) {
+  int error = errno;
+  close(file);
+  stop(output->path, strerror(error));
+}
+
+// A new file has nothing to lose.
+static void create(Output *output) {
+  int file = open(output->path, O_WRONLY | O_CREAT | O_TRUNC, 0666);
+  if (file < 0) stop(output->path, strerror(errno));
+  output->state = created;
+  if (fstat(file, &output->found) || write_bytes(file, output->png.bytes, output->png.size) < output->png.size) {
+    stop_writing(output, file);
+  }
+  if (close(file)) stop(output->path, strerror(errno));
+}
+
+// Writes to a pipe or a device. A pipe is held open until its last PNG, or its reader would see the end too soon.
+// If that would leave no descriptor for the outputs between, it gets the rest of its PNGs now.
+static void send_png(Output *output) {
+  int file = output->state == held ? output->descriptor : open(output->path, O_WRONLY);
+  if (file < 0) stop(output->path, strerror(errno));
+  for (;; output = output->next) {
+    output->state = sent;
+    if (write_bytes(file, output->png.bytes, output->png.size) < output->png.size) stop_writing(output, file);
+    if (!output->next) break;
+    if (can_open_another(file)) {
+      output->next->state = held;
+      output->next->descriptor = file;
+      return;
+    }
+  }
+  if (close(file)) stop(output->path, strerror(errno));
+}
+
+// Writes a new file beside the old one. Returns false, with nothing changed, if a new file can't stand in
+// for the old: for all of its names and readers, with its owner and its mode.
+static bool write_draft(Output *output) {
+  struct stat old = output->found;
+  if (old.st_nlink != 1 || is_passed_open(old) || access(output->path, W_OK)) return false;
+  if (!(output->target = realpath(output->path, NULL))) return false;
+  output->draft = joined(output->target, strrchr(output->target, '/') - output->target, "/.reduce-XXXXXX");
+  int file = mkstemp(output->draft);
+  if (file < 0) return false;
+
+  output->state = drafted;
+  bool is_alike = !fchown(file, old.st_uid, old.st_gid) && !fchmod(file, old.st_mode & 07777);
+  if (is_alike && (write_bytes(file, output->png.bytes, output->png.size) < output->png.size || !is_stored(file))) {
+    stop_writing(output, file);
+  }
+  if (!close(file) && is_alike) return true;
+  unlink(output->draft);
+  output->state = untouched;
+  return false;
+}
+
+// Gives the draft the old file's name. Returns false, with the draft gone, if that's refused.
+// With other outputs a later step may still fail, so the old file needs a backup.
+static bool replace_by_draft(Output *output) {
+  if (saving.count > 1) output->backup = joined(output->draft, strlen(output->draft), "-old");
+  bool is_ready = !output->backup || !link(output->target, output->backup);
+  if (is_ready && !rename(output->draft, output->target)) {
+    output->state = replaced;
+    return true;
+  }
+  if (is_ready && output->backup) unlink(output->backup);
+  unlink(output->draft);
+  output->state = untouched;
+  return false;
+}
+
+// Writes over the old file itself, and keeps the bytes that will be lost. A longer file is cut later,
+// and its end is only kept if another output could still fail after that.
+static void overwrite(Output *output) {
+  size_t old_size = output->found.st_size, size = output->png.size;
+  size_t kept_size = old_size < size || output != &saving.all[saving.count - 1] ? old_size : size;
+  output->kept = allocate(kept_size + 1, 1);
+  int file = open(output->path, kept_size ? O_RDWR : O_WRONLY);
+  if (file < 0) stop(output->path, strerror(errno));
+  if (!read_bytes(file, output->kept, kept_size, 0)) {
+    close(file);
+    stop(output->path, "the old file can't be read");
+  }
+
+  output->state = overwritten;
+  output->spoiled = write_bytes(file, output->png.bytes, size);
+  if (output->spoiled < size || !is_stored(file)) stop_writing(output, file);
+  close(file);
+}
+
+static void cut_off_old_end(Output *output) {
+  if ((size_t)output->found.st_size <= output->png.size) return;
+  int file = open(output->path, O_WRONLY);
+  if (file < 0 || ftruncate(file, output->png.size)) stop_writing(output, file);
+  close(file);
+  output->spoiled = output->found.st_size;
+}
+
+static bool put_old_bytes_back(const Output *output) {
+  size_t old_size = output->found.st_size, size = output->spoiled < old_size ? output->spoiled : old_size;
+  int file = open(output->path, O_WRONLY);
+  bool is_back = file >= 0 && (output->spoiled <= old_size || !ftruncate(file, old_size)) &&
+                 !lseek(file, 0, SEEK_SET) && write_bytes(file, output->kept, size) == size;
+  if (is_back) futimens(file, (struct timespec[]){output->found.st_atim, output->found.st_mtim});
+  close(file);
+  return is_back;
+}
+
+// Returns how many of the file's old bytes are among the `size` at `start`.
+static size_t old_bytes_within(const Output *output, size_t size) {
+  off_t left = output->found.st_size - output->start;
+  return left <= 0 ? 0 : (size_t)left < size ? (size_t)left : size;
+}
+
+// Writes through the caller's own descriptor, as any program's output goes. Opening the path would begin again
+// at the file's start, and leave the caller's position where it was.
+static void continue_file(Output *output) {
+  int file = output->descriptor;
+  if (fstat(file, &output->found) || (output->position = lseek(file, 0, SEEK_CUR)) < 0) stop(output->path, strerror(errno));
+  output->start = next_place(file, output->found.st_size);
+
+  size_t kept_size = old_bytes_within(output, output->png.size);
+  output->kept = allocate(kept_size + 1, 1);
+  if (!read_bytes(file, output->kept, kept_size, output->start)) {
+    int reader = open(output->path, O_RDONLY);  // The descriptor may be only for writing.
+    bool is_kept = read_bytes(reader, output->kept, kept_size, output->start);
+    close(reader);
+    if (!is_kept) stop(output->path, "the old file can't be read");
+  }
+
+  output->spoiled = write_bytes(file, output->png.bytes, output->png.size);
+  if (output->spoiled) output->state = continued;
+  if (output->spoiled < output->png.size || !is_stored(file)) stop(output->path, strerror(errno));
+}
+
+// Leaves the file alone if its size shows that another program has added to it, since that would be lost.
+static bool take_png_back(const Output *output) {
+  int file = output->descriptor;
+  off_t old_size = output->found.st_size, end = output->start + output->spoiled;
+  size_t size = old_bytes_within(output, output->spoiled);
+  struct stat now;
+  if (fstat(file, &now) || now.st_size != (end > old_size ? end : old_size)) return false;
+  bool is_back = (end <= old_size || !ftruncate(file, old_size)) && lseek(file, output->start, SEEK_SET) >= 0 &&
+                 write_bytes(file, output->kept, size) == size && lseek(file, output->position, SEEK_SET) >= 0;
+  if (is_back) futimens(file, (struct timespec[]){output->found.st_atim, output->found.st_mtim});
+  return is_back;
+}
+
+static void undo_outputs(void) {
+  // A pipe may have taken the number of a closed stderr, and mustn't get a message.
+  for (size_t at = 0; at < saving.count; at++) {
+    if (saving.all[at].state == held) close(saving.all[at].descriptor);
+  }
+  for (Output *output = saving.all; saving.count; output++, saving.count--) {
+    char target[PATH_MAX];
+    if (output->state == created) {
+      unlink(realpath(output->path, target) ? target : output->path);  // If the path is a link, that stays.
+    } else if (output->state == drafted) {
+      unlink(output->draft);
+    } else if (output->state == replaced && rename(output->backup, output->target)) {
+      fprintf(stderr, "reduce: %s: the old file couldn't be put back, and is now %s\n", output->path, output->backup);
+    } else if ((output->state == overwritten && !put_old_bytes_back(output)) ||
+               (output->state == continued && !take_png_back(output))) {
+      fprintf(stderr, "reduce: %s: the write failed, and the old file couldn't be put back\n", output->path);
+    }
+  }
+}
+
+static int compare_outputs(const void *a, const void *b) {
+  return compare_files(&((const Output *)a)->found, &((const Output *)b)->found);
+}
+
+// Fails if an output is a PPM or PAM that isn't an input, as a wildcard makes every second one. It sorts `inputs`.
+static void protect_originals(const Output *outputs, struct stat *inputs, size_t count) {
+  qsort(inputs, count, sizeof *inputs, compare_files);
+  for (const Output *each = outputs; each < outputs + count; each++) {
+    struct stat found;
+    if (stat(each->path, &found) || !S_ISREG(found.st_mode)) continue;
+    if (bsearch(&found, inputs, count, sizeof *inputs, compare_files)) continue;
+    int descriptor = descriptor_named(each->path);
+    if (descriptor >= 0 && next_place(descriptor, found.st_size) >= found.st_size) continue;  // That replaces nothing.
+    if (begins_as_picture(each->path)) stop(each->path, "it's a PPM or PAM that isn't an input, so it won't be replaced");
+  }
+}
+
+// Finds what's at the path, and fails if it's an ordinary file that's already in the tree `seen`.
+// A pipe that's there is linked to this output. A new file is written at once, since only then can its other names be told.
+static void find_or_create(Output *output, void **seen) {
+  if (stat(output->path, &output->found)) {
+    if (errno != ENOENT) stop(output->path, strerror(errno));
+    create(output);
+  }
+  if (S_ISDIR(output->found.st_mode)) stop(output->path, strerror(EISDIR));
+  if (!S_ISREG(output->found.st_mode) && !S_ISFIFO(output->found.st_mode)) return;
+
+  Output **latest = tsearch(output, seen, compare_outputs);
+  if (!latest) stop("memory", strerror(ENOMEM));
+  if (*latest == output) return;
+  const char *problem = "the same file is already the output ";
+  if (S_ISREG(output->found.st_mode)) stop(output->path, joined(problem, strlen(problem), (*latest)->path));
+  (*latest)->next = output;
+  *latest = output;
+}
+
+// After a failure, every old file is as it was, and there's no new one. The steps that are likeliest to fail
+// come before those that are hardest to undo. No ordinary file stays open, since there may be thousands.
+void save(const NamedPng *pngs, struct stat *inputs, size_t count) {
+  Output *outputs = allocate(count, sizeof *outputs);
+  for (size_t at = 0; at < count; at++) {
+    outputs[at] = (Output){.path = pngs[at].path, .png = pngs[at].png, .descriptor = -1};
+  }
+  protect_originals(outputs, inputs, count);
+
+  signal(SIGXFSZ, SIG_IGN);  // A limit on a file's size then fails the write, and doesn't kill us halfway.
+  saving.all = outputs;
+  saving.count = count;
+  undo_on_stop(undo_outputs);
+  Output *end = outputs + count;
+  void *seen = NULL;
+
+  for (Output *each = outputs; each < end; each++) find_or_create(each, &seen);
+  for (Output *each = outputs; each < end; each++) {
+    if (each->state != untouched || !S_ISREG(each->found.st_mode)) continue;
+    each->descriptor = descriptor_named(each->path);
+    if (each->descriptor < 0 && !write_draft(each)) overwrite(each);
+  }
+  for (Output *each = outputs; each < end; each++) {
+    if (each->descriptor >= 0) continue_file(each);
+  }
+  for (Output *each = outputs; each < end; each++) {
+    if (!S_ISREG(each->found.st_mode) && each->state != sent) send_png(each);
+  }
+  for (Output *each = outputs; each < end; each++) {
+    if (each->state == drafted && !replace_by_draft(each)) overwrite(each);
+  }
+  for (Output *each = outputs; each < end; each++) {
+    if (each->state == overwritten) cut_off_old_end(each);
+  }
+
+  undo_on_stop(NULL);
+  for (Output *each = outputs; each < end; each++) {
+    if (each->state == replaced && each->backup) unlink(each->backup);
+    tdelete(each, &seen, compare_outputs);
+    free(each->target);
+    free(each->draft);
+    free(each->backup);
+    free(each->kept);
+  }
+  free(outputs);
+}
