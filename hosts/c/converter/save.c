@@ -14,10 +14,22 @@
 
 #include "files.h"
 
+// What's at an output's path.
+typedef enum {
+  new_file,     // Nothing that was there before this run.
+  old_file,     // An ordinary file, given by a name of its own.
+  open_file,    // An ordinary file that the caller has open, given as /dev/stdout or /dev/fd/N.
+  fifo,         // A pipe, which /dev/stdout may name too.
+  device,       // Anything else that can be written to.
+  unusable,     // A folder, or a path that can't be followed.
+} Kind;
+
 // A PNG on its way to `path`, with what it takes to undo the steps so far.
 typedef struct Output {
   const char *path;
   Buffer png;
+  Kind kind;
+  int error;          // Why it's unusable, as an errno.
   struct stat found;  // What was at the path, or the new file if nothing was.
   enum { untouched, created, drafted, replaced, overwritten, continued, held, sent } state;
   char *target, *draft;  // The old file's real name, and that of the new file beside it.
@@ -39,7 +51,22 @@ static _Noreturn void stop_writing(const Output *output, int file) {
   stop(output->path, strerror(error));
 }
 
-// A new file has nothing to lose.
+// Finds what's at the path, and changes nothing.
+static void look_at(Output *output) {
+  if (stat(output->path, &output->found)) {
+    output->error = errno;
+    output->kind = errno == ENOENT ? new_file : unusable;
+  } else if (S_ISDIR(output->found.st_mode)) {
+    output->error = EISDIR;
+    output->kind = unusable;
+  } else if (S_ISREG(output->found.st_mode)) {
+    output->descriptor = descriptor_named(output->path);
+    output->kind = output->descriptor < 0 ? old_file : open_file;
+  } else {
+    output->kind = S_ISFIFO(output->found.st_mode) ? fifo : device;
+  }
+}
+
 static void create(Output *output) {
   int file = open(output->path, O_WRONLY | O_CREAT | O_TRUNC, 0666);
   if (file < 0) stop(output->path, strerror(errno));
@@ -205,69 +232,77 @@ static int compare_outputs(const void *a, const void *b) {
   return compare_files(&((const Output *)a)->found, &((const Output *)b)->found);
 }
 
-// Fails if an output is a PPM or PAM that isn't an input, as a wildcard makes every second one. It sorts `inputs`.
-static void protect_originals(const Output *outputs, struct stat *inputs, size_t count) {
-  qsort(inputs, count, sizeof *inputs, compare_files);
-  for (const Output *each = outputs; each < outputs + count; each++) {
-    struct stat found;
-    if (stat(each->path, &found) || !S_ISREG(found.st_mode)) continue;
-    if (bsearch(&found, inputs, count, sizeof *inputs, compare_files)) continue;
-    int descriptor = descriptor_named(each->path);
-    if (descriptor >= 0 && next_place(descriptor, found.st_size) >= found.st_size) continue;  // That replaces nothing.
-    if (begins_as_picture(each->path)) stop(each->path, "it's a PPM or PAM that isn't an input, so it won't be replaced");
-  }
+// Whether the PNG would take the place of any bytes that a file has now.
+static bool replaces_bytes(const Output *output) {
+  off_t size = output->found.st_size;
+  return output->kind == old_file || (output->kind == open_file && next_place(output->descriptor, size) < size);
 }
 
-// Finds what's at the path, and fails if it's an ordinary file that's already in the tree `seen`.
-// A pipe that's there is linked to this output. A new file is written at once, since only then can its other names be told.
-static void find_or_create(Output *output, void **seen) {
-  if (stat(output->path, &output->found)) {
-    if (errno != ENOENT) stop(output->path, strerror(errno));
-    create(output);
-  }
-  if (S_ISDIR(output->found.st_mode)) stop(output->path, strerror(EISDIR));
-  if (!S_ISREG(output->found.st_mode) && !S_ISFIFO(output->found.st_mode)) return;
+// Stops if the output is a PPM or PAM that isn't an input, as a wildcard makes every second one.
+static void protect_original(const Output *output, const struct stat *sorted_inputs, size_t count) {
+  if (!replaces_bytes(output) || bsearch(&output->found, sorted_inputs, count, sizeof *sorted_inputs, compare_files)) return;
+  if (begins_as_picture(output->path)) stop(output->path, "it's a PPM or PAM that isn't an input, so it won't be replaced");
+}
 
+// Adds the output to the tree `seen`. If it's there already, a pipe is linked to its last output, and a file is refused.
+static void note_repeat(Output *output, void **seen) {
   Output **latest = tsearch(output, seen, compare_outputs);
   if (!latest) stop("memory", strerror(ENOMEM));
   if (*latest == output) return;
   const char *problem = "the same file is already the output ";
-  if (S_ISREG(output->found.st_mode)) stop(output->path, joined(problem, strlen(problem), (*latest)->path));
+  if (output->kind != fifo) stop(output->path, joined(problem, strlen(problem), (*latest)->path));
   (*latest)->next = output;
   *latest = output;
 }
 
-// After a failure, every old file is as it was, and there's no new one. The steps that are likeliest to fail
-// come before those that are hardest to undo. No ordinary file stays open, since there may be thousands.
+// The steps that are likeliest to fail come before those that are hardest to undo.
+// No ordinary file stays open between steps, since there may be thousands.
 void save(const NamedPng *pngs, struct stat *inputs, size_t count) {
-  Output *outputs = allocate(count, sizeof *outputs);
+  Output *outputs = allocate(count, sizeof *outputs), *end = outputs + count;
+  void *seen = NULL;
+
+  // The originals are checked before anything is written, so that a slip leaves no file even for a moment.
+  qsort(inputs, count, sizeof *inputs, compare_files);
   for (size_t at = 0; at < count; at++) {
-    outputs[at] = (Output){.path = pngs[at].path, .png = pngs[at].png, .descriptor = -1};
+    outputs[at] = (Output){.path = pngs[at].path, .png = pngs[at].png};
+    look_at(&outputs[at]);
+    protect_original(&outputs[at], inputs, count);
   }
-  protect_originals(outputs, inputs, count);
 
   signal(SIGXFSZ, SIG_IGN);  // A limit on a file's size then fails the write, and doesn't kill us halfway.
   saving.all = outputs;
   saving.count = count;
   undo_on_stop(undo_outputs);
-  Output *end = outputs + count;
-  void *seen = NULL;
 
-  for (Output *each = outputs; each < end; each++) find_or_create(each, &seen);
+  // New files come first. They have nothing to lose, and only a file that exists can be told by its other names.
   for (Output *each = outputs; each < end; each++) {
-    if (each->state != untouched || !S_ISREG(each->found.st_mode)) continue;
-    each->descriptor = descriptor_named(each->path);
-    if (each->descriptor < 0 && !write_draft(each)) overwrite(each);
+    if (each->kind == new_file) look_at(each);  // An earlier output may have made it by now.
+    if (each->kind == unusable) stop(each->path, strerror(each->error));
+    if (each->kind == new_file) create(each);
+    if (each->kind != device) note_repeat(each, &seen);
   }
+
+  // No file is given twice, so the old ones' bytes can be written. A full disk shows here, while a draft is easily dropped.
   for (Output *each = outputs; each < end; each++) {
-    if (each->descriptor >= 0) continue_file(each);
+    if (each->kind == old_file && !write_draft(each)) overwrite(each);
   }
+
+  // The caller's open files are the last files, since they can't be put back once another program adds to them.
   for (Output *each = outputs; each < end; each++) {
-    if (!S_ISREG(each->found.st_mode) && each->state != sent) send_png(each);
+    if (each->kind == open_file) continue_file(each);
   }
+
+  // What goes to a pipe or a device can't be taken back at all, so it waits until every file's bytes are written.
+  for (Output *each = outputs; each < end; each++) {
+    if ((each->kind == fifo || each->kind == device) && each->state != sent) send_png(each);
+  }
+
+  // A pipe may break or keep us waiting, and a rename seldom fails. So the old files keep their names until now.
   for (Output *each = outputs; each < end; each++) {
     if (each->state == drafted && !replace_by_draft(each)) overwrite(each);
   }
+
+  // Cutting a longer file comes last, since the pass above may add one, and the last output's end isn't kept.
   for (Output *each = outputs; each < end; each++) {
     if (each->state == overwritten) cut_off_old_end(each);
   }
