@@ -13,6 +13,7 @@
 #include <unistd.h>
 
 #include "files.h"
+#include "patch.h"
 
 // What's at an output's path.
 typedef enum {
@@ -34,10 +35,9 @@ typedef struct Output {
   enum { untouched, created, drafted, replaced, overwritten, continued, held, sent } state;
   char *target, *draft;  // The old file's real name, and that of the new file beside it.
   char *backup;          // A second name that holds on to the old file, once it's replaced.
-  char *kept;            // The old bytes of a file that's overwritten.
-  size_t spoiled;        // How far that file has been changed, from its start or from `start`.
+  Patch patch;           // What has been written over a file's own bytes.
   int descriptor;        // The caller's open file that the path names, or a pipe that's held open for this PNG.
-  off_t position, start; // Where the caller's descriptor was, and where the PNG begins. They differ if it appends.
+  off_t position;        // Where the caller's descriptor was.
   struct Output *next;   // The next output that's the same pipe.
 } Output;
 
@@ -131,81 +131,67 @@ static bool replace_by_draft(Output *output) {
   return false;
 }
 
-// Writes over the old file itself, and keeps the bytes that will be lost. A longer file is cut later,
-// and its end is only kept if another output could still fail after that.
+static const char unreadable[] = "the old file can't be read";
+
+// Writes over the old file itself. A longer one is cut later, so its end is kept if another output could fail after that.
 static void overwrite(Output *output) {
-  size_t old_size = output->found.st_size, size = output->png.size;
-  size_t kept_size = old_size < size || output != &saving.all[saving.count - 1] ? old_size : size;
-  output->kept = allocate(kept_size + 1, 1);
-  int file = open(output->path, kept_size ? O_RDWR : O_WRONLY);
+  bool is_last = output == &saving.all[saving.count - 1];
+  output->patch = new_patch(output->found, 0, is_last ? output->png.size : (size_t)output->found.st_size);
+  int file = open(output->path, output->patch.kept.size ? O_RDWR : O_WRONLY);
   if (file < 0) stop(output->path, strerror(errno));
-  if (!read_bytes(file, output->kept, kept_size, 0)) {
+  if (!keep_old_bytes(&output->patch, file)) {
     close(file);
-    stop(output->path, "the old file can't be read");
+    stop(output->path, unreadable);
   }
 
   output->state = overwritten;
-  output->spoiled = write_bytes(file, output->png.bytes, size);
-  if (output->spoiled < size || !is_stored(file)) stop_writing(output, file);
+  if (!write_patch(&output->patch, file, output->png)) stop_writing(output, file);
   close(file);
 }
 
 static void cut_off_old_end(Output *output) {
-  if ((size_t)output->found.st_size <= output->png.size) return;
+  if (output->found.st_size <= output->patch.end) return;
   int file = open(output->path, O_WRONLY);
-  if (file < 0 || ftruncate(file, output->png.size)) stop_writing(output, file);
+  if (file < 0 || !cut_after_patch(&output->patch, file)) stop_writing(output, file);
   close(file);
-  output->spoiled = output->found.st_size;
 }
 
-static bool put_old_bytes_back(const Output *output) {
-  size_t old_size = output->found.st_size, size = output->spoiled < old_size ? output->spoiled : old_size;
+static bool undo_overwrite(const Output *output) {
   int file = open(output->path, O_WRONLY);
-  bool is_back = file >= 0 && (output->spoiled <= old_size || !ftruncate(file, old_size)) &&
-                 !lseek(file, 0, SEEK_SET) && write_bytes(file, output->kept, size) == size;
-  if (is_back) futimens(file, (struct timespec[]){output->found.st_atim, output->found.st_mtim});
+  bool is_back = file >= 0 && undo_patch(&output->patch, file);
   close(file);
   return is_back;
-}
-
-// Returns how many of the file's old bytes are among the `size` at `start`.
-static size_t old_bytes_within(const Output *output, size_t size) {
-  off_t left = output->found.st_size - output->start;
-  return left <= 0 ? 0 : (size_t)left < size ? (size_t)left : size;
 }
 
 // Writes through the caller's own descriptor, as any program's output goes. Opening the path would begin again
 // at the file's start, and leave the caller's position where it was.
-static void continue_file(Output *output) {
+static void write_through(Output *output) {
   int file = output->descriptor;
-  if (fstat(file, &output->found) || (output->position = lseek(file, 0, SEEK_CUR)) < 0) stop(output->path, strerror(errno));
-  output->start = next_place(file, output->found.st_size);
+  struct stat now;  // Another program may have added to the file since it was looked at.
+  if (fstat(file, &now) || (output->position = lseek(file, 0, SEEK_CUR)) < 0) stop(output->path, strerror(errno));
 
-  size_t kept_size = old_bytes_within(output, output->png.size);
-  output->kept = allocate(kept_size + 1, 1);
-  if (!read_bytes(file, output->kept, kept_size, output->start)) {
+  Patch *patch = &output->patch;
+  *patch = new_patch(now, next_place(file, now.st_size), output->png.size);
+  if (!keep_old_bytes(patch, file)) {
     int reader = open(output->path, O_RDONLY);  // The descriptor may be only for writing.
-    bool is_kept = read_bytes(reader, output->kept, kept_size, output->start);
+    bool is_kept = keep_old_bytes(patch, reader);
     close(reader);
-    if (!is_kept) stop(output->path, "the old file can't be read");
+    if (!is_kept) stop(output->path, unreadable);
   }
 
-  output->spoiled = write_bytes(file, output->png.bytes, output->png.size);
-  if (output->spoiled) output->state = continued;
-  if (output->spoiled < output->png.size || !is_stored(file)) stop(output->path, strerror(errno));
+  bool is_written = write_patch(patch, file, output->png);
+  if (patch->end > patch->start) output->state = continued;
+  if (!is_written) stop(output->path, strerror(errno));
 }
 
 // Leaves the file alone if its size shows that another program has added to it, since that would be lost.
-static bool take_png_back(const Output *output) {
+static bool undo_write_through(const Output *output) {
   int file = output->descriptor;
-  off_t old_size = output->found.st_size, end = output->start + output->spoiled;
-  size_t size = old_bytes_within(output, output->spoiled);
+  const Patch *patch = &output->patch;
+  off_t expected_size = patch->end > patch->before.st_size ? patch->end : patch->before.st_size;
   struct stat now;
-  if (fstat(file, &now) || now.st_size != (end > old_size ? end : old_size)) return false;
-  bool is_back = (end <= old_size || !ftruncate(file, old_size)) && lseek(file, output->start, SEEK_SET) >= 0 &&
-                 write_bytes(file, output->kept, size) == size && lseek(file, output->position, SEEK_SET) >= 0;
-  if (is_back) futimens(file, (struct timespec[]){output->found.st_atim, output->found.st_mtim});
-  return is_back;
+  if (fstat(file, &now) || now.st_size != expected_size) return false;
+  return undo_patch(patch, file) && lseek(file, output->position, SEEK_SET) >= 0;
 }
 
 static void undo_outputs(void) {
@@ -221,8 +207,8 @@ static void undo_outputs(void) {
       unlink(output->draft);
     } else if (output->state == replaced && rename(output->backup, output->target)) {
       fprintf(stderr, "reduce: %s: the old file couldn't be put back, and is now %s\n", output->path, output->backup);
-    } else if ((output->state == overwritten && !put_old_bytes_back(output)) ||
-               (output->state == continued && !take_png_back(output))) {
+    } else if ((output->state == overwritten && !undo_overwrite(output)) ||
+               (output->state == continued && !undo_write_through(output))) {
       fprintf(stderr, "reduce: %s: the write failed, and the old file couldn't be put back\n", output->path);
     }
   }
@@ -289,7 +275,7 @@ void save(const NamedPng *pngs, struct stat *inputs, size_t count) {
 
   // The caller's open files are the last files, since they can't be put back once another program adds to them.
   for (Output *each = outputs; each < end; each++) {
-    if (each->kind == open_file) continue_file(each);
+    if (each->kind == open_file) write_through(each);
   }
 
   // What goes to a pipe or a device can't be taken back at all, so it waits until every file's bytes are written.
@@ -314,7 +300,7 @@ void save(const NamedPng *pngs, struct stat *inputs, size_t count) {
     free(each->target);
     free(each->draft);
     free(each->backup);
-    free(each->kept);
+    free(each->patch.kept.bytes);
   }
   free(outputs);
 }
