@@ -18,7 +18,8 @@ Request parse_arguments(int argc, char **argv) {
   if (argc < 4) stop_with_usage();
   bool is_animation = !strcmp(argv[1], "--frames");
   if (!is_animation && strcmp(argv[1], "--set")) {
-    return (Request){.paths = argv + 1, .picture_count = 1, .size = argv[3], .colors = argv + 4, .color_count = argc - 4};
+    return (Request){.paths = argv + 1, .picture_count = 1, .size = argv[3],
+                     .colors = argv + 4, .color_count = argc - 4};
   }
 
   int dashes = 2;
