@@ -28,6 +28,8 @@ pub type Point = [u8; 4]
 
 pub const alpha_channel = 3
 
+pub fn is_opaque_point(point: Point) -> Bool { point[alpha_channel] == 255 }
+
 // How much a difference in each channel counts. The eye is most sensitive to green. Alpha counts as
 // much as the rest together, since it lets the background through in all three.
 pub const weights: [u8; 4] = [3, 4, 2, 9]

@@ -3,8 +3,8 @@
 // That's the member nearest to its center, which needn't be opaque though others are. Those then
 // have to go to some other entry, so an opaque member takes its place if that does less harm.
 
-import ./color { Point, alpha_channel, distance }
-import ./groups { Group, Swatch, are_sound }
+import ./color { Point, alpha_channel, distance, is_opaque_point }
+import ./groups { Group, Swatch, are_sound, error_limit }
 
 // How many times a nearly opaque pixel counts in deciding that. With an even trade, a nearly opaque
 // area would take the color of any hill that shares its group. A soft pixel, whose alpha is under
@@ -52,7 +52,7 @@ pub fn choose_entries(groups: [Group], swatches: [Swatch], stand_ins: [Point]) -
 }
 
 spec fn is_any_opaque(entries: [Swatch], stand_ins: [Point]) -> Bool {
-  entries.any(entry => entry.is_opaque()) or stand_ins.any(point => point[alpha_channel] == 255)
+  entries.any(entry => entry.is_opaque()) or stand_ins.any(point => is_opaque_point(point))
 }
 
 fn opaque_points(entries: [Swatch], stand_ins: [Point]) -> List<Point> {
@@ -61,7 +61,7 @@ fn opaque_points(entries: [Swatch], stand_ins: [Point]) -> List<Point> {
   claim never panics
   claim result.is_empty() == not is_any_opaque(entries, stand_ins)
 
-  (stand_ins + entries.map(entry => entry.point)).filter(point => point[alpha_channel] == 255)
+  (stand_ins + entries.map(entry => entry.point)).filter(point => is_opaque_point(point))
 }
 
 fn commonest_opaque(swatches: [Swatch]) -> Swatch? {
@@ -109,9 +109,9 @@ fn is_worth_it(members: [Swatch], own: Point, rival: Point, fallback: Point) -> 
 
   var opaque_gain = i128(0), nearly_opaque_gain = i128(0), soft_gain = i128(0)
   for at, swatch in members {
-    invariant -at * (1 << 70) <= opaque_gain <= at * (1 << 70)
-    invariant -at * (1 << 70) <= nearly_opaque_gain <= at * (1 << 70)
-    invariant -at * (1 << 70) <= soft_gain <= at * (1 << 70)
+    invariant -at * error_limit <= opaque_gain <= at * error_limit
+    invariant -at * error_limit <= nearly_opaque_gain <= at * error_limit
+    invariant -at * error_limit <= soft_gain <= at * error_limit
 
     // What each sum is, in the claims' terms.
     invariant nearly_opaque_gain == -nearly_opaque_loss(members[..at], own, rival)
@@ -159,7 +159,7 @@ fn least_missed(groups: [Group], entries: [Swatch], others: [Point]) -> Size {
   points = entries.map(entry => entry.point) + others
   losses = List.filled_by(entries.size, slot => {
     group = groups[slot]
-    var least = i128(1) << 70
+    var least = error_limit
     for at, point in points {
       if at != slot { least = min(least, group.loss_at(point)) }
     }

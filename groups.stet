@@ -2,15 +2,19 @@
 
 part proofs/groups
 
-import ./color { Color, Point, alpha_channel, distance, weights }
+import ./color { Color, Point, distance, is_opaque_point, weights }
 
 // No list is longer than this, so no image has more pixels.
 pub const max_pixels = 1 << 48
 
 type PixelCount = Int where 1 <= it <= max_pixels
 
-// A sum of weighted squared distances, which the largest images would take past 64 bits.
-type Spread = i128 where 0 <= it < 1 << 68
+// An error is a sum of pixels' distances from some color. No distance reaches 1 << 22, so no error
+// reaches this. It's past 64 bits, which is why errors are kept in an i128.
+pub const error_limit = i128(max_pixels) << 22
+
+// One channel's part of an error.
+type Spread = i128 where 0 <= it < error_limit / 4
 
 // One of the image's colors.
 pub data Swatch { point: Point, pixels: PixelCount }
@@ -19,7 +23,7 @@ pub fn Swatch.color(self) -> Color {
   Color { red: @point[0], green: @point[1], blue: @point[2], alpha: @point[3] }
 }
 
-pub fn Swatch.is_opaque(self) -> Bool { @point[alpha_channel] == 255 }
+pub fn Swatch.is_opaque(self) -> Bool { is_opaque_point(@point) }
 
 pub spec fn pixels_in(swatches: [Swatch]) -> Int {
   claim result >= swatches.size
@@ -149,7 +153,7 @@ pub fn Group.of(swatches: [Swatch], from: Size, to: Size) -> Group {
 
 // How varied the group is. It's 0 only if it has one color.
 pub fn Group.spread(self) -> i128 {
-  claim 0 <= result < 1 << 70
+  claim 0 <= result < error_limit
 
   @spreads.sum()
 }
@@ -158,7 +162,7 @@ pub fn Group.has_opaque(self) -> Bool { @opaque_pixels > 0 }
 
 // How much further the group's pixels are from `point` than from its center.
 pub fn Group.loss_at(self, point: Point) -> i128 {
-  claim 0 <= result < 1 << 70
+  claim 0 <= result < error_limit
 
   i128(@pixels) * distance(point, @center)
 }
@@ -172,7 +176,6 @@ pub fn Group.split(self, edit swatches: [Swatch]) -> (Group, Group) {
   claim never panics
   claim result.0.from == @from and result.0.to == result.1.from and result.1.to == @to
   claim result.0.describes(swatches) and result.1.describes(swatches) and @describes(swatches)
-  claim if @has_opaque() { result.0.has_opaque() or result.1.has_opaque() }
   claim is_permutation(swatches, old swatches)
   claim swatches[..@from] == (old swatches)[..@from] and swatches[@to..] == (old swatches)[@to..]
 

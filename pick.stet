@@ -2,13 +2,17 @@
 
 part proofs/pick
 
-import ./color { Color, Point, alpha_channel, distance, has_opaque, matches_any }
+import ./color { Color, Point, distance, has_opaque, is_opaque_point, matches_any }
 import ./entries { choose_entries }
-import ./groups { Group, Swatch, are_pixel_counts, are_sound, max_pixels, pixels_in, swatches_of }
+import ./groups {
+  Group, Swatch, are_pixel_counts, are_sound, error_limit, max_pixels, pixels_in, swatches_of,
+}
 import ./reserved { ReservedColors }
 
-// How much more error a group's pixels have without a slot.
-type Loss = i128 where 0 <= it <= 1 << 71
+// How much more error a group's pixels have without a slot. That's one error for going to a
+// stand-in, and maybe another for its opaque pixels.
+const max_loss = 2 * error_limit
+type Loss = i128 where 0 <= it <= max_loss
 
 // Picks from the colors in `counts`, to go beside `reserved`. Those that match a reserved color
 // only get the slots that the others leave.
@@ -149,7 +153,7 @@ fn trade_slots(given: [Group], stand_ins: [Point], edit swatches: [Swatch]) -> L
     invariant are_sound(groups, swatches) and are_sound(best, swatches) and are_nested(groups, best)
     invariant is_permutation(swatches, old swatches)
     invariant groups.size == slots + round and losses.size == groups.size and best.size == slots
-    invariant -round * (1 << 71) <= gain <= round * (1 << 71)
+    invariant -round * max_loss <= gain <= round * max_loss
 
     at = next_to_split(groups, losses, slots) else break
     work_left -= groups[at].to - groups[at].from
@@ -199,11 +203,11 @@ fn pass_on_a_slot(edit groups: [Group], edit losses: [Loss], slots: Size) {
 
 fn total_loss(losses: [Loss]) -> i128 {
   claim never panics
-  claim 0 <= result <= losses.size * (1 << 71)
+  claim 0 <= result <= losses.size * max_loss
 
   var total = i128(0)
   for at, loss in losses {
-    invariant 0 <= total <= at * (1 << 71)
+    invariant 0 <= total <= at * max_loss
 
     total += loss
   }
@@ -234,9 +238,9 @@ fn loss_without_slot(group: Group, stand_ins: [Point]) -> Loss {
   claim never panics
 
   penalty = i128(group.opaque_pixels) * distance([0, 0, 0, 255], [255; 4])
-  var least = i128(1) << 71
+  var least = max_loss
   for point in stand_ins {
-    least = min(least, group.loss_at(point) + if point[alpha_channel] == 255 { 0 } else { penalty })
+    least = min(least, group.loss_at(point) + if is_opaque_point(point) { 0 } else { penalty })
   }
 
   least

@@ -161,7 +161,7 @@ pub fn ReservedColors.match_for(self, pixel: Color) -> u8? {
 // Whether `color` will match once colors are picked, which gives an opaque one an opaque entry.
 pub fn ReservedColors.has_match_for(self, color: Color) -> Bool {
   claim never panics
-  claim if @palette == @colors { result == matches_any(@colors, color) }
+  claim result == matches_any(@colors, color)
 
   @match_for(color) is not none and (@has_opaque_entry or not color.is_opaque())
 }
