@@ -6,11 +6,6 @@
 import ./color { Point, alpha_channel, distance, is_opaque_point }
 import ./groups { Group, Swatch, are_sound, error_limit }
 
-// How many times a nearly opaque pixel counts in deciding that. With an even trade, a nearly opaque
-// area would take the color of any hill that shares its group. A soft pixel, whose alpha is under
-// 240, counts once, or a sprite's edge would cost its solid parts their colors.
-const handicap = 16
-
 // The opaque member that could stand for the group at `slot`, and how much worse it would do.
 data Offer { slot: Size, swatch: Swatch, harm: i128 }
 
@@ -91,6 +86,14 @@ fn offers_for(groups: [Group], entries: [Swatch], swatches: [Swatch]) -> List<Of
   offers
 }
 
+// A pixel is nearly opaque from this alpha up to 254, and soft below it.
+const least_nearly_opaque_alpha = 240
+
+// How many times a nearly opaque pixel counts in `is_worth_it`. With an even trade, a nearly opaque
+// area would take the color of any hill that shares its group. A soft pixel counts once, or a
+// sprite's edge would cost its solid parts their colors.
+const handicap = 16
+
 // Whether `rival` should stand for `members` in place of `own`, which sends the opaque ones to
 // `fallback`.
 fn is_worth_it(members: [Swatch], own: Point, rival: Point, fallback: Point) -> Bool {
@@ -107,32 +110,53 @@ fn is_worth_it(members: [Swatch], own: Point, rival: Point, fallback: Point) -> 
     saved >= 0 or error_of(members, rival, rival) <= error_of(members, rival, own)
   }
 
-  var opaque_gain = i128(0), nearly_opaque_gain = i128(0), soft_gain = i128(0)
-  for at, swatch in members {
-    invariant -at * error_limit <= opaque_gain <= at * error_limit
-    invariant -at * error_limit <= nearly_opaque_gain <= at * error_limit
-    invariant -at * error_limit <= soft_gain <= at * error_limit
+  gain = gains_by(members, own, rival, fallback)
+  wins_the_vote = gain.opaque + handicap * gain.nearly_opaque + gain.soft > 0
 
-    // What each sum is, in the claims' terms.
-    invariant nearly_opaque_gain == -nearly_opaque_loss(members[..at], own, rival)
-    invariant nearly_opaque_gain + soft_gain
-      == error_of(members[..at], rival, own) - error_of(members[..at], rival, rival)
-    invariant opaque_gain
-      == error_of(members[..at], fallback, own) - error_of(members[..at], rival, own)
+  // The handicap also multiplies what nearly opaque pixels gain. Without this second test, a few of
+  // them and one opaque pixel could turn a large soft area solid.
+  covers_the_loss = max(gain.opaque, 0) + gain.nearly_opaque + gain.soft >= 0
+  wins_the_vote and covers_the_loss
+}
+
+// How much less error each kind of pixel would have. A loss is negative.
+data Gains { opaque: i128 = 0, nearly_opaque: i128 = 0, soft: i128 = 0 }
+
+// Returns what `members` gain by going to `rival`: the opaque ones from `fallback`, and the rest
+// from `own`.
+fn gains_by(members: [Swatch], own: Point, rival: Point, fallback: Point) -> Gains {
+  claim never panics
+  claim result.are_within(members.size * error_limit)
+  claim result.are_for(members, own, rival, fallback)
+
+  var gains = Gains {}
+  for at, swatch in members {
+    invariant gains.are_within(at * error_limit)
+    invariant gains.are_for(members[..at], own, rival, fallback)
 
     before = if swatch.is_opaque() { fallback } else { own }
     gain = i128(swatch.pixels) * (distance(swatch.point, before) - distance(swatch.point, rival))
-    match swatch.point[alpha_channel] {
-      255 => opaque_gain += gain
-      240..=254 => nearly_opaque_gain += gain
-      else => soft_gain += gain
+    if swatch.is_opaque() {
+      gains.opaque += gain
+    } else if swatch.point[alpha_channel] >= least_nearly_opaque_alpha {
+      gains.nearly_opaque += gain
+    } else {
+      gains.soft += gain
     }
   }
 
-  // The handicap also multiplies what nearly opaque pixels gain. Without the second test, a few of
-  // them and one opaque pixel could turn a large soft area solid.
-  opaque_gain + handicap * nearly_opaque_gain + soft_gain > 0
-    and max(opaque_gain, 0) + nearly_opaque_gain + soft_gain >= 0
+  gains
+}
+
+spec fn Gains.are_within(self, limit: Int) -> Bool {
+  -limit <= @opaque <= limit and -limit <= @nearly_opaque <= limit and -limit <= @soft <= limit
+}
+
+// What each sum is, in the claims' terms.
+spec fn Gains.are_for(self, members: [Swatch], own: Point, rival: Point, fallback: Point) -> Bool {
+  @opaque == error_of(members, fallback, own) - error_of(members, rival, own)
+    and @nearly_opaque == -nearly_opaque_loss(members, own, rival)
+    and @nearly_opaque + @soft == error_of(members, rival, own) - error_of(members, rival, rival)
 }
 
 // The pixels' distances from their entries, with each pixel counted once.
