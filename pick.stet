@@ -1,4 +1,11 @@
-// Picks a palette's colors by splitting the most varied group until there's one for each slot.
+// Picks a palette's colors, for an image that has too many.
+//
+// The colors that match a reserved one are set aside, and only get the slots that the others leave.
+// Each of those two lots is picked from in three steps:
+// 1. The most varied group is split until there's one for each slot.
+// 2. Slots are traded. A group that a reserved color can stand in for gives up its slot, if
+//    splitting another gains more.
+// 3. entries.stet chooses the color that stands for each group.
 
 part proofs/pick
 
@@ -8,11 +15,6 @@ import ./groups {
   Group, Swatch, are_pixel_counts, are_sound, error_limit, max_pixels, pixels_in, swatches_of,
 }
 import ./reserved { ReservedColors }
-
-// How much more error a group's pixels have without a slot. That's one error for going to a
-// stand-in, and maybe another for its opaque pixels.
-const max_loss = 2 * error_limit
-type Loss = i128 where 0 <= it <= max_loss
 
 // Picks from the colors in `counts`, to go beside `reserved`. Those that match a reserved color
 // only get the slots that the others leave.
@@ -128,6 +130,31 @@ fn split_most_varied(groups: [Group], edit swatches: [Swatch]) -> List<Group>? {
   finer
 }
 
+// How much more error a group's pixels have without a slot. That's one error for going to a
+// stand-in, and maybe another for its opaque pixels.
+const max_loss = 2 * error_limit
+type Loss = i128 where 0 <= it <= max_loss
+
+// A group that's in the running for a slot.
+data Contender { group: Group, loss: Loss }
+
+fn Contender.new(group: Group, stand_ins: [Point]) -> Contender {
+  claim never panics
+  claim terminates
+  claim result.group == group
+
+  Contender { group, loss: loss_without_slot(group, stand_ins) }
+}
+
+fn groups_of(contenders: [Contender]) -> List<Group> { contenders.map(each => each.group) }
+
+// Trading may go through this many colors for each pixel. That keeps its time near to that of the
+// other steps, where many stand-ins would have it go through a photo's colors again and again.
+const work_per_pixel = 4
+
+// A smaller picture gets as much work as one of this many pixels, which takes no time to speak of.
+const least_pixels_for_work = 256
+
 // Goes on splitting, while the groups that lose least by it give up their slots and go to
 // stand-ins. Returns those that had the slots when the error was least.
 //
@@ -140,41 +167,39 @@ fn trade_slots(given: [Group], stand_ins: [Point], edit swatches: [Swatch]) -> L
   claim is_permutation(swatches, old swatches)
   claim result.size == given.size and are_sound(result, swatches)
 
-  // The first `slots` groups have one each, and no later group has a greater loss than theirs.
+  // The first `slots` contenders have one each, and no later one has a greater loss than theirs.
   slots = given.size
-  var groups = copy given, losses = given.map(group => loss_without_slot(group, stand_ins))
+  var contenders = given.map(group => Contender.new(group, stand_ins))
   var best = copy given, gain = i128(0), best_net_gain = i128(0)
-
-  // With many stand-ins, a photo's colors would otherwise be gone through again and again.
-  var work_left = 4 * max(given.sum(group => i128(group.pixels)), 256)
+  pixels = given.sum(group => i128(group.pixels))
+  var work_left = work_per_pixel * max(pixels, least_pixels_for_work)
 
   // It takes a split for each stand-in to part its near copies from the rest. The others are spare.
   for round in 0..2 * stand_ins.size {
-    invariant are_sound(groups, swatches) and are_sound(best, swatches) and are_nested(groups, best)
-    invariant is_permutation(swatches, old swatches)
-    invariant groups.size == slots + round and losses.size == groups.size and best.size == slots
+    invariant are_sound(groups_of(contenders), swatches) and are_sound(best, swatches)
+    invariant are_nested(groups_of(contenders), best) and is_permutation(swatches, old swatches)
+    invariant contenders.size == slots + round and best.size == slots
     invariant -round * max_loss <= gain <= round * max_loss
 
-    at = next_to_split(groups, losses, slots) else break
-    work_left -= groups[at].to - groups[at].from
+    at = next_to_split(contenders, slots) else break
+    whole = contenders[at].group
+    work_left -= whole.to - whole.from
     if work_left < 0 { break }
 
     spec before = swatches
-    (low, high) = groups[at].split(edit swatches)
-    proof split_keeps_others(groups, at, before, swatches)
-    proof split_keeps_coarser(best, groups[at], before, swatches)
-    gain += groups[at].spread() - low.spread() - high.spread()
-    groups[at] = low
-    groups.push(high)
-    losses[at] = loss_without_slot(low, stand_ins)
-    losses.push(loss_without_slot(high, stand_ins))
+    (low, high) = whole.split(edit swatches)
+    proof split_keeps_others(groups_of(contenders), at, before, swatches)
+    proof split_keeps_coarser(best, whole, before, swatches)
+    gain += whole.spread() - low.spread() - high.spread()
+    contenders[at] = Contender.new(low, stand_ins)
+    contenders.push(Contender.new(high, stand_ins))
 
     // Each half may be in the wrong part of the list.
-    for _ in 0..2 { pass_on_a_slot(edit groups, edit losses, slots) }
+    for _ in 0..2 { pass_on_a_slot(edit contenders, slots) }
 
-    net_gain = gain - total_loss(losses[slots..])
+    net_gain = gain - total_loss(contenders[slots..])
     if net_gain > best_net_gain {
-      best = copy groups[..slots]
+      best = groups_of(contenders[..slots])
       best_net_gain = net_gain
     }
   }
@@ -183,50 +208,48 @@ fn trade_slots(given: [Group], stand_ins: [Point], edit swatches: [Swatch]) -> L
 }
 
 // Takes a slot from the group that loses least, if one that has none loses more.
-fn pass_on_a_slot(edit groups: [Group], edit losses: [Loss], slots: Size) {
-  proved require 0 < slots < groups.size and losses.size == groups.size
+fn pass_on_a_slot(edit contenders: [Contender], slots: Size) {
+  proved require 0 < slots < contenders.size
 
   claim never panics
-  claim is_permutation(groups, old groups)
+  claim is_permutation(contenders, old contenders)
 
-  loser = losses[..slots].find_min_by(loss => loss) else panic("there's a slot")
-  winner = slots + (losses[slots..].find_max_by(loss => loss) else panic("a group has none"))
-  if losses[winner] <= losses[loser] { return }
+  loser = contenders[..slots].find_min_by(each => each.loss) else panic("there's a slot")
+  winner = slots + (contenders[slots..].find_max_by(each => each.loss) else panic("one has none"))
+  if contenders[winner].loss <= contenders[loser].loss { return }
 
   // The others keep their order, and the winner gets the last slot.
   for place in loser..slots {
-    next = if place + 1 < slots { place + 1 } else { winner }
-    groups.swap(place, next)
-    losses.swap(place, next)
+    contenders.swap(place, if place + 1 < slots { place + 1 } else { winner })
   }
 }
 
-fn total_loss(losses: [Loss]) -> i128 {
+fn total_loss(contenders: [Contender]) -> i128 {
   claim never panics
-  claim 0 <= result <= losses.size * max_loss
+  claim 0 <= result <= contenders.size * max_loss
 
   var total = i128(0)
-  for at, loss in losses {
+  for at, contender in contenders {
     invariant 0 <= total <= at * max_loss
 
-    total += loss
+    total += contender.loss
   }
 
   total
 }
 
 // Returns the most varied group that has a slot, or has enough error for a part of it to win one.
-fn next_to_split(groups: [Group], losses: [Loss], slots: Size) -> Size? {
-  proved require slots <= groups.size and losses.size == groups.size
+fn next_to_split(contenders: [Contender], slots: Size) -> Size? {
+  proved require slots <= contenders.size
 
   claim never panics
-  claim if result is some(at) { at < groups.size and groups[at].spread() > 0 }
+  claim if result is some(at) { at < contenders.size and contenders[at].group.spread() > 0 }
 
-  price = try losses[..slots].min()
+  price = try contenders[..slots].min_by(each => each.loss)?.loss
   var found: Size? = none, most = i128(0)
-  for at, group in groups {
-    spread = group.spread()
-    if spread > most and spread + losses[at] > price { (found, most) = (at, spread) }
+  for at, contender in contenders {
+    spread = contender.group.spread()
+    if spread > most and spread + contender.loss > price { (found, most) = (at, spread) }
   }
 
   found
