@@ -30,18 +30,18 @@ pub spec fn are_joined(pixels: [Color], width: Int, a: Int, b: Int) -> Bool {
 pub spec fn cuts_no_area(pixels: [Color], width: Int, marks: [Bool]) -> Bool {
   marks.size == pixels.size
     and (every at in 0..pixels.size {
-      if matches_right(pixels, width, at) { marks[at] == marks[at + 1] }
+      if is_same_to_right(pixels, width, at) { marks[at] == marks[at + 1] }
     })
     and every at in 0..pixels.size {
-      if matches_below(pixels, width, at) { marks[at] == marks[at + width] }
+      if is_same_below(pixels, width, at) { marks[at] == marks[at + width] }
     }
 }
 
-pub spec fn matches_right(pixels: [Color], width: Int, at: Int) -> Bool {
+pub spec fn is_same_to_right(pixels: [Color], width: Int, at: Int) -> Bool {
   0 <= at < pixels.size - 1 and not starts_row(width, at + 1) and pixels[at] == pixels[at + 1]
 }
 
-pub spec fn matches_below(pixels: [Color], width: Int, at: Int) -> Bool {
+pub spec fn is_same_below(pixels: [Color], width: Int, at: Int) -> Bool {
   0 <= at < at + width < pixels.size and pixels[at] == pixels[at + width]
 }
 
@@ -53,9 +53,9 @@ pub spec fn starts_row(width: Int, at: Int) -> Bool {
 
 // Whether `at` is the top left of a 2x2 square of one visible color.
 pub spec fn is_square_corner(pixels: [Color], width: Int, at: Int) -> Bool {
-  matches_right(pixels, width, at)
-    and matches_below(pixels, width, at)
-    and matches_below(pixels, width, at + 1)
+  is_same_to_right(pixels, width, at)
+    and is_same_below(pixels, width, at)
+    and is_same_below(pixels, width, at + 1)
     and pixels[at].alpha != 0
 }
 
@@ -146,8 +146,8 @@ proof fn clearing_keeps_flat_area(pixels: [Color], cleared: [Color], width: Int,
 
     marks = range_list(0, pixels.size).map(at => are_joined(pixels, width, start, at))
     prove every at in 0..pixels.size {
-      (not matches_right(cleared, width, at) or marks[at] == marks[at + 1])
-        and (not matches_below(cleared, width, at) or marks[at] == marks[at + width])
+      (not is_same_to_right(cleared, width, at) or marks[at] == marks[at + 1])
+        and (not is_same_below(cleared, width, at) or marks[at] == marks[at + width])
     } by {
       area_grows(pixels, width, start, at)
     }
@@ -174,11 +174,11 @@ proof fn clearing_keeps_flat_area(pixels: [Color], cleared: [Color], width: Int,
 
 // An area takes in each neighbor of its color.
 pub proof fn area_grows(pixels: [Color], width: Int, start: Int, at: Int) {
-  claim if matches_right(pixels, width, at) {
+  claim if is_same_to_right(pixels, width, at) {
     are_joined(pixels, width, start, at) == are_joined(pixels, width, start, at + 1)
   }
 
-  claim if matches_below(pixels, width, at) {
+  claim if is_same_below(pixels, width, at) {
     are_joined(pixels, width, start, at) == are_joined(pixels, width, start, at + width)
   }
 }

@@ -23,7 +23,7 @@ pub fn dither_set(
     and indexes.size == pixels.size
     and not pixels.is_empty()
   proved require reserved_count <= palette.size
-  proved require not is_animation or have_one_size(images)
+  proved require not is_animation or have_equal_pixel_counts(images)
   proved require palette.size <= 256 and palette.any(entry => entry.alpha != 0)
   proved require serves_transparent(palette, pixels)
 
@@ -128,7 +128,7 @@ pub spec fn are_shapes_of(images: [Image], pixels: [Color]) -> Bool {
   }
 }
 
-pub spec fn have_one_size(images: [Image]) -> Bool {
+pub spec fn have_equal_pixel_counts(images: [Image]) -> Bool {
   every image in images { image.pixels.size == images[0].pixels.size }
 }
 
@@ -192,7 +192,7 @@ pub spec fn has_no_flicker(images: [Image], pixels: [Color], indexes: [u8]) -> B
 
   pixels.size == pixels_of(images).size
     and indexes.size == pixels.size
-    and have_one_size(images)
+    and have_equal_pixel_counts(images)
     and every a in 0..images.size {
       every b in 0..images.size {
         every place in 0..images[0].pixels.size {

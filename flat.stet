@@ -8,7 +8,7 @@ part proofs/flat
 
 import ./area {
   area_grows, area_of, are_joined, cuts_no_area, is_in_flat_area, is_square_corner,
-  joined_pixels_agree, matches_below, matches_right, need_of, rows_around, side_need, starts_row,
+  joined_pixels_agree, is_same_below, is_same_to_right, need_of, rows_around, side_need, starts_row,
 }
 import ./color { Color }
 

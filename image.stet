@@ -29,7 +29,7 @@ pub fn join_pixels(images: [Image]) -> List<Color> {
   pixels
 }
 
-pub fn have_one_shape(images: [Image]) -> Bool {
+pub fn have_equal_dimensions(images: [Image]) -> Bool {
   images.all(image => image.width == images[0].width and image.height == images[0].height)
 }
 

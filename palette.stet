@@ -9,7 +9,9 @@ import ./dither_set {
   dither_set, exact_indexes_are_good, has_no_flicker, holds_before_clearing, keeps_matches,
 }
 import ./groups { are_pixel_counts }
-import ./image { Image, count_pixels, have_one_shape, join_pixels, part_of, pixels_of, start_of }
+import ./image {
+  Image, count_pixels, have_equal_dimensions, join_pixels, part_of, pixels_of, start_of,
+}
 import ./pick { pick_colors }
 
 // An index is one byte.
@@ -303,7 +305,7 @@ export fn quantize_set(
 
   if not images.all(image => image.has_true_dimensions()) { fail :bad_dimensions }
   if count_pixels(images) != indexes.size { fail :bad_index_count }
-  if is_animation and not have_one_shape(images) { fail :unequal_frames }
+  if is_animation and not have_equal_dimensions(images) { fail :unequal_frames }
   if not 1 <= size <= max_size { fail :bad_size }
 
   // A single picture's pixels needn't be copied.

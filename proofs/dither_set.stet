@@ -39,7 +39,7 @@ proof fn marks_spare_flat_areas(
 
 proof fn steady_frames_have_no_flicker(images: [Image], pixels: [Color], indexes: [u8]) {
   require images.size > 0,
-    have_one_size(images),
+    have_equal_pixel_counts(images),
     pixels.size == pixels_of(images).size,
     indexes.size == pixels.size
   require every place in 0..images[0].pixels.size {
@@ -59,7 +59,7 @@ proof fn steady_frames_have_no_flicker(images: [Image], pixels: [Color], indexes
 }
 
 proof fn frames_line_up(images: [Image], number: Int) {
-  require 0 <= number < images.size, have_one_size(images)
+  require 0 <= number < images.size, have_equal_pixel_counts(images)
   decreases number
 
   spec frame_size = images[0].pixels.size
@@ -84,7 +84,7 @@ proof fn steady_frames_keep_matches(
   dithered: [u8],
   indexes: [u8],
 ) {
-  require images.size > 0, have_one_size(images)
+  require images.size > 0, have_equal_pixel_counts(images)
   require is_flat.size == pixels.size, dithered.size == pixels.size, indexes.size == pixels.size
   require marks_flat_areas(images, images.size, pixels, is_flat)
   require every at, pixel in pixels {
@@ -136,7 +136,7 @@ pub proof fn exact_indexes_are_good(
   indexes: [u8],
 ) {
   require pixels.size == pixels_of(images).size, indexes.size == pixels.size, palette.size <= 256
-  require not is_animation or have_one_size(images)
+  require not is_animation or have_equal_pixel_counts(images)
   require every at, pixel in pixels { is_nearest(palette, indexes[at], pixel) }
 
   claim spares_flat_areas(images, pixels, palette, indexes)

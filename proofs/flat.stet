@@ -230,15 +230,15 @@ proof fn walk_is_complete(walk: Walk) {
   }
 
   prove every run in walk.runs {
-    not matches_right(pixels, width, run.first() - 1)
-      and not matches_right(pixels, width, run.end() - 1)
+    not is_same_to_right(pixels, width, run.first() - 1)
+      and not is_same_to_right(pixels, width, run.end() - 1)
   }
 
   prove every at in 0..pixels.size {
-    if matches_right(pixels, width, at) { covers(walk.runs, at) == covers(walk.runs, at + 1) }
+    if is_same_to_right(pixels, width, at) { covers(walk.runs, at) == covers(walk.runs, at + 1) }
   }
 
   prove every at in 0..pixels.size {
-    if matches_below(pixels, width, at) and covers(walk.runs, at) { walk.is_seen[at + width] }
+    if is_same_below(pixels, width, at) and covers(walk.runs, at) { walk.is_seen[at + width] }
   }
 }
