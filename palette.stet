@@ -320,11 +320,24 @@ export fn quantize_set(
   proof how_faint_pixels_are_seen(given, size, reserved)
   prove if least_size(given, reserved) <= size { pixels == seen }
   visible = pixels.filter(pixel => pixel.is_visible())
-  needs_transparent_entry =
-    pixels.any(pixel => not pixel.is_visible()) and reserved.all(entry => entry.is_visible())
-  plan = plan_for(visible, needs_transparent_entry, size, reserved)
+  has_transparent = pixels.any(pixel => not pixel.is_visible())
+  has_visible = not visible.is_empty()
+  prove (least_size(pixels, reserved) <= size) == (least_size(all, reserved) <= size)
+  prove has_visible == pixels.any(pixel => pixel.alpha != 0)
+  slots = share_slots(size, reserved, has_transparent, has_visible) else fail :no_room
+  prove least_size(all, reserved) <= size and pixels == seen
+  prove slots.needs_transparent_entry == adds_transparent(seen, reserved)
+  plan = plan_for(visible, slots.needs_transparent_entry, size, reserved)
 
   proof are_as_many(new_colors(pixels, reserved), count_new_colors(visible, reserved).keys())
+  prove plan.is_exact == (exact_size(seen, reserved) <= size)
+  prove if exact_size(all, reserved) <= size { plan.is_exact and pixels == all }
+  prove every entry in plan.palette[fixed_size(seen, reserved)..] {
+    entry.alpha != 0 and seen.has(entry) and not reserved.has(entry)
+  }
+
+  prove every entry in plan.palette[reserved.size..] { entry.alpha == 0 or seen.has(entry) }
+
   if plan.is_exact {
     write_exact(pixels, plan.palette, edit indexes)
     proof exact_indexes_are_good(images, is_animation, pixels, plan.palette, indexes)
@@ -422,14 +435,9 @@ fn should_clear_faint(pixels: [Color], size: Size, reserved: [Color]) -> Bool {
 
   has_transparent = pixels.any(pixel => not pixel.is_visible())
   keeps_visible = pixels.any(pixel => pixel.is_visible() and not pixel.is_faint())
-  transparent_slots = Int(reserved.all(entry => entry.is_visible()))
-  visible_slots = Int(not reserved.any(entry => entry.is_visible()))
-
-  room = size - reserved.size - if has_transparent { transparent_slots } else { 0 }
-  room_if_cleared = size - reserved.size - transparent_slots
-  room >= visible_slots
-    and room_if_cleared >= (if keeps_visible { visible_slots } else { 0 })
-    and not new_colors_fit(pixels, room, reserved)
+  as_given = share_slots(size, reserved, has_transparent, has_visible: true) else return false
+  share_slots(size, reserved, has_transparent: true, has_visible: keeps_visible) is not none
+    and not new_colors_fit(pixels, as_given.room, reserved)
 }
 
 // Stops at the first color too many, since a photo may have millions.
@@ -461,52 +469,62 @@ fn new_colors_fit(pixels: [Color], room: Size, reserved: [Color]) -> Bool {
   true
 }
 
+// What becomes of the slots that aren't reserved. `room` is how many are left for picked colors.
+data Slots { needs_transparent_entry: Bool, room: Size }
+
+// Transparent pixels need a transparent entry, and visible ones a visible entry. Each of those
+// takes a slot unless one is reserved. Returns none if there aren't enough.
+fn share_slots(size: Size, reserved: [Color], has_transparent: Bool, has_visible: Bool) -> Slots? {
+  needs_transparent_entry = has_transparent and reserved.all(entry => entry.is_visible())
+  needs_visible_entry = has_visible and not reserved.any(entry => entry.is_visible())
+  room = size - reserved.size - Int(needs_transparent_entry)
+  if room < Int(needs_visible_entry) { return none }
+
+  Slots { needs_transparent_entry, room }
+}
+
 // A palette, and whether it has every visible pixel's own color.
-type Plan { palette: List<Color>, is_exact: Bool }
+data Plan { palette: List<Color>, is_exact: Bool }
 
-fn plan_for(visible: [Color], needs_transparent_entry: Bool, size: Size, reserved: [Color]) -> Plan
-    fails Problem {
-  proved require size <= max_size and every pixel in visible { pixel.alpha != 0 }
-
+// Plans the palette for a request that `share_slots` has found room for.
+fn plan_for(
+  visible: [Color],
+  needs_transparent_entry: Bool,
+  size: Size,
+  reserved: [Color],
+) -> Plan {
   spec fixed_count = reserved.size + Int(needs_transparent_entry)
   spec wanted = count_new_colors(visible, reserved)
 
-  claim fails
-    == (size
-      < fixed_count + Int(not visible.is_empty() and not reserved.any(entry => entry.alpha != 0)))
-  claim if succeeds {
-    result.palette.size == min(size, fixed_count + wanted.size)
-      and result.is_exact == (fixed_count + wanted.size <= size)
-      and reserved.is_prefix_of(result.palette)
-      and (not needs_transparent_entry or result.palette[reserved.size] == transparent)
-  }
+  proved require size <= max_size and every pixel in visible { pixel.alpha != 0 }
+  proved require size
+    >= fixed_count + Int(not visible.is_empty() and not reserved.any(entry => entry.alpha != 0))
 
-  claim if succeeds {
-    picked = result.palette[fixed_count..]
-    picked.all_distinct(entry => entry) and every entry in picked { wanted.has(entry) }
-  }
+  claim result.palette.size == min(size, fixed_count + wanted.size)
+  claim result.is_exact == (fixed_count + wanted.size <= size)
+  claim reserved.is_prefix_of(result.palette)
+  claim not needs_transparent_entry or result.palette[reserved.size] == transparent
+  claim result.palette[fixed_count..].all_distinct(entry => entry)
+  claim every entry in result.palette[fixed_count..] { wanted.has(entry) }
 
-  claim if succeeds and not result.is_exact {
+  claim if not result.is_exact {
     not visible.is_empty() and result.palette.any(entry => entry.alpha != 0)
   }
 
-  claim if succeeds and result.is_exact {
+  claim if result.is_exact {
     every pixel in visible { result.palette.has(pixel) }
   }
 
-  claim if succeeds and result.palette[fixed_count..].any(entry => matches_any(reserved, entry)) {
+  claim if result.palette[fixed_count..].any(entry => matches_any(reserved, entry)) {
     every pixel in visible { matches_any(reserved, pixel) or result.palette.has(pixel) }
   }
 
-  claim if succeeds and fixed_count < size and has_opaque(visible) { has_opaque(result.palette) }
+  claim if fixed_count < size and has_opaque(visible) { has_opaque(result.palette) }
 
   var fixed = copy reserved
   if needs_transparent_entry { fixed.push(transparent) }
 
   room = size - fixed.size
-  needs_visible_entry = not visible.is_empty() and not reserved.any(entry => entry.is_visible())
-  if room < Int(needs_visible_entry) { fail :no_room }
-
   counts = count_new_colors(visible, reserved)
   is_exact = counts.size <= room
   picked = if is_exact { counts.keys() } else { pick_colors(counts, room, reserved) }
@@ -546,6 +564,7 @@ fn write_exact(pixels: [Color], palette: [Color], edit indexes: [u8]) {
     indexes[at] < palette.size and palette[indexes[at]].normalized() == pixel.normalized()
   }
 
+  claim every at, pixel in pixels { pixel.alpha == 0 or palette[indexes[at]] == pixel }
   claim every at, pixel in pixels { is_nearest(palette, indexes[at], pixel) }
 
   // Going backward lets the first of two equal entries win.
