@@ -1,18 +1,22 @@
 // Reduces a full-color image, or a set of them, to a small palette and an index for each pixel.
+//
+// This is the library's interface, and its claims are the library's promises. They use the terms of
+// sizes.stet, color.stet and area.stet.
 
-import ./area { clearing_keeps_flat_areas, is_in_flat_area, flat_pixels_are_visible }
+import ./area { flat_pixels_are_visible, is_in_flat_area }
 import ./color {
-  Color, has_opaque, is_nearest, keeps_match, matches_any, own_color_is_kept, serves_transparent,
-  suits, transparent, without_faint,
+  Color, has_opaque, is_nearest, keeps_match, matches_any, own_color_is_kept, suits, transparent,
 }
 import ./dither_set {
   dither_set, exact_indexes_are_good, has_no_flicker, holds_before_clearing, keeps_matches,
 }
-import ./groups { are_pixel_counts }
+import ./exact { write_exact }
+import ./faint { as_seen, how_faint_pixels_are_seen, should_clear_faint }
 import ./image {
   Image, count_pixels, have_equal_dimensions, join_pixels, part_of, pixels_of, start_of,
 }
-import ./pick { pick_colors }
+import ./plan { count_new_colors, plan_for, share_slots }
+import ./sizes { adds_transparent, are_as_many, exact_size, fixed_size, least_size, new_colors }
 
 // An index is one byte.
 export const max_size = 256
@@ -348,238 +352,4 @@ export fn quantize_set(
   proof own_color_is_kept(pixels, plan.palette, reserved, indexes)
   proof holds_before_clearing(images, is_animation, pixels, plan.palette, indexes)
   plan.palette
-}
-
-// Faint pixels count as transparent, unless the colors fit or that would get the request refused.
-spec fn as_seen(pixels: [Color], size: Int, reserved: [Color]) -> [Color] {
-  cleared = without_faint(pixels)
-  stays = exact_size(pixels, reserved) <= size or least_size(cleared, reserved) > size
-  if stays { pixels } else { cleared }
-}
-
-// What clearing does, and that it's done wherever there's a slot for a transparent entry.
-proof fn how_faint_pixels_are_seen(pixels: [Color], size: Int, reserved: [Color]) {
-  spec cleared = without_faint(pixels)
-
-  claim cleared == pixels.map(pixel => pixel.cleared_if_faint())
-  claim pixels.any(pixel => 1 <= pixel.alpha <= 7) or cleared == pixels
-  claim every pixel in cleared { not 1 <= pixel.alpha <= 7 }
-  claim every at, pixel in pixels { (cleared[at].alpha == 0) == (pixel.alpha < 8) }
-  claim if least_size(pixels, reserved) <= size < exact_size(pixels, reserved)
-      and (reserved.any(entry => entry.alpha == 0) or size > max(reserved.size, 1)) {
-    as_seen(pixels, size, reserved) == cleared
-  }
-}
-
-// The size of the smallest palette that has the reserved colors, and an entry for every pixel
-// that's transparent if the pixel is, and visible if it isn't.
-spec fn least_size(pixels: [Color], reserved: [Color]) -> Int {
-  adds_visible =
-    pixels.any(pixel => pixel.alpha != 0) and not reserved.any(entry => entry.alpha != 0)
-  fixed_size(pixels, reserved) + Int(adds_visible)
-}
-
-// The size of the smallest palette that has the reserved colors, and every pixel's own.
-spec fn exact_size(pixels: [Color], reserved: [Color]) -> Int {
-  fixed_size(pixels, reserved) + new_colors(pixels, reserved).size
-}
-
-// The number of entries that aren't picked.
-spec fn fixed_size(pixels: [Color], reserved: [Color]) -> Int {
-  reserved.size + Int(adds_transparent(pixels, reserved))
-}
-
-spec fn adds_transparent(pixels: [Color], reserved: [Color]) -> Bool {
-  pixels.any(pixel => pixel.alpha == 0) and not reserved.any(entry => entry.alpha == 0)
-}
-
-// The claims' own account of which colors need a slot. Keep it apart from `count_new_colors`.
-spec fn new_colors(pixels: [Color], reserved: [Color]) -> [Color] {
-  opaque
-
-  claim result.all_distinct(color => color)
-  claim every color: Color {
-    result.has(color) == (color.alpha != 0 and pixels.has(color) and not reserved.has(color))
-  }
-
-  last = pixels.last() else return []
-  earlier = new_colors(pixels[..pixels.size - 1], reserved)
-  if last.alpha == 0 or reserved.has(last) or earlier.has(last) {
-    earlier
-  } else {
-    earlier + [last]
-  }
-}
-
-// Two lists of the same colors, with no repeats, are equally long.
-proof fn are_as_many(a: [Color], b: [Color]) {
-  require a.all_distinct(color => color), b.all_distinct(color => color)
-  require every color: Color { a.has(color) == b.has(color) }
-
-  claim a.size == b.size
-
-  pigeonhole(a, color => color, b)
-  pigeonhole(b, color => color, a)
-}
-
-// Whether the picture has faint pixels and doesn't fit, and has room both with and without them.
-fn should_clear_faint(pixels: [Color], size: Size, reserved: [Color]) -> Bool {
-  claim never panics
-  claim result
-    == (pixels.any(pixel => 1 <= pixel.alpha <= 7)
-      and least_size(pixels, reserved) <= size
-      and least_size(without_faint(pixels), reserved) <= size
-      and size < exact_size(pixels, reserved))
-
-  if not pixels.any(pixel => pixel.is_faint()) { return false }
-
-  has_transparent = pixels.any(pixel => not pixel.is_visible())
-  keeps_visible = pixels.any(pixel => pixel.is_visible() and not pixel.is_faint())
-  as_given = share_slots(size, reserved, has_transparent, has_visible: true) else return false
-  share_slots(size, reserved, has_transparent: true, has_visible: keeps_visible) is not none
-    and not new_colors_fit(pixels, as_given.room, reserved)
-}
-
-// Stops at the first color too many, since a photo may have millions.
-fn new_colors_fit(pixels: [Color], room: Size, reserved: [Color]) -> Bool {
-  claim never panics
-  claim result == (new_colors(pixels, reserved).size <= room)
-
-  var known = Set.of(reserved), found = List<Color>()
-  for at, pixel in pixels {
-    invariant found.size <= room and found.all_distinct(color => color)
-    invariant every color: Color {
-      known.has(color) == (reserved.has(color) or found.has(color))
-    }
-
-    invariant every color: Color {
-      found.has(color) == (color.alpha != 0 and pixels[..at].has(color) and not reserved.has(color))
-    }
-
-    // A picture that fits is mostly runs of one color, which need only one lookup.
-    if at > 0 and pixel == pixels[at - 1] { continue }
-    if pixel.is_visible() and known.add(pixel) { found.push(pixel) }
-    if found.size > room {
-      proof pigeonhole(found, color => color, new_colors(pixels, reserved))
-      return false
-    }
-  }
-
-  proof are_as_many(found, new_colors(pixels, reserved))
-  true
-}
-
-// What becomes of the slots that aren't reserved. `room` is how many are left for picked colors.
-data Slots { needs_transparent_entry: Bool, room: Size }
-
-// Transparent pixels need a transparent entry, and visible ones a visible entry. Each of those
-// takes a slot unless one is reserved. Returns none if there aren't enough.
-fn share_slots(size: Size, reserved: [Color], has_transparent: Bool, has_visible: Bool) -> Slots? {
-  needs_transparent_entry = has_transparent and reserved.all(entry => entry.is_visible())
-  needs_visible_entry = has_visible and not reserved.any(entry => entry.is_visible())
-  room = size - reserved.size - Int(needs_transparent_entry)
-  if room < Int(needs_visible_entry) { return none }
-
-  Slots { needs_transparent_entry, room }
-}
-
-// A palette, and whether it has every visible pixel's own color.
-data Plan { palette: List<Color>, is_exact: Bool }
-
-// Plans the palette for a request that `share_slots` has found room for.
-fn plan_for(
-  visible: [Color],
-  needs_transparent_entry: Bool,
-  size: Size,
-  reserved: [Color],
-) -> Plan {
-  spec fixed_count = reserved.size + Int(needs_transparent_entry)
-  spec wanted = count_new_colors(visible, reserved)
-
-  proved require size <= max_size and every pixel in visible { pixel.alpha != 0 }
-  proved require size
-    >= fixed_count + Int(not visible.is_empty() and not reserved.any(entry => entry.alpha != 0))
-
-  claim result.palette.size == min(size, fixed_count + wanted.size)
-  claim result.is_exact == (fixed_count + wanted.size <= size)
-  claim reserved.is_prefix_of(result.palette)
-  claim not needs_transparent_entry or result.palette[reserved.size] == transparent
-  claim result.palette[fixed_count..].all_distinct(entry => entry)
-  claim every entry in result.palette[fixed_count..] { wanted.has(entry) }
-
-  claim if not result.is_exact {
-    not visible.is_empty() and result.palette.any(entry => entry.alpha != 0)
-  }
-
-  claim if result.is_exact {
-    every pixel in visible { result.palette.has(pixel) }
-  }
-
-  claim if result.palette[fixed_count..].any(entry => matches_any(reserved, entry)) {
-    every pixel in visible { matches_any(reserved, pixel) or result.palette.has(pixel) }
-  }
-
-  claim if fixed_count < size and has_opaque(visible) { has_opaque(result.palette) }
-
-  var fixed = copy reserved
-  if needs_transparent_entry { fixed.push(transparent) }
-
-  room = size - fixed.size
-  counts = count_new_colors(visible, reserved)
-  is_exact = counts.size <= room
-  picked = if is_exact { counts.keys() } else { pick_colors(counts, room, reserved) }
-  Plan { palette: fixed + picked, is_exact }
-}
-
-// Counts the pixels of each color that isn't reserved.
-fn count_new_colors(pixels: [Color], reserved: [Color]) -> Map<Color, Int> {
-  claim every color: Color {
-    result.has(color) == (pixels.has(color) and not reserved.has(color))
-  }
-
-  claim every color, count in result { count == pixels.count_of(color) }
-  claim are_pixel_counts(result) and result.keys().all_distinct(color => color)
-
-  var counts = Map<Color, Int>()
-  for at, pixel in pixels {
-    invariant every color: Color { (counts.get(color) else 0) == pixels[..at].count_of(color) }
-    invariant every _, count in counts { 1 <= count <= at }
-    invariant counts.entry_list().sum(entry => entry.value) == at
-
-    counts.increment(pixel)
-  }
-
-  counts.retain((color, _) => not reserved.has(color))
-  counts
-}
-
-// Writes the indexes for a palette that has every visible pixel's own color.
-fn write_exact(pixels: [Color], palette: [Color], edit indexes: [u8]) {
-  require indexes.size == pixels.size, palette.size <= max_size
-  proved require serves_transparent(palette, pixels)
-  proved require every pixel in pixels { pixel.alpha == 0 or palette.has(pixel) }
-
-  claim never panics
-  claim every at, pixel in pixels {
-    indexes[at] < palette.size and palette[indexes[at]].normalized() == pixel.normalized()
-  }
-
-  claim every at, pixel in pixels { pixel.alpha == 0 or palette[indexes[at]] == pixel }
-  claim every at, pixel in pixels { is_nearest(palette, indexes[at], pixel) }
-
-  // Going backward lets the first of two equal entries win.
-  var slots = Map<Color, u8>()
-  for slot, entry in reverse palette {
-    invariant every color, found in slots {
-      found < palette.size and palette[found].normalized() == color
-    }
-
-    invariant every later in slot..palette.size {
-      slots.get(palette[later].normalized()) is some(found) and found <= later
-    }
-
-    slots[entry.normalized()] = u8(slot)
-  }
-
-  for at, pixel in pixels { indexes[at] = slots[pixel.normalized()] }
 }
