@@ -321,26 +321,29 @@ export fn quantize_set(
     given
   }
 
-  proof how_faint_pixels_are_seen(given, size, reserved)
-  prove if least_size(given, reserved) <= size { pixels == seen }
   visible = pixels.filter(pixel => pixel.is_visible())
   has_transparent = pixels.any(pixel => not pixel.is_visible())
   has_visible = not visible.is_empty()
+
+  // Clearing makes no difference to whether there's room.
+  proof how_faint_pixels_are_seen(given, size, reserved)
+  prove if least_size(given, reserved) <= size { pixels == seen }
   prove (least_size(pixels, reserved) <= size) == (least_size(all, reserved) <= size)
   prove has_visible == pixels.any(pixel => pixel.alpha != 0)
+
   slots = share_slots(size, reserved, has_transparent, has_visible) else fail :no_room
-  prove least_size(all, reserved) <= size and pixels == seen
-  prove slots.needs_transparent_entry == adds_transparent(seen, reserved)
   plan = plan_for(visible, slots.needs_transparent_entry, size, reserved)
 
+  // What the plan is, in the claims' terms.
+  prove least_size(all, reserved) <= size and pixels == seen
+  prove slots.needs_transparent_entry == adds_transparent(seen, reserved)
   proof are_as_many(new_colors(pixels, reserved), count_new_colors(visible, reserved).keys())
   prove plan.is_exact == (exact_size(seen, reserved) <= size)
   prove if exact_size(all, reserved) <= size { plan.is_exact and pixels == all }
+  prove every entry in plan.palette[reserved.size..] { entry.alpha == 0 or seen.has(entry) }
   prove every entry in plan.palette[fixed_size(seen, reserved)..] {
     entry.alpha != 0 and seen.has(entry) and not reserved.has(entry)
   }
-
-  prove every entry in plan.palette[reserved.size..] { entry.alpha == 0 or seen.has(entry) }
 
   if plan.is_exact {
     write_exact(pixels, plan.palette, edit indexes)

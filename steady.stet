@@ -40,6 +40,8 @@ pub fn steady(
     chosen.clear()
     for at in place..pixels.size by frame_size {
       invariant place_of(at, frame_size) == place
+
+      // Each choice is an index that some frame had for that color here.
       invariant every color, index in chosen {
         is_given(pixels, frame_size, old indexes, place, color, index)
       }
