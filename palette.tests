@@ -1,22 +1,14 @@
 import random
+import ./calls { Indexed, IndexedSet, picture, reduce, reduce_set, row }
 import ./color { distance }
 import ./dither { dither }
 import ./flat { find_flat_pixels }
 import ./plain_pick { plain_picks }
+import ./requests { Request }
 import ./reserved { ReservedColors }
 import ./samples {
-  black, blue, gray, green, haze, hidden_pink, random_color, red, rgb, rgba, white,
-}
-
-data Indexed { palette: List<Color>, indexes: List<u8> }
-
-fn Indexed.pixels(self) -> List<Color> { @indexes.map(index => @palette[index]) }
-
-fn reduce(pixels: [Color], width: Int, size: Int, reserved: [Color]) -> Indexed {
-  var indexes = List.filled(pixels.size, u8(0))
-  image = Image { pixels, width, height: pixels.size / width }
-  palette = quantize(image, size, reserved, edit indexes)
-  Indexed { palette, indexes }
+  black, blue, distant_colors, gray, grays, green, haze, hidden_pink, mid, random_color, red, rgb,
+  rgba, white,
 }
 
 test "colors that fit come back exactly, after the reserved ones" {
@@ -271,66 +263,6 @@ test "each row of a table beside a photo comes back as one color" (seed: u32) {
   }
 }
 
-// A request whose pixels and reserved colors come from one small stock, so that they overlap, and
-// so that the colors sometimes fit.
-data Request { pixels: List<Color>, width: Int, size: Int, reserved: List<Color> }
-
-fn Request.random(seed: u32) -> Request {
-  var rng = random.new(seed)
-  stock = List.filled_by(rng.between(1, 24), _ => {
-    color = random_color(edit rng)
-    Color {
-      ..color,
-      alpha: [0, 1, u8(rng.between(2, 9)), color.alpha, 255, 255, 255][rng.below(7)],
-    }
-  })
-
-  width = rng.between(1, 8)
-  pixels = List.filled_by(width * rng.between(1, 8), _ => stock[rng.below(stock.size)])
-  reserved = List.filled_by(rng.below(5), _ => stock[rng.below(stock.size)])
-  Request { pixels, width, size: reserved.size + rng.between(2, 12), reserved }
-}
-
-fn Request.reduced(self) -> Indexed { reduce(@pixels, @width, @size, @reserved) }
-
-// Returns the request with just the size that leaves `room` slots to pick.
-fn Request.with_room(self, room: Int) -> Request {
-  needs_transparent =
-    @pixels.any(pixel => pixel.alpha == 0) and @reserved.all(entry => entry.alpha > 0)
-  Request { ..self, size: @reserved.size + Int(needs_transparent) + room }
-}
-
-// Returns none if the request is refused.
-fn Request.answer(self) -> Indexed? {
-  @reduced() catch _ { return none }
-}
-
-// The size of the smallest palette that gives the image back exactly.
-fn Request.fitting_size(self) -> Int {
-  needed = Set.of(@pixels.map(pixel => pixel.normalized()))
-    .difference(Set.of(@reserved.map(entry => entry.normalized())))
-  @reserved.size + needed.size
-}
-
-// Whether there are slots for a transparent and a visible entry, where the image needs them.
-fn Request.has_enough_slots(self) -> Bool {
-  missing = Set.of(@pixels.map(pixel => pixel.alpha == 0))
-    .difference(Set.of(@reserved.map(entry => entry.alpha == 0)))
-  @reserved.size + missing.size <= @size
-}
-
-// Returns the request whose answer this one should get, by the rule on faint pixels.
-fn Request.as_seen(self) -> Request {
-  pixels =
-    @pixels.map(pixel => if pixel.alpha is 1..=7 { Color { ..pixel, alpha: 0 } } else { pixel })
-  cleared = Request { ..self, pixels }
-  if @fitting_size() > @size and @has_enough_slots() and cleared.has_enough_slots() {
-    cleared
-  } else {
-    self
-  }
-}
-
 test "an image that doesn't fit gets the answer that it would with its faint pixels cleared" (
   seed: u32,
 ) {
@@ -514,36 +446,6 @@ fn expect_plain_picks(request: Request, edit rng: random.Rng) {
   expect allowed.has(palette.last_items(room))
 }
 
-// A set's answer, with a list of indexes for each picture.
-data IndexedSet { palette: List<Color>, indexes: List<List<u8>> }
-
-fn picture(pixels: [Color], width: Int) -> Image {
-  Image { pixels, width, height: pixels.size / width }
-}
-
-fn row(pixels: [Color]) -> Image { Image { pixels, width: pixels.size, height: 1 } }
-
-fn reduce_set(
-  images: [Image],
-  size: Int,
-  reserved: [Color],
-  is_animation: Bool = false,
-) -> IndexedSet {
-  var all = List.filled(images.sum(image => image.pixels.size), u8(7))
-  palette = quantize_set(images, is_animation, size, reserved, edit all) catch problem {
-    expect all.all(index => index == 7)
-    fail problem
-  }
-
-  var indexes = List<List<u8>>(), from = 0
-  for image in images {
-    indexes.push(copy all[from..from + image.pixels.size])
-    from += image.pixels.size
-  }
-
-  IndexedSet { palette, indexes }
-}
-
 test "pictures of different shapes share one palette" {
   out = reduce_set([row([red, blue]), picture([blue, transparent, green], 1)], 5, [white])
   expect out.palette == [white, transparent, red, blue, green]
@@ -562,8 +464,6 @@ test "whether faint pixels are cleared is decided for the whole set" {
   expect reduce_set([row(first), row(second)], 4, [])
     == IndexedSet { palette: [transparent, red, haze, blue], indexes: [[1, 2], [3, 0]] }
 }
-
-const mid = gray(100)
 
 test "no error or flat area crosses from one picture to the next" {
   expect reduce_set([row([mid]), row([mid])], 2, [black, white]).indexes == [[0], [0]]
@@ -618,11 +518,6 @@ fn Request.cut_up(self, seed: u32) -> List<Image> {
   }
 
   images
-}
-
-// Repeats pixels, so that there are flat areas.
-fn Request.with_runs(self, length: Int) -> Request {
-  Request { ..self, pixels: List.filled_by(@pixels.size, at => @pixels[at / length]) }
 }
 
 test "a set gets the palette of one picture with all its pixels, and each is dithered by itself" (
@@ -732,14 +627,6 @@ test "an animation gets a set's answer, but for one index where a place keeps it
       expect animation.indexes[number][place] == set.indexes[source][place]
     }
   }
-}
-
-// Returns opaque colors that are far from each other.
-fn distant_colors(count: Size, edit rng: random.Rng) -> List<Color> {
-  var colors = List.filled_by(27, at => rgb(at / 9 * 127, at / 3 % 3 * 127, at % 3 * 127))
-  rng.shuffle(edit colors)
-  colors.truncate(count)
-  colors
 }
 
 test "large areas keep their colors at any alpha, whatever few opaque pixels there are" (
@@ -889,8 +776,6 @@ test "a large soft area stays soft beside a few pixels that are solid or nearly 
     + List.filled(1000, blue)
   expect Set.of(reduce(pixels, 1, 2, []).palette) == Set.of([soft, blue])
 }
-
-fn grays(levels: [Int]) -> List<Color> { levels.map(level => gray(level)) }
 
 // Returns the indexes of one row, in a palette of just the reserved colors.
 fn row_indexes(pixels: [Color], reserved: [Color]) -> List<u8> {
