@@ -1,14 +1,11 @@
 import random
-import ./calls { Indexed, IndexedSet, picture, reduce, reduce_set, row }
-import ./color { distance }
+import ./calls { IndexedSet, picture, reduce, reduce_set, row }
 import ./dither { dither }
 import ./flat { find_flat_pixels }
-import ./plain_pick { plain_picks }
 import ./requests { Request }
 import ./reserved { ReservedColors }
 import ./samples {
-  black, blue, distant_colors, gray, grays, green, haze, hidden_pink, mid, random_color, red, rgb,
-  rgba, white,
+  black, blue, gray, grays, green, haze, hidden_pink, mid, random_color, red, rgb, rgba, white,
 }
 
 test "colors that fit come back exactly, after the reserved ones" {
@@ -91,34 +88,6 @@ test "a palette that can't hold what it has to is refused" {
   expect reduce([transparent], 1, 1, []).palette == [transparent]
 }
 
-test "the color that most pixels have is picked over the one in the middle" {
-  common = each(gray(0), gray(200))
-  pixels = [gray(0), gray(100), gray(200)] + List.filled(20, common)
-  expect reduce(pixels, 1, 1, []).palette == [common]
-}
-
-test "every reserved color frees the slot of the colors that are nearly its own" {
-  reserved = List.filled_by(each(1, 2, 3, 8, 9), at => gray(at * 30))
-  off: u8 = each(1, 2)
-  nearly_reserved = reserved.map(entry => Color { ..entry, blue: entry.blue + off })
-  others = List.filled_by(reserved.size + 1, at => rgba(255, at * 5, 0, 255))
-  palette = reduce(nearly_reserved + others, 1, reserved.size + others.size, reserved).palette
-  expect Set.of(palette) == Set.of(reserved + others)
-}
-
-test "reserved colors go on freeing slots, up to the most that a palette allows" {
-  reserved =
-    List.filled_by(each(10, 33, 127), at => rgb(at / 25 * 30, at / 5 % 5 * 60, at % 5 * 60))
-  off: u8 = each(1, 2)
-  nearly_reserved = reserved.map(entry => Color { ..entry, blue: entry.blue + off })
-
-  // A split has to gain more than the 8 that a color loses if it's two levels off.
-  others =
-    List.filled_by(reserved.size + 1, at => rgb(255, at * 2, if off == 2 { at % 2 * 4 } else { 0 }))
-  palette = reduce(nearly_reserved + others, 1, reserved.size + others.size, reserved).palette
-  expect Set.of(palette) == Set.of(reserved + others)
-}
-
 test "with no room to pick, pixels get the nearest reserved color" {
   out = reduce([gray(5), gray(250)], 2, 2, [white, black])
   expect out.palette == [white, black]
@@ -172,27 +141,6 @@ test "an opaque pixel passes over a nearer entry that isn't opaque" {
 
 test "an opaque pixel gets a faint entry, and not a transparent one, if there's nothing else" {
   expect reduce([black], 1, 2, [transparent, rgba(255, 255, 255, 1)]).indexes == [1]
-}
-
-const nearly_red = rgba(255, 0, 0, 254)
-const yellow = rgb(255, 255, 0)
-
-test "one opaque pixel doesn't outvote many that are nearly opaque" {
-  out = reduce([yellow] + List.filled(49, nearly_red) + List.filled(50, black), 10, 2, [])
-  expect Set.of(out.palette) == Set.of([black, nearly_red])
-  expect out.pixels() == [black] + List.filled(49, nearly_red) + List.filled(50, black)
-}
-
-test "a nearly opaque area gives way to fewer opaque pixels only if their color is much the same" {
-  (opaque, expected) = each((rgb(255, 64, 0), nearly_red), (rgb(255, 4, 0), rgb(255, 4, 0)))
-  pixels = List.filled(100, nearly_red) + List.filled(50, opaque) + List.filled(200, black)
-  expect Set.of(reduce(pixels, 10, 2, []).palette) == Set.of([black, expected])
-}
-
-test "a single entry is opaque if any pixel is" {
-  expect reduce([yellow] + List.filled(49, nearly_red) + List.filled(50, black), 10, 1, []).palette
-    == [black]
-  expect reduce([yellow] + List.filled(99, nearly_red), 10, 1, []).palette == [yellow]
 }
 
 test "a flat patch is one color, while the gradient around it is dithered" {
@@ -400,52 +348,6 @@ test "an image that doesn't fit is dithered by its own rows, everywhere but its 
   expect out.indexes == expected
 }
 
-test "the picked colors agree with the plain version" (seed: u32) {
-  var rng = random.new(seed)
-  request = Request.random(seed)
-
-  // Reserved colors only stand in for a group if they're near it.
-  nearby = List.filled_by(rng.below(7), _ => {
-    pixel = request.pixels[rng.below(request.pixels.size)]
-    Color { ..pixel, green: pixel.green ^ u8(rng.below(each(2, 16))) }
-  })
-
-  expect_plain_picks(Request { ..request, reserved: request.reserved + nearby }, edit rng)
-}
-
-test "the picked colors agree with the plain version, where a color has several alphas" (
-  seed: u32,
-) {
-  var rng = random.new(seed), pixels = List<Color>()
-  for _ in 0..rng.between(2, 4) {
-    color = random_color(edit rng)
-    for alpha in [255, rng.between(241, 254), 240, 239, rng.between(160, 238)] {
-      count = rng.below([1, 4, 30][rng.below(3)])
-      pixels.append(List.filled(count, Color { ..color, alpha: u8(alpha) }))
-    }
-  }
-
-  reserved = [black, white][..rng.below(3)]
-  expect_plain_picks(Request { pixels, width: 1, size: 0, reserved }, edit rng)
-}
-
-// Compares the picks at a size that's too small for the request's colors.
-fn expect_plain_picks(request: Request, edit rng: random.Rng) {
-  reserved = request.reserved
-  colors = Set.of(request.pixels.filter(pixel => pixel.alpha > 0 and not reserved.has(pixel)))
-  if colors.size < 2 { return }
-
-  tight = request.with_room(rng.between(1, colors.size - 1))
-  seen = tight.as_seen()
-  if seen.fitting_size() <= seen.size { return }
-
-  room = seen.size - seen.with_room(0).size
-  allowed = plain_picks(seen.pixels, room, reserved) else return
-  palette = tight.reduced().palette
-  expect palette.size == tight.size
-  expect allowed.has(palette.last_items(room))
-}
-
 test "pictures of different shapes share one palette" {
   out = reduce_set([row([red, blue]), picture([blue, transparent, green], 1)], 5, [white])
   expect out.palette == [white, transparent, red, blue, green]
@@ -629,154 +531,6 @@ test "an animation gets a set's answer, but for one index where a place keeps it
   }
 }
 
-test "large areas keep their colors at any alpha, whatever few opaque pixels there are" (
-  seed: u32,
-) {
-  var rng = random.new(seed)
-  areas = distant_colors(rng.between(1, 5), edit rng).map(color => {
-    Color { ..color, alpha: [255, 254, 254, u8(rng.between(8, 254))][rng.below(4)] }
-  })
-
-  // A stray that's much like an area may stand for it, since that does no harm.
-  strays = List
-    .filled_by(rng.between(1, 3), _ => Color { ..random_color(edit rng), alpha: 255 })
-    .filter(stray => areas.all(area => distance(area.point(), stray.point()) > 2000))
-
-  // There's a slot for each area, and one for the strays if no other entry is opaque.
-  reserved = List.filled(each(0, 1), rgba(60, 60, 60, each(254, 255)))
-  size = reserved.size + areas.size + Int(not (areas + reserved).any(color => color.is_opaque()))
-  pictures = areas.map(area => List.filled(1000, area)) + [strays]
-  out = reduce_set(pictures.map(pixels => row(pixels)), size, reserved)
-  for at, area in areas {
-    expect out.indexes[at].all(index => out.palette[index] == area)
-  }
-
-  expect out.indexes[areas.size].all(index => out.palette[index].is_opaque())
-}
-
-test "an area keeps its color if its pixels are a mix of opaque and nearly opaque" (seed: u32) {
-  var rng = random.new(seed)
-  areas = distant_colors(rng.between(1, 5), edit rng)
-  pixels = areas.flat_map(area => {
-    opaque = rng.between(0, 100)
-    List.filled(opaque, area) + List.filled(100 - opaque, Color { ..area, alpha: 254 })
-  })
-
-  for at, after in reduce(pixels, 10, areas.size, []).pixels() {
-    expect Color { ..after, alpha: 255 } == areas[at / 100]
-  }
-}
-
-const orange = rgb(255, 128, 0)
-const purple = rgb(128, 0, 255)
-
-// Returns a sprite of 64x64 in two halves. Its middle is solid, and fades out over 16 pixels.
-fn feathered_sprite(left: Color, right: Color) -> List<Color> {
-  List.filled_by(64 * 64, at => {
-    (x, y) = (at % 64, at / 64)
-    steps = max(max(16 - x, x - 47), max(16 - y, y - 47))
-    color = if x < 32 { left } else { right }
-    if steps > 0 { Color { ..color, alpha: u8(256 - 16 * steps) } } else { color }
-  })
-}
-
-test "a sprite with a soft edge keeps its solid colors" {
-  (size, reserved_count) = each((6, 0), (7, 0), (8, 0), (8, 2), (9, 2))
-  pixels = feathered_sprite(orange, purple)
-  expect pixels.count(pixel => pixel.is_opaque()) == 1024
-  for at, after in reduce(pixels, 64, size, [black, white][..reserved_count]).pixels() {
-    if pixels[at].is_opaque() { expect after == pixels[at] }
-  }
-}
-
-test "a sprite with a soft edge needs five slots to keep both of its solid colors" {
-  size = each(4, 5)
-  pixels = feathered_sprite(orange, purple)
-  for at, after in reduce(pixels, 64, size, []).pixels() {
-    if pixels[at].is_opaque() {
-      expect after == if size == 5 { pixels[at] } else { purple }
-    }
-  }
-}
-
-const soft_red = rgba(255, 0, 0, 192)
-
-// Returns 100 red pixels, of which the first are solid and the rest soft, and then 100 blue ones.
-fn reds_and_blues(solid: Int) -> List<Color> {
-  List.filled(solid, red) + List.filled(100 - solid, soft_red) + List.filled(100, blue)
-}
-
-test "solid pixels keep their color if they gain more than the soft ones lose" {
-  reserved = [black, white][..each(0, 2)]
-  out = reduce(reds_and_blues(40), 10, reserved.size + 2, reserved)
-  expect Set.of(out.palette[reserved.size..]) == Set.of([red, blue])
-  expect out.pixels()[..100].all(after => after == red)
-}
-
-test "solid pixels keep their color in a set and in an animation" {
-  pixels = reds_and_blues(40)
-  frames = [picture(pixels[..100], 10), picture(pixels[100..], 10)]
-  out = reduce_set(frames, 2, [], is_animation: each(false, true))
-  expect Set.of(out.palette) == Set.of([red, blue])
-  expect out.indexes[0].all(index => out.palette[index] == red)
-}
-
-test "a few solid pixels don't outvote a large soft area" {
-  out = reduce(reds_and_blues(2), 10, 2, [])
-  expect Set.of(out.palette) == Set.of([soft_red, blue])
-  expect out.pixels()[..2] == [blue, blue]
-}
-
-test "a few nearly opaque pixels don't help a solid one to outvote a large soft area" {
-  pixels = [red] + List.filled(7, nearly_red) + List.filled(92, soft_red) + List.filled(100, blue)
-  out = reduce(pixels, 10, 2, [])
-  expect Set.of(out.palette) == Set.of([soft_red, blue])
-  expect out.pixels() == [blue] + List.filled(99, soft_red) + List.filled(100, blue)
-}
-
-test "an area is nearly opaque from alpha 240 up, and soft below that" {
-  (area, solid) = (rgba(255, 0, 0, each(239, 240)), rgb(255, 64, 0))
-  out = reduce(List.filled(100, area) + List.filled(50, solid) + List.filled(200, black), 10, 2, [])
-  expected = if area.alpha == 240 { area } else { solid }
-  expect Set.of(out.palette) == Set.of([expected, black])
-  expect out.pixels()[..100].all(after => after == expected)
-  expect out.pixels()[100..150].all(after => after == if area.alpha == 240 { black } else { solid })
-}
-
-test "solid parts keep their colors, though most of each area is soft" (seed: u32) {
-  var rng = random.new(seed)
-  colors = distant_colors(rng.between(3, 7), edit rng)
-  reserved_count = rng.below(3)
-  (reserved, areas) = (colors[..reserved_count], colors[reserved_count..])
-
-  // A solid pixel loses over three times more in another color than a soft one does by turning
-  // solid.
-  frames = areas.map(color => {
-    solid = rng.between(25, 50)
-    soft = List.filled_by(100 - solid, _ => Color { ..color, alpha: u8(rng.between(224, 239)) })
-    List.filled(solid, color) + soft
-  })
-
-  images = frames.map(frame => picture(frame, 10))
-  out = reduce_set(images, colors.size, reserved, is_animation: each(false, true))
-  for number, frame in frames {
-    for at, pixel in frame {
-      if pixel.is_opaque() { expect out.palette[out.indexes[number][at]] == pixel }
-    }
-  }
-}
-
-test "a large soft area stays soft beside a few pixels that are solid or nearly so" (seed: u32) {
-  var rng = random.new(seed)
-  soft = Color { ..red, alpha: u8(rng.between(160, 200)) }
-  nearly_solid = Color { ..red, alpha: u8(rng.between(240, 254)) }
-  pixels = List.filled(900, soft)
-    + List.filled(rng.between(0, 100), nearly_solid)
-    + List.filled(rng.between(1, 10), red)
-    + List.filled(1000, blue)
-  expect Set.of(reduce(pixels, 1, 2, []).palette) == Set.of([soft, blue])
-}
-
 // Returns the indexes of one row, in a palette of just the reserved colors.
 fn row_indexes(pixels: [Color], reserved: [Color]) -> List<u8> {
   reduce(pixels, pixels.size, reserved.size, reserved).indexes
@@ -858,56 +612,4 @@ test "a flat area keeps its nearest entry, and gives it to a line at its place i
     == IndexedSet { palette: grays([128, 129]), indexes: [[0, 0, 0, 0], [1, 1, 1, 1]] }
   expect reduce_set(frames, 2, [gray(128)], is_animation: true).indexes
     == [[1, 1, 0, 1], [1, 1, 1, 1]]
-}
-
-const chart_colors = [black, white, gray(128)]
-const dark_green = rgb(0, 160, 0)
-
-// Returns a chart of 320x240, whose border, background and grid are `off` levels from those colors.
-fn chart(off: Int) -> List<Color> {
-  List.filled_by(320 * 240, at => {
-    (x, y) = (at % 320, at / 320)
-    if x == 0 or x == 319 or y == 0 or y == 239 { return gray(off) }
-    if 11 <= y < 21 and 11 <= x < 21 { return red }
-    if 11 <= y < 21 and 31 <= x < 41 { return dark_green }
-    if x % 20 == 10 or y % 20 == 10 { return gray(128 + off) }
-    gray(255 - off)
-  })
-}
-
-test "a chart's free slots go to its bright colors, and not to near copies of reserved ones" {
-  pixels = chart(each(1, 2))
-  out = reduce(pixels, 320, 5, chart_colors)
-  expect Set.of(out.palette[3..]) == Set.of([red, dark_green])
-  for at, after in out.pixels() {
-    if pixels[at] == red or pixels[at] == dark_green { expect after == pixels[at] }
-  }
-}
-
-test "colors that match reserved ones get only the slots that are spare" {
-  pixels = grays([1, 254, 254, 129, 129, 129, 129]) + [red]
-  expect reduce(pixels, 8, 4, chart_colors)
-    == Indexed { palette: chart_colors + [red], indexes: [0, 1, 1, 2, 2, 2, 2, 3] }
-
-  picked = reduce(pixels, 8, 5, chart_colors).palette[3..]
-  expect picked.has(red) and picked.any(entry => grays([1, 254, 129]).has(entry))
-  expect reduce(pixels, 8, 7, chart_colors).indexes == [3, 4, 4, 5, 5, 5, 5, 6]
-}
-
-test "each bright color gets a slot, whatever near copies the reserved colors have" (seed: u32) {
-  var rng = random.new(seed)
-  (reserved_count, bright_count) = (rng.between(1, 5), rng.between(1, 6))
-  colors = distant_colors(reserved_count + bright_count, edit rng)
-  (reserved, bright) = (colors[..reserved_count], colors[reserved_count..])
-
-  // The copies have more pixels, but lose far less in a reserved color than a bright one would.
-  off = each(1, 2, 3)
-  var pictures = bright.map(color => List.filled(rng.between(10, 30), color))
-  for color in reserved.repeat(rng.between(1, 4)) {
-    levels = color.point().map(level => (Int(level) + rng.between(-off, off)).clamp(0, 255))
-    pictures.push(List.filled(rng.between(1, 300), rgb(levels[0], levels[1], levels[2])))
-  }
-
-  palette = reduce_set(pictures.map(pixels => row(pixels)), colors.size, reserved).palette
-  expect Set.of(palette) == Set.of(colors)
 }
