@@ -1,5 +1,6 @@
 import random
-import ./samples { black, gray, random_color, white }
+import ./calls { reduce }
+import ./samples { black, gray, random_color, rgba, white }
 
 fn plain_nearest(palette: [Color], slots: [u8], target: Point) -> u8? {
   slots.sorted().min_by(slot => distance(palette[slot].point(), target))
@@ -26,4 +27,24 @@ test "the search agrees with a plain one at the ends of the range" (a: Color, b:
 test "a tie goes to the lowest slot" {
   choices = Choices.new([white, gray(20), gray(10), gray(20)], [3, 2, 1])
   expect choices.nearest(gray(15).point()) == 1
+}
+
+// ---- Which entries a pixel may have ----
+
+test "with no room to pick, pixels get the nearest reserved color" {
+  out = reduce([gray(5), gray(250)], 2, 2, [white, black])
+  expect out.palette == [white, black]
+  expect out.indexes == [1, 0]
+}
+
+test "a soft edge keeps its hue, even if it has to become opaque" {
+  expect reduce([rgba(255, 255, 255, each(1, 60, 200))], 1, 2, [black, white]).indexes == [1]
+}
+
+test "an opaque pixel passes over a nearer entry that isn't opaque" {
+  expect reduce([black], 1, 2, [rgba(0, 0, 0, 254), white]).indexes == [1]
+}
+
+test "an opaque pixel gets a faint entry, and not a transparent one, if there's nothing else" {
+  expect reduce([black], 1, 2, [transparent, rgba(255, 255, 255, 1)]).indexes == [1]
 }

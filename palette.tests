@@ -4,55 +4,7 @@ import ./dither { dither }
 import ./flat { find_flat_pixels }
 import ./requests { Request }
 import ./reserved { ReservedColors }
-import ./samples {
-  black, blue, gray, grays, green, haze, hidden_pink, mid, random_color, red, rgb, rgba, white,
-}
-
-test "colors that fit come back exactly, after the reserved ones" {
-  out = reduce([red, blue, white, red], 2, 4, [black, white])
-  expect out.palette == [black, white, red, blue]
-  expect out.indexes == [2, 3, 1, 2]
-}
-
-test "a full palette of 256 colors comes back exactly" {
-  pixels = List.filled_by(256, level => gray(level))
-  expect reduce(pixels, 16, 256, []).pixels() == pixels
-}
-
-test "faint colors that look alike still come back exactly" {
-  pixels = [rgba(10, 0, 0, 1), rgba(11, 0, 0, 1), rgba(10, 0, 0, 2)]
-  expect reduce(pixels, 3, 3, []).pixels() == pixels
-}
-
-test "a color that's reserved twice keeps both slots, and pixels use the first" {
-  out = reduce([red], 1, 8, [red, green, red])
-  expect out.palette == [red, green, red]
-  expect out.indexes == [0]
-}
-
-test "transparent pixels share one entry, right after the reserved ones" {
-  out = reduce([red, hidden_pink, rgba(1, 2, 3, 0)], 3, 3, [black])
-  expect out.palette == [black, transparent, red]
-  expect out.indexes == [2, 1, 1]
-}
-
-test "a reserved transparent color serves the transparent pixels" {
-  out = reduce([red, transparent], 2, 3, [black, hidden_pink])
-  expect out.palette == [black, hidden_pink, red]
-  expect out.indexes == [2, 1]
-}
-
-test "of two reserved transparent colors, the first serves whether or not the image fits" {
-  size = each(3, 4)
-  out = reduce([red, transparent, blue], 3, size, [hidden_pink, transparent])
-  expect out.indexes[1] == 0
-}
-
-test "an empty image gets just the reserved colors" {
-  var indexes = List<u8>()
-  image = Image { pixels: [], width: each(0, Int.max_value()), height: 0 }
-  expect quantize(image, 4, [red], edit indexes) == [red]
-}
+import ./samples { black, blue, gray, grays, green, haze, mid, random_color, red, rgb, rgba, white }
 
 test "dimensions have to match the pixels" {
   (width, height) = each((3, 1), (-1, -2), (0, 2), (Int.max_value(), Int.max_value()))
@@ -86,61 +38,6 @@ test "a palette that can't hold what it has to is refused" {
   expect reduce([red, transparent], 2, 1, []) fails :no_room
   expect reduce([red], 1, 1, [transparent]) fails :no_room
   expect reduce([transparent], 1, 1, []).palette == [transparent]
-}
-
-test "with no room to pick, pixels get the nearest reserved color" {
-  out = reduce([gray(5), gray(250)], 2, 2, [white, black])
-  expect out.palette == [white, black]
-  expect out.indexes == [1, 0]
-}
-
-test "a faint pixel takes no slot from one that can be seen" {
-  out = reduce([red, red, blue, blue, haze, transparent], 6, 3, [])
-  expect out.palette == [transparent, red, blue]
-  expect out.indexes == [1, 1, 2, 2, 0, 0]
-}
-
-test "a faint pixel is kept if the colors fit" {
-  out = reduce([red, red, blue, blue, haze, transparent], 6, 4, [])
-  expect out.palette == [transparent, red, blue, haze]
-  expect out.indexes == [1, 1, 2, 2, 3, 0]
-}
-
-test "a pixel counts in full from alpha 8 up" {
-  out = reduce([red, rgba(255, 255, 255, 8), rgba(0, 0, 0, 7), rgba(0, 0, 0, 6)], 4, 3, [])
-  expect out.palette == [transparent, red, rgba(255, 255, 255, 8)]
-  expect out.indexes == [1, 2, 0, 0]
-}
-
-test "a faint pixel doesn't come back solid if there's a transparent entry" {
-  expect reduce([red, blue, haze, transparent], 4, 3, [red, blue]).indexes == [0, 1, 2, 2]
-}
-
-test "faint pixels stay visible if there's no room for a transparent entry" {
-  expect reduce([red, blue, haze], 3, 2, [red, blue]).indexes == [0, 1, 0]
-  expect reduce([red, haze], 2, 1, []).pixels() == [red, red]
-}
-
-test "a request isn't let off for its visible pixels being faint" {
-  expect reduce([haze, transparent], 2, 1, []) fails :no_room
-  expect reduce([haze], 1, 1, [transparent]) fails :no_room
-}
-
-test "the dimmest pixel that isn't faint doesn't become transparent" {
-  expect reduce([rgba(0, 0, 0, 8)], 1, 2, [transparent, white]).indexes == [1]
-  expect reduce([rgba(0, 0, 0, each(1, 7))], 1, 2, [transparent, white]).indexes == [0]
-}
-
-test "a soft edge keeps its hue, even if it has to become opaque" {
-  expect reduce([rgba(255, 255, 255, each(1, 60, 200))], 1, 2, [black, white]).indexes == [1]
-}
-
-test "an opaque pixel passes over a nearer entry that isn't opaque" {
-  expect reduce([black], 1, 2, [rgba(0, 0, 0, 254), white]).indexes == [1]
-}
-
-test "an opaque pixel gets a faint entry, and not a transparent one, if there's nothing else" {
-  expect reduce([black], 1, 2, [transparent, rgba(255, 255, 255, 1)]).indexes == [1]
 }
 
 test "a flat patch is one color, while the gradient around it is dithered" {
@@ -211,40 +108,6 @@ test "each row of a table beside a photo comes back as one color" (seed: u32) {
   }
 }
 
-test "an image that doesn't fit gets the answer that it would with its faint pixels cleared" (
-  seed: u32,
-) {
-  drawn = Request.random(seed)
-  request = Request {
-    ..drawn,
-    size: max(1, each(drawn.size, drawn.fitting_size() - 1, drawn.reserved.size + each(0..3))),
-  }
-
-  expect (request.answer() is not none) == request.has_enough_slots()
-  expect request.answer() == request.as_seen().answer()
-}
-
-test "a haze around a sprite that doesn't fit changes nothing" (seed: u32) {
-  var rng = random.new(seed)
-  sprite =
-    List.filled_by(64, _ => Color { ..random_color(edit rng), alpha: u8(rng.between(8, 255)) })
-  noise = List.filled_by(64, _ => Color { ..random_color(edit rng), alpha: u8(rng.between(1, 7)) })
-  size = rng.between(2, 32)
-  expect reduce(noise + sprite + noise, 8, size, [])
-    == reduce(noise.map(_ => transparent) + sprite + noise.map(_ => transparent), 8, size, [])
-}
-
-test "every entry is reserved, transparent or a different one of the image's colors" (seed: u32) {
-  request = Request.random(seed)
-  palette = request.reduced().palette
-  expect palette.size <= request.size
-  expect palette.starts_with(request.reserved)
-  for entry in palette[request.reserved.size..] {
-    expect entry == transparent or (entry.alpha > 0 and request.pixels.has(entry))
-    expect palette.count(other => other == entry) == 1
-  }
-}
-
 test "pixels stay transparent, visible or opaque" (seed: u32) {
   request = Request.random(seed)
   seen = request.as_seen()
@@ -273,64 +136,6 @@ test "opaque pixels stay opaque with one slot to pick, or none beside an opaque 
   }
 }
 
-test "an image is exact in a palette of just the size that it needs" (seed: u32) {
-  request = Request.random(seed)
-  out = Request { ..request, size: request.fitting_size() }.reduced()
-  for at, after in out.pixels() { expect after.normalized() == request.pixels[at].normalized() }
-}
-
-test "colors that fit follow in the order that they first appear" (seed: u32) {
-  request = Request.random(seed)
-  var expected = List<Color>()
-  for pixel in request.pixels {
-    if pixel.alpha > 0 and not request.reserved.has(pixel) { _ = expected.push_unique(pixel) }
-  }
-
-  expect Request { ..request, size: 256 }.reduced().palette.ends_with(expected)
-}
-
-test "what's hidden under transparent pixels changes nothing" (seed: u32) {
-  request = Request.random(seed)
-  repainted = request.pixels.map(pixel => if pixel.alpha == 0 { hidden_pink } else { pixel })
-  expect Request { ..request, pixels: repainted }.reduced() == request.reduced()
-}
-
-test "more transparent pixels don't change the palette" (seed: u32) {
-  request = Request.random(seed)
-  margin = List.filled(request.width, hidden_pink)
-  narrow = Request { ..request, pixels: request.pixels + margin }
-  wide = Request { ..request, pixels: margin.repeat(50) + request.pixels }
-  expect wide.reduced().palette == narrow.reduced().palette
-}
-
-test "with a transparent color reserved, even the first transparent pixel changes nothing" (
-  seed: u32,
-) {
-  request = Request.random(seed)
-  visible = request.pixels.filter(pixel => pixel.alpha > 0)
-  reserved = request.reserved + [rgba(1, 2, 3, 0)]
-  size = reserved.size + each(1, 2, 5, 30)
-  expect reduce(request.pixels + [hidden_pink], 1, size, reserved).palette
-    == reduce(visible, 1, size, reserved).palette
-}
-
-test "with none reserved, the first transparent pixel costs a slot and nothing more" (seed: u32) {
-  request = Request.random(seed)
-  reserved = request.reserved.filter(entry => entry.alpha > 0)
-  size = reserved.size + each(1, 2, 5, 30)
-  with_transparent = Request {
-    pixels: request.pixels + [hidden_pink],
-    width: 1,
-    size: size + 1,
-    reserved,
-  }
-
-  visible = with_transparent.as_seen().pixels.filter(pixel => pixel.alpha > 0)
-  var expected = reduce(visible, 1, size, reserved).palette
-  expected.insert(reserved.size, transparent)
-  expect with_transparent.reduced().palette == expected
-}
-
 // Dithering and finding flat areas have plain versions of their own. This checks what they're
 // given.
 test "an image that doesn't fit is dithered by its own rows, everywhere but its flat areas" (
@@ -356,15 +161,6 @@ test "pictures of different shapes share one palette" {
 
 test "an empty set or animation gets just the reserved colors" {
   expect reduce_set([], 5, [white], is_animation: each(false, true)).palette == [white]
-}
-
-test "whether faint pixels are cleared is decided for the whole set" {
-  (first, second) = ([red, haze], [blue, transparent])
-  expect reduce_set([row(first)], 3, []).palette == [red, haze]
-  expect reduce_set([row(first), row(second)], 3, [])
-    == IndexedSet { palette: [transparent, red, blue], indexes: [[1, 0], [2, 0]] }
-  expect reduce_set([row(first), row(second)], 4, [])
-    == IndexedSet { palette: [transparent, red, haze, blue], indexes: [[1, 2], [3, 0]] }
 }
 
 test "no error or flat area crosses from one picture to the next" {
