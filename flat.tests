@@ -1,5 +1,6 @@
 import random
-import ./samples { black, gray, rgb, rgba, white }
+import ./calls { reduce }
+import ./samples { black, gray, random_color, rgb, rgba, white }
 
 // Decides about one pixel by the rule's words, with a flood fill of its own.
 fn plain_is_flat(pixels: [Color], width: Size, start: Size) -> Bool {
@@ -35,6 +36,21 @@ fn plain_is_flat(pixels: [Color], width: Size, start: Size) -> Bool {
   color.alpha > 0 and has_square and area.size >= need
 }
 
+// Returns whether the middle one of three upright bands is flat.
+fn is_band_flat(band_width: Int, step: Int) -> Bool {
+  row = List.filled_by(3 * band_width, x => gray(100 + x / band_width * step))
+  find_flat_pixels(row.repeat(4), row.size)[band_width]
+}
+
+// Returns the indexes of a picture 40 wide, with a gray stripe for each level and two reserved
+// grays.
+fn striped_indexes(levels: [Int], height: Int, reserved: [Int]) -> List<u8> {
+  pixels = levels.flat_map(level => List.filled(40 * height, gray(level)))
+  reduce(pixels, 40, 2, reserved.map(level => gray(level))).indexes
+}
+
+// ---- Finding flat areas ----
+
 test "finding flat areas agrees with the plain version" (seed: u32) {
   var rng = random.new(seed)
   stock = [
@@ -61,12 +77,6 @@ test "finding flat areas agrees with the plain version" (seed: u32) {
 
   expect find_flat_pixels(pixels, width)
     == List.filled_by(pixels.size, at => plain_is_flat(pixels, width, at))
-}
-
-// Returns whether the middle one of three upright bands is flat.
-fn is_band_flat(band_width: Int, step: Int) -> Bool {
-  row = List.filled_by(3 * band_width, x => gray(100 + x / band_width * step))
-  find_flat_pixels(row.repeat(4), row.size)[band_width]
 }
 
 test "a gradient's band isn't flat until it's 32 pixels wide" {
@@ -100,4 +110,67 @@ test "an area is flat to the end of its thinnest part" {
 test "a pixel that's the color of a flat area, but apart from it, isn't flat" {
   pixels = [white, white, black, white].repeat(2)
   expect find_flat_pixels(pixels, 4) == [true, true, false, false].repeat(2)
+}
+
+// ---- Sparing them from dithering ----
+
+test "a flat patch is one color, while the gradient around it is dithered" {
+  in_patch = List.filled_by(64 * 32, at => 20 <= at % 64 < 40 and 4 <= at / 64 < 12)
+  pixels = List.filled_by(64 * 32, at => gray(if in_patch[at] { 140 } else { 96 + at % 64 / 4 }))
+  out = reduce(pixels, 64, 2, [black, white])
+  for at, index in out.indexes {
+    if in_patch[at] { expect index == 1 }
+  }
+
+  // The gradient's mean level is 103.5, so 41% of it should be white.
+  expect out.indexes[64 * 16..].count(index => index == 1) * 100 / (64 * 16) is 39..=41
+}
+
+test "a striped table has no speckles" {
+  expect striped_indexes([248, 244, 248, 244, 248], 20, [0, 248]).count(index => index == 1)
+    == 40 * 100
+}
+
+test "a stripe that differs by 4 is dithered until it's 8 pixels high" {
+  expect striped_indexes([248, 244, 248], 7, [232, 248])[40 * 7..40 * 14].count(index => index == 0)
+    == 67
+  expect striped_indexes([248, 244, 248], 8, [232, 248]).count(index => index == 1) == 40 * 24
+}
+
+test "a stripe that differs by 1 is dithered until it's 32 pixels high" {
+  expect striped_indexes([100, 101, 102], 31, [98, 106]).count(index => index == 1) == 477
+  expect striped_indexes([100, 101, 102], 32, [98, 106]).count(index => index == 0) == 40 * 96
+}
+
+test "a gradient's band isn't dithered if it matches a reserved color" {
+  expect striped_indexes([100, 101, 102], each(31, 32), [100, 104]).all(index => index == 0)
+}
+
+test "each row of a table beside a photo comes back as one color" (seed: u32) {
+  var rng = random.new(seed)
+  (table_width, width) = (rng.between(2, 12), 16)
+  var pixels = List<Color>(), rows = List<(Int, Int)>(), levels = [200; 4]
+  for _ in 0..rng.between(2, 5) {
+    // A row is at least 8 pixels high, and differs from the last by at least 2 in some channel.
+    changed = rng.below(4)
+    for channel, edit level in levels {
+      level += rng.between(if channel == changed { 2 } else { 0 }, 4) * [-1, 1][rng.below(2)]
+    }
+
+    from = pixels.size
+    for at in 0..width * rng.between(8, 24) {
+      in_table = rgba(levels[0], levels[1], levels[2], levels[3])
+      in_photo = Color { ..random_color(edit rng), green: u8(rng.below(150)), alpha: 200 }
+      pixels.push(if at % width < table_width { in_table } else { in_photo })
+    }
+
+    rows.push((from, pixels.size))
+  }
+
+  indexes = reduce(pixels, width, rng.between(2, 16), []).indexes
+  for (from, to) in rows {
+    for at in from..to {
+      if at % width < table_width { expect indexes[at] == indexes[from] }
+    }
+  }
 }

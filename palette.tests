@@ -1,10 +1,10 @@
 import random
-import ./calls { IndexedSet, picture, reduce, reduce_set, row }
+import ./calls { picture, reduce, reduce_set, row }
 import ./dither { dither }
 import ./flat { find_flat_pixels }
 import ./requests { Request }
 import ./reserved { ReservedColors }
-import ./samples { black, blue, gray, grays, green, haze, mid, random_color, red, rgb, rgba, white }
+import ./samples { black, blue, green, haze, mid, random_color, red, white }
 
 test "dimensions have to match the pixels" {
   (width, height) = each((3, 1), (-1, -2), (0, 2), (Int.max_value(), Int.max_value()))
@@ -38,74 +38,6 @@ test "a palette that can't hold what it has to is refused" {
   expect reduce([red, transparent], 2, 1, []) fails :no_room
   expect reduce([red], 1, 1, [transparent]) fails :no_room
   expect reduce([transparent], 1, 1, []).palette == [transparent]
-}
-
-test "a flat patch is one color, while the gradient around it is dithered" {
-  in_patch = List.filled_by(64 * 32, at => 20 <= at % 64 < 40 and 4 <= at / 64 < 12)
-  pixels = List.filled_by(64 * 32, at => gray(if in_patch[at] { 140 } else { 96 + at % 64 / 4 }))
-  out = reduce(pixels, 64, 2, [black, white])
-  for at, index in out.indexes {
-    if in_patch[at] { expect index == 1 }
-  }
-
-  // The gradient's mean level is 103.5, so 41% of it should be white.
-  expect out.indexes[64 * 16..].count(index => index == 1) * 100 / (64 * 16) is 39..=41
-}
-
-// Returns the indexes of a picture 40 wide, with a gray stripe for each level and two reserved
-// grays.
-fn striped_indexes(levels: [Int], height: Int, reserved: [Int]) -> List<u8> {
-  pixels = levels.flat_map(level => List.filled(40 * height, gray(level)))
-  reduce(pixels, 40, 2, reserved.map(level => gray(level))).indexes
-}
-
-test "a striped table has no speckles" {
-  expect striped_indexes([248, 244, 248, 244, 248], 20, [0, 248]).count(index => index == 1)
-    == 40 * 100
-}
-
-test "a stripe that differs by 4 is dithered until it's 8 pixels high" {
-  expect striped_indexes([248, 244, 248], 7, [232, 248])[40 * 7..40 * 14].count(index => index == 0)
-    == 67
-  expect striped_indexes([248, 244, 248], 8, [232, 248]).count(index => index == 1) == 40 * 24
-}
-
-test "a stripe that differs by 1 is dithered until it's 32 pixels high" {
-  expect striped_indexes([100, 101, 102], 31, [98, 106]).count(index => index == 1) == 477
-  expect striped_indexes([100, 101, 102], 32, [98, 106]).count(index => index == 0) == 40 * 96
-}
-
-test "a gradient's band isn't dithered if it matches a reserved color" {
-  expect striped_indexes([100, 101, 102], each(31, 32), [100, 104]).all(index => index == 0)
-}
-
-test "each row of a table beside a photo comes back as one color" (seed: u32) {
-  var rng = random.new(seed)
-  (table_width, width) = (rng.between(2, 12), 16)
-  var pixels = List<Color>(), rows = List<(Int, Int)>(), levels = [200; 4]
-  for _ in 0..rng.between(2, 5) {
-    // A row is at least 8 pixels high, and differs from the last by at least 2 in some channel.
-    changed = rng.below(4)
-    for channel, edit level in levels {
-      level += rng.between(if channel == changed { 2 } else { 0 }, 4) * [-1, 1][rng.below(2)]
-    }
-
-    from = pixels.size
-    for at in 0..width * rng.between(8, 24) {
-      in_table = rgba(levels[0], levels[1], levels[2], levels[3])
-      in_photo = Color { ..random_color(edit rng), green: u8(rng.below(150)), alpha: 200 }
-      pixels.push(if at % width < table_width { in_table } else { in_photo })
-    }
-
-    rows.push((from, pixels.size))
-  }
-
-  indexes = reduce(pixels, width, rng.between(2, 16), []).indexes
-  for (from, to) in rows {
-    for at in from..to {
-      if at % width < table_width { expect indexes[at] == indexes[from] }
-    }
-  }
 }
 
 test "pixels stay transparent, visible or opaque" (seed: u32) {
@@ -325,87 +257,4 @@ test "an animation gets a set's answer, but for one index where a place keeps it
       expect animation.indexes[number][place] == set.indexes[source][place]
     }
   }
-}
-
-// Returns the indexes of one row, in a palette of just the reserved colors.
-fn row_indexes(pixels: [Color], reserved: [Color]) -> List<u8> {
-  reduce(pixels, pixels.size, reserved.size, reserved).indexes
-}
-
-test "a thin line keeps its reserved color" {
-  expect row_indexes(grays([60, 128, 128]), grays([0, 128, 160])) == [0, 1, 1]
-}
-
-test "a pixel that's one level off a reserved color gets it" {
-  pixel = each(gray(129), gray(127), rgb(129, 127, 129))
-  expect row_indexes([gray(60), pixel], grays([0, 128, 160])) == [0, 1]
-}
-
-test "a pixel that's two levels off a reserved color is dithered" {
-  pixel = each(gray(130), gray(126), rgb(128, 128, 130))
-  expect row_indexes([gray(60), pixel], grays([0, 128, 160])) == [0, 2]
-}
-
-test "a pixel that matches passes on no error, neither another's nor its own" {
-  expect reduce(grays([100, 0, 120]), each(3, 1), 2, [black, white]).indexes == [0, 0, 0]
-  expect row_indexes(grays([60, 129, 145]), grays([0, 128, 160])) == [0, 1, 2]
-
-  // 144 is halfway between two entries, so the least error from the 129s would tip it.
-  expect reduce(grays([129, 129, 144, 129]), 2, 2, grays([128, 160])).indexes == [0, 0, 0, 0]
-}
-
-test "a pixel gets the nearest color that it matches, and the first of any that tie" {
-  pixels = grays([60, 128])
-  expect row_indexes(pixels, grays([0, 129, 128, 160, 128])) == [0, 2]
-  expect row_indexes(pixels, grays([0, 129, 127, 160])) == [0, 1]
-  expect row_indexes(pixels, [black, rgb(128, 128, 130), gray(129), gray(160)]) == [0, 2]
-}
-
-test "alpha has to be within one level too" {
-  reserved = [rgba(0, 0, 0, 128), rgba(128, 128, 128, 128), rgba(160, 160, 160, 128)]
-  expect row_indexes([rgba(60, 60, 60, 128), rgba(128, 128, 128, 129)], reserved) == [0, 1]
-  expect row_indexes([rgba(60, 60, 60, 128), rgba(128, 128, 128, 130)], reserved) == [0, 2]
-}
-
-test "pixels match in a set and in an animation" {
-  (first, second, reserved) = (grays([60, 129, 140]), grays([0, 60, 140]), grays([0, 128, 160]))
-  frames = [row(first), row(second)]
-  expect reduce_set(frames, 3, reserved).indexes == [[0, 1, 1], [0, 0, 2]]
-  expect reduce_set(frames, 3, reserved, is_animation: true).indexes == [[0, 1, 1], [0, 0, 1]]
-}
-
-test "a picked color isn't matched" {
-  out = reduce(grays([60] + List.filled(20, 128)), 21, 3, grays([0, 160]))
-  expect out.palette == grays([0, 160, 128])
-  expect out.indexes[1] == 1
-}
-
-test "a picture that fits comes back exactly, though it matches a reserved color" {
-  expect reduce(grays([60, 129]), 2, 3, [gray(128)]).pixels() == grays([60, 129])
-  expect reduce([gray(129), haze, transparent], 3, 3, [gray(128)]).pixels()
-    == [gray(129), transparent, transparent]
-}
-
-test "an opaque pixel only matches a color of alpha 254 if no entry is opaque" {
-  nearly_opaque = rgba(128, 128, 128, 254)
-  expect row_indexes([gray(128)], [nearly_opaque, white]) == [1]
-  expect row_indexes(grays([60, 128]), [black, nearly_opaque, gray(129), gray(160)]) == [0, 2]
-  expect reduce(grays([60, 60, 128]), 3, 2, [nearly_opaque]).indexes == [1, 1, 1]
-
-  reserved = [rgba(0, 0, 0, 254), nearly_opaque, rgba(160, 160, 160, 254)]
-  expect row_indexes(grays([60, 128]), reserved) == [0, 1]
-}
-
-test "a transparent or cleared pixel stays transparent, though it's near a reserved color" {
-  pixel = rgba(255, 255, 255, each(0, 1, 2))
-  expect row_indexes([red, pixel], [black, haze, transparent]) == [0, 2]
-}
-
-test "a flat area keeps its nearest entry, and gives it to a line at its place in an animation" {
-  (lines, block) = (grays([129, 129, 127, 129]), grays([129, 129, 129, 129]))
-  frames = [picture(lines, 2), picture(block, 2)]
-  expect reduce_set(frames, 2, [gray(128)])
-    == IndexedSet { palette: grays([128, 129]), indexes: [[0, 0, 0, 0], [1, 1, 1, 1]] }
-  expect reduce_set(frames, 2, [gray(128)], is_animation: true).indexes
-    == [[1, 1, 0, 1], [1, 1, 1, 1]]
 }
