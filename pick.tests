@@ -10,7 +10,7 @@ const dark_green = rgb(0, 160, 0)
 // Returns the counts of a picture that has one pixel of each gray.
 fn gray_counts(levels: [Int]) -> Map<Color, Int> { Map.of(levels, level => (gray(level), 1)) }
 
-// Returns a chart of 320x240, whose border, background and grid are `off` levels from those colors.
+// Returns a chart of 320x240. Its border, background and grid are `off` levels from `chart_colors`.
 fn chart(off: Int) -> List<Color> {
   List.filled_by(320 * 240, at => {
     (x, y) = (at % 320, at / 320)
