@@ -3,7 +3,6 @@ import itertools
 import os
 import random
 import resource
-import signal
 import struct
 import subprocess
 import sys
@@ -11,10 +10,58 @@ import tempfile
 import unittest
 import zlib
 from pathlib import Path
+from typing import NamedTuple
 
 PROGRAMS = Path(sys.argv.pop()).resolve()
 DOT = b"P6 1 1 255 abc"
 NOT_AN_INPUT = "it's a PPM or PAM that isn't an input, so it won't be replaced"
+
+
+class Result(NamedTuple):
+    code: int
+    message: str = ""
+    output: bytes = b""  # What went to standard output, unless the test gave that a file.
+
+
+SUCCESS = Result(0)
+
+
+def failure(message):
+    return Result(1, f"reduce: {message}\n")
+
+
+def one_picture(source, target, palette="32"):
+    """Returns the arguments for one picture. `palette` has the size, and then any colors to reserve."""
+    return [source, target, *palette.split()]
+
+
+def set_of(pairs, palette="32", form="--set"):
+    """Returns the arguments for a set, whose pairs each have an input and an output."""
+    return [form, *palette.split(), "--", *itertools.chain(*pairs)]
+
+
+def run(arguments, limit=None, fail=None, script=None, meanwhile=None, timeout=60, stdout=subprocess.PIPE, **options):
+    """Runs the converter, which may have only 32 files open. Every test starts it by this.
+
+    `limit` is the most bytes that a file may have, and `fail` names the calls that faults.c makes go wrong.
+    `script` is a line of shell that starts the converter as "$@", and `meanwhile` is called while it runs.
+    """
+    def set_limits():
+        resource.setrlimit(resource.RLIMIT_NOFILE, (32, 32))
+        if limit is not None:
+            resource.setrlimit(resource.RLIMIT_FSIZE, (limit, limit))
+
+    shell = ["sh", "-c", script, "sh"] if script else []
+    program, env = ("reduce", None) if fail is None else ("faults", {"FAIL": fail})
+    with subprocess.Popen([*shell, PROGRAMS / program, *arguments], env=env, preexec_fn=set_limits, stdout=stdout,
+                          stderr=subprocess.PIPE, **options) as converter:
+        try:
+            if meanwhile:
+                meanwhile()
+            output, message = converter.communicate(timeout=timeout)
+        finally:
+            converter.kill()
+    return Result(converter.returncode, message.decode(), output or b"")
 
 
 def read_png(data):
@@ -32,15 +79,6 @@ def read_png(data):
     del indexes[::width + 1]
     colors, alphas = chunks[b"PLTE"], chunks[b"tRNS"]
     return [bytes([*colors[3 * slot:3 * slot + 3], alpha]) for slot, alpha in enumerate(alphas)], indexes
-
-
-def run(picture, *arguments):
-    """Returns the exit code, the message and the PNG, which is None if none was written."""
-    with tempfile.TemporaryDirectory() as folder:
-        source, target = Path(folder, "in"), Path(folder, "out")
-        source.write_bytes(picture)
-        done = subprocess.run([PROGRAMS / "reduce", source, target, *arguments], capture_output=True, text=True)
-        return done.returncode, done.stderr, target.read_bytes() if target.exists() else None
 
 
 def random_picture(rng):
@@ -67,29 +105,79 @@ def random_picture(rng):
     return header.encode(), b"".join(pixels), [pixel.ljust(4, b"\xff") for pixel in pixels]
 
 
-class Reduce(unittest.TestCase):
-    def reduced(self, picture, *arguments):
-        code, message, png = run(picture, *arguments)
-        self.assertEqual((code, message), (0, ""))
-        return read_png(png)
+def random_target(rng, folder):
+    """Makes something to write to. Returns the path to give, and the names of the file that it leads to."""
+    (folder / "inner").mkdir()
+    path = folder / "inner" / rng.choice(["out.png", "n" * 255])
+    names = [path]
+    if rng.random() < 0.75:
+        path.write_bytes(rng.randbytes(rng.choice([0, rng.randrange(5000), rng.randrange(50000)])))
+        path.chmod(rng.choice([0o600, 0o644, 0o664, 0o755]))
+        os.utime(path, (1e9, 1e9))
+        if rng.random() < 0.3:
+            names.append(folder / "hard link")
+            os.link(path, names[1])
+    for depth in range(rng.choice([0, 0, 1, 2])):
+        link = folder / f"link {depth}"
+        link.symlink_to(rng.choice([path, path.relative_to(folder)]))
+        path = link
+    return path, names
+
+
+def contents(folder):
+    """Returns where each link in the folder leads, and each file's bytes, mode and time."""
+    return {
+        path: os.readlink(path) if path.is_symlink() else (path.read_bytes(), path.stat().st_mode, path.stat().st_mtime)
+        for path in folder.rglob("*") if not path.is_dir()
+    }
+
+
+class ConverterTest(unittest.TestCase):
+    def new_folder(self):
+        folder = tempfile.TemporaryDirectory()
+        self.addCleanup(folder.cleanup)
+        return Path(folder.name)
+
+    def new_file(self, data):
+        path = self.new_folder() / "picture"
+        path.write_bytes(data)
+        return path
+
+    def scene(self, *height):
+        return self.new_file(subprocess.check_output([PROGRAMS / "scene", *height]))
+
+    def pngs_of(self, sources, palette="32"):
+        """Returns what the converter writes to new files, which is what any other output should get."""
+        pairs = [(source, self.new_folder() / "out.png") for source in sources]
+        self.assertEqual(run(one_picture(*pairs[0], palette) if len(pairs) == 1 else set_of(pairs, palette)), SUCCESS)
+        return [target.read_bytes() for _, target in pairs]
+
+    def png_of(self, source, palette="32"):
+        return self.pngs_of([source], palette)[0]
+
+
+class Pictures(ConverterTest):
+    def reduced(self, picture, palette):
+        return read_png(self.png_of(self.new_file(picture), palette))
 
     def pixels_of(self, picture):
         palette, indexes = self.reduced(picture, "256")
         return [palette[index] for index in indexes]
 
-    def assert_refused(self, picture, reason):
-        code, message, png = run(picture, "256")
-        self.assertEqual((code, png), (1, None), picture)
-        self.assertIn(reason, message)
+    def assert_refused(self, picture, reason, palette="256"):
+        target = self.new_folder() / "out.png"
+        result = run(one_picture(self.new_file(picture), target, palette))
+        self.assertEqual((result.code, target.exists()), (1, False), picture)
+        self.assertIn(reason, result.message)
 
     def test_a_small_ppm_comes_back_exactly(self):
-        palette, indexes = self.reduced(b"P6\n# A comment.\n3 1\n255\n\n #abc\n #", "4", "ff000080")
+        palette, indexes = self.reduced(b"P6\n# A comment.\n3 1\n255\n\n #abc\n #", "4 ff000080")
         self.assertEqual(palette, [b"\xff\0\0\x80", b"\n #\xff", b"abc\xff"])
         self.assertEqual(list(indexes), [1, 2, 1])
 
     def test_a_large_scene_keeps_its_reserved_colors_and_its_transparency(self):
         picture = subprocess.check_output([PROGRAMS / "scene", "2000"])
-        palette, indexes = self.reduced(picture, "32", "000000", "ffffff")
+        palette, indexes = self.reduced(picture, "32 000000 ffffff")
         self.assertEqual(palette[:3], [b"\0\0\0\xff", b"\xff\xff\xff\xff", b"\0\0\0\0"])
         self.assertEqual((len(palette), max(indexes)), (32, 31))
 
@@ -110,7 +198,7 @@ class Reduce(unittest.TestCase):
             pixels = bytearray(body)
             for at in grid:
                 pixels[4 * at:4 * at + 4] = level, level, level, 255
-            palette, indexes = self.reduced(header + end + pixels, "16", "808080")
+            palette, indexes = self.reduced(header + end + pixels, "16 808080")
             self.assertEqual([entry.hex() for entry in palette], expected.split())
             self.assertEqual((len(grid), sum(indexes[at] == 0 for at in grid)), (14976, 14976))
 
@@ -120,7 +208,7 @@ class Reduce(unittest.TestCase):
         pixels = bytearray(body)
         for at in grid:
             pixels[4 * at:4 * at + 4] = 129, 129, 129, 255
-        palette, indexes = self.reduced(header + end + pixels, "128", "808080")
+        palette, indexes = self.reduced(header + end + pixels, "128 808080")
         self.assertFalse(bytes([129, 129, 129, 255]) in palette)
         self.assertEqual((len(grid), sum(indexes[at] == 0 for at in grid)), (14977, 14977))
 
@@ -141,7 +229,7 @@ class Reduce(unittest.TestCase):
         pixels = bytearray(body)
         pixels[3::4] = bytes(255 if alpha >= 128 else 0 for alpha in body[3::4])
         for size, checksum in (2, 0x44efcd3b), (16, 0x1a71e58f), (256, 0x094a4582):
-            self.assertEqual(zlib.crc32(run(header + end + pixels, str(size))[2]), checksum)
+            self.assertEqual(zlib.crc32(self.png_of(self.new_file(header + end + pixels), str(size))), checksum)
 
     def test_a_picture_with_no_soft_pixel_keeps_the_png_that_it_had(self):
         header, end, body = subprocess.check_output([PROGRAMS / "scene"]).partition(b"ENDHDR\n")
@@ -149,22 +237,19 @@ class Reduce(unittest.TestCase):
         pixels[3::4] = bytes(alpha and (255 if at % 3 == 0 else 240 + at // 480 % 15)
                              for at, alpha in enumerate(body[3::4]))
         for size, checksum in (4, 0x0373131c), (32, 0xd7cb18a1), (256, 0xd4fdfa76):
-            self.assertEqual(zlib.crc32(run(header + end + pixels, str(size))[2]), checksum)
+            self.assertEqual(zlib.crc32(self.png_of(self.new_file(header + end + pixels), str(size))), checksum)
 
     def test_a_bad_request_is_explained_and_writes_nothing(self):
-        dot = b"P6 1 1 255 abc"
-        for picture, arguments, reason in [
-            (b"GIF89a", ["8"], "not a binary PPM or PAM"),
-            (b"P6 1 1 65535 aabbcc", ["8"], "not a binary PPM or PAM"),
-            (b"P6 2 1 255 abc", ["8"], "cut short"),
-            (dot, ["257"], "from 1 to 256"),
-            (dot, ["many"], "from 1 to 256"),
-            (dot, ["8", "red"], "RRGGBB"),
-            (dot, ["1", "000000", "ffffff"], "too small"),
+        for picture, palette, reason in [
+            (b"GIF89a", "8", "not a binary PPM or PAM"),
+            (b"P6 1 1 65535 aabbcc", "8", "not a binary PPM or PAM"),
+            (b"P6 2 1 255 abc", "8", "cut short"),
+            (DOT, "257", "from 1 to 256"),
+            (DOT, "many", "from 1 to 256"),
+            (DOT, "8 red", "RRGGBB"),
+            (DOT, "1 000000 ffffff", "too small"),
         ]:
-            code, message, png = run(picture, *arguments)
-            self.assertEqual((code, png), (1, None))
-            self.assertIn(reason, message)
+            self.assert_refused(picture, reason, palette)
 
     def test_a_cmyk_picture_is_refused(self):
         red_and_white = b"\0\xff\xff\0\0\0\0\0"
@@ -220,87 +305,31 @@ class Reduce(unittest.TestCase):
                     self.assertEqual(self.pixels_of(header + body + b"\n"), pixels)
 
 
-def convert(source, target, limit=None, program="reduce", **options):
-    """Runs the converter as README.md does. `limit` is the most bytes that a file may have."""
-    def limit_files():
-        signal.signal(signal.SIGXFSZ, signal.SIG_IGN)
-        resource.setrlimit(resource.RLIMIT_FSIZE, (limit, limit))
-
-    command = [PROGRAMS / program, source, target, "32", "000000", "ffffff"]
-    return subprocess.run(command, preexec_fn=None if limit is None else limit_files, stderr=subprocess.PIPE,
-                          timeout=60, **options)
-
-
-def random_target(rng, folder):
-    """Makes something to write to. Returns the path to give, and the names of the file that it leads to."""
-    (folder / "inner").mkdir()
-    path = folder / "inner" / rng.choice(["out.png", "n" * 255])
-    names = [path]
-    if rng.random() < 0.75:
-        path.write_bytes(rng.randbytes(rng.choice([0, rng.randrange(5000), rng.randrange(50000)])))
-        path.chmod(rng.choice([0o600, 0o644, 0o664, 0o755]))
-        os.utime(path, (1e9, 1e9))
-        if rng.random() < 0.3:
-            names.append(folder / "hard link")
-            os.link(path, names[1])
-    for depth in range(rng.choice([0, 0, 1, 2])):
-        link = folder / f"link {depth}"
-        link.symlink_to(rng.choice([path, path.relative_to(folder)]))
-        path = link
-    return path, names
-
-
-def contents(folder):
-    """Returns where each link in the folder leads, and each file's bytes, mode and time."""
-    return {
-        path: os.readlink(path) if path.is_symlink() else (path.read_bytes(), path.stat().st_mode, path.stat().st_mtime)
-        for path in folder.rglob("*") if not path.is_dir()
-    }
-
-
-class FileTest(unittest.TestCase):
-    def new_folder(self):
-        folder = tempfile.TemporaryDirectory()
-        self.addCleanup(folder.cleanup)
-        return Path(folder.name)
-
-    def scene(self, *height):
-        source = self.new_folder() / "scene.pam"
-        source.write_bytes(subprocess.check_output([PROGRAMS / "scene", *height]))
-        return source
-
-    def pngs_of(self, sources):
-        targets = [self.new_folder() / "out.png" for _ in sources]
-        self.assertEqual(convert_set(zip(sources, targets)), (0, ""))
-        return [target.read_bytes() for target in targets]
-
-
-class Output(FileTest):
+class Output(ConverterTest):
     def test_a_failed_write_keeps_the_last_good_picture(self):
         source, folder = self.scene(), self.new_folder()
-        self.assertEqual(convert(source, folder / "old.png").returncode, 0)
+        self.assertEqual(run(one_picture(source, folder / "old.png")), SUCCESS)
         png = (folder / "old.png").read_bytes()
         for name in "old.png", "new.png":
             with self.subTest(name=name):
-                done = convert(source, folder / name, limit=8192)
-                self.assertEqual(done.returncode, 1)
-                self.assertEqual(done.stderr.decode(), f"reduce: {folder / name}: File too large\n")
+                result = run(one_picture(source, folder / name), limit=8192)
+                self.assertEqual(result, failure(f"{folder / name}: File too large"))
                 self.assertEqual(list(folder.iterdir()), [folder / "old.png"])
                 self.assertTrue((folder / "old.png").read_bytes() == png)
 
     def test_a_file_gets_the_whole_picture_or_nothing_changes(self):
         source = self.scene("100")
-        png = run(source.read_bytes(), "32", "000000", "ffffff")[2]
+        png = self.png_of(source)
         for seed in range(300):
             rng, folder = random.Random(seed), self.new_folder()
             target, names = random_target(rng, folder)
             limit = rng.choice([0, rng.randrange(len(png)), len(png) - 1, len(png), None])
             before = contents(folder)
-            done = convert(source, target, limit, umask=0o027)
+            result = run(one_picture(source, target), limit, umask=0o027)
             after = contents(folder)
             with self.subTest(seed=seed):
                 fits = limit is None or limit >= len(png)
-                self.assertEqual((done.returncode, bool(done.stderr)), (0, False) if fits else (1, True))
+                self.assertEqual((result.code, bool(result.message)), (0, False) if fits else (1, True))
                 for name in names if fits else []:
                     mode = before.pop(name)[1] if name in before else 0o100640
                     self.assertTrue(after.pop(name)[:2] == (png, mode))
@@ -308,62 +337,48 @@ class Output(FileTest):
 
     def test_a_file_that_cannot_be_replaced_is_written_in_place_and_a_late_error_is_undone(self):
         source = self.scene("20")
-        png = run(source.read_bytes(), "32", "000000", "ffffff")[2]
+        png = self.png_of(source)
         cases = itertools.product(["", "mkstemp", "fchown", "rename"], ["", "fsync"], [b"old", png * 2])
         for refused, late, old in cases:
             with self.subTest(refused=refused, late=late, old_size=len(old)):
                 target = self.new_folder() / "out.png"
                 target.write_bytes(old)
-                done = convert(source, target, program="faults", env={"FAIL": f"{refused} {late}"})
-                self.assertEqual((done.returncode, target.read_bytes()), (1, old) if late else (0, png))
+                result = run(one_picture(source, target), fail=f"{refused} {late}")
+                self.assertEqual((result.code, target.read_bytes()), (1, old) if late else (0, png))
                 self.assertEqual(list(target.parent.iterdir()), [target])
 
     def test_a_pipe_or_a_file_that_is_already_open_gets_the_picture(self):
         source, folder = self.scene("20"), self.new_folder()
-        png = run(source.read_bytes(), "32", "000000", "ffffff")[2]
-        self.assertEqual(convert(source, "/dev/stdout", stdout=subprocess.PIPE, check=True).stdout, png)
+        png = self.png_of(source)
+        self.assertEqual(run(one_picture(source, "/dev/stdout")), Result(0, output=png))
 
         os.mkfifo(folder / "pipe")
         with open(os.open(folder / "pipe", os.O_RDONLY | os.O_NONBLOCK), "rb") as pipe:
-            convert(source, folder / "pipe", check=True)
+            self.assertEqual(run(one_picture(source, folder / "pipe")), SUCCESS)
             self.assertEqual(pipe.read(), png)
 
         with open(folder / "named", "w+b") as named, tempfile.TemporaryFile() as nameless:
-            convert(source, "/dev/stdout", stdout=named, check=True)
-            convert(source, f"/dev/fd/{nameless.fileno()}", pass_fds=[nameless.fileno()], check=True)
+            self.assertEqual(run(one_picture(source, "/dev/stdout"), stdout=named), SUCCESS)
+            number = nameless.fileno()
+            self.assertEqual(run(one_picture(source, f"/dev/fd/{number}"), pass_fds=[number]), SUCCESS)
             self.assertEqual([os.pread(file.fileno(), 2 * len(png), 0) for file in (named, nameless)], [png, png])
 
     def test_a_device_is_written_to(self):
         source = self.scene("20")
-        self.assertEqual(convert(source, "/dev/null").returncode, 0)
-        done = convert(source, "/dev/full")
-        self.assertEqual((done.returncode, done.stderr), (1, b"reduce: /dev/full: No space left on device\n"))
+        self.assertEqual(run(one_picture(source, "/dev/null")), SUCCESS)
+        self.assertEqual(run(one_picture(source, "/dev/full")), failure("/dev/full: No space left on device"))
         self.assertTrue(Path("/dev/null").is_char_device() and Path("/dev/full").is_char_device())
 
 
-def convert_set(pairs, size=32, colors=(), form="--set", limit=None, program="reduce", timeout=100, **options):
-    """Returns the exit code and the message. `limit` is the most bytes that a file may have."""
-    def set_limits():
-        resource.setrlimit(resource.RLIMIT_NOFILE, (32, 32))
-        if limit is not None:
-            resource.setrlimit(resource.RLIMIT_FSIZE, (limit, limit))
-
-    command = [PROGRAMS / program, form, str(size), *colors, "--", *itertools.chain(*pairs)]
-    done = subprocess.run(command, preexec_fn=set_limits, stderr=subprocess.PIPE, timeout=timeout, **options)
-    return done.returncode, done.stderr.decode()
-
-
-class Sets(FileTest):
+class Sets(ConverterTest):
     def grays(self, width, *levels):
-        source = self.new_folder() / "grays.ppm"
         header = f"P6 {width} {len(levels) // width} 255 ".encode()
-        source.write_bytes(header + b"".join(bytes([level] * 3) for level in levels))
-        return source
+        return self.new_file(header + b"".join(bytes([level] * 3) for level in levels))
 
     def test_a_set_shares_its_palette_and_a_failure_changes_no_file(self):
         small, scene, folder = self.grays(2, 0, 80, 160, 240), self.scene(), self.new_folder()
         first, second = folder / "first.png", folder / "second.png"
-        self.assertEqual(convert_set([(small, first), (scene, second)]), (0, ""))
+        self.assertEqual(run(set_of([(small, first), (scene, second)])), SUCCESS)
         (palette, few), (other_palette, many) = read_png(first.read_bytes()), read_png(second.read_bytes())
         self.assertEqual((len(palette), other_palette, len(few), len(many)), (32, palette, 4, 480 * 320))
 
@@ -371,53 +386,52 @@ class Sets(FileTest):
         soft, hard, missing = self.new_folder() / "soft", self.new_folder() / "hard", folder / "missing" / "out.png"
         soft.symlink_to(first)
         before = contents(folder)
-        for target, options, message in [
-            (second, {"limit": 8192}, f"{second}: File too large"),
-            (missing, {}, f"{missing}: No such file or directory"),
-            (soft, {}, f"{soft}: the same file is already the output {first}"),
-            (second, {"form": "--frames"}, f"{scene}: its width and height aren't those of the first frame"),
-            (hard, {}, f"{hard}: the same file is already the output {first}"),
+        for target, form, limit, message in [
+            (second, "--set", 8192, f"{second}: File too large"),
+            (missing, "--set", None, f"{missing}: No such file or directory"),
+            (soft, "--set", None, f"{soft}: the same file is already the output {first}"),
+            (second, "--frames", None, f"{scene}: its width and height aren't those of the first frame"),
+            (hard, "--set", None, f"{hard}: the same file is already the output {first}"),
         ]:
             with self.subTest(message=message):
                 if target == hard:
                     os.link(first, hard)
-                done = convert_set([(small, first), (scene, target)], 16, **options)
-                self.assertEqual(done, (1, f"reduce: {message}\n"))
+                self.assertEqual(run(set_of([(small, first), (scene, target)], "16", form), limit), failure(message))
                 self.assertTrue(contents(folder) == before)
 
     def test_frames_keep_their_background_and_a_set_need_not(self):
         sources = [self.grays(3, 100, 100, 100), self.grays(3, 255, 255, 255), self.grays(3, 0, 100, 100)]
         targets = [self.new_folder() / "out.png" for _ in sources]
         for form, last in ("--set", [0, 0, 1]), ("--frames", [0, 1, 0]):
-            self.assertEqual(convert_set(zip(sources, targets), 2, ["000000", "ffffff"], form), (0, ""))
+            self.assertEqual(run(set_of(zip(sources, targets), "2 000000 ffffff", form)), SUCCESS)
             self.assertEqual([list(read_png(target.read_bytes())[1]) for target in targets], [[0, 1, 0], [1, 1, 1], last])
 
     def test_pixels_match_reserved_colors_in_a_set_and_in_frames(self):
         sources = [self.grays(3, 60, 129, 140), self.grays(3, 0, 60, 140)]
         targets = [self.new_folder() / "out.png" for _ in sources]
         for form, last in ("--set", [0, 0, 2]), ("--frames", [0, 0, 1]):
-            self.assertEqual(convert_set(zip(sources, targets), 3, ["000000", "808080", "a0a0a0"], form), (0, ""))
+            self.assertEqual(run(set_of(zip(sources, targets), "3 000000 808080 a0a0a0", form)), SUCCESS)
             self.assertEqual([list(read_png(target.read_bytes())[1]) for target in targets], [[0, 1, 1], last])
 
     def test_a_set_of_one_gets_the_png_of_the_form_for_one_picture(self):
         source, target = self.scene("40"), self.new_folder() / "out.png"
         for form in "--set", "--frames":
-            self.assertEqual(convert_set([(source, target)], 32, ["000000"], form), (0, ""))
-            self.assertEqual(target.read_bytes(), run(source.read_bytes(), "32", "000000")[2])
+            self.assertEqual(run(set_of([(source, target)], "32 000000", form)), SUCCESS)
+            self.assertEqual(target.read_bytes(), self.png_of(source, "32 000000"))
 
     def test_unequal_frames_name_the_first_input_to_differ(self):
         folder = self.new_folder()
         for odd in self.grays(1, 1, 2), self.grays(2, 1, 2, 3, 4), self.grays(1, 1):
             sources = [self.grays(2, 1, 2), self.grays(2, 3, 4), odd, self.grays(3, 1, 2, 3)]
-            code, message = convert_set([(source, folder / str(at)) for at, source in enumerate(sources)], form="--frames")
-            self.assertEqual((code, message.split(": ")[1], contents(folder)), (1, str(odd), {}))
+            result = run(set_of([(source, folder / str(at)) for at, source in enumerate(sources)], form="--frames"))
+            self.assertEqual((result.code, result.message.split(": ")[1], contents(folder)), (1, str(odd), {}))
 
     def test_a_missing_size_or_pair_gets_the_usage(self):
         lines = ["", "8", "8 --", "8 000000 --", "8 -- a", "8 -- a b c", "8 a b", "-- a b", "-- a b c"]
         for form, line in itertools.product(["--set", "--frames"], lines):
             with self.subTest(form=form, line=line):
-                done = subprocess.run([PROGRAMS / "reduce", form, *line.split()], capture_output=True)
-                self.assertEqual((done.returncode, done.stderr[:6]), (2, b"usage:"))
+                result = run([form, *line.split()])
+                self.assertEqual((result.code, result.message[:6]), (2, "usage:"))
 
     def test_a_file_that_is_not_there_yet_cannot_be_two_outputs(self):
         source, folder = self.grays(1, 9), self.new_folder()
@@ -426,14 +440,14 @@ class Sets(FileTest):
         before = contents(folder)
         for one, other in itertools.product(["new", "./new", "link", "here/new", folder / "new"], repeat=2):
             with self.subTest(one=one, other=other):
-                done = convert_set([(source, one), (source, "between"), (source, other)], cwd=folder)
-                self.assertEqual(done, (1, f"reduce: {other}: the same file is already the output {one}\n"))
+                result = run(set_of([(source, one), (source, "between"), (source, other)]), cwd=folder)
+                self.assertEqual(result, failure(f"{other}: the same file is already the output {one}"))
                 self.assertEqual(contents(folder), before)
 
     def test_a_device_may_be_two_outputs_and_an_output_may_be_an_input(self):
         dark, light = self.grays(1, 9), self.grays(1, 200)
         pairs = [(dark, "/dev/null"), (dark, light), (light, "/dev/null"), (light, dark)]
-        self.assertEqual(convert_set(pairs), (0, ""))
+        self.assertEqual(run(set_of(pairs)), SUCCESS)
         self.assertEqual([list(read_png(path.read_bytes())[1]) for path in (light, dark)], [[0], [1]])
 
     def convert_to_random_targets(self, rng, sources, pngs, **options):
@@ -443,7 +457,7 @@ class Sets(FileTest):
             (folder / str(at)).mkdir()
         targets = [random_target(rng, folder / str(at)) for at in range(len(sources))]
         before = contents(folder)
-        code, message = convert_set(zip(sources, [path for path, _ in targets]), umask=0o027, **options)
+        code, message, _ = run(set_of(zip(sources, [path for path, _ in targets])), umask=0o027, **options)
         after = contents(folder)
         self.assertIn((code, message.count("\n")), [(0, 0), (1, 1)], message)
         for png, (_, names) in zip(pngs, targets) if code == 0 else []:
@@ -472,7 +486,7 @@ class Sets(FileTest):
             late = rng.choice(["", "fsync", "ftruncate"])
             fail = f"{refused} {late}@{rng.randint(1, 5)}"
             with self.subTest(seed=seed, fail=fail):
-                if self.convert_to_random_targets(rng, sources, pngs, program="faults", env={"FAIL": fail}):
+                if self.convert_to_random_targets(rng, sources, pngs, fail=fail):
                     undone.add(late)
         self.assertEqual(undone, {"fsync", "ftruncate"})
 
@@ -482,7 +496,7 @@ class Sets(FileTest):
         (folder / "second").write_bytes(bytes(5000))
         os.link(folder / "second", self.new_folder() / "hard link")
         pairs = [(source, folder / "first"), (source, folder / "second")]
-        code, message = convert_set(pairs, program="faults", env={"FAIL": "ftruncate rename@2"})
+        code, message, _ = run(set_of(pairs), fail="ftruncate rename@2")
         backup = message.splitlines()[0].split("couldn't be put back, and is now ")[1]
         self.assertEqual((code, Path(backup).read_bytes(), (folder / "second").read_bytes()), (1, b"old", bytes(5000)))
 
@@ -497,7 +511,7 @@ class Sets(FileTest):
         self.addCleanup(os.close, writer)
         for stream, problem in ("/dev/full", "No space left on device"), ("/dev/stdout", "Broken pipe"):
             pairs = [(source, target) for target in (folder / "old", folder / "linked", folder / "new", stream)]
-            self.assertEqual(convert_set(pairs, stdout=writer), (1, f"reduce: {stream}: {problem}\n"))
+            self.assertEqual(run(set_of(pairs), stdout=writer), failure(f"{stream}: {problem}"))
             self.assertEqual(contents(folder), before)
 
     def test_a_pipe_gets_its_picture_only_if_the_files_can_be_written(self):
@@ -506,9 +520,9 @@ class Sets(FileTest):
         for target, limit, code in (folder / "old", 100, 1), (folder / "new", 100, 1), (folder, None, 1), (folder / "old", None, 0):
             reader, writer = os.pipe()
             with open(reader, "rb") as pipe:
-                done = convert_set([(source, "/dev/stdout"), (source, target)], limit=limit, stdout=writer)
+                result = run(set_of([(source, "/dev/stdout"), (source, target)]), limit, stdout=writer)
                 os.close(writer)
-                self.assertEqual((done[0], pipe.read()), (code, b"" if code else target.read_bytes()))
+                self.assertEqual((result.code, pipe.read()), (code, b"" if code else target.read_bytes()))
 
     def test_there_may_be_more_frames_than_open_files(self):
         source, folder = self.grays(1, 9), self.new_folder()
@@ -518,14 +532,14 @@ class Sets(FileTest):
             if at % 2:
                 os.link(target, folder / f"link {at}")
         before = contents(folder)
-        self.assertEqual(convert_set([*pairs, (source, "/dev/full")], form="--frames"),
-                         (1, "reduce: /dev/full: No space left on device\n"))
+        self.assertEqual(run(set_of([*pairs, (source, "/dev/full")], form="--frames")),
+                         failure("/dev/full: No space left on device"))
         self.assertTrue(contents(folder) == before)
-        self.assertEqual(convert_set(pairs, form="--frames"), (0, ""))
-        self.assertEqual([path.read_bytes() for path in folder.iterdir()], self.pngs_of([source]) * 400)
+        self.assertEqual(run(set_of(pairs, form="--frames")), SUCCESS)
+        self.assertEqual([path.read_bytes() for path in folder.iterdir()], [self.png_of(source)] * 400)
 
 
-class CommandLines(FileTest):
+class CommandLines(ConverterTest):
     """Each test has a folder of its own, with the pictures dot.ppm and other.ppm."""
 
     def setUp(self):
@@ -533,22 +547,18 @@ class CommandLines(FileTest):
         (self.folder / "dot.ppm").write_bytes(DOT)
         (self.folder / "other.ppm").write_bytes(b"P6 1 1 255 xyz")
 
-    def run_line(self, line, **options):
-        done = subprocess.run([PROGRAMS / "reduce", *line.split()], cwd=self.folder, stderr=subprocess.PIPE, **options)
-        return done.returncode, done.stderr.decode()
-
     def assert_fails(self, line, message):
         before = contents(self.folder)
-        self.assertEqual(self.run_line(line), (1, f"reduce: {message}\n"))
+        self.assertEqual(run(line.split(), cwd=self.folder), failure(message))
         self.assertEqual(contents(self.folder), before)
 
     def test_an_input_that_is_named_like_a_form_needs_a_folder_before_it(self):
         (self.folder / "--set").write_bytes(DOT)
         before = contents(self.folder)
-        code, message = self.run_line("--set out.png 4")
+        code, message, _ = run(one_picture("--set", "out.png", "4"), cwd=self.folder)
         self.assertEqual((code, message[:6], contents(self.folder)), (2, "usage:", before))
 
-        self.assertEqual(self.run_line("./--set out.png 4"), (0, ""))
+        self.assertEqual(run(one_picture("./--set", "out.png", "4"), cwd=self.folder), SUCCESS)
         self.assertEqual(read_png((self.folder / "out.png").read_bytes())[0], [b"abc\xff"])
 
     def test_a_folder_or_a_loop_of_links_as_an_output_changes_no_file(self):
@@ -560,9 +570,10 @@ class CommandLines(FileTest):
         self.assert_fails(f"{line} loop", "loop: Too many levels of symbolic links")
 
     def test_a_png_may_be_added_to_a_picture_which_then_cannot_be_read(self):
+        png = self.png_of(self.folder / "dot.ppm", "4")
         with open(self.folder / "other.ppm", "ab") as stdout:
-            self.assertEqual(self.run_line("dot.ppm /dev/stdout 4", stdout=stdout), (0, ""))
-        self.assertEqual((self.folder / "other.ppm").read_bytes(), b"P6 1 1 255 xyz" + run(DOT, "4")[2])
+            self.assertEqual(run(one_picture("dot.ppm", "/dev/stdout", "4"), cwd=self.folder, stdout=stdout), SUCCESS)
+        self.assertEqual((self.folder / "other.ppm").read_bytes(), b"P6 1 1 255 xyz" + png)
         self.assert_fails("other.ppm out.png 4", "other.ppm: bytes are left over after the pixels")
 
     def test_of_several_faults_a_color_comes_first_and_then_an_input_the_size_and_an_output(self):
@@ -572,7 +583,7 @@ class CommandLines(FileTest):
         self.assert_fails("dot.ppm other.ppm 4", f"other.ppm: {NOT_AN_INPUT}")
 
 
-class Originals(FileTest):
+class Originals(ConverterTest):
     def test_a_wildcard_destroys_no_frame(self):
         picture, folder = self.scene().read_bytes(), self.new_folder()
         frames = [f"walk{number}.pam" for number in range(1, 5)]
@@ -586,17 +597,16 @@ class Originals(FileTest):
             (["walk1.pam", "walk2.pam", "16"], "walk2.pam"),
             (["walk1.pam", "link", "16"], "link"),
         ]:
-            done = subprocess.run([PROGRAMS / "reduce", *arguments], cwd=folder, capture_output=True, text=True)
-            self.assertEqual((done.returncode, done.stderr), (1, f"reduce: {named}: {NOT_AN_INPUT}\n"))
+            self.assertEqual(run(arguments, cwd=folder), failure(f"{named}: {NOT_AN_INPUT}"))
             self.assertTrue(contents(folder) == before)
 
     def test_an_input_an_old_png_or_an_empty_file_is_replaced(self):
         source, folder = self.scene(), self.new_folder()
-        png = run(source.read_bytes(), "32", "000000", "ffffff")[2]
-        (folder / "old.png").write_bytes(run(source.read_bytes(), "4")[2])
+        png = self.png_of(source)
+        (folder / "old.png").write_bytes(self.png_of(source, "4"))
         (folder / "empty").touch()
         for target in folder / "old.png", folder / "empty", source:
-            convert(source, target, check=True)
+            self.assertEqual(run(one_picture(source, target)), SUCCESS)
             self.assertTrue(target.read_bytes() == png)
 
     def test_a_run_is_refused_just_if_it_would_replace_a_picture_that_it_does_not_read(self):
@@ -621,47 +631,47 @@ class Originals(FileTest):
             lost = [name for at, (_, name) in zip(written, pairs)
                     if at not in read and (held[at] or b"")[:2] in (b"P6", b"P7")]
             if len(pairs) == 1:
-                arguments = [*pairs[0], "4"]
+                arguments = one_picture(*pairs[0], "4")
             else:
-                arguments = [rng.choice(["--set", "--frames"]), "4", "--", pairs[0][0], "/dev/stdout", *itertools.chain(*pairs)]
+                arguments = set_of([(pairs[0][0], "/dev/stdout"), *pairs], "4", rng.choice(["--set", "--frames"]))
 
             os.utime(folder, (1e9, 1e9))
             before = contents(folder)
-            done = subprocess.run([PROGRAMS / "reduce", *arguments], cwd=folder, capture_output=True)
+            result = run(arguments, cwd=folder)
             with self.subTest(seed=seed):
                 if lost:
-                    self.assertEqual((done.returncode, done.stderr.decode()), (1, f"reduce: {lost[0]}: {NOT_AN_INPUT}\n"))
+                    self.assertEqual(result, failure(f"{lost[0]}: {NOT_AN_INPUT}"))
                     # The folder's time shows that no file was there even for a moment.
-                    self.assertEqual((done.stdout, contents(folder), folder.stat().st_mtime), (b"", before, 1e9))
+                    self.assertEqual((contents(folder), folder.stat().st_mtime), (before, 1e9))
                 else:
-                    self.assertEqual((done.returncode, done.stderr), (0, b""))
+                    self.assertEqual((result.code, result.message), (0, ""))
                     self.assertEqual({read_png((folder / name).read_bytes())[0][0] for _, name in pairs}, {b"abc\xff"})
 
     def test_a_picture_that_cannot_be_read_is_replaced(self):
         target = self.scene("10")
-        convert(self.scene("20"), target, program="faults", env={"FAIL": "pread"}, check=True)
+        self.assertEqual(run(one_picture(self.scene("20"), target), fail="pread"), SUCCESS)
         self.assertEqual(len(read_png(target.read_bytes())[1]), 30 * 20)
 
 
-class OpenFiles(FileTest):
+class OpenFiles(ConverterTest):
     def test_a_log_keeps_what_it_held(self):
         source, log = self.scene(), self.new_folder() / "log"
-        png = run(source.read_bytes(), "32", "000000", "ffffff")[2]
+        png = self.png_of(source)
         for limit, code, added in (None, 0, png), (8192, 1, b""):
             log.write_bytes(b"a line\n")
             with open(log, "ab") as stdout:
-                self.assertEqual(convert(source, "/dev/stdout", limit, stdout=stdout).returncode, code)
+                self.assertEqual(run(one_picture(source, "/dev/stdout"), limit, stdout=stdout).code, code)
             self.assertTrue(log.read_bytes() == b"a line\n" + added)
 
     def test_a_file_gets_the_bytes_that_a_pipe_would(self):
-        source, file = self.scene(), self.new_folder() / "file"
-        script = '{ echo before; "$0" "$1" /dev/stdout 4; "$0" "$1" /dev/stdout 4; echo after; }'
-        subprocess.run(["sh", "-c", script + ' > "$2"', PROGRAMS / "reduce", source, file], check=True)
-        self.assertTrue(file.read_bytes() == subprocess.check_output(["sh", "-c", script, PROGRAMS / "reduce", source]))
+        arguments, folder = one_picture(self.scene(), "/dev/stdout", "4"), self.new_folder()
+        script = '{ echo before; "$@"; "$@"; echo after; }'
+        self.assertEqual(run(arguments, script=script + " > file", cwd=folder), SUCCESS)
+        self.assertTrue(run(arguments, script=script) == Result(0, output=(folder / "file").read_bytes()))
 
     def test_an_open_file_gets_what_a_plain_write_would_give_it_or_is_left_as_it_was(self):
         source = self.scene("20")
-        [png] = self.pngs_of([source])
+        png = self.png_of(source)
         for seed in range(400):
             rng, folder = random.Random(seed), self.new_folder()
             old = rng.choice([b"", b"P6", b"P7", b"log"]) + rng.randbytes(rng.choice([0, 100, 3000]))
@@ -682,10 +692,10 @@ class OpenFiles(FileTest):
             start = len(old) if flags & os.O_APPEND else offset
             fault = rng.choice([None, None, None, "limit", "fsync", "device", "twice"])
             later = {"device": ["/dev/full"], "twice": [folder / "given"]}.get(fault, [])
-            code, message = convert_set(
-                [(source, target) for target in [name, *later]], stdout=given if name == "/dev/stdout" else other,
-                pass_fds=[given], limit=rng.randrange(start + len(png)) if fault == "limit" else None,
-                program="faults", env={"FAIL": "fsync" if fault == "fsync" else ""})
+            code, message, _ = run(
+                set_of([(source, target) for target in [name, *later]]), pass_fds=[given],
+                stdout=given if name == "/dev/stdout" else other, fail="fsync" if fault == "fsync" else "",
+                limit=rng.randrange(start + len(png)) if fault == "limit" else None)
             with self.subTest(seed=seed, fault=fault):
                 if fault or (old.startswith((b"P6", b"P7")) and start < len(old)):
                     self.assertEqual((code, message.count("\n"), os.stat(given).st_mtime), (1, 1, 1e9), message)
@@ -702,38 +712,38 @@ class OpenFiles(FileTest):
         source, log = self.scene("20"), self.new_folder() / "1"
         log.write_bytes(bytes(5000))
         with open(log, "ab") as stdout:
-            convert(source, log, stdout=stdout, check=True)
-        self.assertEqual(log.read_bytes(), run(source.read_bytes(), "32", "000000", "ffffff")[2])
+            self.assertEqual(run(one_picture(source, log), stdout=stdout), SUCCESS)
+        self.assertEqual(log.read_bytes(), self.png_of(source))
 
     def test_a_file_that_is_only_open_for_reading_is_not_written(self):
         log = self.new_folder() / "log"
         log.write_bytes(b"a line\n")
         with open(log, "rb") as stdin:
-            done = convert(self.scene("20"), "/dev/stdin", stdin=stdin)
-        self.assertEqual((done.returncode, done.stderr, log.read_bytes()),
-                         (1, b"reduce: /dev/stdin: Bad file descriptor\n", b"a line\n"))
+            result = run(one_picture(self.scene("20"), "/dev/stdin"), stdin=stdin)
+        self.assertEqual((result, log.read_bytes()), (failure("/dev/stdin: Bad file descriptor"), b"a line\n"))
 
     def test_a_message_goes_where_the_png_was_taken_back_from(self):
-        source, log = self.scene(), self.new_folder() / "log"
-        script = '{ echo before; "$0" --set 4 -- "$1" /dev/stdout "$1" /dev/full; } > "$2" 2>&1'
-        subprocess.run(["sh", "-c", script, PROGRAMS / "reduce", source, log])
-        self.assertEqual(log.read_bytes(), b"before\nreduce: /dev/full: No space left on device\n")
+        source, folder = self.scene(), self.new_folder()
+        arguments = set_of([(source, "/dev/stdout"), (source, "/dev/full")], "4")
+        run(arguments, script='{ echo before; "$@"; } > log 2>&1', cwd=folder)
+        self.assertEqual((folder / "log").read_bytes(), b"before\nreduce: /dev/full: No space left on device\n")
 
     def test_a_failure_does_not_take_back_what_another_program_has_added(self):
-        source, folder = self.scene(), self.new_folder()
-        os.mkfifo(folder / "pipe")
-        command = [PROGRAMS / "reduce", "--set", "4", "--", source, "/dev/stdout", source, folder / "pipe"]
-        with open(folder / "log", "ab", buffering=0) as log:
-            converter = subprocess.Popen(command, stdout=log, stderr=subprocess.PIPE)
+        def add_a_line():
             # The PNG is in the log by the time that the pipe is opened, and is too long for the pipe to hold.
             with open(folder / "pipe", "rb"):
                 log.write(b"a later line\n")
-            message = converter.communicate(timeout=60)[1]
-        self.assertEqual((converter.returncode, (folder / "log").read_bytes()[-13:]), (1, b"a later line\n"))
-        self.assertIn(b"/dev/stdout: the write failed, and the old file couldn't be put back", message)
+
+        source, folder = self.scene(), self.new_folder()
+        os.mkfifo(folder / "pipe")
+        arguments = set_of([(source, "/dev/stdout"), (source, folder / "pipe")], "4")
+        with open(folder / "log", "ab", buffering=0) as log:
+            result = run(arguments, stdout=log, meanwhile=add_a_line)
+        self.assertEqual((result.code, (folder / "log").read_bytes()[-13:]), (1, b"a later line\n"))
+        self.assertIn("/dev/stdout: the write failed, and the old file couldn't be put back", result.message)
 
 
-class Pipes(FileTest):
+class Pipes(ConverterTest):
     def start_reader(self, pipe, delay=0):
         """Makes the pipe, and has one cat read it. Returns a function that waits for what the cat got."""
         os.mkfifo(pipe)
@@ -745,11 +755,11 @@ class Pipes(FileTest):
 
     def test_a_pipe_that_is_given_twice_gets_both_pictures(self):
         source = self.scene()
-        png = run(source.read_bytes(), "16")[2]
+        png = self.png_of(source, "16")
         for targets, delay in [("aa", 0)] * 30 + [("aba", 1)]:
             folder = self.new_folder()
             readers = {name: self.start_reader(folder / name, delay if name == "b" else 0) for name in set(targets)}
-            self.assertEqual(convert_set([(source, name) for name in targets], 16, cwd=folder, timeout=10), (0, ""))
+            self.assertEqual(run(set_of([(source, name) for name in targets], "16"), cwd=folder, timeout=10), SUCCESS)
             for name, got in readers.items():
                 self.assertTrue(got() == png * targets.count(name))
 
@@ -765,21 +775,21 @@ class Pipes(FileTest):
             order = [*range(count), *rng.choices(range(count), k=3 * count)]
             pairs = [(rng.choice(sources), rng.choice(["", "./", "soft ", "hard "]) + f"{at}") for at in order]
             with self.subTest(seed=seed):
-                self.assertEqual(convert_set(pairs, cwd=folder, timeout=10), (0, ""))
+                self.assertEqual(run(set_of(pairs), cwd=folder, timeout=10), SUCCESS)
                 pngs = self.pngs_of([source for source, _ in pairs])
                 for pipe, got in enumerate(readers):
                     self.assertTrue(got() == b"".join(png for at, png in zip(order, pngs) if at == pipe))
 
     def test_one_reader_can_take_pictures_from_two_pipes_in_turn(self):
         source, folder = self.scene(), self.new_folder()
-        png = run(source.read_bytes(), "16")[2]
+        png = self.png_of(source, "16")
         os.mkfifo(folder / "a")
         os.mkfifo(folder / "b")
         script = f'exec 3< a; head -c {len(png)} <&3; cat b; cat <&3'
         with open(folder / "got", "wb") as got:
             reader = subprocess.Popen(["timeout", "20", "sh", "-c", script], cwd=folder, stdout=got)
         self.addCleanup(reader.wait)
-        self.assertEqual(convert_set([(source, name) for name in "aba"], 16, cwd=folder, timeout=10), (0, ""))
+        self.assertEqual(run(set_of([(source, name) for name in "aba"], "16"), cwd=folder, timeout=10), SUCCESS)
         self.assertTrue((reader.wait(), (folder / "got").read_bytes()) == (0, png * 3))
 
 
