@@ -157,6 +157,16 @@ class ConverterTest(unittest.TestCase):
 
 
 class Pictures(ConverterTest):
+    def scene_parts(self, *height):
+        """Returns the scene's header, and its pixels as four bytes each."""
+        header, end, pixels = self.scene(*height).read_bytes().partition(b"ENDHDR\n")
+        return header + end, bytearray(pixels)
+
+    def assert_checksums(self, picture, checksums):
+        """Checks the PNG's checksum at each size, so that any change in picking or dithering shows."""
+        source = self.new_file(picture)
+        self.assertEqual({size: zlib.crc32(self.png_of(source, str(size))) for size in checksums}, checksums)
+
     def reduced(self, picture, palette):
         return read_png(self.png_of(self.new_file(picture), palette))
 
@@ -176,68 +186,62 @@ class Pictures(ConverterTest):
         self.assertEqual(list(indexes), [1, 2, 1])
 
     def test_a_large_scene_keeps_its_reserved_colors_and_its_transparency(self):
-        picture = subprocess.check_output([PROGRAMS / "scene", "2000"])
-        palette, indexes = self.reduced(picture, "32 000000 ffffff")
+        header, pixels = self.scene_parts("2000")
+        palette, indexes = self.reduced(header + pixels, "32 000000 ffffff")
         self.assertEqual(palette[:3], [b"\0\0\0\xff", b"\xff\xff\xff\xff", b"\0\0\0\0"])
         self.assertEqual((len(palette), max(indexes)), (32, 31))
 
-        before = picture.split(b"ENDHDR\n", 1)[1][3::4]
+        before = pixels[3::4]
         after = indexes.translate(bytes(entry[3] for entry in palette).ljust(256))
         for alpha_before, alpha_after in set(zip(before, after, strict=True)):
             self.assertEqual(alpha_after == 0, alpha_before < 8)
             self.assertTrue(alpha_after == 255 or alpha_before < 255)
 
     def test_a_thin_grid_keeps_its_reserved_color(self):
-        header, end, body = subprocess.check_output([PROGRAMS / "scene"]).partition(b"ENDHDR\n")
+        header, pixels = self.scene_parts()
         grid = [y * 480 + x for y in range(320) for x in range(480) if x % 20 == 10 or y % 20 == 10]
 
         # A grid that matches sways the palette no more than one in the reserved color itself.
         expected = ("808080ff 00000000 22543eff 925e6bff 4a6e54ff ddb599ff 554071ff d07b64ff "
                     "427ca9ff f3e6bfff ac8989ff 6bb5d1ff f1895fff 323175ff 744e6dff b26a64ff")
         for level in 128, 129:
-            pixels = bytearray(body)
             for at in grid:
                 pixels[4 * at:4 * at + 4] = level, level, level, 255
-            palette, indexes = self.reduced(header + end + pixels, "16 808080")
+            palette, indexes = self.reduced(header + pixels, "16 808080")
             self.assertEqual([entry.hex() for entry in palette], expected.split())
             self.assertEqual((len(grid), sum(indexes[at] == 0 for at in grid)), (14976, 14976))
 
     def test_a_flat_grid_that_matches_a_reserved_color_takes_no_slot(self):
-        header, end, body = subprocess.check_output([PROGRAMS / "scene"]).partition(b"ENDHDR\n")
+        header, pixels = self.scene_parts()
         grid = [y * 480 + x for y in range(320) for x in range(480) if x % 20 == 10 or y % 20 == 10 or x == y == 111]
-        pixels = bytearray(body)
         for at in grid:
             pixels[4 * at:4 * at + 4] = 129, 129, 129, 255
-        palette, indexes = self.reduced(header + end + pixels, "128 808080")
+        palette, indexes = self.reduced(header + pixels, "128 808080")
         self.assertFalse(bytes([129, 129, 129, 255]) in palette)
         self.assertEqual((len(grid), sum(indexes[at] == 0 for at in grid)), (14977, 14977))
 
     def test_a_nearly_opaque_banner_keeps_its_color(self):
-        header, end, body = subprocess.check_output([PROGRAMS / "scene"]).partition(b"ENDHDR\n")
+        header, body = self.scene_parts()
         header = header.replace(b"HEIGHT 320", b"HEIGHT 360")
         for color, last, sizes in ("ff0000fe", "c04000ff", [16, 32, 48, 64]), ("fffffffe", "fffffffe", [16, 32]):
             pixels = body + bytes.fromhex(color * 19199 + last)
             for size in sizes:
                 with self.subTest(color=color, size=size):
-                    palette, indexes = self.reduced(header + end + pixels, str(size))
+                    palette, indexes = self.reduced(header + pixels, str(size))
                     self.assertEqual({palette[index].hex() for index in indexes[-19200:-1]}, {color})
                     opaque = {index for index, alpha in zip(indexes, pixels[3::4], strict=True) if alpha == 255}
                     self.assertEqual({palette[index][3] for index in opaque}, {255})
 
-    def test_a_picture_with_hard_edges_and_nothing_reserved_gets_the_png_that_it_always_has(self):
-        header, end, body = subprocess.check_output([PROGRAMS / "scene"]).partition(b"ENDHDR\n")
-        pixels = bytearray(body)
-        pixels[3::4] = bytes(255 if alpha >= 128 else 0 for alpha in body[3::4])
-        for size, checksum in (2, 0x44efcd3b), (16, 0x1a71e58f), (256, 0x094a4582):
-            self.assertEqual(zlib.crc32(self.png_of(self.new_file(header + end + pixels), str(size))), checksum)
+    def test_a_picture_with_hard_edges_gets_known_pngs(self):
+        header, pixels = self.scene_parts()
+        pixels[3::4] = bytes(255 if alpha >= 128 else 0 for alpha in pixels[3::4])
+        self.assert_checksums(header + pixels, {2: 0x44efcd3b, 16: 0x1a71e58f, 256: 0x094a4582})
 
-    def test_a_picture_with_no_soft_pixel_keeps_the_png_that_it_had(self):
-        header, end, body = subprocess.check_output([PROGRAMS / "scene"]).partition(b"ENDHDR\n")
-        pixels = bytearray(body)
+    def test_a_picture_of_opaque_and_nearly_opaque_pixels_gets_known_pngs(self):
+        header, pixels = self.scene_parts()
         pixels[3::4] = bytes(alpha and (255 if at % 3 == 0 else 240 + at // 480 % 15)
-                             for at, alpha in enumerate(body[3::4]))
-        for size, checksum in (4, 0x0373131c), (32, 0xd7cb18a1), (256, 0xd4fdfa76):
-            self.assertEqual(zlib.crc32(self.png_of(self.new_file(header + end + pixels), str(size))), checksum)
+                             for at, alpha in enumerate(pixels[3::4]))
+        self.assert_checksums(header + pixels, {4: 0x0373131c, 32: 0xd7cb18a1, 256: 0xd4fdfa76})
 
     def test_a_bad_request_is_explained_and_writes_nothing(self):
         for picture, palette, reason in [
