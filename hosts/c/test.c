@@ -94,33 +94,6 @@ static void test_a_caller_can_survive_running_out_of_memory(void) {
   free((void *)image.pixels.data);
 }
 
-static void test_indexes_that_overlap_the_pixels_stop_the_call(void) {
-  palette_Color pixels[] = {{1, 2, 3, 4}, {5, 6, 7, 8}};
-  palette_Image image = {.pixels = {pixels, 2}, .width = 2, .height = 1};
-  palette_MutableBytes in_place = {(uint8_t *)pixels, 2};
-  palette_ColorListOrProblem result;
-  palette_Heap heap = {0};
-
-  EXPECT(palette_try_quantize(&heap, &image, 2, none_reserved, in_place, &result) != palette_RETURNED);
-  EXPECT(strstr(palette_stopped(), "overlaps"));
-  EXPECT(memcmp(pixels, (uint8_t[]){1, 2, 3, 4, 5, 6, 7, 8}, sizeof pixels) == 0);
-  palette_free_heap(&heap);
-}
-
-static void test_indexes_that_overlap_a_reserved_color_stop_the_call(void) {
-  palette_Color pixels[] = {{255, 0, 0, 255}, {0, 0, 255, 255}}, reserved = {10, 20, 30, 255};
-  palette_Image image = {.pixels = {pixels, 2}, .width = 2, .height = 1};
-  palette_MutableBytes in_place = {(uint8_t *)&reserved, 2};
-  palette_ColorListOrProblem result;
-  palette_Heap heap = {0};
-
-  EXPECT(palette_try_quantize(&heap, &image, 3, (palette_ColorSlice){&reserved, 1}, in_place, &result) !=
-         palette_RETURNED);
-  EXPECT(strstr(palette_stopped(), "overlaps"));
-  EXPECT(memcmp(&reserved, (uint8_t[]){10, 20, 30, 255}, sizeof reserved) == 0);
-  palette_free_heap(&heap);
-}
-
 // This slides three indexes along memory that has the pixels in bytes 4..16, and the reserved colors in 20..28.
 static void test_any_overlap_gives_a_status_and_writes_nothing(void) {
   uint8_t before[32], memory[32];
@@ -137,6 +110,7 @@ static void test_any_overlap_gives_a_status_and_writes_nothing(void) {
 
     bool overlaps = (from < 16 && to > 4) || (from < 28 && to > 20);
     EXPECT((status != palette_RETURNED) == overlaps);
+    EXPECT(!overlaps || strstr(palette_stopped(), "overlaps"));
     EXPECT(memcmp(memory + from, overlaps ? before + from : (uint8_t[]){2, 3, 4}, 3) == 0);
     EXPECT(memcmp(memory, before, from) == 0 && memcmp(memory + to, before + to, sizeof memory - to) == 0);
     palette_free_heap(&heap);
@@ -274,8 +248,6 @@ int main(void) {
   test_noise_fills_the_largest_palette(100000, 1);
   test_noise_fills_the_largest_palette(1, 100000);
   test_a_caller_can_survive_running_out_of_memory();
-  test_indexes_that_overlap_the_pixels_stop_the_call();
-  test_indexes_that_overlap_a_reserved_color_stop_the_call();
   test_any_overlap_gives_a_status_and_writes_nothing();
   test_a_set_has_its_indexes_one_picture_after_another();
   for (int is_animation = 0; is_animation < 2; is_animation++) {
