@@ -169,7 +169,13 @@ fn trade_slots(given: [Group], stand_ins: [Point], edit swatches: [Swatch]) -> L
 
   // The first `slots` contenders have one each, and no later one has a greater loss than theirs.
   slots = given.size
-  var contenders = given.map(group => Contender.new(group, stand_ins))
+  var contenders = List<Contender>()
+  for at, group in given {
+    invariant groups_of(contenders) == given[..at]
+
+    contenders.push(Contender.new(group, stand_ins))
+  }
+
   var best = copy given, gain = i128(0), best_net_gain = i128(0)
   pixels = given.sum(group => i128(group.pixels))
   var work_left = work_per_pixel * max(pixels, least_pixels_for_work)
@@ -195,7 +201,9 @@ fn trade_slots(given: [Group], stand_ins: [Point], edit swatches: [Swatch]) -> L
     contenders.push(Contender.new(high, stand_ins))
 
     // Each half may be in the wrong part of the list.
-    for _ in 0..2 { pass_on_a_slot(edit contenders, slots) }
+    for _ in 0..2 {
+      if not pass_on_a_slot(edit contenders, slots) { break }
+    }
 
     net_gain = gain - total_loss(contenders[slots..])
     if net_gain > best_net_gain {
@@ -207,8 +215,9 @@ fn trade_slots(given: [Group], stand_ins: [Point], edit swatches: [Swatch]) -> L
   best
 }
 
-// Takes a slot from the group that loses least, if one that has none loses more.
-fn pass_on_a_slot(edit contenders: [Contender], slots: Size) {
+// Takes a slot from the group that loses least, if one that has none loses more. Returns whether it
+// did.
+fn pass_on_a_slot(edit contenders: [Contender], slots: Size) -> Bool {
   proved require 0 < slots < contenders.size
 
   claim never panics
@@ -216,12 +225,14 @@ fn pass_on_a_slot(edit contenders: [Contender], slots: Size) {
 
   loser = contenders[..slots].find_min_by(each => each.loss) else panic("there's a slot")
   winner = slots + (contenders[slots..].find_max_by(each => each.loss) else panic("one has none"))
-  if contenders[winner].loss <= contenders[loser].loss { return }
+  if contenders[winner].loss <= contenders[loser].loss { return false }
 
   // The others keep their order, and the winner gets the last slot.
   for place in loser..slots {
     contenders.swap(place, if place + 1 < slots { place + 1 } else { winner })
   }
+
+  true
 }
 
 fn total_loss(contenders: [Contender]) -> i128 {
@@ -240,12 +251,15 @@ fn total_loss(contenders: [Contender]) -> i128 {
 
 // Returns the most varied group that has a slot, or has enough error for a part of it to win one.
 fn next_to_split(contenders: [Contender], slots: Size) -> Size? {
-  proved require slots <= contenders.size
+  proved require 0 < slots <= contenders.size
 
   claim never panics
   claim if result is some(at) { at < contenders.size and contenders[at].group.spread() > 0 }
 
-  price = try contenders[..slots].min_by(each => each.loss)?.loss
+  // To win a slot, a group has to lose more than the least of those that have one.
+  var price = max_loss
+  for contender in contenders[..slots] { price = min(price, contender.loss) }
+
   var found: Size? = none, most = i128(0)
   for at, contender in contenders {
     spread = contender.group.spread()
