@@ -222,6 +222,7 @@ fn pass_on_a_slot(edit contenders: [Contender], slots: Size) -> Bool {
 
   claim never panics
   claim is_permutation(contenders, old contenders)
+  claim is_permutation(groups_of(contenders), groups_of(old contenders))
 
   loser = contenders[..slots].find_min_by(each => each.loss) else panic("there's a slot")
   winner = slots + (contenders[slots..].find_max_by(each => each.loss) else panic("one has none"))
