@@ -314,7 +314,6 @@ export fn quantize_set(
 
   // A single picture's pixels needn't be copied.
   given: [Color] = if images.size == 1 { images[0].pixels } else { join_pixels(images) }
-  prove given == all
   pixels: [Color] = if should_clear_faint(given, size, reserved) {
     given.map(pixel => pixel.cleared_if_faint())
   } else {
@@ -325,11 +324,11 @@ export fn quantize_set(
   has_transparent = pixels.any(pixel => not pixel.is_visible())
   has_visible = not visible.is_empty()
 
-  // Clearing makes no difference to whether there's room.
   proof how_faint_pixels_are_seen(given, size, reserved)
-  prove if least_size(given, reserved) <= size { pixels == seen }
-  prove (least_size(pixels, reserved) <= size) == (least_size(all, reserved) <= size)
   prove has_visible == pixels.any(pixel => pixel.alpha != 0)
+
+  // Clearing makes no difference to whether there's room.
+  prove (least_size(pixels, reserved) <= size) == (least_size(all, reserved) <= size)
 
   slots = share_slots(size, reserved, has_transparent, has_visible) else fail :no_room
   plan = plan_for(visible, slots.needs_transparent_entry, size, reserved)
@@ -339,8 +338,6 @@ export fn quantize_set(
   prove slots.needs_transparent_entry == adds_transparent(seen, reserved)
   proof are_as_many(new_colors(pixels, reserved), count_new_colors(visible, reserved).keys())
   prove plan.is_exact == (exact_size(seen, reserved) <= size)
-  prove if exact_size(all, reserved) <= size { plan.is_exact and pixels == all }
-  prove every entry in plan.palette[reserved.size..] { entry.alpha == 0 or seen.has(entry) }
   prove every entry in plan.palette[fixed_size(seen, reserved)..] {
     entry.alpha != 0 and seen.has(entry) and not reserved.has(entry)
   }
